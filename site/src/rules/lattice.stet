@@ -1,0 +1,76 @@
+// The two grids, and the turns and flips that carry each of them onto itself.
+import json { Json }
+
+pub table Lattice | label: Str  | neighbor_count: Int {
+  square          | "Square"    | 4
+  hexagonal       | "Hexagonal" | 6
+}
+
+pub Lattice is Json
+
+// A cell, counted from the middle one. x runs to the right and y runs down. On the hexagonal
+// lattice, each row starts half a cell to the right of the row above it.
+pub data Point is Json { x: Int, y: Int }
+
+// A place on the medallion, measured from its middle. Neighboring cells are 1 apart.
+pub data Position { x: F64, y: F64 }
+
+// A mirror image from left to right, if `is_flipped`, and then some clockwise turns. Each turn is a
+// quarter of a circle on the square lattice, and a sixth on the hexagonal one.
+pub data Symmetry { turns: Int, is_flipped: Bool }
+
+// Every symmetry of the lattice, starting with the one that moves nothing.
+pub fn Lattice.symmetries(self) -> List<Symmetry> {
+  count = @neighbor_count
+  List.filled_by(2 * count, i => Symmetry { turns: i % count, is_flipped: i >= count })
+}
+
+// Where the symmetry carries the point.
+pub fn Lattice.image(self, point: Point, symmetry: Symmetry) -> Point {
+  var image = if symmetry.is_flipped { @flipped(point) } else { point }
+  for _ in 0..symmetry.turns { image = @turned(image) }
+  image
+}
+
+fn Lattice.flipped(self, point: Point) -> Point {
+  match self {
+    :square => Point { x: -point.x, y: point.y }
+    :hexagonal => Point { x: -point.x - point.y, y: point.y }
+  }
+}
+
+fn Lattice.turned(self, point: Point) -> Point {
+  match self {
+    :square => Point { x: -point.y, y: point.x }
+    :hexagonal => Point { x: -point.y, y: point.x + point.y }
+  }
+}
+
+pub fn Lattice.row_height(self) -> F64 {
+  if self is :square { 1.0 } else { F64(3).sqrt() / 2.0 }
+}
+
+// How far each row starts to the right of the row above it.
+pub fn Lattice.row_shift(self) -> F64 {
+  if self is :square { 0.0 } else { 0.5 }
+}
+
+// The middle of the cell.
+pub fn Lattice.position_of(self, point: Point) -> Position {
+  Position { x: F64(point.x) + F64(point.y) * @row_shift(), y: F64(point.y) * @row_height() }
+}
+
+// The cell that has this position in it.
+pub fn Lattice.point_at(self, position: Position) -> Point {
+  row_above = (position.y / @row_height()).floor().to_int_clamped()
+  above = @nearest_in_row(position, row_above)
+  below = @nearest_in_row(position, row_above + 1)
+  is_above = @position_of(above).distance_to(position) < @position_of(below).distance_to(position)
+  if is_above { above } else { below }
+}
+
+fn Lattice.nearest_in_row(self, position: Position, y: Int) -> Point {
+  Point { x: (position.x - F64(y) * @row_shift()).round().to_int_clamped(), y }
+}
+
+pub fn Position.distance_to(self, other: Position) -> F64 { (@x - other.x).hypot(@y - other.y) }
