@@ -1,0 +1,28 @@
+// A block of cells round the middle one, which are numbered a row at a time from the top.
+import ./lattice { Lattice, Point }
+
+// How many cells there are on each side of the middle.
+pub type Reach = Int where 1 <= it <= 1000
+
+pub data Grid { lattice: Lattice, reach: Reach }
+
+pub fn Grid.width(self) -> Int { 2 * @reach + 1 }
+
+pub fn Grid.size(self) -> Int { @width() * @width() }
+
+pub fn Grid.point_of(self, cell: Int) -> Point {
+  Point { x: cell % @width() - @reach, y: cell / @width() - @reach }
+}
+
+pub fn Grid.cell_at(self, point: Point) -> Int? {
+  claim if result is some(cell) { 0 <= cell < @size() }
+
+  if not (-@reach <= point.x <= @reach and -@reach <= point.y <= @reach) { return none }
+  (point.y + @reach) * @width() + point.x + @reach
+}
+
+// The cells that touch this one. That's only right away from the grid's border.
+pub spec fn Grid.neighbors(self, cell: Int) -> [Int] {
+  beside = [cell - 1, cell + 1, cell - @width(), cell + @width()]
+  if @lattice is :square { beside } else { beside + [cell - @width() + 1, cell + @width() - 1] }
+}
