@@ -1,5 +1,5 @@
 // A block of cells round the middle one, which are numbered a row at a time from the top.
-import ./lattice { Lattice, Point }
+import ./lattice { Lattice, Point, Symmetry }
 
 // How many cells there are on each side of the middle.
 pub type Reach = Int where 1 <= it <= 1000
@@ -25,4 +25,9 @@ pub fn Grid.cell_at(self, point: Point) -> Int? {
 pub spec fn Grid.neighbors(self, cell: Int) -> [Int] {
   beside = [cell - 1, cell + 1, cell - @width(), cell + @width()]
   if @lattice is :square { beside } else { beside + [cell - @width() + 1, cell + @width() - 1] }
+}
+
+// Where the symmetry carries the cell, unless that's off the grid.
+pub fn Grid.image(self, cell: Int, symmetry: Symmetry) -> Int? {
+  @cell_at(@lattice.image(@point_of(cell), symmetry))
 }
