@@ -1,0 +1,134 @@
+// What's on every cell after some topplings, and where all the grains have gone.
+import ./grid { Grid }
+import ./lattice { Point }
+import ./toppling { grains_left }
+import ./tray { Tray }
+
+pub type Picture {
+  pub readonly grid: Grid,
+  pub readonly is_inside: List<Bool>,
+  pub readonly grains: List<Int>,
+  pub readonly poured: Int,
+  pub readonly remaining: Int,
+  pub readonly lost: Int,
+  pub readonly is_at_rest: Bool,
+}
+  claim @is_inside.size == @grid.size() and @grains.size == @grid.size()
+  // Grains poured always equal grains remaining plus grains lost over the edge. Each of those is
+  // counted for itself, and none is worked out from the other two.
+  claim @poured == @remaining + @lost
+  claim @remaining == total_where(@grains, @is_inside, true)
+  claim @lost == total_where(@grains, @is_inside, false)
+  claim @is_at_rest == every cell in 0..@grains.size {
+    if @is_inside[cell] { @grains[cell] < @grid.lattice.neighbor_count }
+  }
+
+pub spec fn total_where(grains: [Int], is_inside: [Bool], side: Bool) -> Int {
+  require grains.size <= is_inside.size
+
+  last = grains.last() else return 0
+  earlier = total_where(grains[..grains.size - 1], is_inside, side)
+  if is_inside[grains.size - 1] == side { earlier + last } else { earlier }
+}
+
+// `tally` has how many times each cell has toppled.
+pub fn Picture.new(tray: Tray, tally: [Int]) -> Picture {
+  proved require tally.size == tray.sand.size
+  proved require every cell in 0..tally.size { tray.is_inside[cell] or tally[cell] == 0 }
+  claim result.grid == tray.grid and result.is_inside == tray.is_inside
+  claim result.poured == tray.poured
+  claim every cell in 0..tally.size { result.grains[cell] == grains_left(tray, tally, cell) }
+
+  var grains = List<Int>(), remaining = 0, lost = 0, is_at_rest = true
+  for cell, is_inside in tray.is_inside {
+    invariant grains.size == cell
+    invariant every done in 0..cell { grains[done] == grains_left(tray, tally, done) }
+    invariant remaining == total_where(grains, tray.is_inside, true)
+    invariant lost == total_where(grains, tray.is_inside, false)
+    invariant remaining + lost == left_before(tray, tally, cell)
+    invariant is_at_rest == every done in 0..cell {
+      if tray.is_inside[done] { grains[done] < tray.grid.lattice.neighbor_count }
+    }
+
+    left = grains_on(tray, tally, cell)
+    grains.push(left)
+    if is_inside { remaining += left } else { lost += left }
+    if is_inside and left >= tray.grid.lattice.neighbor_count { is_at_rest = false }
+  }
+
+  proof no_grain_vanishes(tray, tally)
+  (grid, is_inside, poured) = (tray.grid, tray.is_inside, tray.poured)
+  Picture { grid, is_inside, grains, poured, remaining, lost, is_at_rest }
+}
+
+// The grains on a cell of the medallion, or none for a point that's off it.
+pub fn Picture.at(self, point: Point) -> Int? {
+  cell = try @grid.cell_at(point)
+  if @is_inside[cell] { @grains[cell] } else { none }
+}
+
+fn grains_on(tray: Tray, tally: [Int], cell: Int) -> Int {
+  proved require tally.size == tray.sand.size and 0 <= cell < tally.size
+  claim result == grains_left(tray, tally, cell)
+
+  width = tray.grid.width()
+  var given = times(tally, cell - 1) + times(tally, cell + 1)
+  given += times(tally, cell - width) + times(tally, cell + width)
+  if tray.grid.lattice is :hexagonal {
+    given += times(tally, cell - width + 1) + times(tally, cell + width - 1)
+  }
+
+  tray.sand[cell] + given - tray.grid.lattice.neighbor_count * tally[cell]
+}
+
+// A cell on the grid's border has neighbors that don't exist, and so have never toppled.
+fn times(tally: [Int], cell: Int) -> Int { tally.get(cell) else 0 }
+
+// The grains on all the cells before this one.
+spec fn left_before(tray: Tray, tally: [Int], end: Int) -> Int {
+  require tally.size == tray.sand.size and 0 <= end <= tally.size
+
+  if end == 0 {
+    0
+  } else {
+    left_before(tray, tally, end - 1) + grains_left(tray, tally, end - 1)
+  }
+}
+
+// The topplings of all the cells before this one.
+spec fn toppled_before(tally: [Int], end: Int) -> Int { tally[..end.clamp(0, tally.size)].sum() }
+
+// Summed over the whole grid, what comes from the neighbors in any one direction is the whole
+// tally, since the first and last rows never topple. So just as much is received as is given.
+proof fn no_grain_vanishes(tray: Tray, tally: [Int]) {
+  require tally.size == tray.sand.size
+  require every cell in 0..tally.size { tray.is_inside[cell] or tally[cell] == 0 }
+  claim left_before(tray, tally, tally.size) == tray.poured
+
+  spec width = tray.grid.width()
+  prove every end in -width..=width { toppled_before(tally, end) == 0 }
+  prove every end in tally.size - width..=tally.size + width {
+    toppled_before(tally, end) == tally.sum()
+  }
+
+  running_total(tray, tally, tally.size)
+}
+
+proof fn running_total(tray: Tray, tally: [Int], end: Int) {
+  require tally.size == tray.sand.size and 0 <= end <= tally.size
+  require every early in -tray.grid.width()..=tray.grid.width() {
+    toppled_before(tally, early) == 0
+  }
+
+  claim left_before(tray, tally, end)
+    == tray.sand[..end].sum()
+      + tray.grid.neighbors(end).sum(neighbor => toppled_before(tally, neighbor))
+      - tray.grid.lattice.neighbor_count * toppled_before(tally, end)
+
+  if end > 0 {
+    running_total(tray, tally, end - 1)
+    prove every cell in end - 1 - tray.grid.width()..=end + tray.grid.width() {
+      toppled_before(tally, cell + 1) == toppled_before(tally, cell) + (tally.get(cell) else 0)
+    }
+  }
+}
