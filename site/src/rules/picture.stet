@@ -4,24 +4,24 @@ import ./lattice { Point }
 import ./toppling { grains_left }
 import ./tray { Tray }
 
-pub type Picture {
-  pub readonly grid: Grid,
-  pub readonly is_inside: List<Bool>,
-  pub readonly grains: List<Int>,
-  pub readonly poured: Int,
-  pub readonly remaining: Int,
-  pub readonly lost: Int,
-  pub readonly is_at_rest: Bool,
+// This is plain data, with no claims of its own, so that it can be copied out of Wasm.
+pub data Picture {
+  grid: Grid,
+  is_inside: List<Bool>,
+  grains: List<Int>,
+  poured: Int,
+  remaining: Int,
+  lost: Int,
+  is_at_rest: Bool,
+} where is_inside.size == grains.size
+
+// Grains poured equal grains remaining plus grains lost over the edge. Each of those is counted for
+// itself, and none is worked out from the other two.
+pub spec fn is_balanced(picture: Picture) -> Bool {
+  picture.poured == picture.remaining + picture.lost
+    and picture.remaining == total_where(picture.grains, picture.is_inside, true)
+    and picture.lost == total_where(picture.grains, picture.is_inside, false)
 }
-  claim @is_inside.size == @grid.size() and @grains.size == @grid.size()
-  // Grains poured always equal grains remaining plus grains lost over the edge. Each of those is
-  // counted for itself, and none is worked out from the other two.
-  claim @poured == @remaining + @lost
-  claim @remaining == total_where(@grains, @is_inside, true)
-  claim @lost == total_where(@grains, @is_inside, false)
-  claim @is_at_rest == every cell in 0..@grains.size {
-    if @is_inside[cell] { @grains[cell] < @grid.lattice.neighbor_count }
-  }
 
 pub spec fn total_where(grains: [Int], is_inside: [Bool], side: Bool) -> Int {
   require grains.size <= is_inside.size
@@ -36,7 +36,11 @@ pub fn Picture.new(tray: Tray, tally: [Int]) -> Picture {
   proved require tally.size == tray.sand.size
   proved require every cell in 0..tally.size { tray.is_inside[cell] or tally[cell] == 0 }
   claim result.grid == tray.grid and result.is_inside == tray.is_inside
-  claim result.poured == tray.poured
+  claim result.poured == tray.poured and is_balanced(result)
+  claim result.is_at_rest == every cell in 0..tally.size {
+    if tray.is_inside[cell] { result.grains[cell] < tray.grid.lattice.neighbor_count }
+  }
+
   claim every cell in 0..tally.size { result.grains[cell] == grains_left(tray, tally, cell) }
 
   var grains = List<Int>(), remaining = 0, lost = 0, is_at_rest = true

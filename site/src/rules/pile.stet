@@ -1,6 +1,6 @@
 // Topples the sand. No grain is moved one at a time here. The pile only counts how often each
 // member of the wedge has toppled, and the picture is worked out from that.
-import ./picture { Picture }
+import ./picture { Picture, is_balanced }
 import ./toppling {
   comes_to_rest, grains_after, grains_left, is_at_most, is_enough, received,
   resting_order_is_enough, same_picture, tally_of,
@@ -85,7 +85,7 @@ fn grains_received(member: Member, topplings: [Int]) -> Int {
 
 pub fn Pile.picture(self) -> Picture {
   spec tray = @wedge.tray
-  claim result.poured == tray.poured
+  claim result.poured == tray.poured and is_balanced(result)
   claim result.grid == tray.grid and result.is_inside == tray.is_inside
   claim every grains in result.grains { grains >= 0 }
 

@@ -1,0 +1,63 @@
+// Paints a whole medallion: its rim, its cells and the light on them.
+import browser
+import ../rules/design { Design }
+import ../rules/enamel { Enamel }
+import ../rules/picture { Picture }
+import ./cells { paint_cells }
+import ./frame { Frame, half_span, rim_edge, rim_width }
+
+const golds = ["#f7e3a1", "#b98a35", "#f1d488", "#8a6222", "#d9b35e", "#6e4c19"]
+
+// Resizes the canvas to at least `side` pixels, and paints the picture that the design has grown.
+pub fn paint(
+  canvas: HTMLCanvasElement,
+  side: Int,
+  design: Design,
+  picture: Picture,
+  enamel: Enamel,
+) {
+  frame = Frame(design, side)
+  canvas.width = frame.width
+  canvas.height = frame.height
+  pen = canvas.get_context("2d") else return
+  pen.translate(frame.width / 2, frame.height / 2)
+
+  trace_rim(pen, frame, design)
+  paint_rim(pen, frame, design)
+  pen.clip()
+  paint_cells(pen, frame, picture, enamel)
+}
+
+fn trace_rim(pen: CanvasRenderingContext2D, frame: Frame, design: Design) {
+  across = F64(frame.cell_width)
+  down = F64(frame.row_height) / design.lattice.row_height()
+  pen.begin_path()
+  for position in rim_edge(design) { pen.line_to(position.x * across, position.y * down) }
+  pen.close_path()
+}
+
+// The cells will cover the inner half of each stroke.
+fn paint_rim(pen: CanvasRenderingContext2D, frame: Frame, design: Design) {
+  gold = pen.create_linear_gradient(
+    -frame.width / 3,
+    -frame.height / 2,
+    frame.width / 3,
+    frame.height / 2,
+  )
+  for i, color in golds { gold.add_color_stop(F64(i) / F64(golds.size - 1), color) }
+
+  width = 2.0 * rim_width(design) * F64(frame.cell_width)
+  pen.line_join = :round
+  for (share, shade) in [
+    (1.0, "rgb(60 35 0 / 0.45)"),
+    (0.8, "rgb(255 245 210 / 0.2)"),
+    (0.34, "rgb(50 28 0 / 0.6)"),
+    (0.2, "transparent"),
+  ] {
+    pen.line_width = share * width
+    pen.stroke_style = gold
+    pen.stroke()
+    pen.stroke_style = shade
+    pen.stroke()
+  }
+}
