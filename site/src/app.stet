@@ -1,22 +1,44 @@
-import browser
+import icons { Icon }
 import site
+import widgets/tooltips
 import ./firing
-import ./paint/medallion { paint }
 import ./studio
+import ./views/ledger { Ledger }
+import ./views/stage { Stage }
+import ./views/tray_panel { TrayPanel }
 
 const config = site.Config { base: "./", wasm: ["site/src/rules/kiln"] }
 
 view Page() {
-  task repaint {
-    restart on firing.growth, studio.enamel
-
-    growth = firing.growth else return
-    _ = await Window.next_frame()
-    canvas = document.element("canvas#medallion")
-    paint(canvas, 1400, growth.design, growth.picture, studio.enamel)
-  }
-
-  <main aria-busy={not (firing.growth?.picture.is_at_rest else false)}>
-    <canvas id="medallion" role="img" aria-label="The medallion"></canvas>
-  </main>
+  <div class="studio dark">
+    <header class="masthead">
+      <h1>"Medallions " <em>"of Toppling Sand"</em></h1>
+      <div class="tools">
+        <button
+          class="ghost icon"
+          aria-label="Undo"
+          data-tip="Undo"
+          disabled={not studio.can_undo}
+          on.click={studio.step_back()}
+        >
+          <Icon name={icons.undo_2}/>
+        </button>
+        <button
+          class="ghost icon"
+          aria-label="Redo"
+          data-tip="Redo"
+          disabled={not studio.can_redo}
+          on.click={studio.step_forward()}
+        >
+          <Icon name={icons.redo_2}/>
+        </button>
+      </div>
+    </header>
+    <main><Stage/></main>
+    <aside class="panel left" aria-label="Design"><TrayPanel/></aside>
+    <aside class="panel right" aria-label="Colors and figures">
+      if firing.growth is some(growth) { <Ledger sand={growth.picture}/> }
+    </aside>
+    <tooltips.Tooltips/>
+  </div>
 }

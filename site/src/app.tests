@@ -1,9 +1,56 @@
-import test_tabs { becomes_true, css, open_tab, wait }
+import test_tabs { open_tab, wait }
+import ./helpers { grain_counts }
 
-test "the medallion grows until it rests" with test_tabs {
+with test_tabs
+
+test "the first medallion grows until it rests" {
   tab = open_tab("/")
-  expect becomes_true(60s, () => tab.count(css("main[aria-busy=true]")) == 0)
   wait(100ms)
-  expect tab.color_at(css("canvas"), 390.0, 390.0).a == 255
-  expect tab.color_at(css("canvas"), 5.0, 5.0).a == 0
+  expect tab.is_visible("Toppling…")
+  expect grain_counts(tab) == ["97,521", "94,005", "3,516"]
+  expect tab.is_visible("At rest")
+}
+
+test "each control of the tray regrows the medallion" {
+  tab = open_tab("/")
+  tab.type("Size", "30")
+  expect grain_counts(tab) == ["10,870", "10,228", "642"]
+  tab.click("Hexagon")
+  expect grain_counts(tab) == ["10,708", "10,042", "666"]
+  tab.type("Background depth", "7")
+  expect grain_counts(tab) == ["21,872", "10,412", "11,460"]
+  tab.click("Square grid")
+  expect grain_counts(tab) == ["18,178", "4,888", "13,290"]
+}
+
+test "shrinking and growing again loses nothing to rounding" {
+  tab = open_tab("/")
+  for size in ["5", "31", "90"] { tab.type("Size", size) }
+  expect grain_counts(tab) == ["97,521", "94,005", "3,516"]
+}
+
+test "heaps that a smaller tray leaves outside are counted as lost" {
+  tab = open_tab("/")
+  tab.click("Scale the heaps with it")
+  tab.type("Size", "10")
+  expect grain_counts(tab) == ["21,939", "1,089", "20,850"]
+}
+
+test "a slide is one step to undo, and a choice that changes nothing is none" {
+  tab = open_tab("/")
+  tab.click("Rosette")
+  tab.click("Hexagonal grid")
+  expect tab.is_disabled("Undo")
+
+  slider = tab.bounding_box("Size")
+  tab.point_at("Size", slider.width / 2.0, slider.height / 2.0)
+  tab.pointer_down()
+  for x in [100.0, 50.0, 0.0] { tab.point_at("Size", x, slider.height / 2.0) }
+  tab.pointer_up()
+  expect tab.value("Size") == "5"
+
+  tab.click("Undo")
+  expect tab.value("Size") == "90" and tab.is_disabled("Undo")
+  tab.click("Redo")
+  expect tab.value("Size") == "5" and tab.is_disabled("Redo")
 }

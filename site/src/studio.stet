@@ -1,13 +1,73 @@
-// The medallion that's being worked on.
-import ./rules/design { Design, Heap }
+// The medallion that's being worked on, and its earlier versions.
+import extra/undo { History }
+import ./rules/design { Design, Heap, Radius }
+import ./rules/editing
 import ./rules/enamel { Enamel }
+import ./rules/piece { Piece }
 
-pub var design = Design {
-  lattice: :hexagonal,
-  outline: :rosette,
-  radius: 90,
-  depth: 2,
-  heaps: [Heap { x: 0, y: 0, grains: 40_000 }],
+pub var current = Piece {
+  design: Design {
+    lattice: :hexagonal,
+    outline: :rosette,
+    radius: 90,
+    depth: 3,
+    heaps: [
+      Heap { x: 0, y: 0, grains: 12_000 },
+      Heap { x: 31, y: 31, grains: 1500, repeat: :ring },
+    ],
+  },
+  enamel: Enamel.of([0x10265c, 0x1f7fa8, 0xe8c36a, 0xfaf3df, 0xb5332e, 0x14141f]),
 }
 
-pub var enamel = Enamel.of([0x12306b, 0x1f8a9e, 0xf3e9d2, 0xe0a63c, 0xb5332e, 0x14141f])
+var history = History<Piece>.new()
+
+// The piece as it was when a drag began. All of the drag is one step to undo.
+var before_gesture: Piece? = none
+
+// Each size is scaled from the design that the resizing began with, so rounding doesn't build up.
+data Resizing { from: Design, to: Design }
+var resizing: Resizing? = none
+
+pub live layout = @current.design
+pub live is_adjusting = @before_gesture is not none
+pub live can_undo = @history.can_undo() or (@before_gesture is some(before) and before != @current)
+pub live can_redo = @history.can_redo()
+
+// Makes a change that's part of a gesture, which goes on until `finish`.
+pub fn adjust(next: Piece) {
+  if @before_gesture is none { @before_gesture = @current }
+  @current = next
+}
+
+pub fn adjust_design(next: Design) { adjust(Piece { ..@current, design: next }) }
+
+pub fn finish() {
+  before = @before_gesture.take() else return
+  if before != @current { @history.record(before) }
+}
+
+// Makes a change that's a step by itself.
+pub fn change(next: Piece) {
+  finish()
+  adjust(next)
+  finish()
+}
+
+pub fn change_design(next: Design) { change(Piece { ..@current, design: next }) }
+
+pub fn resize_with_heaps(radius: Radius) {
+  from = if @resizing is some(last) and last.to == @layout { last.from } else { @layout }
+  to = editing.scaled(from, radius)
+  adjust_design(to)
+  @resizing = Resizing { from, to }
+}
+
+pub fn step_back() {
+  finish()
+  @history.undo(edit @current)
+}
+
+pub fn step_forward() {
+  finish()
+  @history.redo(edit @current)
+}

@@ -1,0 +1,46 @@
+// Changes to a design that carry its heaps along.
+import ./design { Design, Heap, Radius, max_coordinate, max_grains }
+import ./lattice { Lattice, Point }
+
+pub fn moved(heap: Heap, to: Point) -> Heap {
+  x = to.x.clamp(-max_coordinate, max_coordinate)
+  y = to.y.clamp(-max_coordinate, max_coordinate)
+  Heap { ..heap, x, y }
+}
+
+// The design on another lattice, with each heap on the cell that's nearest to where it was.
+pub fn on_lattice(design: Design, lattice: Lattice) -> Design {
+  heaps = design.heaps.map(heap => {
+    moved(heap, lattice.point_at(design.lattice.position_of(heap.point())))
+  })
+
+  Design { ..design, lattice, heaps }
+}
+
+// Much the same picture at another size. A heap's grains go with the area that they have to cover.
+pub fn scaled(design: Design, radius: Radius) -> Design {
+  factor = F64(radius) / F64(design.radius)
+  heaps = design.heaps.map(heap => {
+    grains = (F64(heap.grains) * factor * factor).round().to_int_clamped(1, max_grains)
+    moved(Heap { ..heap, grains }, scaled_point(design.lattice, heap.point(), factor))
+  })
+
+  Design { ..design, radius, heaps }
+}
+
+// A point on a mirror line stays on it, so that scaling doesn't break a design's symmetry. The
+// hexagonal lattice has three equal axes, x, y and z, and the largest is left to take up the
+// rounding of the other two.
+fn scaled_point(lattice: Lattice, point: Point, factor: F64) -> Point {
+  z = -point.x - point.y
+  [new_x, new_y, new_z] = [point.x, point.y, z].map(n => (F64(n) * factor).round().to_int_clamped())
+    else panic("there are three axes")
+
+  if lattice is :square or z.abs() >= max(point.x.abs(), point.y.abs()) {
+    Point { x: new_x, y: new_y }
+  } else if point.x.abs() >= point.y.abs() {
+    Point { x: -new_y - new_z, y: new_y }
+  } else {
+    Point { x: new_x, y: -new_x - new_z }
+  }
+}

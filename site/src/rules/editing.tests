@@ -1,0 +1,30 @@
+type Offset = Int where -9 <= it <= 9
+
+fn with_heap(lattice: Lattice, heap: Heap) -> Design {
+  Design { lattice, outline: :circle, radius: 20, depth: 1, heaps: [heap] }
+}
+
+test "at half the size, a heap is half as far out and has a quarter of the grains" {
+  design = with_heap(:square, Heap { x: 10, y: -4, grains: 1000 })
+  expect scaled(design, 10).heaps == [Heap { x: 5, y: -2, grains: 250 }]
+}
+
+test "a scaled heap stays within its limits" {
+  expect scaled(with_heap(:square, Heap { x: 0, y: 0, grains: 1 }), 5).heaps[0].grains == 1
+  expect scaled(with_heap(:square, Heap { x: 90, y: 0, grains: 900_000 }), 120).heaps
+    == [Heap { x: 200, y: 0, grains: 1_000_000 }]
+}
+
+test "scaling keeps every symmetry" (lattice: Lattice, x: Offset, y: Offset, radius: Radius) {
+  factor = F64(radius) / 20.0
+  for symmetry in lattice.symmetries() {
+    expect scaled_point(lattice, lattice.image(Point { x, y }, symmetry), factor)
+      == lattice.image(scaled_point(lattice, Point { x, y }, factor), symmetry)
+  }
+}
+
+test "a heap keeps its place when the lattice changes" {
+  design = with_heap(:square, Heap { x: 0, y: 7, grains: 9 })
+  expect on_lattice(design, :hexagonal).heaps == [Heap { x: -4, y: 8, grains: 9 }]
+  expect on_lattice(design, :square) == design
+}

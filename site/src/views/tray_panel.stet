@@ -1,0 +1,67 @@
+// The controls for the grid, the outline, the size and the background.
+import ../rules/design { Design, max_depth, max_radius, min_radius }
+import ../rules/editing
+import ../rules/lattice { Lattice }
+import ../rules/outline { Outline }
+import ../studio
+import ./slider { Slider }
+
+pub view TrayPanel() {
+  var scales_heaps = true
+
+  fn resize(radius: Int) {
+    if @scales_heaps {
+      studio.resize_with_heaps(radius)
+    } else {
+      studio.adjust_design(Design { ..studio.layout, radius })
+    }
+  }
+
+  <section class="tray" aria-labelledby="tray">
+    <h2 id="tray">"Tray"</h2>
+    <div class="segmented" role="group" aria-label="Grid">
+      for choice in Lattice.all {
+        <button
+          aria-pressed={studio.layout.lattice == choice}
+          on.click={studio.change_design(editing.on_lattice(studio.layout, choice))}
+        >
+          "{choice.label} grid"
+        </button>
+      }
+    </div>
+    <div class="outlines" role="group" aria-label="Outline">
+      for choice in Outline.all { <OutlineButton shape={choice}/> }
+    </div>
+    <Slider
+      label="Background depth"
+      reading={"{studio.layout.depth.with_noun("grain", "grains")} a cell"}
+      least={0}
+      most={max_depth}
+      amount={studio.layout.depth}
+      on.slide={studio.adjust_design(Design { ..studio.layout, depth: value })}
+    />
+    <Slider
+      label="Size"
+      reading="{studio.layout.radius} cells to the rim"
+      least={min_radius}
+      most={max_radius}
+      amount={studio.layout.radius}
+      on.slide={resize(value)}
+    />
+    <label><input type="checkbox" checked={edit @scales_heaps}/>"Scale the heaps with it"</label>
+  </section>
+}
+
+view OutlineButton(shape: Outline) {
+  live corners = shape.edge(10.0).map(it => "{it.x.to_fixed(2)},{it.y.to_fixed(2)}").join(" ")
+
+  <button
+    class="plain"
+    aria-label={shape.label}
+    data-tip={shape.label}
+    aria-pressed={studio.layout.outline == shape}
+    on.click={studio.change_design(Design { ..studio.layout, outline: shape })}
+  >
+    <svg viewBox="-11 -11 22 22" aria-hidden="true"><polygon points={@corners}/></svg>
+  </button>
+}
