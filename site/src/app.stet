@@ -1,8 +1,10 @@
 import icons { Icon }
 import site
+import widgets/toasts
 import widgets/tooltips
 import ./firing
 import ./studio
+import ./views/heap_panel { HeapPanel }
 import ./views/ledger { Ledger }
 import ./views/stage { Stage }
 import ./views/tray_panel { TrayPanel }
@@ -35,10 +37,11 @@ view Page() {
       </div>
     </header>
     <main><Stage/></main>
-    <aside class="panel left" aria-label="Design"><TrayPanel/></aside>
+    <aside class="panel left" aria-label="Design"><TrayPanel/><HeapPanel/></aside>
     <aside class="panel right" aria-label="Colors and figures">
       if firing.growth is some(growth) { <Ledger sand={growth.picture}/> }
     </aside>
+    <toasts.ToastList/>
     <tooltips.Tooltips/>
   </div>
 }

@@ -12,3 +12,20 @@ pub fn grain_counts(tab: BrowserTab) -> List<Text> {
   settle(tab)
   tab.texts(css(".ledger dd"))
 }
+
+// A bare square of 11 by 11 cells, which is small enough to work out by hand.
+pub fn open_bare_square() -> BrowserTab {
+  tab = open_tab("/")
+  tab.type("Size", "5")
+  tab.type("Background depth", "0")
+  for control in ["Square grid", "Square", "Remove this heap", "Remove this heap"] {
+    tab.click(control)
+  }
+
+  tab
+}
+
+pub fn enter(tab: BrowserTab, field: Str, text: Str) {
+  tab.type(field, text)
+  tab.press("enter")
+}

@@ -44,3 +44,13 @@ fn scaled_point(lattice: Lattice, point: Point, factor: F64) -> Point {
     Point { x: new_x, y: -new_x - new_z }
   }
 }
+
+// A cell for a heap that's added without pointing: the middle, or else somewhere free to its right.
+pub fn free_point(design: Design) -> Point {
+  for tenths in [0, 6, 3, 8, 5, 2, 7, 4] {
+    point = Point { x: design.radius * tenths / 10, y: 0 }
+    if not design.heaps.any(heap => heap.point() == point) { return point }
+  }
+
+  Point { x: 0, y: 1 }
+}

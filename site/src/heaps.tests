@@ -1,0 +1,92 @@
+import test_tabs { css, open_tab }
+import ./helpers { enter, grain_counts, open_bare_square }
+
+with test_tabs
+
+test "an empty tray says what to do" {
+  tab = open_bare_square()
+  expect grain_counts(tab) == ["0", "0", "0"]
+  expect tab.has_text(css(".heaps"), "make the background 4 or more deep")
+}
+
+test "a heap's grains, place and repeat each regrow the medallion" {
+  tab = open_bare_square()
+  tab.click("Add a heap")
+  enter(tab, "Grains", "5")
+  expect grain_counts(tab) == ["5", "5", "0"]
+  enter(tab, "Across", "5")  // Four heaps on the edge, which each lose a grain.
+  expect grain_counts(tab) == ["20", "16", "4"]
+  enter(tab, "Down", "2")
+  expect grain_counts(tab) == ["40", "32", "8"]
+  expect tab.texts(css(".summary")) == ["40 grains on 8 cells."]
+  tab.click("Mirror")
+  expect grain_counts(tab) == ["10", "8", "2"]
+  tab.type("Heap size", "0")
+  expect grain_counts(tab) == ["2", "2", "0"]
+}
+
+test "a heap outside the rim is said to be lost, and is" {
+  tab = open_bare_square()
+  tab.click("Add a heap")
+  enter(tab, "Grains", "3")
+  enter(tab, "Across", "6")
+  expect tab.texts(css(".summary"))
+    == ["12 grains on 4 cells. With 4 outside the rim, 12 will be lost at once."]
+  expect grain_counts(tab) == ["12", "0", "12"]
+}
+
+test "only a whole number of grains within the limits is poured" {
+  tab = open_bare_square()
+  tab.click("Add a heap")
+  enter(tab, "Grains", "3")
+  for mistake in ["", "0", "-4", "2.5", "lots", "1000001"] {
+    enter(tab, "Grains", mistake)
+    expect grain_counts(tab) == ["3", "3", "0"]
+  }
+
+  enter(tab, "Across", "201")
+  expect grain_counts(tab) == ["3", "3", "0"]
+  enter(tab, "Grains", "1000000")
+  expect grain_counts(tab)[0] == "1,000,000"
+}
+
+test "a number that's left in its field goes to the heap that it was typed for" {
+  tab = open_tab("/")
+  tab.type("Grains", "777")
+  tab.click("Heap 2")
+  expect tab.value("Grains") == "1500"
+  tab.click("Heap 1")
+  expect tab.value("Grains") == "777"
+}
+
+test "removing takes the heap in hand, and undo brings it back" {
+  tab = open_tab("/")
+  tab.click("Heap 2")
+  tab.click("Remove this heap")
+  expect tab.texts(css(".chips button")) == ["1"] and tab.value("Grains") == "12000"
+  tab.click("Undo")
+  expect tab.texts(css(".chips button")) == ["1", "2"] and tab.value("Grains") == "1500"
+}
+
+test "no more than eight heaps can be added" {
+  tab = open_bare_square()
+  for _ in 0..8 { tab.click("Add a heap") }
+  expect tab.count(css(".chips button")) == 8 and tab.is_disabled("Add a heap")
+}
+
+test "the slider gives round numbers, up to the limit" {
+  tab = open_bare_square()
+  tab.click("Add a heap")
+  for (notch, grains) in [("9", "10"), ("20", "22"), ("45", "110"), ("184", "1000000")] {
+    tab.type("Heap size", notch)
+    expect tab.value("Grains") == grains
+  }
+}
+
+test "each press of an arrow key moves the slider on" {
+  tab = open_bare_square()
+  tab.click("Add a heap")
+  enter(tab, "Grains", "12")
+  for _ in 0..11 { tab.press_in("Heap size", "left") }
+  expect tab.value("Grains") == "1"
+}
