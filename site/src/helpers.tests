@@ -29,3 +29,15 @@ pub fn enter(tab: BrowserTab, field: Str, text: Str) {
   tab.type(field, text)
   tab.press("enter")
 }
+
+// Where a place on a medallion of size 5 is, in pixels from the canvas's corner. With its rim, the
+// canvas is 13.845 cells wide.
+pub fn pixel_for(tab: BrowserTab, x: F64, y: F64) -> (F64, F64) {
+  side = tab.bounding_box(css("#medallion")).width
+  (side * (0.5 + x / 13.845), side * (0.5 + y / 13.845))
+}
+
+pub fn point_to(tab: BrowserTab, x: F64, y: F64) {
+  (left, top) = pixel_for(tab, x, y)
+  tab.point_at(css(".plate"), left, top)
+}

@@ -71,3 +71,8 @@ pub fn step_forward() {
   finish()
   @history.redo(edit @current)
 }
+
+// Puts back what an interrupted gesture had changed.
+pub fn abandon() {
+  if @before_gesture.take() is some(before) { @current = before }
+}

@@ -1,6 +1,6 @@
 // Changes to a design that carry its heaps along.
 import ./design { Design, Heap, Radius, max_coordinate, max_grains }
-import ./lattice { Lattice, Point }
+import ./lattice { Lattice, Point, Position }
 
 pub fn moved(heap: Heap, to: Point) -> Heap {
   x = to.x.clamp(-max_coordinate, max_coordinate)
@@ -53,4 +53,27 @@ pub fn free_point(design: Design) -> Point {
   }
 
   Point { x: 0, y: 1 }
+}
+
+// The cell at a position, unless the middle or a mirror line is within `pull` of it. Those are hard
+// to hit exactly, and a heap beside one has twice as many copies as a heap on it.
+pub fn snapped(lattice: Lattice, position: Position, pull: F64) -> Point {
+  nearest = lattice.point_at(position)
+  steps = (2.0 * pull).ceil().to_int_clamped(0, 20)
+  var best = nearest, best_rank = (stillness(lattice, nearest), 0.0)
+  for y in nearest.y - steps..=nearest.y + steps {
+    for x in nearest.x - steps..=nearest.x + steps {
+      distance = lattice.position_of(Point { x, y }).distance_to(position)
+      if distance > pull { continue }
+      rank = (stillness(lattice, Point { x, y }), -distance)
+      if rank > best_rank { (best, best_rank) = (Point { x, y }, rank) }
+    }
+  }
+
+  best
+}
+
+// How many symmetries leave the point where it is.
+fn stillness(lattice: Lattice, point: Point) -> Int {
+  lattice.symmetries().count(symmetry => lattice.image(point, symmetry) == point)
 }

@@ -28,3 +28,11 @@ test "a heap keeps its place when the lattice changes" {
   expect on_lattice(design, :hexagonal).heaps == [Heap { x: -4, y: 8, grains: 9 }]
   expect on_lattice(design, :square) == design
 }
+
+test "a heap snaps to the middle first, then to a mirror line, and otherwise stays put" {
+  expect snapped(:square, Position { x: 2.0, y: 0.0 }, 2.5) == Point { x: 0, y: 0 }
+  expect snapped(:square, Position { x: 30.2, y: 2.0 }, 2.5) == Point { x: 30, y: 0 }
+  expect snapped(:square, Position { x: 21.0, y: 19.0 }, 2.5) == Point { x: 20, y: 20 }
+  expect snapped(:square, Position { x: 30.2, y: 3.0 }, 2.5) == Point { x: 30, y: 3 }
+  expect snapped(:hexagonal, Position { x: 1.0, y: -17.3 }, 2.5) == Point { x: 10, y: -20 }
+}

@@ -78,7 +78,7 @@ view HeapFields(heap: Heap) {
       <input type="number" value={heap.x} on.change={heaps.change(Heap { ..heap, x: value })}/>
     </label>
     <label>
-      "Down"
+      if studio.layout.lattice is :square { "Down" } else { "Down-right" }
       <input type="number" value={heap.y} on.change={heaps.change(Heap { ..heap, y: value })}/>
     </label>
   </div>
