@@ -4,6 +4,7 @@ import widgets/toasts
 import widgets/tooltips
 import ./firing
 import ./studio
+import ./views/enamel_panel { EnamelPanel }
 import ./views/heap_panel { HeapPanel }
 import ./views/ledger { Ledger }
 import ./views/stage { Stage }
@@ -39,6 +40,7 @@ view Page() {
     <main><Stage/></main>
     <aside class="panel left" aria-label="Design"><TrayPanel/><HeapPanel/></aside>
     <aside class="panel right" aria-label="Colors and figures">
+      <EnamelPanel/>
       if firing.growth is some(growth) { <Ledger sand={growth.picture}/> }
     </aside>
     <toasts.ToastList/>

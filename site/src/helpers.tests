@@ -41,3 +41,9 @@ pub fn point_to(tab: BrowserTab, x: F64, y: F64) {
   (left, top) = pixel_for(tab, x, y)
   tab.point_at(css(".plate"), left, top)
 }
+
+pub fn color_of(tab: BrowserTab, x: F64, y: F64) -> Text {
+  (left, top) = pixel_for(tab, x, y)
+  color = tab.color_at(css("#medallion"), left, top)
+  "{color.r.hex(2)}{color.g.hex(2)}{color.b.hex(2)}"
+}

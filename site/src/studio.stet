@@ -2,7 +2,7 @@
 import extra/undo { History }
 import ./rules/design { Design, Heap, Radius }
 import ./rules/editing
-import ./rules/enamel { Enamel }
+import ./rules/enamel { Palette }
 import ./rules/piece { Piece }
 
 pub var current = Piece {
@@ -16,7 +16,7 @@ pub var current = Piece {
       Heap { x: 31, y: 31, grains: 1500, repeat: :ring },
     ],
   },
-  enamel: Enamel.of([0x10265c, 0x1f7fa8, 0xe8c36a, 0xfaf3df, 0xb5332e, 0x14141f]),
+  enamel: Palette.lapis.enamel(),
 }
 
 var history = History<Piece>.new()

@@ -71,6 +71,16 @@ pub fn Picture.at(self, point: Point) -> Int? {
   if @is_inside[cell] { @grains[cell] } else { none }
 }
 
+// How many cells of the medallion hold just this many grains.
+pub fn Picture.cells_holding(self, grains: Int) -> Int {
+  var count = 0
+  for cell, is_inside in @is_inside {
+    if is_inside and @grains[cell] == grains { count += 1 }
+  }
+
+  count
+}
+
 fn grains_on(tray: Tray, tally: [Int], cell: Int) -> Int {
   proved require tally.size == tray.sand.size and 0 <= cell < tally.size
   claim result == grains_left(tray, tally, cell)
