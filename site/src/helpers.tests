@@ -47,3 +47,34 @@ pub fn color_of(tab: BrowserTab, x: F64, y: F64) -> Text {
   color = tab.color_at(css("#medallion"), left, top)
   "{color.r.hex(2)}{color.g.hex(2)}{color.b.hex(2)}"
 }
+
+// A lopsided medallion on each lattice, in which a swapped or mirrored cell would show.
+pub const lopsided_square: List<Text> = [
+  "11111302031", "11113231323", "11132132312", "11203332332", "11221223220", "11203332332",
+  "11132132312", "11113231323", "11111302031", "11111122211", "11111111111",
+]
+
+pub const lopsided_hexagon: List<Text> = [
+  "143413", "1555512", "55515551", "215555121", "1315551311", "11251152111", "1112321111",
+  "111111111", "11111111", "1111111", "111111",
+]
+
+pub fn open_lopsided(is_hexagonal: Bool) -> BrowserTab {
+  tab = open_bare_square()
+  if is_hexagonal {
+    for control in ["Hexagonal grid", "Hexagon"] { tab.click(control) }
+  }
+
+  tab.type("Background depth", "1")
+  tab.click("Add a heap")
+  tab.click("Once")
+  entries = if is_hexagonal {
+    [("Grains", "120"), ("Across", "1"), ("Down-right", "-3")]
+  } else {
+    [("Grains", "90"), ("Across", "2"), ("Down", "-1")]
+  }
+
+  for (field, text) in entries { enter(tab, field, text) }
+  settle(tab)
+  tab
+}

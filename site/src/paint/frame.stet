@@ -1,6 +1,6 @@
 // How a medallion is laid out on its canvas.
 import ../rules/design { Design }
-import ../rules/lattice { Position }
+import ../rules/lattice { Lattice, Position }
 
 // Cells are a whole number of pixels each way, or their sizes would alternate and make false
 // stripes. That leaves the canvas not quite square, and it's stretched to fit where it's shown.
@@ -16,6 +16,9 @@ pub fn Frame.new(design: Design, side: Int) -> Frame {
   height = 2 * (rows * F64(row_height)).round().to_int_clamped()
   Frame { cell_width, row_height, width, height }
 }
+
+// The pixels that go down the canvas for every `cell_width` that go across.
+pub fn Frame.cell_height(self, lattice: Lattice) -> F64 { F64(@row_height) / lattice.row_height() }
 
 // The width of the metal rim, in cells.
 pub fn rim_width(design: Design) -> F64 { 0.2 + 0.025 * F64(design.radius) }

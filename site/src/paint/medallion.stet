@@ -1,36 +1,36 @@
-// Paints a whole medallion: its rim, its cells and the light on them.
+// Paints a whole medallion: its rim, its cells and their finish.
 import browser
 import ../rules/design { Design }
-import ../rules/enamel { Enamel }
 import ../rules/picture { Picture }
+import ../rules/piece { Piece }
 import ./cells { paint_cells }
+import ./finishes { paint_beads, paint_wires }
 import ./frame { Frame, half_span, rim_edge, rim_width }
 
 const golds = ["#f7e3a1", "#b98a35", "#f1d488", "#8a6222", "#d9b35e", "#6e4c19"]
 
-// Resizes the canvas to at least `side` pixels, and paints the picture that the design has grown.
-pub fn paint(
-  canvas: HTMLCanvasElement,
-  side: Int,
-  design: Design,
-  picture: Picture,
-  enamel: Enamel,
-) {
-  frame = Frame(design, side)
+// Resizes the canvas to at least `side` pixels, and paints the picture that the piece has grown.
+pub fn paint(canvas: HTMLCanvasElement, side: Int, piece: Piece, picture: Picture) {
+  frame = Frame(piece.design, side)
   canvas.width = frame.width
   canvas.height = frame.height
   pen = canvas.get_context("2d") else return
   pen.translate(frame.width / 2, frame.height / 2)
 
-  trace_rim(pen, frame, design)
-  paint_rim(pen, frame, design)
+  trace_rim(pen, frame, piece.design)
+  paint_rim(pen, frame, piece.design)
   pen.clip()
-  paint_cells(pen, frame, picture, enamel)
+  paint_cells(pen, frame, picture, piece.enamel)
+  match piece.finish {
+    :smooth => {}
+    :beads => paint_beads(pen, frame, picture)
+    // Wires take too long to draw at every frame.
+    :cloisonne => if picture.is_at_rest { paint_wires(pen, frame, picture) }
+  }
 }
 
 fn trace_rim(pen: CanvasRenderingContext2D, frame: Frame, design: Design) {
-  across = F64(frame.cell_width)
-  down = F64(frame.row_height) / design.lattice.row_height()
+  (across, down) = (F64(frame.cell_width), frame.cell_height(design.lattice))
   pen.begin_path()
   for position in rim_edge(design) { pen.line_to(position.x * across, position.y * down) }
   pen.close_path()

@@ -8,14 +8,14 @@ import ./lattice { Lattice }
 pub data Enamel is Json { colors: [Color; 6] }
 
 pub table Palette | label: Str | codes: [u32; 6] {
-  lapis | "Lapis" | [0x10265c, 0x1f7fa8, 0xe8c36a, 0xfaf3df, 0xb5332e, 0x14141f]
-  peacock | "Peacock" | [0x06343c, 0x0f8b8d, 0x7fd6b8, 0xf6d365, 0x5b3aa0, 0xf7f3e3]
-  garnet | "Garnet" | [0x4a0b1d, 0xb3253a, 0xf0a868, 0xfdeed6, 0x1d5c63, 0x1a0a10]
-  delft | "Delft" | [0xf6f3ea, 0x8fb4dc, 0x1e4496, 0x0d1b4a, 0x4f83c4, 0xd9a441]
-  ember | "Ember" | [0x1a1014, 0xa8281c, 0xf28a1e, 0xffe9a8, 0x6a1b4d, 0xfffaf0]
-  iris | "Iris" | [0x27164f, 0x7a4fc0, 0xf2b5d4, 0xfff4e0, 0x2aa198, 0xf2c14e]
-  jade | "Jade" | [0x0f3d2e, 0x3f9469, 0xe9e4c4, 0xd9a441, 0xc4452d, 0x101a14]
-  niello | "Niello" | [0x15161a, 0x5d626e, 0xd8dbe0, 0xffffff, 0x9a7b3c, 0xe2c275]
+  lapis           | "Lapis"    | [0x10265c, 0x1f7fa8, 0xe8c36a, 0xfaf3df, 0xb5332e, 0x14141f]
+  peacock         | "Peacock"  | [0x06343c, 0x0f8b8d, 0x7fd6b8, 0xf6d365, 0x5b3aa0, 0xf7f3e3]
+  garnet          | "Garnet"   | [0x4a0b1d, 0xb3253a, 0xf0a868, 0xfdeed6, 0x1d5c63, 0x1a0a10]
+  delft           | "Delft"    | [0xf6f3ea, 0x8fb4dc, 0x1e4496, 0x0d1b4a, 0x4f83c4, 0xd9a441]
+  ember           | "Ember"    | [0x1a1014, 0xa8281c, 0xf28a1e, 0xffe9a8, 0x6a1b4d, 0xfffaf0]
+  iris            | "Iris"     | [0x27164f, 0x7a4fc0, 0xf2b5d4, 0xfff4e0, 0x2aa198, 0xf2c14e]
+  jade            | "Jade"     | [0x0f3d2e, 0x3f9469, 0xe9e4c4, 0xd9a441, 0xc4452d, 0x101a14]
+  niello          | "Niello"   | [0x15161a, 0x5d626e, 0xd8dbe0, 0xffffff, 0x9a7b3c, 0xe2c275]
 }
 
 pub fn Palette.enamel(self) -> Enamel {

@@ -32,6 +32,14 @@ pub fn Lattice.image(self, point: Point, symmetry: Symmetry) -> Point {
   image
 }
 
+// Clockwise, from the one on the right.
+pub fn Lattice.neighbors_of_middle(self) -> List<Point> {
+  List.filled_by(
+    @neighbor_count,
+    turns => @image(Point { x: 1, y: 0 }, Symmetry { turns, is_flipped: false }),
+  )
+}
+
 fn Lattice.flipped(self, point: Point) -> Point {
   match self {
     :square => Point { x: -point.x, y: point.y }
@@ -72,5 +80,7 @@ pub fn Lattice.point_at(self, position: Position) -> Point {
 fn Lattice.nearest_in_row(self, position: Position, y: Int) -> Point {
   Point { x: (position.x - F64(y) * @row_shift()).round().to_int_clamped(), y }
 }
+
+pub fn Point.plus(self, step: Point) -> Point { Point { x: @x + step.x, y: @y + step.y } }
 
 pub fn Position.distance_to(self, other: Position) -> F64 { (@x - other.x).hypot(@y - other.y) }

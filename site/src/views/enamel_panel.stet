@@ -2,7 +2,7 @@
 import colors
 import ../firing
 import ../rules/enamel { Palette, hex_code, is_light }
-import ../rules/piece { Piece }
+import ../rules/piece { Finish, Piece }
 import ../studio
 
 pub view EnamelPanel() {
@@ -14,6 +14,16 @@ pub view EnamelPanel() {
     <p>"Pick a color for each number of grains that a cell can be left with."</p>
     <div class="pots">
       for grains in 0..studio.layout.lattice.neighbor_count { <Pot grains={grains}/> }
+    </div>
+    <div class="segmented" role="group" aria-label="Finish">
+      for choice in Finish.all {
+        <button
+          aria-pressed={studio.current.finish == choice}
+          on.click={studio.change(Piece { ..studio.current, finish: choice })}
+        >
+          {choice.label}
+        </button>
+      }
     </div>
   </section>
 }

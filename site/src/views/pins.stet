@@ -100,7 +100,7 @@ view Pin(index: Int, heap: Heap, ...button) {
   }
 
   fn nudge(across: Int, down: Int) {
-    heaps.change(editing.moved(heap, Point { x: heap.x + across, y: heap.y + down }))
+    heaps.change(editing.moved(heap, heap.point().plus(Point { x: across, y: down })))
   }
 
   <button

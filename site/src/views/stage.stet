@@ -4,6 +4,7 @@ import extra/zoomable { Zoom, Zoomable }
 import ../firing
 import ../heaps
 import ../paint/medallion { paint }
+import ../rules/piece { Piece }
 import ../studio
 import ./pins { Pins, Press, point_under }
 
@@ -17,12 +18,12 @@ pub view Stage() {
   live canvas_side = if @zoom.scale > 1.5 and firing.is_finished { 3400 } else { 1400 }
 
   task repaint {
-    restart on firing.growth, studio.current.enamel, @canvas_side
+    restart on firing.growth, studio.current.enamel, studio.current.finish, @canvas_side
 
     await next_draw()
     growth = firing.growth else return
     canvas = document.element("canvas#medallion")
-    paint(canvas, @canvas_side, growth.design, growth.picture, studio.current.enamel)
+    paint(canvas, @canvas_side, Piece { ..studio.current, design: growth.design }, growth.picture)
   }
 
   fn begin_click(event: PointerEvent) {

@@ -1,0 +1,51 @@
+import test_tabs { BrowserTab, css }
+import ../helpers { color_of, lopsided_hexagon, lopsided_square, open_lopsided, pixel_for, settle }
+
+with test_tabs
+
+// The first palette, from the fullest cells to the emptiest.
+const lapis = ["10265c", "1f7fa8", "e8c36a", "faf3df", "b5332e", "14141f"]
+
+// Reads each cell's grains from its color, at a spot that's `drop` below its middle.
+fn read_rows(tab: BrowserTab, is_hexagonal: Bool, drop: F64) -> List<Text> {
+  (fullest, row_height) = if is_hexagonal { (5, 0.866) } else { (3, 1.0) }
+  List.filled_by(11, row => {
+    length = if is_hexagonal { 11 - (row - 5).abs() } else { 11 }
+    cells = List.filled_by(length, column => {
+      color = color_of(tab, F64(column) - F64(length - 1) / 2.0, F64(row - 5) * row_height + drop)
+      if lapis.find(color) is some(index) { "{fullest - index}" } else { "?" }
+    })
+
+    cells.join("")
+  })
+}
+
+test "every square is painted in its place and its color" {
+  set_time_limit(120s)
+  expect read_rows(open_lopsided(false), false, 0.4) == lopsided_square
+}
+
+test "every hexagon is painted in its place and its color, out to its tip" {
+  set_time_limit(120s)
+  expect read_rows(open_lopsided(true), true, 0.5) == lopsided_hexagon
+}
+
+test "a wire runs between different cells, and not between equal ones" {
+  tab = open_lopsided(false)
+  tab.click("Cloisonné")
+  settle(tab)
+  expect [color_of(tab, -0.5, -5.0), color_of(tab, -1.5, -5.0)] == ["c49a48", "e8c36a"]
+  expect [color_of(tab, 0.0, -4.5), color_of(tab, -5.0, -4.5)] == ["c49a48", "e8c36a"]
+}
+
+test "beads keep their colors, with gaps between them and none outside the outline" {
+  tab = open_lopsided(false)
+  tab.click("Beads")
+  settle(tab)
+  expect color_of(tab, -4.5, 4.5) == "17120e" and color_of(tab, 5.65, 0.0) == "17120e"
+
+  // This spot is between the highlight and the shadow, where a bead is hardly shaded.
+  (left, top) = pixel_for(tab, -3.78, 3.92)
+  bead = tab.color_at(css("#medallion"), left, top)
+  expect [bead.r - 0xe8, bead.g - 0xc3, bead.b - 0x6a].all(shading => shading.abs() <= 4)
+}
