@@ -8,11 +8,14 @@ import ./views/enamel_panel { EnamelPanel }
 import ./views/heap_panel { HeapPanel }
 import ./views/ledger { Ledger }
 import ./views/stage { Stage }
+import ./views/symmetry_panel { SymmetryPanel }
 import ./views/tray_panel { TrayPanel }
 
 const config = site.Config { base: "./", wasm: ["site/src/rules/kiln"] }
 
 view Page() {
+  var shows_wedge = false
+
   <div class="studio dark">
     <header class="masthead">
       <h1>"Medallions " <em>"of Toppling Sand"</em></h1>
@@ -37,11 +40,18 @@ view Page() {
         </button>
       </div>
     </header>
-    <main><Stage/></main>
+    <main><Stage shows_wedge={@shows_wedge}/></main>
     <aside class="panel left" aria-label="Design"><TrayPanel/><HeapPanel/></aside>
     <aside class="panel right" aria-label="Colors and figures">
       <EnamelPanel/>
-      if firing.growth is some(growth) { <Ledger sand={growth.picture}/> }
+      if firing.growth is some(growth) {
+        <Ledger sand={growth.picture}/>
+        <SymmetryPanel
+          folds={growth.folding}
+          cell_count={growth.picture.cell_count()}
+          shows_wedge={edit @shows_wedge}
+        />
+      }
     </aside>
     <toasts.ToastList/>
     <tooltips.Tooltips/>

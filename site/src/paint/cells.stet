@@ -3,6 +3,7 @@
 import browser
 import colors { Color }
 import ../rules/enamel { Enamel }
+import ../rules/grid { Grid }
 import ../rules/lattice { Point }
 import ../rules/picture { Picture }
 import ./frame { Frame }
@@ -13,20 +14,34 @@ pub const ground = colors.rgb(0x17, 0x12, 0x0e)
 // A cell that has yet to topple glows.
 const molten = colors.rgb(0xff, 0xb8, 0x5c)
 
+pub fn cell_colors(picture: Picture, enamel: Enamel, lit: [Bool]?) -> List<Color> {
+  lattice = picture.grid.lattice
+  List.filled_by(picture.grains.size, cell => {
+    if not picture.is_inside[cell] { return ground }
+    grains = picture.grains[cell]
+    color = if grains < lattice.neighbor_count { enamel.color(lattice, grains) } else { molten }
+    if lit is some(is_lit) and not is_lit[cell] { dimmed(color) } else { color }
+  })
+}
+
+fn dimmed(color: Color) -> Color {
+  colors.rgb(color.red() / 4, color.green() / 4, color.blue() / 4)
+}
+
 // The pen's origin has to be the middle of the canvas.
-pub fn paint_cells(pen: CanvasRenderingContext2D, frame: Frame, picture: Picture, enamel: Enamel) {
+pub fn paint_cells(pen: CanvasRenderingContext2D, frame: Frame, grid: Grid, shades: [Color]) {
   pen.save()
   pen.image_smoothing_enabled = false
-  match picture.grid.lattice {
-    :square => paint_rows(pen, frame, picture, enamel, first: 0, step: 1)
+  match grid.lattice {
+    :square => paint_rows(pen, frame, grid, shades, first: 0, step: 1)
     :hexagonal => {
       // The odd rows are painted twice as tall. Then holes are cut for the even rows' hexagons, and
       // those are painted from behind.
-      paint_rows(pen, frame, picture, enamel, first: 1, step: 2)
+      paint_rows(pen, frame, grid, shades, first: 1, step: 2)
       pen.global_composite_operation = :destination_out
       fill_with_tile(pen, frame, hexagon_tile(frame))
       pen.global_composite_operation = :destination_over
-      paint_rows(pen, frame, picture, enamel, first: 0, step: 2)
+      paint_rows(pen, frame, grid, shades, first: 0, step: 2)
     }
   }
 
@@ -37,17 +52,18 @@ pub fn paint_cells(pen: CanvasRenderingContext2D, frame: Frame, picture: Picture
 fn paint_rows(
   pen: CanvasRenderingContext2D,
   frame: Frame,
-  picture: Picture,
-  enamel: Enamel,
+  grid: Grid,
+  shades: [Color],
   first: Int,
   step: Int,
 ) {
   reach = frame.width / (2 * frame.cell_width) + 2
   var pixels = List<u8>()
   for row in -reach..=reach {
-    shift = if picture.grid.lattice is :hexagonal { row } else { 0 }
+    shift = if grid.lattice is :hexagonal { row } else { 0 }
     for column in -reach..=reach {
-      color = color_at(picture, enamel, Point { x: column - shift, y: first + row * step })
+      cell = grid.cell_at(Point { x: column - shift, y: first + row * step })
+      color = cell.map(it => shades[it]) else ground
       pixels.extend([color.red(), color.green(), color.blue(), 255])
     }
   }
@@ -56,12 +72,6 @@ fn paint_rows(
   (width, height) = (side * frame.cell_width, side * step * frame.row_height)
   (left, top) = ((first * frame.cell_width - width) / 2, first * frame.row_height - height / 2)
   pen.draw_image(image_of(pixels, side), left, top, width, height)
-}
-
-fn color_at(picture: Picture, enamel: Enamel, point: Point) -> Color {
-  grains = picture.at(point) else return ground
-  lattice = picture.grid.lattice
-  if grains < lattice.neighbor_count { enamel.color(lattice, grains) } else { molten }
 }
 
 fn image_of(pixels: [u8], side: Int) -> OffscreenCanvas {

@@ -3,14 +3,21 @@ import browser
 import ../rules/design { Design }
 import ../rules/picture { Picture }
 import ../rules/piece { Piece }
-import ./cells { paint_cells }
+import ./cells { cell_colors, paint_cells }
 import ./finishes { paint_beads, paint_wires }
 import ./frame { Frame, half_span, rim_edge, rim_width }
 
 const golds = ["#f7e3a1", "#b98a35", "#f1d488", "#8a6222", "#d9b35e", "#6e4c19"]
 
 // Resizes the canvas to at least `side` pixels, and paints the picture that the piece has grown.
-pub fn paint(canvas: HTMLCanvasElement, side: Int, piece: Piece, picture: Picture) {
+// With `lit`, the cells that it doesn't mark are dimmed.
+pub fn paint(
+  canvas: HTMLCanvasElement,
+  side: Int,
+  piece: Piece,
+  picture: Picture,
+  lit: [Bool]? = none,
+) {
   frame = Frame(piece.design, side)
   canvas.width = frame.width
   canvas.height = frame.height
@@ -20,7 +27,7 @@ pub fn paint(canvas: HTMLCanvasElement, side: Int, piece: Piece, picture: Pictur
   trace_rim(pen, frame, piece.design)
   paint_rim(pen, frame, piece.design)
   pen.clip()
-  paint_cells(pen, frame, picture, piece.enamel)
+  paint_cells(pen, frame, picture.grid, cell_colors(picture, piece.enamel, lit))
   match piece.finish {
     :smooth => {}
     :beads => paint_beads(pen, frame, picture)

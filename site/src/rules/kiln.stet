@@ -1,23 +1,48 @@
-// Settles a design a little at a time, so that the page can show it growing.
+// Settles a design a little at a time, so that the page can show it growing. This runs as Wasm.
+import random
 import ./design { Design }
-import ./picture { Picture }
+import ./lattice { Symmetry }
+import ./picture { Picture, is_balanced }
 import ./pile { Pile }
 import ./tray { Tray }
-import ./wedge { Wedge }
+import ./wedge { Wedge, beyond }
 
-pub unique type Kiln { pile: Pile, numbers: List<Size> }
+// The quick way is to sweep one wedge, row by row. The long way goes over every cell in a random
+// order, and is there to let people see that it comes to the same.
+pub type Method = wedge | shuffled(seed: u32)
 
-export fn Kiln.new(design: Design) -> Kiln {
-  wedge = Wedge.narrowest(Tray(design))
-  numbers = List.filled_by(wedge.members.size, number => Size(number))
-  Kiln { pile: Pile(wedge), numbers }
+// What's being toppled. `is_computed` marks the cells that stand for the rest.
+pub data Folding { symmetries: List<Symmetry>, is_computed: List<Bool> }
+
+pub unique type Kiln { pile: Pile, order: List<Size>, shuffler: random.Rng? }
+
+export fn Kiln.new(design: Design, method: Method) -> Kiln {
+  tray = Tray(design)
+  wedge = if method is :wedge { Wedge.narrowest(tray) } else { Wedge.whole(tray) }
+  shuffler = if method is :shuffled(seed) { random.new(seed) } else { none }
+  order = List.filled_by(wedge.members.size, number => Size(number))
+  Kiln { pile: Pile(wedge), order, shuffler }
 }
 
 // Sweeps until the sand rests, or about this many cells have been visited.
 export fn Kiln.fire(edit self, visits: Int) -> Picture {
-  for _ in 0..max(1, visits / @numbers.size) {
-    if not @pile.sweep(@numbers) { break }
+  claim result.poured == (old @pile).wedge.tray.poured and is_balanced(result)
+
+  if edit @shuffler is some(rng) { rng.shuffle(edit @order) }
+  for _ in 0..max(1, visits / @order.size) {
+    if not @pile.sweep(@order) { break }
   }
 
   @pile.picture()
+}
+
+export fn Kiln.folding(self) -> Folding {
+  // Members are numbered in the order of their first cells.
+  var is_computed = List<Bool>(), latest: Size = beyond
+  for number in @pile.wedge.member_of {
+    is_computed.push(number > latest)
+    latest = max(latest, number)
+  }
+
+  Folding { symmetries: @pile.wedge.symmetries, is_computed }
 }

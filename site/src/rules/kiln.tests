@@ -9,7 +9,7 @@ const star = Design {
 }
 
 test "many small firings end as one long one does, and the sand adds up all the way" {
-  var hurried = Kiln(star), slow = Kiln(star)
+  var hurried = Kiln(star, :wedge), slow = Kiln(star, :wedge)
   var picture = slow.fire(1), steps = 1
   while not picture.is_at_rest {
     expect picture.poured == picture.remaining + picture.lost
@@ -18,4 +18,21 @@ test "many small firings end as one long one does, and the sand adds up all the 
   }
 
   expect steps > 10 and picture == hurried.fire(1_000_000)
+}
+
+test "the long way ends in the same picture, though it passes through others" (seed: u32) {
+  var quick = Kiln(star, :wedge), long = Kiln(star, :shuffled(seed))
+  expect long.fire(1) != quick.fire(1)
+  expect long.fire(1_000_000) == quick.fire(1_000_000)
+}
+
+test "the cells that are computed are one half of a mirrored design, and its axis" {
+  var kiln = Kiln(star, :wedge)
+  picture = kiln.fire(1)
+  for cell, is_computed in kiln.folding().is_computed {
+    is_left = star.lattice.position_of(picture.grid.point_of(cell)).x <= 0.0
+    expect is_computed == (picture.is_inside[cell] and is_left)
+  }
+
+  expect Kiln(star, :shuffled(1)).folding().is_computed == picture.is_inside
 }

@@ -71,6 +71,18 @@ pub fn Picture.at(self, point: Point) -> Int? {
   if @is_inside[cell] { @grains[cell] } else { none }
 }
 
+pub fn Picture.cell_count(self) -> Int { @is_inside.count(it => it) }
+
+// How many cells hold something else in another picture of the same tray.
+pub fn Picture.differences_from(self, other: Picture) -> Int {
+  var count = 0
+  for cell, grains in @grains {
+    if other.grains.get(cell) != grains { count += 1 }
+  }
+
+  count
+}
+
 // How many cells of the medallion hold just this many grains.
 pub fn Picture.cells_holding(self, grains: Int) -> Int {
   var count = 0

@@ -24,6 +24,10 @@ test "a toppling gives a grain to just the cells that touch it" (lattice: Lattic
   expect picture.is_at_rest == (lattice is :hexagonal)
 }
 
+test "two topplings in different places differ in their ten cells" {
+  expect after_one_toppling(:square, -2).differences_from(after_one_toppling(:square, 2)) == 10
+}
+
 test "grains that cross the outline are lost" {
   picture = after_one_toppling(:square, 5)
   expect (picture.poured, picture.remaining, picture.lost) == (9, 6, 3)

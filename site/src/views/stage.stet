@@ -8,7 +8,7 @@ import ../rules/piece { Piece }
 import ../studio
 import ./pins { Pins, Press, point_under }
 
-pub view Stage() {
+pub view Stage(shows_wedge: Bool) {
   var zoom = Zoom.new()
   var shows_pins = true
 
@@ -18,12 +18,22 @@ pub view Stage() {
   live canvas_side = if @zoom.scale > 1.5 and firing.is_finished { 3400 } else { 1400 }
 
   task repaint {
-    restart on firing.growth, studio.current.enamel, studio.current.finish, @canvas_side
+    restart on firing.growth,
+      studio.current.enamel,
+      studio.current.finish,
+      shows_wedge,
+      @canvas_side
 
     await next_draw()
     growth = firing.growth else return
     canvas = document.element("canvas#medallion")
-    paint(canvas, @canvas_side, Piece { ..studio.current, design: growth.design }, growth.picture)
+    paint(
+      canvas,
+      @canvas_side,
+      Piece { ..studio.current, design: growth.design },
+      growth.picture,
+      lit: if shows_wedge { growth.folding.is_computed } else { none },
+    )
   }
 
   fn begin_click(event: PointerEvent) {
