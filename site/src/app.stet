@@ -5,6 +5,7 @@ import widgets/tooltips
 import ./firing
 import ./studio
 import ./views/enamel_panel { EnamelPanel }
+import ./views/gallery { Gallery }
 import ./views/heap_panel { HeapPanel }
 import ./views/ledger { Ledger }
 import ./views/stage { Stage }
@@ -40,7 +41,7 @@ view Page() {
         </button>
       </div>
     </header>
-    <main><Stage shows_wedge={@shows_wedge}/></main>
+    <main><Stage shows_wedge={@shows_wedge}/><Gallery/></main>
     <aside class="panel left" aria-label="Design"><TrayPanel/><HeapPanel/></aside>
     <aside class="panel right" aria-label="Colors and figures">
       <EnamelPanel/>

@@ -1,24 +1,11 @@
 // The medallion that's being worked on, and its earlier versions.
 import extra/undo { History }
-import ./rules/design { Design, Heap, Radius }
+import ./rules/design { Design, Radius }
 import ./rules/editing
-import ./rules/enamel { Palette }
+import ./rules/examples { Example }
 import ./rules/piece { Piece }
 
-pub var current = Piece {
-  design: Design {
-    lattice: :hexagonal,
-    outline: :rosette,
-    radius: 90,
-    depth: 3,
-    heaps: [
-      Heap { x: 0, y: 0, grains: 12_000 },
-      Heap { x: 31, y: 31, grains: 1500, repeat: :ring },
-    ],
-  },
-  enamel: Palette.lapis.enamel(),
-}
-
+pub var current = Example.rose_window.piece()
 var history = History<Piece>.new()
 
 // The piece as it was when a drag began. All of the drag is one step to undo.

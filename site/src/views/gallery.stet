@@ -1,0 +1,59 @@
+// Small pictures of the examples, to start from.
+import browser
+import icons { Icon }
+import worker
+import ../paint/medallion { paint }
+import ../rules/editing
+import ../rules/examples { Example, surprise }
+import ../rules/kiln { Kiln }
+import ../rules/picture { Picture }
+import ../rules/piece { Piece }
+import ../studio
+
+const thumbnail_radius = 36
+
+data Thumbnail { piece: Piece, picture: Picture }
+
+pub view Gallery() {
+  var thumbnails: List<Thumbnail> = []
+
+  task grow_thumbnails {
+    @thumbnails = await worker.run(() => Example.all.map(thumbnail_of)) else []
+  }
+
+  fn show_surprise() {
+    seed = u32(Random.below(1 << 32))
+    studio.change(surprise(seed, studio.layout.radius, studio.current.finish))
+  }
+
+  <div class="gallery" role="group" aria-label="Examples">
+    for i, example in Example.all key i {
+      <button
+        class="plain"
+        aria-pressed={studio.current == example.piece()}
+        on.click={studio.change(example.piece())}
+      >
+        <span class="thumbnail">
+          if @thumbnails.get(i) is some(small) {
+            <canvas
+              aria-hidden="true"
+              on.mount={paint(element, 120, small.piece, small.picture)}
+            ></canvas>
+          }
+        </span>
+        {example.label}
+      </button>
+    }
+    <button class="plain" on.click={show_surprise()}>
+      <span class="thumbnail dice"><Icon name={icons.dices}/></span>
+      "Surprise me"
+    </button>
+  </div>
+}
+
+fn thumbnail_of(example: Example) -> Thumbnail {
+  full = example.piece()
+  design = editing.scaled(full.design, min(full.design.radius, thumbnail_radius))
+  var oven = Kiln(design, :wedge)
+  Thumbnail { piece: Piece { ..full, design, finish: :smooth }, picture: oven.fire(100_000_000) }
+}
