@@ -3,6 +3,7 @@ import site
 import widgets/toasts
 import widgets/tooltips
 import ./firing
+import ./keeping
 import ./studio
 import ./views/enamel_panel { EnamelPanel }
 import ./views/gallery { Gallery }
@@ -38,6 +39,9 @@ view Page() {
           on.click={studio.step_forward()}
         >
           <Icon name={icons.redo_2}/>
+        </button>
+        <button class="ghost" on.click={keeping.copy_link(studio.current)}>
+          <Icon name={icons.link}/>"Copy link"
         </button>
       </div>
     </header>

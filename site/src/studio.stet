@@ -1,11 +1,11 @@
 // The medallion that's being worked on, and its earlier versions.
 import extra/undo { History }
+import ./keeping
 import ./rules/design { Design, Radius }
 import ./rules/editing
-import ./rules/examples { Example }
 import ./rules/piece { Piece }
 
-pub var current = Example.rose_window.piece()
+pub var current = keeping.opening_piece()
 var history = History<Piece>.new()
 
 // The piece as it was when a drag began. All of the drag is one step to undo.
@@ -30,7 +30,9 @@ pub fn adjust_design(next: Design) { adjust(Piece { ..@current, design: next }) 
 
 pub fn finish() {
   before = @before_gesture.take() else return
-  if before != @current { @history.record(before) }
+  if before == @current { return }
+  @history.record(before)
+  keeping.save(@current)
 }
 
 // Makes a change that's a step by itself.
@@ -51,12 +53,12 @@ pub fn resize_with_heaps(radius: Radius) {
 
 pub fn step_back() {
   finish()
-  @history.undo(edit @current)
+  if @history.undo(edit @current) { keeping.save(@current) }
 }
 
 pub fn step_forward() {
   finish()
-  @history.redo(edit @current)
+  if @history.redo(edit @current) { keeping.save(@current) }
 }
 
 // Puts back what an interrupted gesture had changed.

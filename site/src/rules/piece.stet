@@ -1,4 +1,5 @@
 // A medallion as it's saved, shared and undone.
+import codec
 import json { Json }
 import ./design { Design }
 import ./enamel { Enamel }
@@ -12,3 +13,10 @@ pub table Finish | label: Str {
 pub Finish is Json
 
 pub data Piece is Json { design: Design, enamel: Enamel, finish: Finish = :smooth }
+
+// The piece as text that's safe in an address.
+pub fn Piece.code(self) -> Text { codec.base64_url(json.encode(self)) }
+
+pub fn Piece.from_code(code: Str) -> Piece? {
+  json.try_decode<Piece>(try (try codec.from_base64(code)).utf8())
+}

@@ -1,0 +1,54 @@
+import test_tabs { open_blank_tab, open_tab }
+import ./helpers { grain_counts }
+
+with test_tabs
+
+fn link_to_brooch() -> Text {
+  tab = open_tab("/", browser: "friend")
+  tab.click("Brooch")
+  tab.click("Copy link")
+  expect tab.is_visible("A link to this medallion has been copied.")
+  (_, query) = (tab.copied() else "").cut('?')
+  "/?{query else ""}"
+}
+
+test "a reload brings back the design and its colors, and also what was undone" {
+  tab = open_tab("/")
+  tab.type("Size", "30")
+  tab.click("Jade")
+  tab.click("Circle")
+  tab.click("Undo")
+  tab.reload()
+  expect grain_counts(tab) == ["10,870", "10,228", "642"]
+  expect tab.attribute("Jade", "aria-pressed") == "true"
+}
+
+test "looking at a link leaves one's own piece alone" {
+  link = link_to_brooch()
+  tab = open_tab("/")
+  tab.type("Size", "30")
+  tab.visit(link)
+  expect tab.attribute("Brooch", "aria-pressed") == "true"
+  tab.visit("/")
+  expect tab.value("Size") == "30"
+}
+
+test "changes to a link's piece outlast a reload" {
+  tab = open_tab(link_to_brooch())
+  tab.type("Size", "12")
+  tab.reload()
+  expect tab.value("Size") == "12" and tab.attribute("Beads", "aria-pressed") == "true"
+}
+
+test "a damaged link says so" {
+  tab = open_tab("/?medallion=eyJkZXNp")
+  expect tab.is_visible("That link is damaged, so its medallion couldn't be opened.")
+  expect tab.value("Size") == "90"
+}
+
+test "a save that can't be read gives the first example" {
+  tab = open_blank_tab()
+  tab.store(:local, "piece", `{"design":{"radius":-3}}`)
+  tab.visit("/")
+  expect tab.attribute("Rose window", "aria-pressed") == "true"
+}
