@@ -1,0 +1,42 @@
+import ../rules/design { Design, Heap }
+import ../rules/enamel { Palette }
+import ../rules/kiln { Kiln }
+import ../rules/outline { Outline }
+
+fn fired(lattice: Lattice, outline: Outline, heap: Heap, visits: Int = 1_000_000) -> Picture {
+  var oven = Kiln(Design { lattice, outline, radius: 5, depth: 1, heaps: [heap] }, :wedge)
+  oven.fire(visits)
+}
+
+fn words_for(picture: Picture) -> List<Text> {
+  chart = Chart.of(picture) else panic("it's at rest")
+  chart.in_words(Palette.lapis.enamel()).lines().map(line => "{line}")
+}
+
+test "a hexagonal chart steps in by half a bead" {
+  lines = words_for(fired(:hexagonal, :hexagon, Heap { x: 1, y: -3, grains: 120 }))
+  expect lines[1] == "91 beads in 11 rows, for brick stitch"
+  expect lines[3..6] == ["A  #14141f  0 beads", "B  #b5332e  58 beads", "C  #faf3df  7 beads"]
+  expect lines[12..14] == ["Row 1, indent 2.5: 1B 1E 1D 1E 1B 1D", "Row 2, indent 2: 1B 4F 1B 1C"]
+  expect lines[17] == "Row 6, indent 0: 2B 1C 1F 2B 1F 1C 3B"
+  expect lines.last() == "Row 11, indent 2.5: 6B"
+}
+
+test "a gap in a row is skipped" {
+  var holed = fired(:square, :square, Heap { x: 0, y: 0, grains: 1 })
+  holed.is_inside[holed.grid.cell_at(Point { x: 2, y: 0 }) else panic("off the grid")] = false
+  expect words_for(holed).has("Row 6, indent 0: 5B 1C 1B (skip 1) 3B")
+}
+
+test "there's no chart until the sand rests" {
+  expect Chart.of(fired(:square, :square, Heap { x: 0, y: 0, grains: 500 }, visits: 1)) is none
+}
+
+test "the rows have just the beads that the totals ask for" (lattice: Lattice, outline: Outline) {
+  chart =
+    Chart.of(fired(lattice, outline, Heap { x: 1, y: 1, grains: 70 })) else panic("it's at rest")
+  runs = chart.rows.flat_map(row => row.runs)
+  for bead, total in chart.totals {
+    expect runs.filter(run => run.bead == bead).sum(run => run.length) == total
+  }
+}
