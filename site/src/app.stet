@@ -5,6 +5,7 @@ import widgets/tooltips
 import ./firing
 import ./keeping
 import ./studio
+import ./views/chart_dialog { ChartDialog }
 import ./views/enamel_panel { EnamelPanel }
 import ./views/gallery { Gallery }
 import ./views/heap_panel { HeapPanel }
@@ -17,6 +18,7 @@ const config = site.Config { base: "./", wasm: ["site/src/rules/kiln"] }
 
 view Page() {
   var shows_wedge = false
+  var shows_chart = false
 
   <div class="studio dark">
     <header class="masthead">
@@ -43,6 +45,9 @@ view Page() {
         <button class="ghost" on.click={keeping.copy_link(studio.current)}>
           <Icon name={icons.link}/>"Copy link"
         </button>
+        <button class="primary" on.click={@shows_chart = true}>
+          <Icon name={icons.grip}/>"Bead chart"
+        </button>
       </div>
     </header>
     <main><Stage shows_wedge={@shows_wedge}/><Gallery/></main>
@@ -58,6 +63,7 @@ view Page() {
         />
       }
     </aside>
+    if @shows_chart { <ChartDialog on.close={@shows_chart = false}/> }
     <toasts.ToastList/>
     <tooltips.Tooltips/>
   </div>

@@ -42,6 +42,9 @@ pub fn point_to(tab: BrowserTab, x: F64, y: F64) {
   tab.point_at(css(".plate"), left, top)
 }
 
+// The first palette, from the fullest cells to the emptiest.
+pub const lapis = ["10265c", "1f7fa8", "e8c36a", "faf3df", "b5332e", "14141f"]
+
 pub fn color_of(tab: BrowserTab, x: F64, y: F64) -> Text {
   (left, top) = pixel_for(tab, x, y)
   color = tab.color_at(css("#medallion"), left, top)

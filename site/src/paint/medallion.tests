@@ -1,10 +1,7 @@
 import test_tabs { BrowserTab, css }
-import ../helpers { color_of, lopsided_hexagon, lopsided_square, open_lopsided, pixel_for, settle }
+import ../helpers { color_of, lapis, lopsided_hexagon, lopsided_square, open_lopsided, pixel_for, settle }
 
 with test_tabs
-
-// The first palette, from the fullest cells to the emptiest.
-const lapis = ["10265c", "1f7fa8", "e8c36a", "faf3df", "b5332e", "14141f"]
 
 // Reads each cell's grains from its color, at a spot that's `drop` below its middle.
 fn read_rows(tab: BrowserTab, is_hexagonal: Bool, drop: F64) -> List<Text> {
