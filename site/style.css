@@ -22,21 +22,6 @@
   background: var(--velvet);
 }
 
-.masthead {
-  grid-area: top;
-  display: flex;
-  align-items: center;
-  justify-content: space-between;
-  gap: 8px 16px;
-  padding: 9px 18px;
-  border-bottom: 1px solid var(--line);
-  background: var(--panel);
-
-  h1 { margin: 0; font-size: 1.45rem; font-weight: 500; color: var(--gold); white-space: nowrap }
-  em { font-weight: 400; color: var(--muted-foreground) }
-  .tools { display: flex; align-items: center; gap: 4px }
-}
-
 main {
   grid-area: main;
   display: grid;
@@ -75,6 +60,5 @@ main {
 
 @media (width < 620px) {
   .studio { grid-template: "top" "main" "left" "right" 1fr / minmax(0, 1fr) }
-  .masthead { flex-wrap: wrap; justify-content: center; padding-inline: 8px }
   .panel.right { border-top: 1px solid var(--line); border-left: 0 }
 }

@@ -1,15 +1,17 @@
-import icons { Icon }
 import site
+import widgets/shortcuts
 import widgets/toasts
 import widgets/tooltips
+import ./commands
 import ./firing
-import ./keeping
 import ./studio
 import ./views/chart_dialog { ChartDialog }
 import ./views/enamel_panel { EnamelPanel }
 import ./views/gallery { Gallery }
 import ./views/heap_panel { HeapPanel }
+import ./views/help_dialog { HelpDialog }
 import ./views/ledger { Ledger }
+import ./views/masthead { Masthead }
 import ./views/stage { Stage }
 import ./views/symmetry_panel { SymmetryPanel }
 import ./views/tray_panel { TrayPanel }
@@ -19,37 +21,21 @@ const config = site.Config { base: "./", wasm: ["site/src/rules/kiln"] }
 view Page() {
   var shows_wedge = false
   var shows_chart = false
+  var shows_help = false
+  var listener = shortcuts.Listener()
 
-  <div class="studio dark">
-    <header class="masthead">
-      <h1>"Medallions " <em>"of Toppling Sand"</em></h1>
-      <div class="tools">
-        <button
-          class="ghost icon"
-          aria-label="Undo"
-          data-tip="Undo"
-          disabled={not studio.can_undo}
-          on.click={studio.step_back()}
-        >
-          <Icon name={icons.undo_2}/>
-        </button>
-        <button
-          class="ghost icon"
-          aria-label="Redo"
-          data-tip="Redo"
-          disabled={not studio.can_redo}
-          on.click={studio.step_forward()}
-        >
-          <Icon name={icons.redo_2}/>
-        </button>
-        <button class="ghost" on.click={keeping.copy_link(studio.current)}>
-          <Icon name={icons.link}/>"Copy link"
-        </button>
-        <button class="primary" on.click={@shows_chart = true}>
-          <Icon name={icons.grip}/>"Bead chart"
-        </button>
-      </div>
-    </header>
+  fn press_key(event: KeyEvent) {
+    command = @listener.press(event, commands.all) else return
+    match command {
+      :undo => studio.step_back()
+      :redo => studio.step_forward()
+      :chart => @shows_chart = true
+      :help => @shows_help = true
+    }
+  }
+
+  <div class="studio dark" on.keydown={press_key(event)}>
+    <Masthead on.help={@shows_help = true} on.chart={@shows_chart = true}/>
     <main><Stage shows_wedge={@shows_wedge}/><Gallery/></main>
     <aside class="panel left" aria-label="Design"><TrayPanel/><HeapPanel/></aside>
     <aside class="panel right" aria-label="Colors and figures">
@@ -64,6 +50,7 @@ view Page() {
       }
     </aside>
     if @shows_chart { <ChartDialog on.close={@shows_chart = false}/> }
+    if @shows_help { <HelpDialog on.close={@shows_help = false}/> }
     <toasts.ToastList/>
     <tooltips.Tooltips/>
   </div>

@@ -1,5 +1,5 @@
-import test_tabs { open_tab, wait }
-import ./helpers { grain_counts }
+import test_tabs { becomes_true, css, open_tab, wait }
+import ./helpers { grain_counts, settle }
 
 with test_tabs
 
@@ -53,4 +53,49 @@ test "a slide is one step to undo, and a choice that changes nothing is none" {
   expect tab.value("Size") == "90" and tab.is_disabled("Undo")
   tab.click("Redo")
   expect tab.value("Size") == "5" and tab.is_disabled("Redo")
+}
+
+test "the keys do what the help says" {
+  tab = open_tab("/")
+  tab.click("Brooch")
+  tab.press("ctrl+z")
+  expect tab.value("Size") == "90"
+  tab.press("ctrl+shift+z")
+  expect tab.value("Size") == "18"
+  tab.press("?")
+  expect tab.has_text(css("dialog"), "abelian sandpile")
+  tab.click("Close")
+  tab.press("b")
+  expect tab.has_text(css("dialog"), "Bead chart")
+}
+
+test "a picture that's asked for too soon, and twice, is saved once the sand rests" {
+  tab = open_tab("/")
+  tab.click("Save picture")
+  tab.click("Save picture")
+  wait(100ms)
+  expect tab.is_visible("Toppling…") and tab.downloads().is_empty()
+  settle(tab)
+  expect becomes_true(20s, () => not tab.downloads().is_empty())
+  wait(2s)
+
+  expect tab.downloads().map(file => file.name) == ["medallion.png"]
+  png = tab.downloads()[0].body
+  expect png.be32(16) == png.be32(20) and (png.be32(16) else 0) >= 2400 and png.size > 200_000
+}
+
+test "the page fits a phone and a tablet" {
+  tab = open_tab("/")
+  settle(tab)
+  for width in [360, 700, 1024] {
+    tab.resize(width, 800)
+    expect not tab.overflows_horizontally(css("html, .panel"))
+  }
+}
+
+test "nothing that's done at random breaks it" {
+  set_time_limit(180s)
+  tab = open_tab("/")
+  tab.click("Brooch")
+  tab.run_random_steps(80)
 }
