@@ -17,7 +17,7 @@ pub fn save(piece: Piece) {
   @saved.set(piece)
 
   // Otherwise a reload would go back to the link's piece.
-  if router.query(parameter) is not none { router.replace("/") }
+  if router.query(parameter) is not none { router.replace("./") }
 }
 
 fn linked_piece() -> Piece? { Piece.from_code(try router.query(parameter)) }
