@@ -35,26 +35,26 @@ pub fn point_under(event: PointerEvent) -> Point? {
 }
 
 // Where a cell is on the canvas, as percentages from its top left corner.
-fn place_of(point: Point) -> Position? {
+fn place_of(point: Point) -> Position {
   half = half_span(studio.layout)
   position = studio.layout.lattice.position_of(point)
-  if max(position.x.abs(), position.y.abs()) > half + 1.0 { return none }
   Position { x: 50.0 + 50.0 * position.x / half, y: 50.0 + 50.0 * position.y / half }
 }
 
 pub view Pins() {
   if heaps.in_hand is some(heap) {
     for i, point in heap.points(studio.layout.lattice) key i {
-      if i > 0 and place_of(point) is some(place) {
+      place = place_of(point)
+      if i > 0 and 0.0 <= place.x <= 100.0 and 0.0 <= place.y <= 100.0 {
         <span class="echo" style.left="{place.x}%" style.top="{place.y}%"></span>
       }
     }
   }
 
+  // The pin of a heap that's off the canvas waits at its side, so that it can be dragged back.
   for index, heap in studio.layout.heaps key index {
-    if place_of(heap.point()) is some(place) {
-      <Pin index={index} heap={heap} style.left="{place.x}%" style.top="{place.y}%"/>
-    }
+    place = place_of(heap.point())
+    <Pin index={index} heap={heap} style.left="{place.x.clamp(2.0, 98.0)}%" style.top="{place.y.clamp(2.0, 98.0)}%"/>
   }
 }
 

@@ -1,5 +1,5 @@
 import test_tabs { BrowserTab, css }
-import ../helpers { grain_counts, open_bare_square, pixel_for, point_to }
+import ../helpers { enter, grain_counts, open_bare_square, pixel_for, point_to }
 
 with test_tabs
 
@@ -69,6 +69,16 @@ test "dragging a pin moves its heap, in one step to undo" {
   expect grain_counts(tab) == ["8", "8", "0"]
   tab.click("Undo")
   expect heap_place(tab) == ("3", "-2")
+}
+
+test "a heap that's far off the canvas can be dragged back" {
+  tab = open_with_heap()
+  enter(tab, "Across", "150")
+  tab.hover("Pin of heap 1")
+  tab.pointer_down()
+  point_to(tab, 1.0, 4.0)
+  tab.pointer_up()
+  expect heap_place(tab) == ("1", "4")
 }
 
 test "Escape puts a dragged heap back" {
