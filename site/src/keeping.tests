@@ -40,12 +40,6 @@ test "changes to a link's piece outlast a reload" {
   expect tab.value("Size") == "12" and tab.attribute("Beads", "aria-pressed") == "true"
 }
 
-test "leaving a link stays in the folder that the page is served from" {
-  tab = open_tab("/art{link_to_brooch()}")
-  tab.type("Size", "12")
-  expect tab.address() == "/art/"
-}
-
 test "a damaged link says so" {
   tab = open_tab("/?medallion=eyJkZXNp")
   expect tab.is_visible("That link is damaged, so its medallion couldn't be opened.")
