@@ -7,14 +7,14 @@ test "the first medallion grows until it rests" {
   tab = open_tab("/")
   wait(100ms)
   expect tab.is_visible("Toppling…")
-  expect grain_counts(tab) == ["97,521", "94,005", "3,516"]
+  expect grain_counts(tab) == ["98,403", "94,863", "3,540"]
   expect tab.is_visible("At rest")
 }
 
 test "each control of the tray regrows the medallion" {
   tab = open_tab("/")
   tab.type("Size", "30")
-  expect grain_counts(tab) == ["10,870", "10,228", "642"]
+  expect grain_counts(tab) == ["11,086", "10,510", "576"]
   tab.click("Hexagon")
   expect grain_counts(tab) == ["10,708", "10,042", "666"]
   tab.type("Background depth", "7")
@@ -26,14 +26,14 @@ test "each control of the tray regrows the medallion" {
 test "shrinking and growing again loses nothing to rounding" {
   tab = open_tab("/")
   for size in ["5", "31", "90"] { tab.type("Size", size) }
-  expect grain_counts(tab) == ["97,521", "94,005", "3,516"]
+  expect grain_counts(tab) == ["98,403", "94,863", "3,540"]
 }
 
 test "heaps that a smaller tray leaves outside are counted as lost" {
   tab = open_tab("/")
   tab.click("Scale the heaps with it")
   tab.type("Size", "10")
-  expect grain_counts(tab) == ["21,939", "1,089", "20,850"]
+  expect grain_counts(tab) == ["22,047", "1,179", "20,868"]
 }
 
 test "a slide is one step to undo, and a choice that changes nothing is none" {

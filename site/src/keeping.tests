@@ -19,7 +19,7 @@ test "a reload brings back the design and its colors, and also what was undone" 
   tab.click("Circle")
   tab.click("Undo")
   tab.reload()
-  expect grain_counts(tab) == ["10,870", "10,228", "642"]
+  expect grain_counts(tab) == ["11,086", "10,510", "576"]
   expect tab.attribute("Jade", "aria-pressed") == "true"
 }
 

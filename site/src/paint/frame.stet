@@ -26,7 +26,7 @@ pub fn rim_width(design: Design) -> F64 { 0.2 + 0.025 * F64(design.radius) }
 // The inner edge of the rim. Cells stick out past the outline, so this is a little larger.
 pub fn rim_edge(design: Design) -> List<Position> {
   nearest = design.outline.edge(1.0).map(position => position.x.hypot(position.y)).min() else 1.0
-  design.outline.edge(F64(design.radius) + 0.72 / nearest)
+  design.outline.edge(design.extent() + 0.72 / nearest)
 }
 
 // How many cells there are from the middle of the canvas to its side.

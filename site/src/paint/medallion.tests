@@ -1,5 +1,7 @@
 import test_tabs { BrowserTab, css }
-import ../helpers { color_of, lapis, lopsided_hexagon, lopsided_square, open_lopsided, pixel_for, settle }
+import ../helpers {
+  color_of, lapis, lopsided_hexagon, lopsided_square, open_lopsided, pixel_for, settle,
+}
 
 with test_tabs
 

@@ -66,7 +66,13 @@ pub fn Design.pours(self) -> List<Pour> {
   @heaps.flat_map(heap => heap.points(@lattice).map(point => Pour { point, grains: heap.grains }))
 }
 
+// From the middle to the outline's far side, in cells. A curve that just touched a row of cells
+// would leave one sticking out by itself, so round outlines are nearly half a cell larger.
+pub fn Design.extent(self) -> F64 {
+  F64(@radius) + if @outline is :circle | :quatrefoil | :rosette { 0.45 } else { 0.0 }
+}
+
 // Whether the cell is part of the medallion.
 pub fn Design.covers(self, point: Point) -> Bool {
-  @outline.covers(@lattice.position_of(point), F64(@radius))
+  @outline.covers(@lattice.position_of(point), @extent())
 }

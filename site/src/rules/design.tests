@@ -17,6 +17,12 @@ test "copies that fall on one cell count once" (lattice: Lattice, repeat: Repeat
   expect points(lattice, 4, 0, :kaleidoscope).size == lattice.neighbor_count
 }
 
+test "a circle has no lone cell at its top" (radius: Radius) {
+  design = Design { lattice: :square, outline: :circle, radius, depth: 0 }
+  expect design.covers(Point { x: 1, y: -radius })
+    and not design.covers(Point { x: 0, y: -radius - 1 })
+}
+
 test "each copy gets all of the heap's grains" {
   heaps = [Heap { x: 0, y: 0, grains: 7 }, Heap { x: 2, y: 0, grains: 30, repeat: :mirror }]
   design = Design { lattice: :square, outline: :circle, radius: 5, depth: 0, heaps }

@@ -4,7 +4,7 @@ import ./lattice { Lattice }
 // One heap of nine grains, after its cell has toppled once.
 fn after_one_toppling(lattice: Lattice, x: Int) -> Picture {
   heaps = [Heap { x, y: 0, grains: 9 }]
-  tray = Tray(Design { lattice, outline: :circle, radius: 5, depth: 0, heaps })
+  tray = Tray(Design { lattice, outline: :diamond, radius: 5, depth: 0, heaps })
   var tally = List.filled(tray.sand.size, 0)
   tally[tray.grid.cell_at(Point { x, y: 0 }) else panic("off the grid")] = 1
   Picture(tray, tally)

@@ -31,7 +31,7 @@ pub fn Tray.new(design: Design) -> Tray {
 // A grid with room for every heap, and for a border round the outline.
 fn grid_for(design: Design, pours: [Pour]) -> Grid {
   lattice = design.lattice
-  corners = design.outline.edge(F64(design.radius)).map(position => lattice.point_at(position))
+  corners = design.outline.edge(design.extent()).map(position => lattice.point_at(position))
   points = corners + pours.map(pour => pour.point)
   farthest = points.map(point => max(point.x.abs(), point.y.abs())).max() else 0
   Grid { lattice, reach: farthest + 2 }

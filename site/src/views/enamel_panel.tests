@@ -6,7 +6,7 @@ with test_tabs
 test "each pot says how many cells have its color" {
   tab = open_tab("/")
   settle(tab)
-  expect tab.texts(css(".pot small")) == ["180", "3,072", "396", "7,879", "3,396", "10,584"]
+  expect tab.texts(css(".pot small")) == ["204", "2,994", "432", "8,209", "3,432", "10,530"]
   tab.click("Square grid")
   expect tab.count(css(".pot")) == 4
 }

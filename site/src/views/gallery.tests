@@ -13,7 +13,7 @@ test "an example replaces the medallion, and undo brings that back" {
   expect tab.count(css(".gallery canvas")) == 8
 
   tab.click("Undo")
-  expect grain_counts(tab) == ["10,870", "10,228", "642"]
+  expect grain_counts(tab) == ["11,086", "10,510", "576"]
   expect tab.count(css(".gallery [aria-pressed=true]")) == 0
 }
 

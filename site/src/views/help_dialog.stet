@@ -6,7 +6,11 @@ import ../commands
 pub view HelpDialog(on.close) {
   <dialog.Dialog class="help" aria-label="How it works" on.close={on.close()}>
     <h2>"How it works"</h2>
-    <div class="toppling" role="img" aria-label="A cell with five grains topples. It keeps one, and each of its four neighbors gains one.">
+    <div
+      class="toppling"
+      role="img"
+      aria-label="A cell with five grains topples. It keeps one, and each of its four neighbors gains one."
+    >
       <Cross counts={[0, 2, 5, 1, 2]}/>
       "→"
       <Cross counts={[1, 3, 1, 2, 3]}/>

@@ -54,7 +54,12 @@ pub view Pins() {
   // The pin of a heap that's off the canvas waits at its side, so that it can be dragged back.
   for index, heap in studio.layout.heaps key index {
     place = place_of(heap.point())
-    <Pin index={index} heap={heap} style.left="{place.x.clamp(2.0, 98.0)}%" style.top="{place.y.clamp(2.0, 98.0)}%"/>
+    <Pin
+      index={index}
+      heap={heap}
+      style.left="{place.x.clamp(2.0, 98.0)}%"
+      style.top="{place.y.clamp(2.0, 98.0)}%"
+    />
   }
 }
 

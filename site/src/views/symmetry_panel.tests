@@ -43,8 +43,8 @@ test "toppling again in a random order gives the same, until the design changes"
     expect tab.is_visible("Toppling…") and tab.is_disabled(again)
     expect not tab.has_text(css(".symmetry"), "Identical")
     expect grain_counts(tab) == counts
-    expect folds(tab) == "All 2,845 cells are toppled, in a random order and with no wedge."
-    expect tab.texts(css(".verdict")) == ["Identical: all 2,845 cells came out the same."]
+    expect folds(tab) == "All 2,917 cells are toppled, in a random order and with no wedge."
+    expect tab.texts(css(".verdict")) == ["Identical: all 2,917 cells came out the same."]
   }
 
   tab.click("Circle")
