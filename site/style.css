@@ -59,6 +59,8 @@ main {
 }
 
 @media (width < 620px) {
-  .studio { grid-template: "top" "main" "left" "right" 1fr / minmax(0, 1fr) }
+  :root { scroll-padding-top: calc(42dvh + 56px) }
+  .studio { display: block }
+  main { display: contents }
   .panel.right { border-top: 1px solid var(--line); border-left: 0 }
 }

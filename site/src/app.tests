@@ -81,7 +81,7 @@ test "a picture that's asked for too soon, and twice, is saved once the sand res
 
   expect tab.downloads().map(file => file.name) == ["medallion.png"]
   png = tab.downloads()[0].body
-  expect png.be32(16) == png.be32(20) and (png.be32(16) else 0) >= 2400 and png.size > 200_000
+  expect png.be32(16) == 2400 and png.be32(20) == 2400 and png.size > 200_000
 }
 
 test "the page fits a phone and a tablet" {
@@ -91,6 +91,14 @@ test "the page fits a phone and a tablet" {
     tab.resize(width, 800)
     expect not tab.overflows_horizontally(css("html, .panel"))
   }
+}
+
+test "on a phone, the medallion stays in sight of the controls" {
+  tab = open_tab("/")
+  tab.resize(390, 800)
+  tab.click("Beads")
+  (plate, button) = (tab.bounding_box(css(".plate")), tab.bounding_box("Beads"))
+  expect plate.y >= 0.0 and plate.y + plate.height <= button.y
 }
 
 test "nothing that's done at random breaks it" {

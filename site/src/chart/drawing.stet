@@ -70,7 +70,7 @@ fn Sheet.add_caption(
   @labels.push(Label { text, x: "{@scaled(x)}", y: @scaled(y), size: @scaled(size), anchor, color })
 }
 
-// A large chart has 60,000 beads, so all those of one color in a row share a shape and a label.
+// A large chart has 66,000 beads, so all those of one color in a row share a shape and a label.
 fn Sheet.add_beads(edit self, chart: Chart, enamel: Enamel, row: Row, left: Int, y: Int) {
   for bead in 0..chart.totals.size {
     middles = middles_of(row, bead, left)

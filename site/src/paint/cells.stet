@@ -1,4 +1,4 @@
-// Paints every cell in its color. There can be 60,000 of them, which is too many shapes for one
+// Paints every cell in its color. There can be 66,000 of them, which is too many shapes for one
 // frame. So each is one pixel of a small image, which the canvas enlarges.
 import browser
 import colors { Color }

@@ -3,7 +3,7 @@ import browser
 import ../rules/design { Design }
 import ../rules/picture { Picture }
 import ../rules/piece { Piece }
-import ./cells { cell_colors, paint_cells }
+import ./cells { cell_colors, paint_cells, scratch_canvas }
 import ./finishes { paint_beads, paint_wires }
 import ./frame { Frame, half_span, rim_edge, rim_width }
 
@@ -34,6 +34,16 @@ pub fn paint(
     // Wires take too long to draw at every frame.
     :cloisonne => if picture.is_at_rest { paint_wires(pen, frame, picture) }
   }
+}
+
+// An image that's exactly `side` pixels each way, which is shrunk from a larger painting.
+pub fn square_image(side: Int, piece: Piece, picture: Picture) -> OffscreenCanvas {
+  larger = document.create_element("canvas")
+  paint(larger, side + side / 4, piece, picture)
+  (image, pen) = scratch_canvas(side, side)
+  pen.image_smoothing_quality = :high
+  pen.draw_image(larger, 0, 0, side, side)
+  image
 }
 
 fn trace_rim(pen: CanvasRenderingContext2D, frame: Frame, design: Design) {

@@ -3,7 +3,7 @@ import json { Json }
 import ./lattice { Lattice, Point, Symmetry }
 import ./outline { Outline }
 
-// These limits keep the slowest medallion to some seconds of toppling.
+// These limits keep the slowest medallion to about a minute of toppling. Most take a second.
 pub const min_radius = 5
 pub const max_radius = 120
 pub const max_depth = 10

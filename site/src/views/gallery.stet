@@ -2,7 +2,7 @@
 import browser
 import icons { Icon }
 import worker
-import ../paint/medallion { paint }
+import ../paint/medallion { square_image }
 import ../rules/editing
 import ../rules/examples { Example, surprise }
 import ../rules/kiln { Kiln }
@@ -11,6 +11,7 @@ import ../rules/piece { Piece }
 import ../studio
 
 const thumbnail_radius = 36
+const thumbnail_side = 100
 
 data Thumbnail { piece: Piece, picture: Picture }
 
@@ -37,7 +38,9 @@ pub view Gallery() {
           if @thumbnails.get(i) is some(small) {
             <canvas
               aria-hidden="true"
-              on.mount={paint(element, 120, small.piece, small.picture)}
+              width={thumbnail_side}
+              height={thumbnail_side}
+              on.mount={show(element, small)}
             ></canvas>
           }
         </span>
@@ -49,6 +52,11 @@ pub view Gallery() {
       "Surprise me"
     </button>
   </div>
+}
+
+fn show(canvas: HTMLCanvasElement, small: Thumbnail) {
+  pen = canvas.get_context("2d") else return
+  pen.draw_image(square_image(thumbnail_side, small.piece, small.picture), 0, 0)
 }
 
 fn thumbnail_of(example: Example) -> Thumbnail {

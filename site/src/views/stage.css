@@ -13,6 +13,12 @@ canvas { display: block; width: 100%; height: 100% }
 .alert { position: absolute; inset: 45% 10% auto }
 
 @media (width < 1000px) {
-  .window { height: min(100vw, 68dvh) }
+  .window { height: min(100vw, 54dvh) }
   .stage { grid-template-rows: 46px auto }
+}
+
+/* On a phone, the medallion stays at the top while the controls scroll under it. */
+@media (width < 620px) {
+  .stage { position: sticky; top: 0; z-index: 2; padding-bottom: 4px; background: var(--velvet) }
+  .window { height: min(100vw, 42dvh) }
 }
