@@ -2,10 +2,10 @@
 import random
 import ./design { Design }
 import ./lattice { Symmetry }
-import ./picture { Picture, is_balanced }
-import ./pile { Pile }
+import ./picture { Picture }
+import ./pile { Pile, is_picture_of }
 import ./tray { Tray }
-import ./wedge { Wedge, beyond }
+import ./wedge { Wedge, beyond, has_symmetry }
 
 // The quick way is to sweep one wedge, row by row. The long way goes over every cell in a random
 // order, and is there to let people see that it comes to the same.
@@ -17,6 +17,8 @@ pub data Folding { symmetries: List<Symmetry>, is_computed: List<Bool> }
 pub unique type Kiln { pile: Pile, order: List<Size>, shuffler: random.Rng? }
 
 export fn Kiln.new(design: Design, method: Method) -> Kiln {
+  claim result.pile.wedge.tray == Tray(design)
+
   tray = Tray(design)
   wedge = if method is :wedge { Wedge.narrowest(tray) } else { Wedge.whole(tray) }
   shuffler = if method is :shuffled(seed) { random.new(seed) } else { none }
@@ -26,7 +28,8 @@ export fn Kiln.new(design: Design, method: Method) -> Kiln {
 
 // Sweeps until the sand rests, or about this many cells have been visited.
 export fn Kiln.fire(edit self, visits: Int) -> Picture {
-  claim result.poured == (old @pile).wedge.tray.poured and is_balanced(result)
+  claim identical(@pile.wedge, old @pile.wedge)
+  claim is_picture_of(@pile.wedge.tray, result)
 
   if edit @shuffler is some(rng) { rng.shuffle(edit @order) }
   for _ in 0..max(1, visits / @order.size) {
@@ -37,6 +40,8 @@ export fn Kiln.fire(edit self, visits: Int) -> Picture {
 }
 
 export fn Kiln.folding(self) -> Folding {
+  claim every symmetry in result.symmetries { has_symmetry(@pile.wedge.tray, symmetry) }
+
   // Members are numbered in the order of their first cells.
   var is_computed = List<Bool>(), latest: Size = beyond
   for number in @pile.wedge.member_of {

@@ -4,6 +4,8 @@ import ./lattice { Point }
 import ./toppling { grains_left }
 import ./tray { Tray }
 
+part lemmas/picture
+
 // This is plain data, with no claims of its own, so that it can be copied out of Wasm.
 pub data Picture {
   grid: Grid,
@@ -23,6 +25,12 @@ pub spec fn is_balanced(picture: Picture) -> Bool {
     and picture.lost == total_where(picture.grains, picture.is_inside, false)
 }
 
+pub spec fn has_no_full_cell(picture: Picture) -> Bool {
+  every cell in 0..picture.grains.size {
+    if picture.is_inside[cell] { picture.grains[cell] < picture.grid.lattice.neighbor_count }
+  }
+}
+
 pub spec fn total_where(grains: [Int], is_inside: [Bool], side: Bool) -> Int {
   require grains.size <= is_inside.size
 
@@ -37,10 +45,7 @@ pub fn Picture.new(tray: Tray, tally: [Int]) -> Picture {
   proved require every cell in 0..tally.size { tray.is_inside[cell] or tally[cell] == 0 }
   claim result.grid == tray.grid and result.is_inside == tray.is_inside
   claim result.poured == tray.poured and is_balanced(result)
-  claim result.is_at_rest == every cell in 0..tally.size {
-    if tray.is_inside[cell] { result.grains[cell] < tray.grid.lattice.neighbor_count }
-  }
-
+  claim result.is_at_rest == has_no_full_cell(result)
   claim every cell in 0..tally.size { result.grains[cell] == grains_left(tray, tally, cell) }
 
   var grains = List<Int>(), remaining = 0, lost = 0, is_at_rest = true
@@ -109,52 +114,3 @@ fn grains_on(tray: Tray, tally: [Int], cell: Int) -> Int {
 
 // A cell on the grid's border has neighbors that don't exist, and so have never toppled.
 fn times(tally: [Int], cell: Int) -> Int { tally.get(cell) else 0 }
-
-// The grains on all the cells before this one.
-spec fn left_before(tray: Tray, tally: [Int], end: Int) -> Int {
-  require tally.size == tray.sand.size and 0 <= end <= tally.size
-
-  if end == 0 {
-    0
-  } else {
-    left_before(tray, tally, end - 1) + grains_left(tray, tally, end - 1)
-  }
-}
-
-// The topplings of all the cells before this one.
-spec fn toppled_before(tally: [Int], end: Int) -> Int { tally[..end.clamp(0, tally.size)].sum() }
-
-// Summed over the whole grid, what comes from the neighbors in any one direction is the whole
-// tally, since the first and last rows never topple. So just as much is received as is given.
-proof fn no_grain_vanishes(tray: Tray, tally: [Int]) {
-  require tally.size == tray.sand.size
-  require every cell in 0..tally.size { tray.is_inside[cell] or tally[cell] == 0 }
-  claim left_before(tray, tally, tally.size) == tray.poured
-
-  spec width = tray.grid.width()
-  prove every end in -width..=width { toppled_before(tally, end) == 0 }
-  prove every end in tally.size - width..=tally.size + width {
-    toppled_before(tally, end) == tally.sum()
-  }
-
-  running_total(tray, tally, tally.size)
-}
-
-proof fn running_total(tray: Tray, tally: [Int], end: Int) {
-  require tally.size == tray.sand.size and 0 <= end <= tally.size
-  require every early in -tray.grid.width()..=tray.grid.width() {
-    toppled_before(tally, early) == 0
-  }
-
-  claim left_before(tray, tally, end)
-    == tray.sand[..end].sum()
-      + tray.grid.neighbors(end).sum(neighbor => toppled_before(tally, neighbor))
-      - tray.grid.lattice.neighbor_count * toppled_before(tally, end)
-
-  if end > 0 {
-    running_total(tray, tally, end - 1)
-    prove every cell in end - 1 - tray.grid.width()..=end + tray.grid.width() {
-      toppled_before(tally, cell + 1) == toppled_before(tally, cell) + (tally.get(cell) else 0)
-    }
-  }
-}

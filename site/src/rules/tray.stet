@@ -23,6 +23,9 @@ pub spec fn has_margin(grid: Grid, is_inside: [Bool]) -> Bool {
 }
 
 pub fn Tray.new(design: Design) -> Tray {
+  claim result.poured
+    == design.depth * result.is_inside.count(it => it) + design.pours().sum(it => it.grains)
+
   pours = design.pours()
   grid = grid_for(design, pours)
   pour(grid, cells_inside(design, grid), design.depth, pours)
