@@ -49,9 +49,7 @@ fn runs_of(cells: [Int?]) -> List<Run> {
   claim threaded(result) == cells
 
   var runs = List<Run>()
-  for at, bead in cells {
-    invariant threaded(runs) == cells[..at]
-
+  for bead in cells {
     if runs.last() is some(last) and last.bead == bead {
       runs[runs.size - 1].length += 1
     } else {

@@ -54,10 +54,9 @@ pub fn Picture.new(tray: Tray, tally: [Int]) -> Picture {
     invariant every done in 0..cell { grains[done] == grains_left(tray, tally, done) }
     invariant remaining == total_where(grains, tray.is_inside, true)
     invariant lost == total_where(grains, tray.is_inside, false)
+
+    // Every cell so far is counted on one side of the rim or the other.
     invariant remaining + lost == left_before(tray, tally, cell)
-    invariant is_at_rest == every done in 0..cell {
-      if tray.is_inside[done] { grains[done] < tray.grid.lattice.neighbor_count }
-    }
 
     left = grains_on(tray, tally, cell)
     grains.push(left)

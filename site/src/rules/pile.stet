@@ -109,11 +109,11 @@ pub fn Pile.picture(self) -> Picture {
   tally = @wedge.member_of.map(number => @topplings[number])
   picture = Picture(@wedge.tray, tally)
 
-  prove tally == unfolded(@wedge, @topplings)
   prove every cell in 0..tally.size { grains_left(tray, tally, cell) >= 0 } by {
     member_is_supplied_as_its_cell(@wedge, @topplings, cell)
   }
 
+  // A pile never topples too much, and one that's at rest has also toppled enough.
   prove if picture.is_at_rest { is_enough(tray, tally) }
   prove every order: List<Int> {
     if picture.is_at_rest and comes_to_rest(tray, order) {

@@ -39,8 +39,9 @@ pub proof fn order_does_not_matter(tray: Tray, one: [Int], other: [Int], cell: I
   require comes_to_rest(tray, one) and comes_to_rest(tray, other) and 0 <= cell < tray.sand.size
   claim grains_after(tray, one, cell) == grains_after(tray, other, cell)
 
-  resting_order_is_enough(tray, one)
+  // Each order is enough, so neither topples any cell more often than the other does.
   resting_order_is_enough(tray, other)
+  resting_order_is_enough(tray, one)
   least_action(tray, one, tally_of(tray, other))
   same_picture(tray, other, tally_of(tray, one))
   tally_gives_grains(tray, one)
@@ -141,6 +142,8 @@ pub proof fn same_picture(tray: Tray, order: [Int], tally: [Int]) {
   }
 
   least_action(tray, order, tally)
+
+  // Each is at most the other.
   prove tally_of(tray, order) == tally
   tally_gives_grains(tray, order)
 }

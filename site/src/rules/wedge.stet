@@ -146,7 +146,6 @@ fn member_for(tray: Tray, member_of: [Size], cell: Int) -> Member {
     if is_square { beyond } else { member_of[cell + width - 1] },
   ]
 
-  prove neighbors == members_round(tray, member_of, cell)
   neighbors.sort()
   Member { sand: tray.sand[cell], neighbors }
 }

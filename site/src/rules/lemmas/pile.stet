@@ -32,8 +32,6 @@ proof fn toppling_is_safe(pile: Pile, number: Size, times: Int) {
     resting_order_is_enough(tray, order)
     stays_within(wedge, pile.topplings, number, times, tally_of(tray, order))
   }
-
-  prove every member in wedge.members { supply(member, pile.topplings) <= supply(member, next) }
 }
 
 proof fn stays_within(wedge: Wedge, topplings: [Int], number: Size, times: Int, enough: [Int]) {
@@ -47,7 +45,5 @@ proof fn stays_within(wedge: Wedge, topplings: [Int], number: Size, times: Int, 
     if wedge.member_of[cell] == number { times <= enough[cell] }
   } by {
     member_is_supplied_as_its_cell(wedge, topplings, cell)
-    prove received(wedge.tray, unfolded(wedge, topplings), cell)
-      <= received(wedge.tray, enough, cell)
   }
 }
