@@ -52,3 +52,14 @@ test "a save that can't be read gives the first example" {
   tab.visit("/")
   expect tab.attribute("Rose window", "aria-pressed") == "true"
 }
+
+test "two tabs each keep their own piece, and the latest change is the one that's saved" {
+  (one, other) = (open_tab("/"), open_tab("/"))
+  one.type("Size", "12")
+  other.click("Brooch")
+  expect one.value("Size") == "12"
+  one.click("Jade")
+  expect other.value("Size") == "18"
+  other.reload()
+  expect other.value("Size") == "12" and other.attribute("Jade", "aria-pressed") == "true"
+}

@@ -118,3 +118,18 @@ test "the keyboard moves and removes a pin" {
   tab.press("delete")
   expect tab.count(css(".pin")) == 0
 }
+
+test "a heap snaps to a mirror line, unless Shift is held" {
+  tab = open_bare_square()
+  tab.type("Size", "100")
+
+  // A cell is now 2.9 pixels wide, so this is two cells below the line.
+  middle = tab.bounding_box(css(".plate")).width / 2.0
+  for (right, is_held, down) in [(100.0, false, "0"), (200.0, true, "2")] {
+    if is_held { tab.key_down("shift") }
+    tab.point_at(css(".plate"), middle + right, middle + 5.8)
+    tab.pointer_down()
+    tab.pointer_up()
+    expect tab.value("Down") == down
+  }
+}
