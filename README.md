@@ -30,7 +30,7 @@ can be used meanwhile.
 **Grains poured equal grains remaining plus grains lost.** This is proved of every picture that's
 computed, including those of sand that's still toppling. Poured is the background plus the heaps,
 and the other two are counted from the cells inside and outside the rim. It's also proved that no
-cell ever has fewer than no grains.
+cell's count ever goes below zero.
 
 **The finished picture is the same whatever order the cells topple in.** `rules/toppling.stet` states
 the rule, one toppling at a time, and proves that any two orders that come to rest give the same

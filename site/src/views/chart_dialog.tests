@@ -1,4 +1,4 @@
-import test_tabs { css, open_tab }
+import test_tabs { css, open_tab, wait }
 import ../helpers { lapis, lopsided_hexagon, lopsided_square, open_lopsided, settle }
 
 with test_tabs
@@ -59,6 +59,20 @@ test "the saved chart has every bead in its place, by letter and by color" {
   expect file.name == "bead-chart.svg"
   expect rows_of(lettered(file.text())) == expected
   expect rows_of(colored(file.text(), fullest)) == expected
+
+  // Both outlines are the same on the left as on the right, and the sheet is 620 wide.
+  letters = lettered(file.text()).filter(bead => bead.y > 130)
+  expect letters.all(bead => letters.any(other => other.y == bead.y and other.x == 620 - bead.x))
+}
+
+test "the preview has each letter on its bead" {
+  tab = open_lopsided(false)
+  tab.click("Bead chart")
+  wait(1s)
+
+  // The first shape after the key's four is the two A beads of the top row.
+  shape = tab.bounding_boxes(css(".sheet path"))[4]
+  expect tab.bounding_boxes(css(".sheet text", text: "AA"))[0].overlaps(shape)
 }
 
 test "the preview, the summary and the written rows agree with the medallion" {
