@@ -29,7 +29,7 @@ live wanted = match @retrial {
 
 // Whether the picture is the finished one for the design as it is now.
 pub live is_finished = @finished_job == @wanted
-pub live is_retrial = @wanted.method is not :wedge
+live is_retrial = @wanted.method is not :wedge
 
 // Once a retrial has finished, the number of cells that came out differently.
 pub live differences: Int? = if @is_finished and @is_retrial and @retrial is some(trial) {

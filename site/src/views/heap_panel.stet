@@ -48,7 +48,8 @@ pub view HeapPanel() {
       </footer>
     } else {
       <p>
-        "There are no heaps. Add one, or make the background {studio.layout.lattice.neighbor_count} or more deep, "
+        "There are no heaps. Add one, or make the background "
+        "{studio.layout.lattice.neighbor_count} or more deep, "
         "and it will topple by itself."
       </p>
     }
@@ -100,7 +101,8 @@ fn summary(heap: Heap) -> Text {
   total = (points.size * heap.grains).with_noun("grain", "grains")
   poured = "{total} on {points.size.with_noun("cell", "cells")}."
   if missed == 0 { return poured }
-  "{poured} With {missed} outside the rim, {(missed * heap.grains).with_commas()} will be lost at once."
+  wasted = (missed * heap.grains).with_commas()
+  "{poured} With {missed} outside the rim, {wasted} will be lost at once."
 }
 
 // Every number up to 20, then 22, 24 and so on to 50, then 55, 60 and so on to 100, and then the

@@ -16,15 +16,19 @@ pub view HelpDialog(on.close) {
       <Cross counts={[1, 3, 1, 2, 3]}/>
     </div>
     <p>
-      "Every cell starts with the background depth, and the heaps go on top. A cell with at least as many grains as neighbors "
+      "Every cell starts with the background depth, and the heaps go on top. A cell with at "
+      "least as many grains as neighbors "
       <b>"topples"</b>
-      ", and gives one to each. That may topple its neighbors in turn. Grains that cross the rim are lost."
+      ", and gives one to each. That may topple its neighbors in turn. Grains that cross the "
+      "rim are lost."
     </p>
     <p>
-      "When everything rests, each cell is colored by what it has left. Surprisingly, the order of the topplings makes no difference. Mathematicians call this the abelian sandpile."
+      "When everything rests, each cell is colored by what it has left. Surprisingly, the order"
+      " of the topplings makes no difference. Mathematicians call this the abelian sandpile."
     </p>
     <p>
-      "A dragged pin snaps to the mirror lines, unless you hold Shift. With a pin selected, the arrow keys move it and Delete removes it."
+      "A dragged pin snaps to the mirror lines, unless you hold Shift. With a pin selected, the"
+      " arrow keys move it and Delete removes it."
     </p>
     <shortcuts.Sheet commands={commands.all}/>
     <footer><button class="primary" on.click={on.close()}>"Close"</button></footer>
