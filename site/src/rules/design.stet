@@ -49,11 +49,31 @@ table includes(repeat: Repeat, is_turned: Bool, is_flipped: Bool) -> Bool {
 
 pub fn Heap.point(self) -> Point { Point { x: @x, y: @y } }
 
+spec fn Heap.puts_copy(self, lattice: Lattice, symmetry: Symmetry, point: Point) -> Bool {
+  includes(@repeat, symmetry.turns > 0, symmetry.is_flipped)
+    and lattice.image(@point(), symmetry) == point
+}
+
 // The cells that the heap is poured on, starting with its own. Copies that fall on one cell count
 // once, so a ring in the very middle is a single heap.
 pub fn Heap.points(self, lattice: Lattice) -> List<Point> {
+  claim result.first() == @point()
+  claim if @repeat is :once { result.size == 1 }
+  claim every point in result { result.count(other => other == point) == 1 }
+  claim every point: Point {
+    result.has(point)
+      == any symmetry in lattice.symmetries() { @puts_copy(lattice, symmetry, point) }
+  }
+
   var points = List<Point>()
-  for symmetry in lattice.symmetries() {
+  symmetries = lattice.symmetries()
+  for at, symmetry in symmetries {
+    invariant if at == 0 { points.is_empty() } else { points.first() == @point() }
+    invariant if @repeat is :once { points.size <= 1 }
+    invariant every point: Point {
+      points.has(point) == any done in symmetries[..at] { @puts_copy(lattice, done, point) }
+    }
+
     if not includes(@repeat, symmetry.turns > 0, symmetry.is_flipped) { continue }
     image = lattice.image(@point(), symmetry)
     if not points.has(image) { points.push(image) }
@@ -62,8 +82,35 @@ pub fn Heap.points(self, lattice: Lattice) -> List<Point> {
   points
 }
 
+pub spec fn poured_on(pours: [Pour], point: Point) -> Int {
+  pours.sum(pour => if pour.point == point { pour.grains } else { 0 })
+}
+
 pub fn Design.pours(self) -> List<Pour> {
-  @heaps.flat_map(heap => heap.points(@lattice).map(point => Pour { point, grains: heap.grains }))
+  claim every point: Point {
+    poured_on(result, point)
+      == @heaps.sum(heap => if heap.points(@lattice).has(point) { heap.grains } else { 0 })
+  }
+
+  @heaps.flat_map(heap => heap.pours(@lattice))
+}
+
+fn Heap.pours(self, lattice: Lattice) -> List<Pour> {
+  claim every point: Point {
+    poured_on(result, point) == if @points(lattice).has(point) { @grains } else { 0 }
+  }
+
+  points = @points(lattice)
+  var pours = List<Pour>()
+  for at, next in points {
+    invariant every point: Point {
+      poured_on(pours, point) == @grains * points[..at].count(it => it == point)
+    }
+
+    pours.push(Pour { point: next, grains: @grains })
+  }
+
+  pours
 }
 
 // From the middle to the outline's far side, in cells. A curve that just touched a row of cells

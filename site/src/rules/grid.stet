@@ -15,10 +15,16 @@ pub fn Grid.point_of(self, cell: Int) -> Point {
 }
 
 pub fn Grid.cell_at(self, point: Point) -> Int? {
-  claim if result is some(cell) { 0 <= cell < @size() }
+  claim (result is none) == (max(point.x.abs(), point.y.abs()) > @reach)
+  claim if result is some(cell) { 0 <= cell < @size() and @point_of(cell) == point }
 
   if not (-@reach <= point.x <= @reach and -@reach <= point.y <= @reach) { return none }
   (point.y + @reach) * @width() + point.x + @reach
+}
+
+pub fn Grid.is_on_border(self, cell: Int) -> Bool {
+  point = @point_of(cell)
+  point.x.abs() == @reach or point.y.abs() == @reach
 }
 
 // The cells that touch this one. That's only right away from the grid's border.

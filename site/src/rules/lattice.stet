@@ -27,6 +27,8 @@ pub fn Lattice.symmetries(self) -> List<Symmetry> {
 
 // Where the symmetry carries the point.
 pub fn Lattice.image(self, point: Point, symmetry: Symmetry) -> Point {
+  claim if symmetry.turns == 0 and not symmetry.is_flipped { result == point }
+
   var image = if symmetry.is_flipped { @flipped(point) } else { point }
   for _ in 0..symmetry.turns { image = @turned(image) }
   image

@@ -1,5 +1,5 @@
 // The sand as it's poured, before any of it topples.
-import ./design { Depth, Design, Pour }
+import ./design { Depth, Design, Pour, poured_on }
 import ./grid { Grid, Reach }
 
 // The grid goes on past the outline. The cells out there catch what's lost, and never topple.
@@ -15,14 +15,28 @@ pub type Tray {
   // Every grain that was poured is on some cell.
   claim @sand.sum() == @poured
 
-// No cell of the medallion is in the first or the last row, so all its neighbors are on the grid.
+// No cell of the medallion is on the border, so all its neighbors are on the grid.
 pub spec fn has_margin(grid: Grid, is_inside: [Bool]) -> Bool {
   every cell in 0..is_inside.size {
-    if is_inside[cell] { grid.width() <= cell < is_inside.size - grid.width() }
+    if is_inside[cell] {
+      not grid.is_on_border(cell) and grid.width() <= cell < is_inside.size - grid.width()
+    }
+  }
+}
+
+// The tray has the design's lattice and outline. Each cell has the background, if it's inside, and
+// just the heaps that are poured on it.
+pub spec fn is_tray_of(design: Design, tray: Tray) -> Bool {
+  tray.grid.lattice == design.lattice and every cell in 0..tray.sand.size {
+    point = tray.grid.point_of(cell)
+    background = if tray.is_inside[cell] { design.depth } else { 0 }
+    tray.is_inside[cell] == design.covers(point)
+      and tray.sand[cell] == background + poured_on(design.pours(), point)
   }
 }
 
 pub fn Tray.new(design: Design) -> Tray {
+  claim is_tray_of(design, result)
   claim result.poured
     == design.depth * result.is_inside.count(it => it) + design.pours().sum(it => it.grains)
 
@@ -42,15 +56,23 @@ fn grid_for(design: Design, pours: [Pour]) -> Grid {
 
 fn cells_inside(design: Design, grid: Grid) -> List<Bool> {
   claim result.size == grid.size() and has_margin(grid, result)
+  claim every cell in 0..result.size { result[cell] == design.covers(grid.point_of(cell)) }
 
   List.filled_by(grid.size(), cell => {
-    grid.width() <= cell < grid.size() - grid.width() and design.covers(grid.point_of(cell))
+    is_covered = design.covers(grid.point_of(cell))
+    if is_covered and grid.is_on_border(cell) { panic("the grid has a border round the outline") }
+    is_covered
   })
 }
 
 fn pour(grid: Grid, take is_inside: List<Bool>, depth: Depth, pours: [Pour]) -> Tray {
   proved require is_inside.size == grid.size() and has_margin(grid, is_inside)
   claim result.poured == depth * is_inside.count(it => it) + pours.sum(it => it.grains)
+  claim result.grid == grid and result.is_inside == is_inside
+  claim every cell in 0..result.sand.size {
+    result.sand[cell]
+      == (if is_inside[cell] { depth } else { 0 }) + poured_on(pours, grid.point_of(cell))
+  }
 
   var sand = List<Int>(), poured = 0
   for is_covered in is_inside {

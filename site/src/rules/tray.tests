@@ -1,4 +1,4 @@
-import ./design { Heap }
+import ./design { Heap, max_radius, min_radius }
 import ./lattice { Lattice, Point }
 import ./outline { Outline }
 
@@ -36,4 +36,36 @@ test "the whole outline is on the grid, with a border round it" {
       }
     }
   }
+}
+
+// Outlines are worked out with sines and cosines, which the prover can't follow. But there are few
+// enough of them to try every one. Heaps only ever make a grid larger.
+test "at every size, no outline reaches the border of its grid" {
+  set_time_limit(120s)
+  (lattice, outline) = (each(Lattice.square, :hexagonal), Outline.all[each(0..Outline.all.size)])
+  for radius in min_radius..=max_radius {
+    design = Design { lattice, outline, radius, depth: 0 }
+    reach = grid_for(design, []).reach
+
+    // These rows and columns take in the square that an outline fits in, and two cells more.
+    rows = (F64(radius + 2) / lattice.row_height()).to_int_clamped()
+    for y in -rows..=rows {
+      middle = if lattice is :square { 0 } else { -y / 2 }
+      for x in middle - radius - 3..=middle + radius + 3 {
+        if max(x.abs(), y.abs()) >= reach { expect not design.covers(Point { x, y }) }
+      }
+    }
+  }
+}
+
+test "the edge of a tray is where its outline is" {
+  tray = Tray(Design { lattice: :square, outline: :triangle, radius: 5, depth: 1 })
+  rows = List.filled_by(9, y => {
+    List.filled_by(11, x => if tray.sand_at(x - 5, y - 5) == 1 { "#" } else { "." }).join("")
+  })
+
+  expect rows == [
+    ".....#.....", ".....#.....", "....###....", "....###....", "...#####...", "...#####...",
+    "..#######..", ".#########.", "...........",
+  ]
 }
