@@ -2,8 +2,8 @@
 // member of the wedge has toppled, and the picture is worked out from that.
 import ./picture { Picture, has_no_full_cell, is_balanced }
 import ./toppling {
-  comes_to_rest, grains_after, grains_left, is_at_most, is_enough, received,
-  resting_order_is_enough, same_picture, tally_of,
+  comes_to_rest, grains_after, grains_left, is_at_most, is_enough, order_does_not_matter, received,
+  resting_order, resting_order_is_enough, same_picture, tally_of,
 }
 import ./tray { Tray }
 import ./wedge { Member, Wedge, beyond, members_round }
@@ -14,12 +14,10 @@ pub type Pile { pub readonly wedge: Wedge, topplings: List<Int> }
   claim @topplings.size == @wedge.members.size and @topplings.get(beyond) == 0
   claim every times in @topplings { times >= 0 }
   claim is_paid_for(@wedge, @topplings)
-  // No cell has toppled more often than it would by the plain rule, in any order.
-  claim every order: List<Int> {
-    if comes_to_rest(@wedge.tray, order) {
-      is_at_most(unfolded(@wedge, @topplings), tally_of(@wedge.tray, order))
-    }
-  }
+  // No cell has toppled more often than it would by the plain rule.
+  claim is_at_most(unfolded(@wedge, @topplings), final_tally(@wedge.tray))
+
+spec fn final_tally(tray: Tray) -> [Int] { tally_of(tray, resting_order(tray)) }
 
 // No cell has given away grains that it didn't have.
 spec fn is_paid_for(wedge: Wedge, topplings: [Int]) -> Bool {
@@ -95,11 +93,16 @@ pub spec fn is_picture_of(tray: Tray, picture: Picture) -> Bool {
     and (every grains in picture.grains { grains >= 0 })
     and picture.is_at_rest == has_no_full_cell(picture)
     // A finished picture is the one that the plain rule gives on the whole grid, in any order.
-    and every order: List<Int> {
-      if picture.is_at_rest and comes_to_rest(tray, order) {
-        every cell in 0..tray.sand.size { picture.grains[cell] == grains_after(tray, order, cell) }
+    and if picture.is_at_rest {
+      is_outcome_of(tray, resting_order(tray), picture) and every order: List<Int> {
+        if comes_to_rest(tray, order) { is_outcome_of(tray, order, picture) }
       }
     }
+}
+
+spec fn is_outcome_of(tray: Tray, order: [Int], picture: Picture) -> Bool {
+  picture.grains.size == tray.sand.size
+    and every cell in 0..tray.sand.size { picture.grains[cell] == grains_after(tray, order, cell) }
 }
 
 pub fn Pile.picture(self) -> Picture {
@@ -114,15 +117,19 @@ pub fn Pile.picture(self) -> Picture {
   }
 
   // A pile never topples too much, and one that's at rest has also toppled enough.
-  prove if picture.is_at_rest { is_enough(tray, tally) }
+  prove if picture.is_at_rest { is_outcome_of(tray, resting_order(tray), picture) } by {
+    prove is_enough(tray, tally)
+    same_picture(tray, resting_order(tray), tally)
+  }
+
   prove every order: List<Int> {
-    if picture.is_at_rest and comes_to_rest(tray, order) {
-      every cell in 0..tally.size {
-        grains_left(tray, tally, cell) == grains_after(tray, order, cell)
-      }
-    }
+    if picture.is_at_rest and comes_to_rest(tray, order) { is_outcome_of(tray, order, picture) }
   } by {
-    same_picture(tray, order, tally)
+    prove every cell in 0..tally.size {
+      grains_after(tray, order, cell) == grains_after(tray, resting_order(tray), cell)
+    } by {
+      order_does_not_matter(tray, order, resting_order(tray), cell)
+    }
   }
 
   picture

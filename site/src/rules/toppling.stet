@@ -5,6 +5,8 @@
 // has toppled.
 import ./tray { Tray }
 
+part lemmas/toppling
+
 // The rule: a cell that topples gives one grain to each of its neighbors.
 pub spec fn grains_after(tray: Tray, order: [Int], cell: Int) -> Int {
   require 0 <= cell < tray.sand.size
@@ -32,6 +34,37 @@ pub spec fn comes_to_rest(tray: Tray, order: [Int]) -> Bool {
       grains_after(tray, order, cell) < tray.grid.lattice.neighbor_count
     }
   }
+}
+
+// The sand can't topple for ever, whichever cells are chosen.
+pub proof fn every_order_ends(tray: Tray, order: [Int]) {
+  require is_legal(tray, order)
+  claim order.size <= dome(tray).sum()
+
+  dome_is_enough(tray)
+  least_action(tray, order, dome(tray))
+  tally_adds_up(tray, order)
+}
+
+// So there is an order that comes to rest, and the claims about such orders are never empty.
+pub spec fn resting_order(tray: Tray) -> [Int] {
+  opaque
+
+  claim comes_to_rest(tray, result)
+
+  continued(tray, [])
+}
+
+// Goes on from this order by toppling the first full cell, until there's none.
+spec fn continued(tray: Tray, order: [Int]) -> [Int] {
+  require is_legal(tray, order)
+  decreases max(0, dome(tray).sum() - order.size)
+  claim comes_to_rest(tray, result)
+
+  full = range_list(0, tray.sand.size).first_where(cell => can_topple(tray, order, cell))
+    else return order
+  proof every_order_ends(tray, order + [full])
+  continued(tray, order + [full])
 }
 
 // The finished picture is identical whatever order the cells topple in.

@@ -26,12 +26,10 @@ proof fn toppling_is_safe(pile: Pile, number: Size, times: Int) {
 
   spec next = pile.topplings.with_item_at(number, times)
   claim is_paid_for(wedge, next)
-  claim every order: List<Int> {
-    if comes_to_rest(tray, order) { is_at_most(unfolded(wedge, next), tally_of(tray, order)) }
-  } by {
-    resting_order_is_enough(tray, order)
-    stays_within(wedge, pile.topplings, number, times, tally_of(tray, order))
-  }
+  claim is_at_most(unfolded(wedge, next), final_tally(tray))
+
+  resting_order_is_enough(tray, resting_order(tray))
+  stays_within(wedge, pile.topplings, number, times, final_tally(tray))
 }
 
 proof fn stays_within(wedge: Wedge, topplings: [Int], number: Size, times: Int, enough: [Int]) {
