@@ -3,7 +3,7 @@ import random
 import ./design { Design }
 import ./lattice { Symmetry }
 import ./picture { Picture }
-import ./pile { Pile, is_picture_of }
+import ./pile { Pile, is_picture_of, lists_every_member }
 import ./tray { Tray }
 import ./wedge { Wedge, beyond, has_symmetry }
 
@@ -15,6 +15,7 @@ pub type Method = wedge | shuffled(seed: u32)
 pub data Folding { symmetries: List<Symmetry>, is_computed: List<Bool> }
 
 pub unique type Kiln { pile: Pile, order: List<Size>, shuffler: random.Rng? }
+  claim lists_every_member(@pile.wedge, @order)
 
 export fn Kiln.new(design: Design, method: Method) -> Kiln {
   claim result.pile.wedge.tray == Tray(design)
@@ -23,6 +24,7 @@ export fn Kiln.new(design: Design, method: Method) -> Kiln {
   wedge = if method is :wedge { Wedge.narrowest(tray) } else { Wedge.whole(tray) }
   shuffler = if method is :shuffled(seed) { random.new(seed) } else { none }
   order = List.filled_by(wedge.members.size, number => Size(number))
+  prove every number in wedge.member_of { order[number] == number }
   Kiln { pile: Pile(wedge), order, shuffler }
 }
 
@@ -31,8 +33,14 @@ export fn Kiln.fire(edit self, visits: Int) -> Picture {
   claim identical(@pile.wedge, old @pile.wedge)
   claim is_picture_of(@pile.wedge.tray, result)
 
+  // Firing again and again always ends with the sand at rest.
+  claim result.is_at_rest or 0 <= @pile.work_left() < (old @pile).work_left()
+
   if edit @shuffler is some(rng) { rng.shuffle(edit @order) }
-  for _ in 0..max(1, visits / @order.size) {
+  for sweeps in 0..max(1, visits / @order.size) {
+    invariant 0 <= @pile.work_left() <= (old @pile).work_left() or sweeps == 0
+    invariant sweeps == 0 or @pile.work_left() == 0 or @pile.work_left() < (old @pile).work_left()
+
     if not @pile.sweep(@order) { break }
   }
 

@@ -2,8 +2,8 @@
 // member of the wedge has toppled, and the picture is worked out from that.
 import ./picture { Picture, has_no_full_cell, is_balanced }
 import ./toppling {
-  comes_to_rest, grains_after, grains_left, is_at_most, is_enough, order_does_not_matter, received,
-  resting_order, resting_order_is_enough, same_picture, tally_of,
+  comes_to_rest, grains_after, grains_left, is_at_most, is_enough, least_action,
+  order_does_not_matter, received, resting_order, resting_order_is_enough, same_picture, tally_of,
 }
 import ./tray { Tray }
 import ./wedge { Member, Wedge, beyond, members_round }
@@ -18,6 +18,11 @@ pub type Pile { pub readonly wedge: Wedge, topplings: List<Int> }
   claim is_at_most(unfolded(@wedge, @topplings), final_tally(@wedge.tray))
 
 spec fn final_tally(tray: Tray) -> [Int] { tally_of(tray, resting_order(tray)) }
+
+// How many topplings the plain rule has yet to make.
+pub spec fn Pile.work_left(self) -> Int {
+  final_tally(@wedge.tray).sum() - unfolded(@wedge, @topplings).sum()
+}
 
 // No cell has given away grains that it didn't have.
 spec fn is_paid_for(wedge: Wedge, topplings: [Int]) -> Bool {
@@ -46,21 +51,39 @@ pub fn Pile.new(take wedge: Wedge) -> Pile {
   Pile { topplings: List.filled(wedge.members.size, 0), wedge }
 }
 
+pub spec fn lists_every_member(wedge: Wedge, numbers: [Size]) -> Bool {
+  every number in wedge.member_of { numbers.has(number) }
+}
+
 // Visits these members in turn, and topples each until it rests. Returns whether any toppled.
 pub fn Pile.sweep(edit self, numbers: [Size]) -> Bool {
   claim identical(@wedge, old @wedge)
+  claim 0 <= @work_left() <= (old self).work_left()
 
+  // A sweep of every member gets nearer to rest, so the sweeps come to an end.
+  claim if lists_every_member(@wedge, numbers) {
+    @work_left() == 0 or @work_left() < (old self).work_left()
+  }
+
+  spec before = self
   var has_moved = false
-  for number in numbers {
+  for at, number in numbers {
+    invariant is_at_most(before.topplings, @topplings)
+    invariant every done in numbers[..at] {
+      if is_full(before, done) { @topplings[done] > before.topplings[done] }
+    }
+
     if number != beyond and @topple(number) { has_moved = true }
   }
 
+  proof work_is_done(before, self)
   has_moved
 }
 
 fn Pile.topple(edit self, number: Size) -> Bool {
   proved require number != beyond
-  claim identical(@wedge, old @wedge)
+  claim identical(@wedge, old @wedge) and is_at_most(old @topplings, @topplings)
+  claim if is_full(old self, number) { @topplings[number] > old @topplings[number] }
 
   grains = grains_received(@wedge.members[number], @topplings)
   times = if @wedge.tray.grid.lattice is :square { grains / 4 } else { grains / 6 }
@@ -108,6 +131,7 @@ spec fn is_outcome_of(tray: Tray, order: [Int], picture: Picture) -> Bool {
 pub fn Pile.picture(self) -> Picture {
   spec tray = @wedge.tray
   claim is_picture_of(tray, result)
+  claim if @work_left() == 0 { result.is_at_rest }
 
   tally = @wedge.member_of.map(number => @topplings[number])
   picture = Picture(@wedge.tray, tally)
@@ -115,6 +139,8 @@ pub fn Pile.picture(self) -> Picture {
   prove every cell in 0..tally.size { grains_left(tray, tally, cell) >= 0 } by {
     member_is_supplied_as_its_cell(@wedge, @topplings, cell)
   }
+
+  proof no_work_is_enough(self)
 
   // A pile never topples too much, and one that's at rest has also toppled enough.
   prove if picture.is_at_rest { is_outcome_of(tray, resting_order(tray), picture) } by {

@@ -45,3 +45,57 @@ proof fn stays_within(wedge: Wedge, topplings: [Int], number: Size, times: Int, 
     member_is_supplied_as_its_cell(wedge, topplings, cell)
   }
 }
+
+// The member has the grains to topple once more.
+spec fn is_full(pile: Pile, number: Size) -> Bool {
+  beyond < number < pile.topplings.size
+    and supply(pile.wedge.members[number], pile.topplings)
+      >= pile.wedge.tray.grid.lattice.neighbor_count * (pile.topplings[number] + 1)
+}
+
+// While there's work left some member is full, so toppling all that are full does some of it.
+proof fn work_is_done(before: Pile, after: Pile) {
+  spec (wedge, tray) = (before.wedge, before.wedge.tray)
+  spec (earlier, later) = (unfolded(wedge, before.topplings), unfolded(wedge, after.topplings))
+
+  require identical(after.wedge, wedge) and is_at_most(before.topplings, after.topplings)
+
+  claim 0 <= after.work_left() <= before.work_left()
+  claim if every number in wedge.member_of {
+    if is_full(before, number) { after.topplings[number] > before.topplings[number] }
+  } {
+    after.work_left() == 0 or after.work_left() < before.work_left()
+  }
+
+  smaller_sum(earlier, later)
+  smaller_sum(later, final_tally(tray))
+  if every number in wedge.member_of { not is_full(before, number) } {
+    prove every cell in 0..earlier.size {
+      if tray.is_inside[cell] {
+        grains_left(tray, earlier, cell) < tray.grid.lattice.neighbor_count
+      }
+    } by {
+      member_is_supplied_as_its_cell(wedge, before.topplings, cell)
+    }
+
+    least_action(tray, resting_order(tray), earlier)
+    smaller_sum(final_tally(tray), earlier)
+  }
+}
+
+proof fn no_work_is_enough(pile: Pile) {
+  spec tray = pile.wedge.tray
+  claim if pile.work_left() == 0 { is_enough(tray, unfolded(pile.wedge, pile.topplings)) }
+
+  smaller_sum(unfolded(pile.wedge, pile.topplings), final_tally(tray))
+  resting_order_is_enough(tray, resting_order(tray))
+}
+
+proof fn smaller_sum(tally: [Int], limit: [Int]) {
+  require is_at_most(tally, limit)
+  claim tally.sum() < limit.sum() or tally == limit
+
+  if tally.size > 0 {
+    smaller_sum(tally[..tally.size - 1], limit[..limit.size - 1])
+  }
+}
