@@ -5,7 +5,7 @@ import ./lattice { Symmetry }
 import ./picture { Picture }
 import ./pile { Pile, is_picture_of, lists_every_member }
 import ./tray { Tray }
-import ./wedge { Wedge, beyond, has_symmetry }
+import ./wedge { Wedge, beyond, has_symmetry, is_narrowest }
 
 // The quick way is to sweep one wedge, row by row. The long way goes over every cell in a random
 // order, and is there to let people see that it comes to the same.
@@ -19,6 +19,11 @@ pub unique type Kiln { pile: Pile, order: List<Size>, shuffler: random.Rng? }
 
 export fn Kiln.new(design: Design, method: Method) -> Kiln {
   claim result.pile.wedge.tray == Tray(design)
+  claim match method {
+    :wedge => is_narrowest(result.pile.wedge)
+    :shuffled(seed) =>
+      result.pile.wedge.symmetries.is_empty() and result.shuffler == random.new(seed)
+  }
 
   tray = Tray(design)
   wedge = if method is :wedge { Wedge.narrowest(tray) } else { Wedge.whole(tray) }
@@ -32,6 +37,9 @@ export fn Kiln.new(design: Design, method: Method) -> Kiln {
 export fn Kiln.fire(edit self, visits: Int) -> Picture {
   claim identical(@pile.wedge, old @pile.wedge)
   claim is_picture_of(@pile.wedge.tray, result)
+
+  // The long way takes a new random order at each firing.
+  claim if old @shuffler is not none { @shuffler is not none and random.Rng.shuffle called }
 
   // Firing again and again always ends with the sand at rest.
   claim result.is_at_rest or 0 <= @pile.work_left() < (old @pile).work_left()
@@ -48,6 +56,7 @@ export fn Kiln.fire(edit self, visits: Int) -> Picture {
 }
 
 export fn Kiln.folding(self) -> Folding {
+  claim result.symmetries == @pile.wedge.symmetries
   claim every symmetry in result.symmetries { has_symmetry(@pile.wedge.tray, symmetry) }
 
   // Members are numbered in the order of their first cells.

@@ -36,3 +36,17 @@ test "the cells that are computed are one half of a mirrored design, and its axi
 
   expect Kiln(star, :shuffled(1)).folding().is_computed == picture.is_inside
 }
+
+test "the long way's order comes from its seed, and is new at each firing" (seed: u32) {
+  var one = Kiln(star, :shuffled(seed)), twin = Kiln(star, :shuffled(seed))
+  var other = Kiln(star, :shuffled(seed +% 1))
+  picture = one.fire(1)
+  expect picture == twin.fire(1) and picture != other.fire(1)
+
+  // In a random order, a cell comes before the next one about half of the time.
+  first = copy one.order
+  rises = List.filled_by(first.size - 1, i => first[i] < first[i + 1]).count(it => it)
+  expect first.size / 3 < rises < 2 * first.size / 3
+  _ = one.fire(1)
+  expect one.order != first
+}

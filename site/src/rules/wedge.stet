@@ -53,12 +53,15 @@ pub spec fn members_round(tray: Tray, member_of: [Size], cell: Int) -> [Size] {
   if tray.grid.lattice is :square { around + [beyond, beyond] } else { around }
 }
 
+pub spec fn is_narrowest(wedge: Wedge) -> Bool {
+  every symmetry in wedge.tray.grid.lattice.symmetries() {
+    wedge.symmetries.has(symmetry) == has_symmetry(wedge.tray, symmetry)
+  }
+}
+
 // The narrowest wedge that the tray allows.
 pub fn Wedge.narrowest(take tray: Tray) -> Wedge {
-  claim identical(result.tray, tray)
-  claim every symmetry in tray.grid.lattice.symmetries() {
-    result.symmetries.has(symmetry) == has_symmetry(tray, symmetry)
-  }
+  claim identical(result.tray, tray) and is_narrowest(result)
 
   symmetries = tray.grid.lattice.symmetries().filter(symmetry => is_symmetric(tray, symmetry))
   fold(tray, symmetries)
@@ -66,7 +69,7 @@ pub fn Wedge.narrowest(take tray: Tray) -> Wedge {
 
 // No folds at all, so that every cell stands for itself.
 pub fn Wedge.whole(take tray: Tray) -> Wedge {
-  claim identical(result.tray, tray)
+  claim identical(result.tray, tray) and result.symmetries.is_empty()
 
   fold(tray, [])
 }
