@@ -40,10 +40,10 @@ view Page() {
     <aside class="panel left" aria-label="Design"><TrayPanel/><HeapPanel/></aside>
     <aside class="panel right" aria-label="Colors and figures">
       <EnamelPanel/>
-      if firing.growth is some(growth) {
+      if firing.growth is some(growth) and firing.folding is some(folds) {
         <Ledger sand={growth.picture}/>
         <SymmetryPanel
-          folds={growth.folding}
+          folds={folds}
           cell_count={growth.picture.cell_count()}
           shows_wedge={edit @shows_wedge}
         />

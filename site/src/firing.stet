@@ -1,49 +1,31 @@
 // Grows the design in a worker, and keeps the latest picture of it.
 import worker
-import ./rules/design { Design }
-import ./rules/kiln { Folding, Kiln, Method }
-import ./rules/picture { Picture }
+import ./rules/kiln { Folding, Growth, Job, Kiln }
+import ./rules/progress { Progress }
 import ./studio
 
 // A firing starts slowly, so that it can be watched, and gets a quarter faster at each frame.
 const first_visits = 100_000
 const most_visits = 12_000_000
 
-data Job { design: Design, method: Method }
-
-// The picture is kept with the design that it's of, which may have been changed since.
-pub data Growth { design: Design, folding: Folding, picture: Picture }
-
-// A second firing of a design, the long way, and the picture that it ought to give.
-data Retrial { job: Job, expected: Picture }
-
-pub var growth: Growth? = none
+var progress = Progress()
+pub var folding: Folding? = none
 pub var has_failed = false
-var retrial: Retrial? = none
-var finished_job: Job? = none
 
-live wanted = match @retrial {
-  some(trial) if trial.job.design == studio.layout => trial.job
-  else => Job { design: studio.layout, method: :wedge }
+// The latest picture, which may be of a design that has been changed since.
+pub live growth = @progress.latest
+
+// These are about the design as it is now.
+live wanted = @progress.wanted(studio.layout)
+pub live is_finished = @progress.is_finished(studio.layout)
+pub live finished_picture = @progress.finished_picture(studio.layout)
+pub live differences = @progress.differences(studio.layout)
+
+tested claim if @is_finished or @finished_picture is not none {
+  @growth is some(shown) and shown.job.design == studio.layout and shown.picture.is_at_rest
 }
 
-// Whether the picture is the finished one for the design as it is now.
-pub live is_finished = @finished_job == @wanted
-live is_retrial = @wanted.method is not :wedge
-
-// Once a retrial has finished, the number of cells that came out differently.
-pub live differences: Int? = if @is_finished and @is_retrial and @retrial is some(trial) {
-  @growth.map(latest => latest.picture.differences_from(trial.expected))
-} else {
-  none
-}
-
-pub fn fire_the_long_way() {
-  latest = @growth else return
-  if not @is_finished { return }
-  job = Job { design: latest.design, method: :shuffled(u32(Random.below(1 << 32))) }
-  @retrial = Retrial { job, expected: latest.picture }
-}
+pub fn fire_the_long_way() { @progress.retry(studio.layout, u32(Random.below(1 << 32))) }
 
 // One worker lasts as long as the page, since starting another at each change would slow a drag.
 task grow {
@@ -56,26 +38,28 @@ task grow {
   loop {
     await fire_until_changed(edit oven, job)
     job = @wanted
-    @finished_job = none
-    if job.method is :wedge { @retrial = none }
+    @progress.begin(job)
     await oven.run((edit it) => it = Kiln(job.design, job.method))
   }
 }
 
 fn fire_until_changed(edit oven: worker.Kept<Kiln>, job: Job) {
+  // No proof sees into the worker, but what it sends is recorded unchanged.
+  claim before Progress.record(_, recorded) { last worker.Kept<Kiln>.run<Growth> returned recorded }
+
   var visits = starting_visits()
-  folding = await oven.run(it => it.folding())
+  folds = await oven.run(it => it.folding())
   loop {
-    latest = await oven.run((edit it) => it.fire(visits))
-    @growth = Growth { design: job.design, folding, picture: latest }
-    if latest.is_at_rest { break }
+    latest = await oven.run((edit it) => it.grow(visits))
+    @progress.record(latest)
+    @folding = folds
+    if latest.picture.is_at_rest { break }
 
     _ = await Window.next_frame()
     if job != @wanted { return }
     visits = min(visits + visits / 4, most_visits)
   }
 
-  @finished_job = job
   await until job != @wanted
 }
 

@@ -11,8 +11,8 @@ pub action save() {
   skip if running
 
   await until firing.is_finished
-  growth = firing.growth else return
-  image = square_image(side, studio.current, growth.picture)
+  picture = firing.finished_picture else return
+  image = square_image(side, studio.current, picture)
   png = await image.convert_to_blob(type: "image/png") catch _ {
     toasts.show("This browser couldn't make the picture.", kind: :error)
     return

@@ -14,11 +14,17 @@ pub type Method = wedge | shuffled(seed: u32)
 // What's being toppled. `is_computed` marks the cells that stand for the rest.
 pub data Folding { symmetries: List<Symmetry>, is_computed: List<Bool> }
 
-pub unique type Kiln { pile: Pile, order: List<Size>, shuffler: random.Rng? }
+pub data Job { design: Design, method: Method }
+
+// The picture is kept with the job that it came from, since the design may have been changed since.
+pub data Growth { job: Job, picture: Picture }
+
+pub unique type Kiln { job: Job, pile: Pile, order: List<Size>, shuffler: random.Rng? }
+  claim @pile.wedge.tray == Tray(@job.design)
   claim lists_every_member(@pile.wedge, @order)
 
 export fn Kiln.new(design: Design, method: Method) -> Kiln {
-  claim result.pile.wedge.tray == Tray(design)
+  claim result.job == Job { design, method }
   claim match method {
     :wedge => is_narrowest(result.pile.wedge)
     :shuffled(seed) =>
@@ -30,12 +36,12 @@ export fn Kiln.new(design: Design, method: Method) -> Kiln {
   shuffler = if method is :shuffled(seed) { random.new(seed) } else { none }
   order = List.filled_by(wedge.members.size, number => Size(number))
   prove every number in wedge.member_of { order[number] == number }
-  Kiln { pile: Pile(wedge), order, shuffler }
+  Kiln { job: Job { design, method }, pile: Pile(wedge), order, shuffler }
 }
 
 // Sweeps until the sand rests, or about this many cells have been visited.
 export fn Kiln.fire(edit self, visits: Int) -> Picture {
-  claim identical(@pile.wedge, old @pile.wedge)
+  claim @job == old @job and identical(@pile.wedge, old @pile.wedge)
   claim is_picture_of(@pile.wedge.tray, result)
 
   // The long way takes a new random order at each firing.
@@ -53,6 +59,14 @@ export fn Kiln.fire(edit self, visits: Int) -> Picture {
   }
 
   @pile.picture()
+}
+
+export fn Kiln.grow(edit self, visits: Int) -> Growth {
+  claim result.job == old @job and @job == old @job
+  claim is_picture_of(Tray(result.job.design), result.picture)
+
+  picture = @fire(visits)
+  Growth { job: @job, picture }
 }
 
 export fn Kiln.folding(self) -> Folding {

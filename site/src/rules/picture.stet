@@ -79,6 +79,9 @@ pub fn Picture.cell_count(self) -> Int { @is_inside.count(it => it) }
 
 // How many cells hold something else in another picture of the same tray.
 pub fn Picture.differences_from(self, other: Picture) -> Int {
+  claim result == range_list(0, @grains.size).count(cell => other.grains.get(cell) != @grains[cell])
+  claim if other.grains.size == @grains.size { (result == 0) == (other.grains == @grains) }
+
   var count = 0
   for cell, grains in @grains {
     if other.grains.get(cell) != grains { count += 1 }

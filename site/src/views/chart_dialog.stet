@@ -11,8 +11,8 @@ import ../studio
 const many_beads = 5000
 
 pub view ChartDialog(on.close) {
-  live chart: Chart? = if firing.is_finished and firing.growth is some(growth) {
-    Chart.of(growth.picture)
+  live chart: Chart? = if firing.finished_picture is some(picture) {
+    Chart.of(picture)
   } else {
     none
   }

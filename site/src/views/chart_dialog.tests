@@ -101,3 +101,17 @@ test "a chart that's opened too soon waits for the sand to rest" {
   tab.press("escape")
   expect tab.count(css("dialog")) == 0
 }
+
+test "after a change, the chart is of the new design and never of the old one" {
+  tab = open_tab("/")
+  tab.click("Brooch")
+  settle(tab)
+  tab.click("Bead chart")
+  expect tab.has_text(css("dialog footer"), "1,027 beads in 37 rows")
+  tab.press("escape")
+  tab.click("Undo")
+  tab.click("Bead chart")
+  expect not tab.is_visible("Save chart")
+  settle(tab)
+  expect tab.has_text(css("dialog footer"), "25,801 beads")
+}

@@ -30,9 +30,9 @@ pub view Stage(shows_wedge: Bool) {
     paint(
       canvas,
       @canvas_side,
-      Piece { ..studio.current, design: growth.design },
+      Piece { ..studio.current, design: growth.job.design },
       growth.picture,
-      lit: if shows_wedge { growth.folding.is_computed } else { none },
+      lit: if shows_wedge { firing.folding?.is_computed } else { none },
     )
   }
 

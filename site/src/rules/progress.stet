@@ -1,0 +1,99 @@
+// How far the kiln has got, and what the page may say about the design as it now stands.
+import ./design { Design }
+import ./kiln { Growth, Job }
+import ./picture { Picture }
+
+// A second firing of a design, the long way, and the first one, which it ought to match.
+data Retrial { seed: u32, first: Growth }
+
+pub type Progress {
+  pub readonly latest: Growth? = none,
+  is_firing: Bool = true,
+  retrial: Retrial? = none,
+}
+  claim @is_firing or @latest is some(growth) and growth.picture.is_at_rest
+  claim if @retrial is some(trial) {
+    trial.first.job.method is :wedge and trial.first.picture.is_at_rest
+  }
+
+pub fn Progress.new() -> Progress { Progress {} }
+
+// What the kiln should be firing.
+pub fn Progress.wanted(self, design: Design) -> Job {
+  claim result.design == design
+  claim if @retrial is none { result.method is :wedge }
+
+  match @retrial {
+    some(trial) if trial.first.job.design == design => Job { design, method: :shuffled(trial.seed) }
+    else => Job { design, method: :wedge }
+  }
+}
+
+// The kiln has been given a job, and has no picture of it yet.
+pub fn Progress.begin(edit self, job: Job) {
+  claim every design: Design { not @is_finished(design) }
+
+  @is_firing = true
+  if job.method is :wedge { @retrial = none }
+}
+
+pub fn Progress.record(edit self, take growth: Growth) {
+  claim @latest == growth
+  claim every design: Design {
+    @is_finished(design) == (growth.picture.is_at_rest and growth.job == (old self).wanted(design))
+  }
+
+  @is_firing = not growth.picture.is_at_rest
+  @latest = growth
+}
+
+// Whether the latest picture is this design's, and at rest.
+pub fn Progress.is_finished(self, design: Design) -> Bool {
+  claim if result {
+    @latest is some(growth) and growth.job.design == design and growth.picture.is_at_rest
+  }
+
+  not @is_firing and @latest is some(growth) and growth.job == @wanted(design)
+}
+
+// The picture to chart or to save.
+pub fn Progress.finished_picture(self, design: Design) -> Picture? {
+  claim (result is not none) == @is_finished(design)
+  claim if result is some(picture) { @latest?.picture == picture }
+
+  if @is_finished(design) { @latest?.picture } else { none }
+}
+
+// Asks for a finished design to be toppled again. Each retrial is compared with the wedge's
+// picture.
+pub fn Progress.retry(edit self, design: Design, seed: u32) {
+  claim if (old self).is_finished(design) {
+    @wanted(design).method == :shuffled(seed)
+  } else {
+    identical(self, old self)
+  }
+
+  if not @is_finished(design) { return }
+  latest = @latest else return
+  if latest.job.method is :wedge {
+    @retrial = Retrial { seed, first: latest }
+  } else if edit @retrial is some(trial) {
+    trial.seed = seed
+  }
+}
+
+// Once a retrial has finished, the number of cells that came out differently.
+pub fn Progress.differences(self, design: Design) -> Int? {
+  claim (result is not none) == (@is_finished(design) and @wanted(design).method is not :wedge)
+  claim if result is some(count) {
+    @retrial is some(trial)
+      and trial.first.job == Job { design, method: :wedge }
+      and @latest is some(second)
+      and second.job == Job { design, method: :shuffled(trial.seed) }
+      and count == second.picture.differences_from(trial.first.picture)
+  }
+
+  (trial, second) = (try @retrial, try @latest)
+  if not @is_finished(design) or second.job.method is :wedge { return none }
+  second.picture.differences_from(trial.first.picture)
+}
