@@ -1,7 +1,9 @@
 // A finished picture as rows of beads, and those rows in words.
 import ../rules/enamel { Enamel, hex_code }
 import ../rules/lattice { Lattice, Point }
-import ../rules/picture { Picture }
+import ../rules/picture { Picture, count_holding }
+
+part lemmas/beads
 
 // Some beads in a row that are alike. A bead is known by its cell's grains, and none is a gap.
 pub data Run { bead: Int?, length: Int } where length > 0
@@ -15,32 +17,79 @@ pub data Chart { lattice: Lattice, rows: List<Row>, totals: List<Int> }
 // There's no chart of sand that's still toppling.
 pub fn Chart.of(picture: Picture) -> Chart? {
   claim (result is none) == not picture.is_at_rest
-
-  if not picture.is_at_rest { return none }
-  var rows = List<Row>()
-  for y in -picture.grid.reach..=picture.grid.reach {
-    if row_at(picture, y) is some(row) { rows.push(row) }
+  claim if result is some(chart) {
+    chart.lattice == picture.grid.lattice
+      and has_totals_of(picture, chart.totals)
+      and (every row in chart.rows { row.indent >= 0 })
+      and any corner: (Int, Int) { depicts(chart.rows, picture, corner) }
   }
 
-  leftmost = rows.map(row => row.indent).min() else 0
-  for edit row in rows { row.indent -= leftmost }
+  if not picture.is_at_rest { return none }
+  reach = picture.grid.reach
+  all = List.filled_by(picture.grid.width(), i => row_at(picture, i - reach))
+  first = all.find_where(row => not row.runs.is_empty()) else 0
+  last = all.find_last_where(row => not row.runs.is_empty()) else -1
+  left = all.filter(row => not row.runs.is_empty()).map(row => row.indent).min() else 0
+  rows = all[first..last + 1].map(row => row.measured_from(left))
+  proof trimming_keeps_every_bead(picture, all, rows, (left, first - reach))
 
   lattice = picture.grid.lattice
   totals = List.filled_by(lattice.neighbor_count, grains => picture.cells_holding(grains))
   Chart { lattice, rows, totals }
 }
 
-fn row_at(picture: Picture, y: Int) -> Row? {
+// Laid on the picture with its top left at this corner, the chart has each cell's bead on that
+// cell, and no bead anywhere else.
+spec fn depicts(rows: [Row], picture: Picture, corner: (Int, Int)) -> Bool {
+  (left, top) = corner
+  every y: Int {
+    every across: Int {
+      cell_at(picture, across, y)
+        == if rows.get(y - top) is some(row) { row.bead_at(across - left) } else { none }
+    }
+  }
+}
+
+// The grains on the cell whose middle is this many half cells to the right of the picture's.
+spec fn cell_at(picture: Picture, across: Int, y: Int) -> Int? {
+  reach = picture.grid.reach
+  halves = if picture.grid.lattice is :hexagonal { across - y } else { across }
+  if halves % 2 != 0 or (halves / 2).abs() > reach or y.abs() > reach { return none }
+  cell = (y + reach) * (2 * reach + 1) + halves / 2 + reach
+  if picture.is_inside.get(cell) == true { picture.grains[cell] } else { none }
+}
+
+// The bead that's threaded this many half beads from the chart's left side.
+spec fn Row.bead_at(self, across: Int) -> Int? {
+  if (across - @indent) % 2 != 0 { return none }
+  threaded(@runs).get((across - @indent) / 2) else none
+}
+
+spec fn has_totals_of(picture: Picture, totals: [Int]) -> Bool {
+  totals.size == picture.grid.lattice.neighbor_count
+    and every bead in 0..totals.size { totals[bead] == count_holding(picture, bead) }
+}
+
+// Here the indent is from the picture's middle.
+fn row_at(picture: Picture, y: Int) -> Row {
+  claim every across: Int { result.bead_at(across) == cell_at(picture, across, y) }
+
   reach = picture.grid.reach
   cells = List.filled_by(picture.grid.width(), i => picture.at(Point { x: i - reach, y }))
-  first = try cells.find_where(cell => cell is not none)
-  last = try cells.find_last_where(cell => cell is not none)
+  first = cells.find_where(cell => cell is not none) else 0
+  last = cells.find_last_where(cell => cell is not none) else -1
   shift = if picture.grid.lattice is :hexagonal { y } else { 0 }
-  Row { indent: 2 * first + shift, runs: runs_of(cells[first..last + 1]) }
+  row = Row { indent: 2 * (first - reach) + shift, runs: runs_of(cells[first..last + 1]) }
+  proof row_keeps_every_bead(picture, y, cells, row, first, last + 1)
+  row
+}
+
+fn Row.measured_from(self, left: Int) -> Row {
+  Row { indent: if @runs.is_empty() { 0 } else { @indent - left }, runs: @runs }
 }
 
 // What someone threads who follows the runs.
-spec fn threaded(runs: [Run]) -> [Int?] {
+pub spec fn threaded(runs: [Run]) -> [Int?] {
   last = runs.last() else return []
   threaded(runs[..runs.size - 1]) + range_list(0, last.length).map(_ => last.bead)
 }

@@ -40,3 +40,12 @@ test "the rows have just the beads that the totals ask for" (lattice: Lattice, o
     expect runs.filter(run => run.bead == bead).sum(run => run.length) == total
   }
 }
+
+test "a row with no beads keeps its place" {
+  var split = fired(:square, :square, Heap { x: 0, y: 0, grains: 1 })
+  for x in -5..=5 {
+    split.is_inside[split.grid.cell_at(Point { x, y: -1 }) else panic("off the grid")] = false
+  }
+
+  expect words_for(split).has("Row 6, indent 0: 5B 1C 5B")
+}

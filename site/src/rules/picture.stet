@@ -91,7 +91,14 @@ pub fn Picture.differences_from(self, other: Picture) -> Int {
 }
 
 // How many cells of the medallion hold just this many grains.
+pub spec fn count_holding(picture: Picture, grains: Int) -> Int {
+  range_list(0, picture.grains.size)
+    .count(cell => picture.is_inside[cell] and picture.grains[cell] == grains)
+}
+
 pub fn Picture.cells_holding(self, grains: Int) -> Int {
+  claim result == count_holding(self, grains)
+
   var count = 0
   for cell, is_inside in @is_inside {
     if is_inside and @grains[cell] == grains { count += 1 }
