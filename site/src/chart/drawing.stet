@@ -2,7 +2,7 @@
 import colors { Color }
 import markup
 import ../rules/enamel { Enamel, hex_code, is_light }
-import ./beads { Chart, Row, letter }
+import ./beads { Chart, Row, letter, threaded }
 
 // The page's preview and the saved file are both drawn from this.
 pub data Sheet { width: Int, height: Int, shapes: List<Shape> = [], labels: List<Label> = [] }
@@ -99,11 +99,27 @@ fn Sheet.add_row_number(edit self, number: Int, left: Int, right: Int, y: Int) {
   @labels.push(Label { text: "{number}", x: "{right + 12}", y: y + 3, size: 9, anchor: :start })
 }
 
+// The middles of the places that have this bead. Every place is as wide as a bead, even a gap.
+spec fn places_of(places: [Int?], bead: Int, left: Int) -> [Int] {
+  last = places.last() else return []
+  earlier = places_of(places[..places.size - 1], bead, left)
+  if last == bead { earlier + [left + bead_width * places.size - bead_width / 2] } else { earlier }
+}
+
 // How far across the sheet each of these beads is.
 fn middles_of(row: Row, bead: Int, left: Int) -> List<Int> {
+  claim result == places_of(threaded(row.runs), bead, left)
+
   var middles = List<Int>(), x = left + bead_width / 2
-  for run in row.runs {
-    for _ in 0..run.length {
+  for at, run in row.runs {
+    invariant middles == places_of(threaded(row.runs[..at]), bead, left)
+    invariant x == left + bead_width / 2 + bead_width * threaded(row.runs[..at]).size
+
+    for done in 0..run.length {
+      invariant middles
+        == places_of(threaded(row.runs[..at]) + range_list(0, done).map(_ => run.bead), bead, left)
+      invariant x == left + bead_width / 2 + bead_width * (threaded(row.runs[..at]).size + done)
+
       if run.bead == bead { middles.push(x) }
       x += bead_width
     }

@@ -1,43 +1,8 @@
 import test_tabs { css, open_tab, wait }
-import ../helpers { lapis, lopsided_hexagon, lopsided_square, open_lopsided, settle }
+import ../chart/reading { Bead, colored, lettered }
+import ../helpers { lopsided_hexagon, lopsided_square, open_lopsided, settle }
 
 with test_tabs
-
-data Bead { y: Int, x: Int, grains: Int }
-
-fn between(text: Str, before: Str, after: Str) -> Str {
-  (_, rest) = text.cut_text(before)
-  (rest else "").cut_text(after).0
-}
-
-fn number(text: Str) -> Int { text.to_int() else panic("{text} isn't a number") }
-
-// The beads as their letters give them.
-fn lettered(svg: Str) -> List<Bead> {
-  var found = List<Bead>()
-  for line in svg.lines().filter(line => line.contains("font-size='11' text-anchor='middle'")) {
-    for i, x in between(line, " x='", "'").words().list() {
-      grains = Int(between(line, "'>", "<")[i] - 'A')
-      found.push(Bead { y: number(between(line, " y='", "'")), x: number(x), grains })
-    }
-  }
-
-  found
-}
-
-// The beads as their colors give them.
-fn colored(svg: Str, fullest: Int) -> List<Bead> {
-  var found = List<Bead>()
-  for line in svg.lines().filter(line => line.starts_with("<path")) {
-    grains = fullest - (lapis.find(between(line, "fill='#", "'")) else panic("not in the palette"))
-    for shape in between(line, "d='M", "'").split('M') {
-      y = number(between(shape.replace("a", "h"), " ", "h"))
-      found.push(Bead { y, x: number(shape.cut(' ').0), grains })
-    }
-  }
-
-  found
-}
 
 // The rows below the key.
 fn rows_of(found: [Bead]) -> List<Text> {
@@ -87,6 +52,8 @@ test "the preview, the summary and the written rows agree with the medallion" {
   words = tab.downloads()[0].text()
   expect words.contains("A  #ff00ff  7 beads\n")
   expect words.contains("\nRow 1, indent 0: 5B 1D 1A 1C 1A 1D 1B\n")
+  tab.click("Save chart")
+  expect tab.downloads()[1].text().contains("z' fill='#ff00ff'/>")
 }
 
 test "a chart that's opened too soon waits for the sand to rest" {

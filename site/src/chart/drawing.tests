@@ -1,0 +1,119 @@
+import ../rules/design { Design, Heap }
+import ../rules/enamel { Palette }
+import ../rules/examples { Example }
+import ../rules/kiln { Kiln }
+import ../rules/lattice { Lattice }
+import ../rules/outline { Outline }
+import ../rules/picture { Picture }
+import ./reading { Bead, between, colored, lettered, number }
+
+// In reading order, and measured from the first.
+fn lined_up(beads: [Bead]) -> List<Bead> {
+  sorted = beads.sorted_by(bead => (bead.y, bead.x))
+  sorted.map(bead => Bead { ..bead, x: bead.x - sorted[0].x, y: bead.y - sorted[0].y })
+}
+
+// A bead is 20 wide, and rows of round ones nest.
+fn row_height(lattice: Lattice) -> Int {
+  if lattice is :square { 20 } else { 17 }
+}
+
+fn beads_in(picture: Picture) -> List<Bead> {
+  var found = List<Bead>()
+  for cell, is_inside in picture.is_inside {
+    if not is_inside { continue }
+    point = picture.grid.point_of(cell)
+    x = (20.0 * picture.grid.lattice.position_of(point).x).round().to_int_clamped()
+    found.push(Bead {
+      x,
+      y: point.y * row_height(picture.grid.lattice),
+      grains: picture.grains[cell],
+    })
+  }
+
+  found
+}
+
+// Follows the written rows, as someone with a needle would.
+fn threaded_from(words: Str, lattice: Lattice) -> List<Bead> {
+  var found = List<Bead>()
+  for line in words.lines().filter(line => line.starts_with("Row ")) {
+    y = number(between(line, "Row ", ",")) * row_height(lattice)
+    indent = between(line, "indent ", ":").to_float() else panic("an indent is a number")
+    var x = (20.0 * indent).to_int_clamped()
+    for run in between(line, ": ", "\n").replace("(skip ", "").words() {
+      (length, mark) = (number(run[..run.size - 1]), run[run.size - 1])
+      for _ in 0..length {
+        if mark != ')' { found.push(Bead { x, y, grains: Int(mark - 'A') }) }
+        x += 20
+      }
+    }
+  }
+
+  found
+}
+
+// Returns the chart, once its drawing and its words have each been read back.
+fn checked_chart(design: Design) -> Chart {
+  var oven = Kiln(design, :wedge)
+  picture = oven.fire(1_000_000_000)
+  chart = Chart.of(picture) else panic("it's at rest")
+  sheet = Sheet.of(chart, Palette.lapis.enamel())
+  (svg, words) = (sheet.svg_file(), chart.in_words(Palette.lapis.enamel()))
+
+  below_key = 130 * sheet.width / 620
+  letters = lettered(svg).filter(bead => bead.y > below_key)
+  shapes = colored(svg, design.lattice.neighbor_count - 1).filter(bead => bead.y > below_key)
+  expected = lined_up(beads_in(picture))
+  expect lined_up(letters) == expected and lined_up(shapes) == expected
+  expect lined_up(threaded_from(words, design.lattice)) == expected
+
+  // A shape's path starts at its left side, and a letter is in its middle.
+  expect letters.map(bead => bead.x).sorted() == shapes.map(bead => bead.x + 10).sorted()
+  expect letters.all(bead => 10 <= bead.x <= sheet.width - 10 and bead.y <= sheet.height - 10)
+
+  for grains in 0..design.lattice.neighbor_count {
+    total = expected.count(bead => bead.grains == grains).with_noun("bead", "beads")
+    color = hex_code(Palette.lapis.enamel().color(design.lattice, grains))
+    expect svg.contains(">{total}, {color}<") and words.contains("  {color}  {total}\n")
+  }
+
+  // Each row has its number at both ends.
+  numbers = sheet.labels.filter(label => label.size == 9)
+  expect numbers.size == 2 * chart.rows.size
+  for i, label in numbers {
+    expect number(label.text) == 1 + i / 2
+    expect label.y == letters[0].y - 1 + i / 2 * row_height(design.lattice)
+  }
+
+  chart
+}
+
+fn rows_with_gaps(chart: Chart) -> List<Int> {
+  numbers = List.filled_by(chart.rows.size, i => i + 1)
+  numbers.filter(row => chart.rows[row - 1].runs.any(run => run.bead is none))
+}
+
+test "every outline's chart has each bead where its cell is" {
+  design = Design {
+    lattice: each(:square, :hexagonal),
+    outline: Outline.all[each(0..Outline.all.size)],
+    radius: each(6, 17),
+    depth: 2,
+    heaps: [Heap { x: 2, y: -1, grains: 300 }],
+  }
+
+  expect checked_chart(design).rows.size > 0
+}
+
+test "the beads after a gap keep their places" {
+  heaps = [Heap { x: 2, y: -1, grains: 300 }]
+  small =
+    checked_chart(Design { lattice: :hexagonal, outline: :rosette, radius: 7, depth: 3, heaps })
+  expect rows_with_gaps(small) == [3, 15]
+}
+
+test "the opening medallion's chart has each bead where its cell is" {
+  set_time_limit(120s)
+  expect rows_with_gaps(checked_chart(Example.rose_window.piece().design)).size == 6
+}
