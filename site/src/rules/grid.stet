@@ -33,6 +33,38 @@ pub spec fn Grid.neighbors(self, cell: Int) -> [Int] {
   if @lattice is :square { beside } else { beside + [cell - @width() + 1, cell + @width() - 1] }
 }
 
+// The rule of toppling is stated in cells' numbers. This shows that its neighbors are just the
+// cells that are one step away, and that no row wraps round to the next.
+pub proof fn neighbors_touch(grid: Grid, cell: Int, other: Int) {
+  require 0 <= cell < grid.size() and 0 <= other < grid.size() and not grid.is_on_border(cell)
+  claim grid.neighbors(cell).has(other)
+    == (grid.lattice.squared_distance(grid.point_of(cell), grid.point_of(other)) == 1)
+
+  spec (from, to) = (grid.point_of(cell), grid.point_of(other))
+  spec (x, y) = (to.x - from.x, to.y - from.y)
+  prove other - cell == y * grid.width() + x and x.abs() <= grid.width() - 2
+  steps_of_one(grid.width(), x, y)
+}
+
+proof fn steps_of_one(width: Int, x: Int, y: Int) {
+  spec step = y * width + x
+
+  require width >= 3 and x.abs() <= width - 2
+
+  claim (x * x + y * y == 1) == (step.abs() == 1 or step.abs() == width)
+  claim (x * x + x * y + y * y == 1)
+    == (step.abs() == 1 or step.abs() == width or step.abs() == width - 1)
+
+  if y.abs() >= 2 {
+    prove step.abs() > width
+    prove 4 * (x * x + x * y + y * y) == (2 * x + y) * (2 * x + y) + 3 * y * y
+    prove x * x + x * y + y * y > 1 and x * x + y * y > 1
+  } else {
+    prove y == -1 or y == 0 or y == 1
+    prove x <= -2 or x == -1 or x == 0 or x == 1 or x >= 2
+  }
+}
+
 // Where the symmetry carries the cell, unless that's off the grid.
 pub fn Grid.image(self, cell: Int, symmetry: Symmetry) -> Int? {
   @cell_at(@lattice.image(@point_of(cell), symmetry))

@@ -19,6 +19,12 @@ pub data Position { x: F64, y: F64 }
 // quarter of a circle on the square lattice, and a sixth on the hexagonal one.
 pub data Symmetry { turns: Int, is_flipped: Bool }
 
+// Two cells touch if this is 1. The hexagonal lattice's axes are 60 degrees apart.
+pub spec fn Lattice.squared_distance(self, from: Point, to: Point) -> Int {
+  (x, y) = (to.x - from.x, to.y - from.y)
+  if self is :square { x * x + y * y } else { x * x + x * y + y * y }
+}
+
 // Every symmetry of the lattice, starting with the one that moves nothing.
 pub fn Lattice.symmetries(self) -> List<Symmetry> {
   count = @neighbor_count
