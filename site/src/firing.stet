@@ -25,7 +25,11 @@ tested claim if @is_finished or @finished_picture is not none {
   @growth is some(shown) and shown.job.design == studio.layout and shown.picture.is_at_rest
 }
 
-pub fn fire_the_long_way() { @progress.retry(studio.layout, u32(Random.below(1 << 32))) }
+pub fn fire_the_long_way() {
+  claim before Progress.retry(_, _, seed) { last Random.below returned Int(seed) }
+
+  @progress.retry(studio.layout, u32(Random.below(1 << 32)))
+}
 
 // One worker lasts as long as the page, since starting another at each change would slow a drag.
 task grow {
