@@ -118,7 +118,6 @@ fn middles_of(row: Row, bead: Int, left: Int) -> List<Int> {
     for done in 0..run.length {
       invariant middles
         == places_of(threaded(row.runs[..at]) + range_list(0, done).map(_ => run.bead), bead, left)
-      invariant x == left + bead_width / 2 + bead_width * (threaded(row.runs[..at]).size + done)
 
       if run.bead == bead { middles.push(x) }
       x += bead_width

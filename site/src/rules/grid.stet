@@ -42,6 +42,8 @@ pub proof fn neighbors_touch(grid: Grid, cell: Int, other: Int) {
 
   spec (from, to) = (grid.point_of(cell), grid.point_of(other))
   spec (x, y) = (to.x - from.x, to.y - from.y)
+
+  // Off the border, no step along a row is as long as one to the next row.
   prove other - cell == y * grid.width() + x and x.abs() <= grid.width() - 2
   steps_of_one(grid.width(), x, y)
 }
@@ -54,15 +56,6 @@ proof fn steps_of_one(width: Int, x: Int, y: Int) {
   claim (x * x + y * y == 1) == (step.abs() == 1 or step.abs() == width)
   claim (x * x + x * y + y * y == 1)
     == (step.abs() == 1 or step.abs() == width or step.abs() == width - 1)
-
-  if y.abs() >= 2 {
-    prove step.abs() > width
-    prove 4 * (x * x + x * y + y * y) == (2 * x + y) * (2 * x + y) + 3 * y * y
-    prove x * x + x * y + y * y > 1 and x * x + y * y > 1
-  } else {
-    prove y == -1 or y == 0 or y == 1
-    prove x <= -2 or x == -1 or x == 0 or x == 1 or x >= 2
-  }
 }
 
 // Where the symmetry carries the cell, unless that's off the grid.

@@ -17,17 +17,7 @@ proof fn row_keeps_every_bead(
   require 0 <= first <= end <= cells.size and threaded(row.runs) == cells[first..end]
   require every i in 0..cells.size { first <= i < end or cells[i] is none }
 
-  claim every across: Int { row.bead_at(across) == cell_at(picture, across, y) } by {
-    spec i = (across - shift) / 2 + reach
-    if (across - shift) % 2 == 0 {
-      prove (across - row.indent) % 2 == 0 and (across - row.indent) / 2 == i - first
-      prove across == 2 * (i - reach) + shift
-      prove cell_at(picture, across, y) == (cells.get(i) else none)
-      prove row.bead_at(across) == (cells.get(i) else none)
-    } else {
-      prove (across - row.indent) % 2 != 0
-    }
-  }
+  claim every across: Int { row.bead_at(across) == cell_at(picture, across, y) }
 }
 
 proof fn trimming_keeps_every_bead(picture: Picture, all: [Row], rows: [Row], corner: (Int, Int)) {
@@ -49,23 +39,4 @@ proof fn trimming_keeps_every_bead(picture: Picture, all: [Row], rows: [Row], co
   }
 
   claim depicts(rows, picture, corner)
-
-  prove every y: Int {
-    every across: Int {
-      cell_at(picture, across, y)
-        == if rows.get(y - top) is some(row) { row.bead_at(across - left) } else { none }
-    }
-  } by {
-    if y.abs() > reach {
-      prove cell_at(picture, across, y) is none and rows.get(y - top) is none
-    } else {
-      prove all[y + reach].bead_at(across) == cell_at(picture, across, y)
-      if 0 <= y - top < rows.size {
-        prove rows[y - top].bead_at(across - left) == all[y + reach].bead_at(across)
-      } else {
-        prove all[y + reach].runs.is_empty()
-        prove all[y + reach].bead_at(across) is none
-      }
-    }
-  }
 }

@@ -68,7 +68,6 @@ proof fn work_is_done(before: Pile, after: Pile) {
   }
 
   smaller_sum(earlier, later)
-  smaller_sum(later, final_tally(tray))
   if every number in wedge.member_of { not is_full(before, number) } {
     prove every cell in 0..earlier.size {
       if tray.is_inside[cell] {
@@ -79,7 +78,6 @@ proof fn work_is_done(before: Pile, after: Pile) {
     }
 
     least_action(tray, resting_order(tray), earlier)
-    smaller_sum(final_tally(tray), earlier)
   }
 }
 
@@ -87,7 +85,6 @@ proof fn no_work_is_enough(pile: Pile) {
   spec tray = pile.wedge.tray
   claim if pile.work_left() == 0 { is_enough(tray, unfolded(pile.wedge, pile.topplings)) }
 
-  smaller_sum(unfolded(pile.wedge, pile.topplings), final_tally(tray))
   resting_order_is_enough(tray, resting_order(tray))
 }
 
