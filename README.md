@@ -27,16 +27,26 @@ can be used meanwhile.
 
 ## The rules, and how they're kept
 
+The proofs are about the code in `rules/` and `chart/`, and about calls that return. What the page
+draws from their answers is only tested.
+
+**The sand is poured where the design says.** It's proved that the tray has the design's grid, that
+a cell is inside just when the outline covers it, and that each cell starts with the background, if
+it's inside, plus each heap that has a copy on it, once. Which cells an outline covers, and where a
+turn or a flip puts a copy, are only tested. That the grid has room for every heap, and a border
+round the outline, is checked on every call. A test tries that border on every outline at every size.
+
 **Grains poured equal grains remaining plus grains lost.** This is proved of every picture that's
 computed, including those of sand that's still toppling. Poured is the background plus the heaps,
 and the other two are counted from the cells inside and outside the rim. It's also proved that no
 cell's count ever goes below zero.
 
-**The finished picture is the same whatever order the cells topple in.** `rules/toppling.stet` states
-the rule, one toppling at a time, and proves that any two orders that come to rest give the same
-picture. The page topples a cell many times at once, and it's proved that when it calls the sand at
-rest, no cell can topple and every cell holds what any of those orders would leave. That the sand
-always does come to rest is only tested.
+**The sand always comes to rest, in the same picture whatever order the cells topple in.**
+`rules/toppling.stet` states the rule, one toppling at a time. It's proved that a cell's neighbors
+are just the cells that touch it, that no order can go on for ever, and that any two orders that come
+to rest give the same picture. The page topples a cell many times at once. It's proved that each
+round of that gets nearer to rest, and that when it calls the sand at rest, no cell can topple and
+every cell holds what any of those orders would leave. Nothing proves how long that takes.
 
 **A wedge is used only when the heaps and outline truly share its symmetry.** It's proved that the
 page folds along just those turns and flips of the grid that keep every cell's sand and the outline.
@@ -44,16 +54,32 @@ Which cells a fold merges isn't proved. Instead, each cell is checked against th
 it, every time, and the page would stop with an error if they differed. The proof above covers any
 wedge that passes that check.
 
-It's also proved that there's no bead chart of sand that's still toppling, and that writing a row as
-runs, such as `3A 2B`, loses nothing.
+**Changing a heap, or anything else in the design, regrows it.** What's called at rest, charted or
+saved is of the design as it now stands. That's proved in two halves. The worker labels each picture
+with the design that it's truly of, and `rules/progress.stet` calls a picture finished only if it's
+at rest and has the label of the design that it's asked about. No proof sees the copying between the
+two, though it's proved that the page records what arrives unchanged. That the page asks about the
+current design, starts the worker on it, and shows and saves the answer is only tested. Until then,
+the canvas and the figures may still be the earlier design's, under "Toppling…".
+
+**Toppling again is a real second try.** It's proved that it folds along no symmetry, that it
+shuffles at each round from a seed that's drawn at random, and that its verdict counts the cells
+that differ from the wedge's picture of the same design. That the cells are then toppled in that
+order is only tested, and so is the verdict's wording.
+
+**The bead chart is the finished picture.** It's proved that there's no chart of sand that's still
+toppling, that its rows, indents and runs put each cell's bead in that cell's place and no bead
+anywhere else, and that each total is the number of cells of that kind. It's also proved that the
+drawing spaces a row's beads as its runs say, gaps included. Placing the rows on the sheet, and
+writing them as SVG or as words, are only tested: every bead is read back from both, for every
+outline on both grids.
 
 The rest is only tested:
 
-- The geometry: which cells touch, where a turn or a flip takes a cell, which cells an outline
-  covers, and where a heap and its copies land. One test compares small designs with sand that's
-  toppled by hand in a random order.
-- The painting and the chart. Tests read every cell of a small medallion back from the canvas and
-  from the saved SVG, on both grids.
+- The geometry. Outlines are compared with ones that are made of straight sides or discs, and small
+  designs with sand that's toppled by hand in a random order.
+- The painting. Tests read every cell's color in a small medallion back from the canvas and from the
+  saved PNG, on both grids.
 - The figures that are shown, and the controls, dragging, undo, saving and links.
 
 ## Working on it
@@ -67,7 +93,7 @@ It needs Node 22.15 or later, and Chromium for the tests.
 
 | In site/src | |
 |-|-|
-| rules/ | A `design` is poured on a `tray`, folded into a `wedge`, toppled as a `pile` and read as a `picture`. `kiln` runs those as Wasm |
+| rules/ | A `design` is poured on a `tray`, folded into a `wedge`, toppled as a `pile` and read as a `picture`. `kiln` runs those as Wasm, and `progress` says when it has finished |
 | chart/ | The bead chart's rows, and its layout |
 | paint/ | The canvas |
 | views/ | The panels, the stage and the dialogs |
