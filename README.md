@@ -27,14 +27,15 @@ can be used meanwhile.
 
 ## The rules, and how they're kept
 
-The proofs are about the code in `rules/` and `chart/`, and about calls that return. What the page
-draws from their answers is only tested.
+The proofs are about calls that return, and nearly all are of the code in `rules/` and `chart/`.
+What the page draws from their answers is only tested.
 
 **The sand is poured where the design says.** It's proved that the tray has the design's grid, that
 a cell is inside just when the outline covers it, and that each cell starts with the background, if
 it's inside, plus each heap that has a copy on it, once. Which cells an outline covers, and where a
 turn or a flip puts a copy, are only tested. That the grid has room for every heap, and a border
-round the outline, is checked on every call. A test tries that border on every outline at every size.
+round the outline, is checked on every call. A test tries that border on every outline at every
+size.
 
 **Grains poured equal grains remaining plus grains lost.** This is proved of every picture that's
 computed, including those of sand that's still toppling. Poured is the background plus the heaps,
@@ -43,16 +44,16 @@ cell's count ever goes below zero.
 
 **The sand always comes to rest, in the same picture whatever order the cells topple in.**
 `rules/toppling.stet` states the rule, one toppling at a time. It's proved that a cell's neighbors
-are just the cells that touch it, that no order can go on for ever, and that any two orders that come
-to rest give the same picture. The page topples a cell many times at once. It's proved that each
-round of that gets nearer to rest, and that when it calls the sand at rest, no cell can topple and
-every cell holds what any of those orders would leave. Nothing proves how long that takes.
+are just the cells that touch it, that no order can go on for ever, and that any two orders that
+come to rest give the same picture. The page topples a cell many times at once. It's proved that
+each round of that gets nearer to rest, and that when it calls the sand at rest, no cell can topple
+and every cell holds what any of those orders would leave. Nothing proves how long that takes.
 
 **A wedge is used only when the heaps and outline truly share its symmetry.** It's proved that the
 page folds along just those turns and flips of the grid that keep every cell's sand and the outline.
-Which cells a fold merges isn't proved. Instead, each cell is checked against the one that stands for
-it, every time, and the page would stop with an error if they differed. The proof above covers any
-wedge that passes that check.
+Which cells a fold merges isn't proved. Instead, each cell is checked against the one that stands
+for it, every time, and the page would stop with an error if they differed. The proof above covers
+any wedge that passes that check.
 
 **Changing a heap, or anything else in the design, regrows it.** What's called at rest, charted or
 saved is of the design as it now stands. That's proved in two halves. The worker labels each picture

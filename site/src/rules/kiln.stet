@@ -64,6 +64,7 @@ export fn Kiln.fire(edit self, visits: Int) -> Picture {
 export fn Kiln.grow(edit self, visits: Int) -> Growth {
   claim result.job == old @job and @job == old @job
   claim is_picture_of(Tray(result.job.design), result.picture)
+  claim result.picture.is_at_rest or 0 <= @pile.work_left() < (old @pile).work_left()
 
   picture = @fire(visits)
   Growth { job: @job, picture }
