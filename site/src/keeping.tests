@@ -63,3 +63,27 @@ test "two tabs each keep their own piece, and the latest change is the one that'
   other.reload()
   expect other.value("Size") == "12" and other.attribute("Jade", "aria-pressed") == "true"
 }
+
+test "a change to a link's piece doesn't cost her her own" {
+  link = link_to_brooch()
+  tab = open_tab("/")
+  tab.type("Size", "30")
+  tab.visit(link)
+  tab.click("Jade")
+  tab.visit("/")
+  expect tab.stored_keys(:local).any(key => (tab.stored(:local, key) else "").contains("rosette"))
+
+  tab.click("Bring it back")
+  expect grain_counts(tab) == ["11,086", "10,510", "576"]
+}
+
+test "a forgotten tab doesn't erase the work that's been done in another" {
+  forgotten = open_tab("/")
+  forgotten.click("Brooch")
+  other = open_tab("/")
+  other.type("Size", "12")
+  other.close()
+  forgotten.click("Undo")
+  forgotten.click("Bring it back")
+  expect forgotten.value("Size") == "12"
+}
