@@ -1,4 +1,5 @@
-import test_tabs { open_blank_tab, open_tab }
+import random
+import test_tabs { BrowserTab, open_blank_tab, open_tab }
 import ./helpers { grain_counts }
 
 with test_tabs
@@ -86,4 +87,32 @@ test "a forgotten tab doesn't erase the work that's been done in another" {
   forgotten.click("Undo")
   forgotten.click("Bring it back")
   expect forgotten.value("Size") == "12"
+}
+
+fn is_stored(tab: BrowserTab, size: Str) -> Bool {
+  tab.stored_keys(:local)
+    .any(key => (tab.stored(:local, key) else "").contains("\"radius\":{size},"))
+}
+
+// Each piece here is known by its size, and no size is chosen twice.
+test "whatever two tabs do, a saved piece only goes when someone changes that very piece" {
+  set_time_limit(180s)
+  var rng = random.new(each(1, 2, 3))
+  link = link_to_brooch()
+  tabs = [open_tab(link), open_tab(link)]
+  var owed = Set<Text>()
+  for size in 19..39 {
+    tab = tabs[rng.below(2)]
+    before = tab.value("Size")
+    step = ["Size", "Size", "Undo", "Redo", "/", link][rng.below(6)]
+    if step.starts_with("/") {
+      tab.visit(step)
+    } else if tab.is_enabled(step) {
+      if step == "Size" { tab.type("Size", "{size}") } else { tab.click(step) }
+      _ = owed.swap_remove(before)
+      _ = owed.add(tab.value("Size"))
+    }
+
+    for piece in owed { expect is_stored(tab, piece) }
+  }
 }
