@@ -19,8 +19,10 @@ It's written in Stet, whose pages are experimental. It has only been tried in Ch
 - **Show the computed cells** lights the wedge, and **Topple again in a random order** redoes the
   whole grid without it and compares the two.
 
-The browser keeps one piece, which is the latest that was changed in any tab. **Copy link** puts a
-whole piece in an address, and opening one doesn't replace yours until you change it.
+The page opens with the piece that was changed last, in any tab. **Copy link** puts a whole piece in
+an address, and opening one saves nothing until you change it. If a change to a link's piece, or in
+another tab, takes the place of a different piece, that one is **set aside** until you bring it back
+or discard it. An example or a surprise is an ordinary change, which Undo takes back until a reload.
 
 Most designs settle in a second or so. The largest, with no symmetry, took about a minute. The page
 can be used meanwhile.
@@ -74,6 +76,10 @@ anywhere else, and that each total is the number of cells of that kind. It's als
 drawing spaces a row's beads as its runs say, gaps included. Placing the rows on the sheet, and
 writing them as SVG or as words, are only tested: every bead is read back from both, for every
 outline on both grids.
+
+**Changing one piece never erases another.** It's proved that the list of what's set aside gains the
+saved piece, and loses nothing, apart from the piece that's being changed and what it's changed to.
+That the page stores this list before each save is only tested.
 
 The rest is only tested:
 

@@ -12,6 +12,7 @@ import ./views/heap_panel { HeapPanel }
 import ./views/help_dialog { HelpDialog }
 import ./views/ledger { Ledger }
 import ./views/masthead { Masthead }
+import ./views/shelf_panel { ShelfPanel }
 import ./views/stage { Stage }
 import ./views/symmetry_panel { SymmetryPanel }
 import ./views/tray_panel { TrayPanel }
@@ -37,7 +38,7 @@ view Page() {
   <div class="studio dark" on.keydown={press_key(event)}>
     <Masthead on.help={@shows_help = true} on.chart={@shows_chart = true}/>
     <main><Stage shows_wedge={@shows_wedge}/><Gallery/></main>
-    <aside class="panel left" aria-label="Design"><TrayPanel/><HeapPanel/></aside>
+    <aside class="panel left" aria-label="Design"><ShelfPanel/><TrayPanel/><HeapPanel/></aside>
     <aside class="panel right" aria-label="Colors and figures">
       <EnamelPanel/>
       if firing.growth is some(growth) and firing.folding is some(folds) {

@@ -5,20 +5,34 @@ import storage
 import widgets/toasts
 import ./rules/examples { Example }
 import ./rules/piece { Piece }
+import ./rules/shelf
 
 const parameter = "medallion"
 
 live saved = storage.slot("piece", Example.rose_window.piece())
+live shelved = storage.slot("set aside", List<Piece>())
+
+pub live aside = @shelved.value
 
 // A link's piece is only looked at. It doesn't replace the saved one until it's changed.
 pub fn opening_piece() -> Piece { linked_piece() else @saved.value }
 
-pub fn save(piece: Piece) {
-  @saved.set(piece)
+pub fn save(from: Piece, to: Piece) {
+  @saved.read_again()
+  replaced = @saved.found
+  @shelved.change(it => it = shelf.after_saving(it, replaced, from, to))
+
+  // With no room to set another piece aside, it's this change that goes unsaved. The slot says so.
+  if @shelved.has_failed and replaced != from { return }
+  @saved.set(to)
 
   // Otherwise a reload would go back to the link's piece.
   if router.query(parameter) is not none { router.replace("./") }
 }
+
+pub fn set_aside(piece: Piece) { @shelved.change(it => it.push(piece)) }
+
+pub fn discard(piece: Piece) { @shelved.change(it => it.retain(other => other != piece)) }
 
 fn linked_piece() -> Piece? { Piece.from_code(try router.query(parameter)) }
 

@@ -1,5 +1,5 @@
 import random
-import test_tabs { BrowserTab, open_blank_tab, open_tab }
+import test_tabs { BrowserTab, css, open_blank_tab, open_tab }
 import ./helpers { grain_counts }
 
 with test_tabs
@@ -87,6 +87,47 @@ test "a forgotten tab doesn't erase the work that's been done in another" {
   forgotten.click("Undo")
   forgotten.click("Bring it back")
   expect forgotten.value("Size") == "12"
+}
+
+test "a piece that's brought back changes places with the one on show, until that's discarded" {
+  set_time_limit(120s)
+  link = link_to_brooch()
+  tab = open_tab(link)
+  tab.type("Size", "30")
+  tab.click("Rosette")
+  expect not tab.is_visible("Set aside")
+  for size in ["12", "13"] {
+    tab.visit(link)
+    tab.type("Size", size)
+  }
+
+  expect tab.texts(css(".shelf p"))
+    == ["You have another medallion: Rosette, size 30, 1 heap. It's the oldest of 2."]
+  for size in ["30", "12", "13", "30"] {
+    tab.click("Bring it back")
+    tab.reload()
+    expect tab.value("Size") == size
+  }
+
+  tab.double_click("Discard it")
+  expect tab.texts(css(".shelf p")) == ["You have another medallion: Hexagon, size 13, 1 heap."]
+  tab.click("Discard it")
+  tab.reload()
+  expect tab.value("Size") == "30" and not tab.is_visible("Set aside")
+}
+
+test "a piece that there's no room to set aside isn't replaced" {
+  link = link_to_brooch()
+  tab = open_tab("/")
+  tab.type("Size", "30")
+  tab.visit(link)
+  tab.set_storage_full(true)
+  tab.click("Jade")
+  expect tab.is_visible("Your changes couldn't be saved on this device.")
+  tab.set_storage_full(false)
+  tab.click("Ember")
+  tab.click("Bring it back")
+  expect tab.value("Size") == "30"
 }
 
 fn is_stored(tab: BrowserTab, size: Str) -> Bool {

@@ -32,7 +32,7 @@ pub fn finish() {
   before = @before_gesture.take() else return
   if before == @current { return }
   @history.record(before)
-  keeping.save(@current)
+  keeping.save(before, @current)
 }
 
 // Makes a change that's a step by itself.
@@ -44,6 +44,13 @@ pub fn change(next: Piece) {
 
 pub fn change_design(next: Design) { change(Piece { ..@current, design: next }) }
 
+// The two change places, so that neither is lost.
+pub fn bring_back(piece: Piece) {
+  before = @current
+  change(piece)
+  keeping.set_aside(before)
+}
+
 pub fn resize_with_heaps(radius: Radius) {
   from = if @resizing is some(last) and last.to == @layout { last.from } else { @layout }
   to = editing.scaled(from, radius)
@@ -53,12 +60,14 @@ pub fn resize_with_heaps(radius: Radius) {
 
 pub fn step_back() {
   finish()
-  if @history.undo(edit @current) { keeping.save(@current) }
+  before = @current
+  if @history.undo(edit @current) { keeping.save(before, @current) }
 }
 
 pub fn step_forward() {
   finish()
-  if @history.redo(edit @current) { keeping.save(@current) }
+  before = @current
+  if @history.redo(edit @current) { keeping.save(before, @current) }
 }
 
 // Puts back what an interrupted gesture had changed.

@@ -1,0 +1,2 @@
+section { outline: none }
+footer { display: flex; gap: 8px }
