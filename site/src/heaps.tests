@@ -59,6 +59,15 @@ test "a number that's left in its field goes to the heap that it was typed for" 
   expect tab.value("Grains") == "777"
 }
 
+test "a number that's left in its field is kept when another heap's pin is pressed" {
+  tab = open_tab("/")
+  tab.type("Grains", "777")
+  tab.click("Pin of heap 2")
+  expect tab.value("Grains") == "1500"
+  tab.click("Heap 1")
+  expect tab.value("Grains") == "777"
+}
+
 test "removing takes the heap in hand, and undo brings it back" {
   tab = open_tab("/")
   tab.click("Heap 2")
