@@ -1,4 +1,4 @@
-import test_tabs { css, open_tab }
+import test_tabs { css, open_blank_tab, open_tab, wait }
 import ./helpers { enter, grain_counts, open_bare_square }
 
 with test_tabs
@@ -66,6 +66,40 @@ test "a number that's left in its field is kept when another heap's pin is press
   expect tab.value("Grains") == "1500"
   tab.click("Heap 1")
   expect tab.value("Grains") == "777"
+}
+
+type Pointing = click | drag | tap | finger_drag
+
+test "a typed number is kept, whatever is pressed next and however" {
+  set_time_limit(180s)
+  how = Pointing.all[each(0..Pointing.all.size)]
+  tab = open_blank_tab()
+  tab.add_touch_screen()
+  tab.visit("/")
+  tab.type("Size", "30")
+  for i, target in ["Pin of heap 2", "Pin of heap 1", css(".plate"), "Heap 2", "Add a heap"] {
+    tab.click("Heap 1")
+    tab.type("Grains", "{700 + i}")
+    wait(1s)
+    box = tab.bounding_box(target)
+    (x, y) = (0.4 * box.width, 0.3 * box.height)
+    if how is :click | :drag {
+      tab.point_at(target, x, y)
+      tab.pointer_down()
+      if how is :drag { tab.point_at(target, x + 9.0, y + 9.0) }
+      tab.pointer_up()
+    } else {
+      tab.finger_down(target, x, y)
+      if how is :finger_drag { tab.finger_move(target, x + 9.0, y + 9.0) }
+      tab.finger_up()
+    }
+
+    wait(1s)
+    tab.click("Heap 2")
+    expect tab.value("Grains") == "167"
+    tab.click("Heap 1")
+    expect tab.value("Grains") == "{700 + i}"
+  }
 }
 
 test "removing takes the heap in hand, and undo brings it back" {
