@@ -1,4 +1,5 @@
 // A pin on each heap, by which it's dragged about the medallion.
+import browser
 import page
 import ../heaps
 import ../paint/frame { half_span }
@@ -15,7 +16,10 @@ const pull = 7.0
 // Where on the screen a pointer went down.
 pub data Press { id: Int, x: F64, y: F64 }
 
-pub fn Press.new(event: PointerEvent) -> Press {
+// A press can lead to another heap's fields being shown, and a field that's taken away never
+// reports what was typed in it. So a press starts by leaving the field, and chooses no heap yet.
+pub fn Press.begin(event: PointerEvent) -> Press {
+  if document.active_element is some(focused) { focused.blur() }
   Press { id: event.id, x: event.client_x, y: event.client_y }
 }
 
@@ -70,8 +74,7 @@ view Pin(index: Int, heap: Heap, ...button) {
   fn grab(event: PointerEvent) {
     event.stop_propagation()  // The zooming frame would take this for the start of a pan.
     if event.button != 0 or @grip is not none { return }
-    heaps.select(index)
-    @grip = Press(event)
+    @grip = Press.begin(event)
   }
 
   fn drag(event: PointerEvent) {

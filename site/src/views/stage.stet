@@ -37,7 +37,7 @@ pub view Stage(shows_wedge: Bool) {
   }
 
   fn begin_click(event: PointerEvent) {
-    @press = if @press is none and event.button == 0 { Press(event) } else { none }
+    @press = if @press is none and event.button == 0 { Press.begin(event) } else { none }
   }
 
   fn end_click(event: PointerEvent) {
