@@ -119,6 +119,14 @@ test "the keyboard moves and removes a pin" {
   expect tab.count(css(".pin")) == 0
 }
 
+test "tabbing past the other pins leaves the heap that was moved in hand" {
+  tab = open_with_heap()
+  click_at(tab, -1.0, 4.0)
+  tab.press_in("Pin of heap 1", "left")
+  for _ in 0..2 { tab.press("tab") }
+  expect heap_place(tab) == ("2", "-2")
+}
+
 test "a heap snaps to a mirror line, unless Shift is held" {
   tab = open_bare_square()
   tab.type("Size", "100")
