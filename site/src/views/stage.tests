@@ -127,6 +127,25 @@ test "tabbing past the other pins leaves the heap that was moved in hand" {
   expect heap_place(tab) == ("2", "-2")
 }
 
+test "a pin only answers to its own keys" {
+  tab = open_with_heap()
+  click_at(tab, -1.0, 4.0)
+  for key in ["tab", "shift+tab", "shift", "x", "0", "escape", "ctrl+shift+z", "alt+right"] {
+    tab.press_in("Pin of heap 1", key)
+    expect (key, heap_place(tab)) == (key, ("-1", "4"))
+  }
+
+  for (key, place) in [("enter", ("3", "-2")), ("space", ("3", "-2")), ("up", ("3", "-3"))] {
+    tab.click("Heap 2")
+    tab.press_in("Pin of heap 1", key)
+    expect heap_place(tab) == place
+  }
+
+  tab.click("Heap 2")
+  tab.press_in("Pin of heap 1", "delete")
+  expect tab.count(css(".pin")) == 1 and heap_place(tab) == ("-1", "4")
+}
+
 test "a heap snaps to a mirror line, unless Shift is held" {
   tab = open_bare_square()
   tab.type("Size", "100")
