@@ -92,13 +92,13 @@ view Pin(index: Int, heap: Heap, ...button) {
   }
 
   fn press_key(event: KeyEvent) {
-    heaps.select(index)
+    if event.alt or event.ctrl or event.meta { return }
     match event.key {
       "ArrowLeft" => nudge(-1, 0)
       "ArrowRight" => nudge(1, 0)
       "ArrowUp" => nudge(0, -1)
       "ArrowDown" => nudge(0, 1)
-      "Delete" | "Backspace" => if @grip is none { heaps.remove() }
+      "Delete" | "Backspace" => if @grip is none { remove() }
       "Escape" => let_go(false)
       else => return
     }
@@ -107,7 +107,13 @@ view Pin(index: Int, heap: Heap, ...button) {
     event.stop_propagation()
   }
 
+  fn remove() {
+    heaps.select(index)
+    heaps.remove()
+  }
+
   fn nudge(across: Int, down: Int) {
+    heaps.select(index)
     heaps.change(editing.moved(heap, heap.point().plus(Point { x: across, y: down })))
   }
 
