@@ -111,6 +111,13 @@ test "removing takes the heap in hand, and undo brings it back" {
   expect tab.texts(css(".chips button")) == ["1", "2"] and tab.value("Grains") == "1500"
 }
 
+test "a heap that's added to a star isn't poured in its notches" {
+  tab = open_tab("/")
+  tab.click("Snowflake")
+  tab.click("Add a heap")
+  expect tab.texts(css(".summary")) == ["6,000 grains on 6 cells."]
+}
+
 test "no more than eight heaps can be added" {
   tab = open_bare_square()
   for _ in 0..8 { tab.click("Add a heap") }

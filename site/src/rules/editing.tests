@@ -36,3 +36,8 @@ test "a heap snaps to the middle first, then to a mirror line, and otherwise sta
   expect snapped(:square, Position { x: 30.2, y: 3.0 }, 2.5) == Point { x: 30, y: 3 }
   expect snapped(:hexagonal, Position { x: 1.0, y: -17.3 }, 2.5) == Point { x: 10, y: -20 }
 }
+
+test "a heap by the rim isn't thrown over it by a change of size" {
+  larger = scaled(with_heap(:square, Heap { x: 20, y: 4, grains: 100 }), 100)
+  expect larger.covers(larger.heaps[0].point())
+}
