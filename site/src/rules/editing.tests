@@ -1,3 +1,6 @@
+import ./design { max_heaps }
+import ./outline { Outline }
+
 type Offset = Int where -9 <= it <= 9
 
 fn with_heap(lattice: Lattice, heap: Heap) -> Design {
@@ -40,4 +43,49 @@ test "a heap snaps to the middle first, then to a mirror line, and otherwise sta
 test "a heap by the rim isn't thrown over it by a change of size" {
   larger = scaled(with_heap(:square, Heap { x: 20, y: 4, grains: 100 }), 100)
   expect larger.covers(larger.heaps[0].point())
+}
+
+fn every_tray() -> List<Design> {
+  Lattice.all.flat_map(lattice => Outline.all.map(outline => {
+    Design { lattice, outline, radius: 5, depth: 0 }
+  }))
+}
+
+test "each added heap has a cell of its own, and every copy on the medallion" {
+  for tray in every_tray() {
+    for radius in 5..=120 {
+      var design = Design { ..tray, radius }
+      for _ in 0..max_heaps {
+        point = free_point(design)
+        expect design.heaps.all(heap => heap.point() != point)
+        design.heaps.push(moved(Heap { x: 0, y: 0, grains: 1, repeat: :kaleidoscope }, point))
+      }
+
+      expect design.pours().all(pour => design.covers(pour.point))
+    }
+  }
+}
+
+test "a heap on the medallion stays on it, and near its place, at any size and on either grid" (
+  radius: Radius,
+  next_radius: Radius,
+  corner: u8,
+) {
+  for tray in every_tray() {
+    var design = Design { ..tray, radius }
+    point = tray.lattice.point_at(tray.outline.edge(F64(radius))[corner % 240])
+    if not design.covers(point) { continue }
+    design.heaps.push(moved(Heap { x: 0, y: 0, grains: 1 }, point))
+
+    was = tray.lattice.position_of(point)
+    for next in [scaled(design, next_radius)] + Lattice.all.map(it => on_lattice(design, it)) {
+      expect next.covers(next.heaps[0].point())
+
+      // At the old size or the new, whichever is the coarser, it has moved by under three cells.
+      factor = F64(next.radius) / F64(radius)
+      aim = Position { x: was.x * factor, y: was.y * factor }
+      expect next.lattice.position_of(next.heaps[0].point()).distance_to(aim)
+        < 3.0 * max(1.0, factor)
+    }
+  }
 }
