@@ -14,7 +14,7 @@ pub fn on_lattice(design: Design, lattice: Lattice) -> Design {
     moved(heap, lattice.point_at(design.lattice.position_of(heap.point())))
   })
 
-  Design { ..design, lattice, heaps }
+  kept_inside(design, Design { ..design, lattice, heaps })
 }
 
 // Much the same picture at another size. A heap's grains go with the area that they have to cover.
@@ -25,7 +25,28 @@ pub fn scaled(design: Design, radius: Radius) -> Design {
     moved(Heap { ..heap, grains }, scaled_point(design.lattice, heap.point(), factor))
   })
 
-  Design { ..design, radius, heaps }
+  kept_inside(design, Design { ..design, radius, heaps })
+}
+
+// Rounding can carry a heap over the rim, where all its grains would be lost. This draws it back.
+fn kept_inside(before: Design, take after: Design) -> Design {
+  for i, heap in before.heaps {
+    if not before.covers(heap.point()) { continue }
+    after.heaps[i] = moved(after.heaps[i], drawn_in(after, after.heaps[i].point()))
+  }
+
+  after
+}
+
+// The first cell of the medallion on the way from the point to the middle.
+fn drawn_in(design: Design, point: Point) -> Point {
+  steps = point.x.abs() + point.y.abs()
+  for left in reverse 1..=steps {
+    nearer = scaled_point(design.lattice, point, F64(left) / F64(steps))
+    if design.covers(nearer) { return nearer }
+  }
+
+  Point { x: 0, y: 0 }
 }
 
 // A point on a mirror line stays on it, so that scaling doesn't break a design's symmetry. The
@@ -46,13 +67,18 @@ fn scaled_point(lattice: Lattice, point: Point, factor: F64) -> Point {
 }
 
 // A cell for a heap that's added without pointing: the middle, or else somewhere free to its right.
+// None of its copies is outside the rim.
 pub fn free_point(design: Design) -> Point {
-  for tenths in [0, 6, 3, 8, 5, 2, 7, 4] {
-    point = Point { x: design.radius * tenths / 10, y: 0 }
-    if not design.heaps.any(heap => heap.point() == point) { return point }
-  }
+  spread = [0, 6, 3, 8, 5, 2, 7, 4].map(tenths => Point { x: design.radius * tenths / 10, y: 0 })
+  huddled = List.filled_by(10, i => Point { x: i % 5 - 2, y: i / 5 })
+  (spread.list() + huddled).first_where(point => is_free(design, point))
+    else panic("even the smallest tray has room for every heap round its middle")
+}
 
-  Point { x: 0, y: 1 }
+fn is_free(design: Design, point: Point) -> Bool {
+  lattice = design.lattice
+  design.heaps.all(heap => heap.point() != point)
+    and lattice.symmetries().all(symmetry => design.covers(lattice.image(point, symmetry)))
 }
 
 // The cell at a position, unless the middle or a mirror line is within `pull` of it. Those are hard
