@@ -49,6 +49,12 @@ test "nothing is poured by a click outside the rim, a pan, or a click with placi
   expect tab.count(css(".chips button")) == 0
 }
 
+test "a double click pours one heap, and not two" {
+  tab = open_bare_square()
+  for _ in 0..2 { click_at(tab, 2.4, 1.4) }
+  expect tab.count(css(".pin")) == 1 and heap_place(tab) == ("2", "1")
+}
+
 test "a ninth click says that there's no room" {
   tab = open_bare_square()
   for x in -4..=4 { click_at(tab, F64(x), 2.0) }
