@@ -55,6 +55,21 @@ test "a double click pours one heap, and not two" {
   expect tab.count(css(".pin")) == 1 and heap_place(tab) == ("2", "1")
 }
 
+test "a click anywhere in a heap's cell takes that heap up, and pours nothing" {
+  set_time_limit(120s)
+  (grid, x, y) = each(("Square grid", 2.0, 2.0), ("Hexagonal grid", 3.0, 1.732))
+  tab = open_bare_square()
+  tab.click(grid)
+  click_at(tab, x, y)
+  click_at(tab, 0.0, 0.0)
+  for (right, down) in [(0.4, 0.0), (0.0, -0.4), (-0.3, 0.3), (0.0, 0.0)] {
+    tab.click("Heap 2")
+    test_tabs.wait(1s)
+    click_at(tab, x + right, y + down)
+    expect tab.count(css(".pin")) == 2 and tab.value("Across") == "2"
+  }
+}
+
 test "a ninth click says that there's no room" {
   tab = open_bare_square()
   for x in -4..=4 { click_at(tab, F64(x), 2.0) }
