@@ -11,10 +11,10 @@ It's written in Stet, whose pages are experimental. It has only been tried in Ch
 - Start from an example under the medallion, or press **Surprise me**.
 - Choose the grid, outline, background depth and size. Changing the size scales the heaps too, unless
   you untick that, so a large design can be shrunk to one that's practical to bead.
-- Click the medallion to pour a heap, and drag its pin to move it. A heap can be poured once,
-  mirrored, in a ring or as a kaleidoscope. There can be 8, of up to 1,000,000 grains each. Grains
-  that are poured outside the rim count as lost. Scaling, or changing the grid, never carries a
-  heap's pin over the rim.
+- Click the medallion to pour a heap, or to take up the one on that cell, and drag its pin to move
+  it. A heap can be poured once, mirrored, in a ring or as a kaleidoscope. There can be 8, of up to
+  1,000,000 grains each. Grains that are poured outside the rim count as lost. Scaling, or changing
+  the grid, never carries a heap's pin over the rim.
 - Pick a palette, or a color for each leftover count, and a smooth, cloisonné or beaded finish.
 - **Bead chart** saves a lettered chart as SVG, or its rows as text. **Save picture** gives a PNG.
 - **Show the computed cells** lights the wedge, and **Topple again in a random order** redoes the

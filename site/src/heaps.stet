@@ -15,7 +15,13 @@ pub live is_full = studio.layout.heaps.size == max_heaps
 pub fn select(index: Int) { @chosen = index }
 
 // A new heap is repeated all round, so that it keeps whatever symmetry the design has.
+// If the cell has a heap already, that one is taken up, since a second pin would hide it.
 pub fn add(point: Point) {
+  if studio.layout.heaps.find_where(heap => heap.point() == point) is some(index) {
+    @chosen = index
+    return
+  }
+
   if @is_full {
     toasts.show("There's room for {max_heaps} heaps. Remove one to pour another.")
     return
