@@ -48,3 +48,10 @@ test "beads keep their colors, with gaps between them and none outside the outli
   bead = tab.color_at(css("#medallion"), left, top)
   expect [bead.r - 0xe8, bead.g - 0xc3, bead.b - 0x6a].all(shading => shading.abs() <= 4)
 }
+
+test "no false bead shines in the point of a star" {
+  tab = open_lopsided(false)
+  for control in ["Eight-pointed star", "Beads"] { tab.click(control) }
+  settle(tab)
+  expect color_of(tab, 3.85, 3.82) == "17120e"
+}
