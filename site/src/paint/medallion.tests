@@ -1,7 +1,10 @@
 import test_tabs { BrowserTab, css }
 import ../helpers {
-  color_of, lapis, lopsided_hexagon, lopsided_square, open_lopsided, pixel_for, settle,
+  color_of, lapis, lopsided_hexagon, lopsided_square, open_bare_square, open_lopsided, pixel_for,
+  settle,
 }
+import ../rules/lattice { Lattice, Point, Position }
+import ../rules/outline { Outline }
 
 with test_tabs
 
@@ -54,4 +57,33 @@ test "no false bead shines in the point of a star" {
   for control in ["Eight-pointed star", "Beads"] { tab.click(control) }
   settle(tab)
   expect color_of(tab, 3.85, 3.82) == "17120e"
+}
+
+// Where a bead would glint in each place that's inside the rim, but has no cell.
+fn empty_glints(design: Design) -> List<Position> {
+  rim = rim_edge(design)[0].y / design.outline.edge(1.0)[0].y
+  var glints = List<Position>()
+  for y in -12..=12 {
+    for x in -12..=12 {
+      at = design.lattice.position_of(Point { x, y })
+      glint = Position { x: at.x - 0.15, y: at.y - 0.18 }
+      is_in_sight = design.outline.covers(glint, rim - 0.15)
+      if is_in_sight and not design.covers(Point { x, y }) { glints.push(glint) }
+    }
+  }
+
+  glints
+}
+
+test "on every outline, there's bare ground wherever there's no cell" {
+  set_time_limit(180s)
+  lattice = each(Lattice.square, :hexagonal)
+  tab = open_bare_square()
+  for control in ["{lattice.label} grid", "Beads"] { tab.click(control) }
+  for outline in Outline.all {
+    tab.click(outline.label)
+    settle(tab)
+    glints = empty_glints(Design { lattice, outline, radius: 5, depth: 0 })
+    expect (outline, glints.filter(at => color_of(tab, at.x, at.y) != "17120e")) == (outline, [])
+  }
 }
