@@ -1,13 +1,14 @@
 // What's laid over the colored cells, to make them look like beads or like wired enamel.
 import browser
 import math { tau }
+import ../rules/design { Design }
 import ../rules/lattice { Lattice, Point, Position }
 import ../rules/picture { Picture }
 import ./cells { fill_with_tile, ground, scratch_canvas }
 import ./frame { Frame }
 
 // One tile of shadows and highlights rounds every cell into a bead.
-pub fn paint_beads(pen: CanvasRenderingContext2D, frame: Frame, picture: Picture) {
+pub fn paint_beads(pen: CanvasRenderingContext2D, frame: Frame, design: Design, picture: Picture) {
   lattice = picture.grid.lattice
   rows = if lattice is :square { 1 } else { 2 }
   (tile, tile_pen) = scratch_canvas(frame.cell_width, rows * frame.row_height)
@@ -20,26 +21,46 @@ pub fn paint_beads(pen: CanvasRenderingContext2D, frame: Frame, picture: Picture
   }
 
   fill_with_tile(pen, frame, tile)
-  cover_stray_beads(pen, frame, picture)
+  cover_stray_beads(pen, frame, design, picture)
 }
 
-// The tile also shines on the empty cells just inside the rim, which would pass for black beads.
-fn cover_stray_beads(pen: CanvasRenderingContext2D, frame: Frame, picture: Picture) {
-  lattice = picture.grid.lattice
-  steps = lattice.neighbors_of_middle()
+// The tile also shines on the empty places just inside the rim, which would pass for black beads.
+fn cover_stray_beads(
+  pen: CanvasRenderingContext2D,
+  frame: Frame,
+  design: Design,
+  picture: Picture,
+) {
   pen.save()
-  pen.scale(frame.cell_width, frame.cell_height(lattice))
+  pen.scale(frame.cell_width, frame.cell_height(design.lattice))
   pen.fill_style = "{ground}"
-  for cell, is_inside in picture.is_inside {
-    point = picture.grid.point_of(cell)
-    if is_inside or steps.all(step => picture.at(point.plus(step)) is none) { continue }
-    at = lattice.position_of(point)
+  for at in empty_places(design, picture) {
     pen.begin_path()
     pen.arc(at.x, at.y, 0.5, 0, tau)
     pen.fill()
   }
 
   pen.restore()
+}
+
+// The places outside the outline that are near enough for some of a bead to show. The rim is
+// farthest out at a triangle's corners, where that's under three cells.
+fn empty_places(design: Design, picture: Picture) -> List<Position> {
+  lattice = design.lattice
+  reach = design.radius + 4
+  rows = (F64(reach) / lattice.row_height()).to_int_clamped()
+  var places = List<Position>()
+  for y in -rows..=rows {
+    middle = if lattice is :square { 0 } else { -y / 2 }
+    for x in middle - reach..=middle + reach {
+      at = lattice.position_of(Point { x, y })
+      if picture.at(Point { x, y }) is none and design.outline.covers(at, design.extent() + 3.0) {
+        places.push(at)
+      }
+    }
+  }
+
+  places
 }
 
 fn paint_bead(pen: OffscreenCanvasRenderingContext2D, at: Position) {

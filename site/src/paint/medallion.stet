@@ -30,7 +30,7 @@ pub fn paint(
   paint_cells(pen, frame, picture.grid, cell_colors(picture, piece.enamel, lit))
   match piece.finish {
     :smooth => {}
-    :beads => paint_beads(pen, frame, picture)
+    :beads => paint_beads(pen, frame, piece.design, picture)
     // Wires take too long to draw at every frame.
     :cloisonne => if picture.is_at_rest { paint_wires(pen, frame, picture) }
   }
