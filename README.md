@@ -68,8 +68,8 @@ the canvas and the figures may still be the earlier design's, under "Toppling…
 
 **Toppling again is a real second try.** It's proved that it folds along no symmetry, that it
 shuffles at each round from a seed that's drawn at random, and that its verdict counts the cells
-that differ from the wedge's picture of the same design. That the cells are then toppled in that
-order is only tested, and so is the verdict's wording.
+that differ from the wedge's picture of the same design. No other code can make a verdict. That
+the cells are then toppled in that order is only tested, and so is the verdict's wording.
 
 **The bead chart is the finished picture.** It's proved that there's no chart of sand that's still
 toppling, that its rows, indents and runs put each cell's bead in that cell's place and no bead

@@ -19,7 +19,7 @@ pub live growth = @progress.latest
 live wanted = @progress.wanted(studio.layout)
 pub live is_finished = @progress.is_finished(studio.layout)
 pub live finished_picture = @progress.finished_picture(studio.layout)
-pub live differences = @progress.differences(studio.layout)
+pub live verdict = @progress.verdict(studio.layout)
 
 tested claim if @is_finished or @finished_picture is not none {
   @growth is some(shown) and shown.job.design == studio.layout and shown.picture.is_at_rest

@@ -6,6 +6,19 @@ import ./picture { Picture }
 // A second firing of a design, the long way, and the first one, which it ought to match.
 data Retrial { seed: u32, first: Growth }
 
+// What a retrial found. Only this module can make one, so the page can't report a match of its own.
+pub type Verdict { differences: Int, cell_count: Int }
+
+pub fn Verdict.is_identical(self) -> Bool { @differences == 0 }
+
+pub fn Verdict.in_words(self) -> Text {
+  if @is_identical() {
+    return "Identical: all {@cell_count.with_commas()} cells came out the same."
+  }
+
+  "{@differences.with_noun("cell", "cells")} came out differently."
+}
+
 pub type Progress {
   pub readonly latest: Growth? = none,
   is_firing: Bool = true,
@@ -82,18 +95,19 @@ pub fn Progress.retry(edit self, design: Design, seed: u32) {
   }
 }
 
-// Once a retrial has finished, the number of cells that came out differently.
-pub fn Progress.differences(self, design: Design) -> Int? {
+// Once a retrial has finished, how many cells came out differently.
+pub fn Progress.verdict(self, design: Design) -> Verdict? {
   claim (result is not none) == (@is_finished(design) and @wanted(design).method is not :wedge)
-  claim if result is some(count) {
+  claim if result is some(found) {
     @retrial is some(trial)
       and trial.first.job == Job { design, method: :wedge }
       and @latest is some(second)
       and second.job == Job { design, method: :shuffled(trial.seed) }
-      and count == second.picture.differences_from(trial.first.picture)
+      and found.differences == second.picture.differences_from(trial.first.picture)
   }
 
   (trial, second) = (try @retrial, try @latest)
   if not @is_finished(design) or second.job.method is :wedge { return none }
-  second.picture.differences_from(trial.first.picture)
+  differences = second.picture.differences_from(trial.first.picture)
+  Verdict { differences, cell_count: second.picture.cell_count() }
 }

@@ -40,7 +40,7 @@ test "a finished picture is the design's, however changes and firings overlap" (
       expect picture == fresh.fire(1_000_000)
     }
 
-    expect progress.differences(design) is none | some(0)
+    expect progress.verdict(design)?.differences is none | some(0)
   }
 
   fire_to_rest(edit progress, design)
@@ -54,15 +54,17 @@ test "a retrial counts the cells that differ from the wedge's picture, each time
   var spoiled = oven.grow(1_000_000)
   for cell in [100, 101, 102] { spoiled.picture.grains[cell] += 1 }
   progress.record(spoiled)
-  expect progress.differences(design) is none
+  expect progress.verdict(design) is none
 
   for seed in [u32(7), 8] {
     progress.retry(design, seed)
     expect progress.wanted(design).method == :shuffled(seed)
-    expect progress.differences(design) is none
+    expect progress.verdict(design) is none
     fire_to_rest(edit progress, design)
-    expect progress.differences(design) == 3
+    expect progress.verdict(design)?.in_words() == "3 cells came out differently."
   }
 
-  expect progress.differences(design_for(:large)) is none
+  expect progress.verdict(design_for(:large)) is none
 }
+
+expect Verdict { differences: 1, cell_count: 121 }.in_words() == "1 cell came out differently."

@@ -13,25 +13,14 @@ pub view SymmetryPanel(folds: Folding, cell_count: Int, edit shows_wedge: Bool) 
       "Topple again in a random order"
     </button>
     <p class="verdict" role="status">
-      if firing.differences is some(count) {
-        <span class={if count == 0 { "success" } else { "danger" }}>
-          {verdict(count, cell_count)}
+      if firing.verdict is some(found) {
+        <span class={if found.is_identical() { "success" } else { "danger" }}>
+          {found.in_words()}
         </span>
       }
     </p>
   </section>
 }
-
-fn verdict(differences: Int, cell_count: Int) -> Text {
-  if differences == 0 {
-    return "Identical: all {cell_count.with_commas()} cells came out the same."
-  }
-
-  "{differences.with_noun("cell", "cells")} came out differently."
-}
-
-// Real firings never differ, so no test of the page can see this.
-expect verdict(1, 121) == "1 cell came out differently."
 
 fn describe(folds: Folding, cell_count: Int) -> Text {
   all = cell_count.with_commas()
