@@ -54,9 +54,10 @@ and every cell holds what any of those orders would leave. Nothing proves how lo
 
 **A wedge is used only when the heaps and outline truly share its symmetry.** It's proved that the
 page folds along just those turns and flips of the grid that keep every cell's sand and the outline.
-Which cells a fold merges isn't proved. Instead, each cell is checked against the one that stands
-for it, every time, and the page would stop with an error if they differed. The proof above covers
-any wedge that passes that check.
+It's also proved that those turns and flips are all different, keep the middle in its place, and
+keep touching cells touching. That a fold merges each cell with just its images is only tested. But
+each cell is checked against the one that stands for it, every time, and the page would stop with
+an error if they differed. The proof above covers any wedge that passes that check.
 
 **Changing a heap, or anything else in the design, regrows it.** What's called at rest, charted or
 saved is of the design as it now stands. That's proved in two halves. The worker labels each picture

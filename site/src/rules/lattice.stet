@@ -1,6 +1,8 @@
 // The two grids, and the turns and flips that carry each of them onto itself.
 import json { Json }
 
+part lemmas/lattice
+
 pub table Lattice | label: Str  | neighbor_count: Int {
   square          | "Square"    | 4
   hexagonal       | "Hexagonal" | 6
@@ -38,6 +40,23 @@ pub fn Lattice.image(self, point: Point, symmetry: Symmetry) -> Point {
   var image = if symmetry.is_flipped { @flipped(point) } else { point }
   for _ in 0..symmetry.turns { image = @turned(image) }
   image
+}
+
+// A symmetry keeps the middle in its place, and carries cells that touch to cells that touch.
+pub proof fn images_touch(lattice: Lattice, symmetry: Symmetry, from: Point, to: Point) {
+  require lattice.symmetries().has(symmetry) and lattice.squared_distance(from, to) == 1
+  claim lattice.image(Point { x: 0, y: 0 }, symmetry) == Point { x: 0, y: 0 }
+  claim lattice.squared_distance(lattice.image(from, symmetry), lattice.image(to, symmetry)) == 1
+
+  touching_is_a_step(lattice, from, to)
+  steps_are_kept(lattice, symmetry, from, to)
+  touching_is_a_step(lattice, lattice.image(from, symmetry), lattice.image(to, symmetry))
+}
+
+// No two symmetries do the same thing, and there are 8 or 12, which is all that a lattice has.
+pub proof fn images_differ(lattice: Lattice, one: Symmetry, other: Symmetry) {
+  require lattice.symmetries().has(one) and lattice.symmetries().has(other) and one != other
+  claim lattice.image(Point { x: 2, y: 1 }, one) != lattice.image(Point { x: 2, y: 1 }, other)
 }
 
 // Clockwise, from the one on the right.

@@ -1,4 +1,4 @@
-import ./design { Design, Heap }
+import ./design { Design, Heap, Repeat }
 import ./lattice { Lattice }
 import ./outline { Outline }
 
@@ -47,6 +47,23 @@ test "an eighth of a square has its axis and its diagonal in it" {
   wedge = wedge_for(:square, :square, [])
   expect wedge.size() == 11 * 12 / 2
   expect Wedge.whole(wedge.tray).size() == 21 * 21
+}
+
+type Offset = Int where -7 <= it <= 7
+
+test "a fold merges just the cells that are images of each other" (
+  lattice: Lattice,
+  outline: Outline,
+  places: [(Offset, Offset, Repeat); 2],
+) {
+  heaps = places.map(((x, y, repeat)) => Heap { x, y, grains: 1, repeat })
+  wedge = wedge_for(lattice, outline, heaps, radius: 5)
+  for cell, number in wedge.member_of {
+    if number == beyond { continue }
+    images = Set.of(wedge.symmetries.filter_map(symmetry => wedge.tray.grid.image(cell, symmetry)))
+    expect wedge.member_of.count(other => other == number) == images.size
+    for image in images { expect wedge.member_of[image] == number }
+  }
 }
 
 test "the check refuses a fold that the sand doesn't have" {
