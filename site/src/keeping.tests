@@ -135,6 +135,17 @@ fn is_stored(tab: BrowserTab, size: Str) -> Bool {
     .any(key => (tab.stored(:local, key) else "").contains("\"radius\":{size},"))
 }
 
+test "an Undo after a piece is brought back doesn't erase it" {
+  link = link_to_brooch()
+  tab = open_tab("/")
+  tab.type("Size", "30")
+  tab.visit(link)
+  tab.type("Size", "12")
+  tab.click("Bring it back")
+  tab.press("ctrl+z")
+  expect is_stored(tab, "30") and is_stored(tab, "12")
+}
+
 // Each piece here is known by its size, and no size is chosen twice.
 test "whatever two tabs do, a saved piece only goes when someone changes that very piece" {
   set_time_limit(180s)
