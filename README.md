@@ -23,7 +23,8 @@ It's written in Stet, whose pages are experimental. It has only been tried in Ch
 The page opens with the piece that was changed last, in any tab. **Copy link** puts a whole piece in
 an address, and opening one saves nothing until you change it. If a change to a link's piece, or in
 another tab, takes the place of a different piece, that one is **set aside** until you bring it back
-or discard it. An example or a surprise is an ordinary change, which Undo takes back until a reload.
+or discard it. Bringing one back sets the saved piece aside in turn, and starts Undo afresh. An
+example or a surprise is an ordinary change, which Undo takes back until a reload.
 
 Most designs settle in a second or so. The largest, with no symmetry, took about a minute. The page
 can be used meanwhile.

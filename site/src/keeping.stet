@@ -17,6 +17,7 @@ pub live aside = @shelved.value
 // A link's piece is only looked at. It doesn't replace the saved one until it's changed.
 pub fn opening_piece() -> Piece { linked_piece() else @saved.value }
 
+// Saves `to`, which was made from `from`. Any other piece that it would replace is set aside.
 pub fn save(from: Piece, to: Piece) {
   @saved.read_again()
   replaced = @saved.found
@@ -29,8 +30,6 @@ pub fn save(from: Piece, to: Piece) {
   // Otherwise a reload would go back to the link's piece.
   if router.query(parameter) is not none { router.replace("./") }
 }
-
-pub fn set_aside(piece: Piece) { @shelved.change(it => it.push(piece)) }
 
 pub fn discard(piece: Piece) { @shelved.change(it => it.retain(other => other != piece)) }
 

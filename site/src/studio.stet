@@ -44,11 +44,13 @@ pub fn change(next: Piece) {
 
 pub fn change_design(next: Design) { change(Piece { ..@current, design: next }) }
 
-// The two change places, so that neither is lost.
+// This opens the piece, and the saved one is set aside in its place. It isn't a step to undo, since
+// that would change one piece into the other, and leave only one.
 pub fn bring_back(piece: Piece) {
-  before = @current
-  change(piece)
-  keeping.set_aside(before)
+  finish()
+  @current = piece
+  @history.clear()
+  keeping.save(piece, piece)
 }
 
 pub fn resize_with_heaps(radius: Radius) {
