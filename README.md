@@ -27,7 +27,19 @@ or discard it. Bringing one back sets the saved piece aside in turn, and starts 
 example or a surprise is an ordinary change, which Undo takes back until a reload.
 
 Most designs settle in a second or so. The largest, with no symmetry, took about a minute. The page
-can be used meanwhile.
+can be used meanwhile, but the sand waits while its tab is hidden. Toppling a large design again
+took 100 seconds where its wedge took 6, and the chart and the picture wait for that too.
+
+## Questions for the owner
+
+The spec doesn't settle these.
+
+- **Should an example or a surprise set her own piece aside?** It replaces it, and only Undo brings
+  that back. Setting it aside would outlast a reload, but leave her more pieces to discard.
+- **Should a heap outside the rim count as lost?** It counts as poured and as lost, though it never
+  went over the edge. It could be left out of both figures, or refused.
+- **Should a double click that zooms also pour?** Its first click pours a heap while **Place heaps**
+  is on. To tell the two apart, every click would have to wait a moment.
 
 ## The rules, and how they're kept
 
@@ -82,7 +94,8 @@ outline on both grids.
 
 **Changing one piece never erases another.** It's proved that the list of what's set aside gains the
 saved piece, and loses nothing, apart from the piece that's being changed and what it's changed to.
-That the page stores this list before each save is only tested.
+That the page stores this list before each save is only tested. A browser has no lock on its storage,
+so two tabs that save within a few milliseconds could still lose one.
 
 The rest is only tested:
 
