@@ -30,6 +30,21 @@ pub fn enter(tab: BrowserTab, field: Str, text: Str) {
   tab.press("enter")
 }
 
+// The Brooch, made her own with another number of grains.
+pub fn open_own_brooch(grains: Str, browser: Str = "tab") -> BrowserTab {
+  tab = open_tab("/", browser: browser)
+  tab.click("Brooch")
+  enter(tab, "Grains", grains)
+  tab
+}
+
+pub fn copy_link_from(tab: BrowserTab) -> Text {
+  tab.click("Copy link")
+  expect tab.is_visible("A link to this medallion has been copied.")
+  (_, query) = (tab.copied() else "").cut('?')
+  "/?{query else ""}"
+}
+
 // Where a place on a medallion of size 5 is, in pixels from the canvas's corner. With its rim, the
 // canvas is 13.845 cells wide.
 pub fn pixel_for(tab: BrowserTab, x: F64, y: F64) -> (F64, F64) {

@@ -1,16 +1,13 @@
 import random
 import test_tabs { BrowserTab, css, open_blank_tab, open_tab }
-import ./helpers { grain_counts }
+import ./helpers { copy_link_from, grain_counts }
 
 with test_tabs
 
 fn link_to_brooch() -> Text {
   tab = open_tab("/", browser: "friend")
   tab.click("Brooch")
-  tab.click("Copy link")
-  expect tab.is_visible("A link to this medallion has been copied.")
-  (_, query) = (tab.copied() else "").cut('?')
-  "/?{query else ""}"
+  copy_link_from(tab)
 }
 
 test "a reload brings back the design and its colors, and also what was undone" {
