@@ -13,33 +13,32 @@ It's written in Stet, whose pages are experimental. It has only been tried in Ch
   you untick that, so a large design can be shrunk to one that's practical to bead.
 - Click the medallion to pour a heap, or to take up the one on that cell, and drag its pin to move
   it. A heap can be poured once, mirrored, in a ring or as a kaleidoscope. There can be 8, of up to
-  1,000,000 grains each. Grains that are poured outside the rim count as lost. Scaling, or changing
-  the grid, never carries a heap's pin over the rim.
+  1,000,000 grains each. Grains that are poured outside the rim count as poured and as lost.
+  Scaling, or changing the grid, never carries a heap's pin over the rim. While **Place heaps** is
+  on, a double click zooms and also pours one heap.
 - Pick a palette, or a color for each leftover count, and a smooth, cloisonné or beaded finish.
 - **Bead chart** saves a lettered chart as SVG, or its rows as text. **Save picture** gives a PNG.
 - **Show the computed cells** lights the wedge, and **Topple again in a random order** redoes the
   whole grid without it and compares the two.
 
 The page opens with the piece that was changed last, in any tab. **Copy link** puts a whole piece in
-an address, and opening one saves nothing until you change it. If a change to a link's piece, or in
-another tab, takes the place of a different piece, that one is **set aside** until you bring it back
-or discard it. Bringing one back sets the saved piece aside in turn, and starts Undo afresh. An
-example or a surprise is an ordinary change, which Undo takes back until a reload.
+an address, and opening one saves nothing until you change it.
+
+Choosing an example or a surprise **sets aside** the piece on show, if it's your own, until you bring
+it back or discard it. Undo returns to it, and Redo sets it aside again.
+
+- Every piece is your own except an unchanged example, an unchanged link's piece, and an unchanged
+  surprise that was made since the page loaded. A surprise that any tab opens with is yours, and so
+  is a link's piece that you already had saved or set aside.
+- If a change to a link's piece, or in another tab, takes the place of a different saved piece, that
+  one is set aside too. Bringing one back sets the saved piece aside in turn, and starts Undo afresh.
+  An unchanged example is never set aside.
+- With no room to set your piece aside, it stays the saved one, and the page says that the change
+  couldn't be saved.
 
 Most designs settle in a second or so. The largest, with no symmetry, took about a minute. The page
 can be used meanwhile, but the sand waits while its tab is hidden. Toppling a large design again
 took 100 seconds where its wedge took 6, and the chart and the picture wait for that too.
-
-## Questions for the owner
-
-The spec doesn't settle these.
-
-- **Should an example or a surprise set her own piece aside?** It replaces it, and only Undo brings
-  that back. Setting it aside would outlast a reload, but leave her more pieces to discard.
-- **Should a heap outside the rim count as lost?** It counts as poured and as lost, though it never
-  went over the edge. It could be left out of both figures, or refused.
-- **Should a double click that zooms also pour?** Its first click pours a heap while **Place heaps**
-  is on. To tell the two apart, every click would have to wait a moment.
 
 ## The rules, and how they're kept
 
@@ -92,10 +91,18 @@ drawing spaces a row's beads as its runs say, gaps included. Placing the rows on
 writing them as SVG or as words, are only tested: every bead is read back from both, for every
 outline on both grids.
 
-**Changing one piece never erases another.** It's proved that the list of what's set aside gains the
-saved piece, and loses nothing, apart from the piece that's being changed and what it's changed to.
-That the page stores this list before each save is only tested. A browser has no lock on its storage,
-so two tabs that save within a few milliseconds could still lose one.
+**Her own piece stays on show or set aside** until she edits it, undoes her edits to it or discards
+it. It's proved that an example or a surprise marks her piece to be set aside, and that any change
+marks the saved piece too, unless that's on show, is the one being edited, is an example, or is a link's
+piece or a surprise that this tab saved. It's proved that the list gains what's marked, with nothing
+twice, and that a change takes off it only the piece that's edited or put on show. Keeping track of
+where a piece came from and what kind of step was taken is only tested. So are recognizing an
+example, and storing the list before the save. A browser has no lock on its storage, so two tabs that
+save within a few milliseconds could still lose a piece.
+
+**Of several examples and surprises in a row, only the first can set anything aside.** It's proved
+that going from one to the next marks nothing, so long as no other tab has saved or opened in
+between and the first could be saved. That the page then leaves the list alone is only tested.
 
 The rest is only tested:
 

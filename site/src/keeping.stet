@@ -1,31 +1,61 @@
 // Keeps the latest piece in the browser, and passes pieces on in links.
 import browser
+import crc
 import router
 import storage
 import widgets/toasts
 import ./rules/examples { Example }
 import ./rules/piece { Piece }
-import ./rules/shelf
+import ./rules/shelf { Change, Showing }
 
 const parameter = "medallion"
+
+// A surprise is hers once a page has opened with it. This key tells the tab that made it.
+const opened_key = "opened"
 
 live saved = storage.slot("piece", Example.rose_window.piece())
 live shelved = storage.slot("set aside", List<Piece>())
 
+// What this tab last knew to be saved.
+var last_saved = Showing { piece: @saved.value, origin: :storage }
+
 pub live aside = @shelved.value
 
-// A link's piece is only looked at. It doesn't replace the saved one until it's changed.
-pub fn opening_piece() -> Piece { linked_piece() else @saved.value }
+// A link's piece is only looked at. It doesn't replace the saved one until it's changed. But a link
+// to a piece that she's keeping opens it as hers.
+pub fn opening() -> Showing {
+  piece = linked_piece() else @saved.value
+  Showing { piece, origin: if is_kept(piece) { :storage } else { :link } }
+}
 
-// Saves `to`, which was made from `from`. Any other piece that it would replace is set aside.
-pub fn save(from: Piece, to: Piece) {
+fn is_kept(piece: Piece) -> Bool { @saved.value == piece or @aside.has(piece) }
+
+task mark_opened {
+  if @saved.found is some(piece) and opening().piece == piece {
+    _ = Storage.set(:local, opened_key, checksum(piece))
+  }
+}
+
+fn checksum(piece: Piece) -> Text { "{crc.crc32(0, piece.code())}" }
+
+// Any of these writes can fail, so a piece is always stored in its new place before it leaves the
+// old.
+pub fn save(change: Change) {
+  if Storage.get(:local, opened_key) == checksum(@last_saved.piece) {
+    @last_saved.origin = :storage
+  }
+
   @saved.read_again()
-  replaced = @saved.found
-  @shelved.change(it => it = shelf.after_saving(it, replaced, from, to))
+  displaced = change.displaced(@saved.value, @last_saved)
+  @shelved.change(it => it = shelf.with_added(it, displaced))
 
-  // With no room to set another piece aside, it's this change that goes unsaved. The slot says so.
-  if @shelved.has_failed and replaced != from { return }
-  @saved.set(to)
+  // With no room to set a piece aside, it's this change that goes unsaved. The slot says so.
+  if @shelved.has_failed and not displaced.is_empty() { return }
+  @saved.set(change.to.piece)
+  @last_saved = change.to
+  if not @saved.has_failed {
+    @shelved.change(it => it.retain(piece => not change.releases(piece)))
+  }
 
   // Otherwise a reload would go back to the link's piece.
   if router.query(parameter) is not none { router.replace("./") }

@@ -159,7 +159,8 @@ test "whatever two tabs do, a saved piece only goes when someone changes that ve
     } else if tab.is_enabled(step) {
       if step == "Size" { tab.type("Size", "{size}") } else { tab.click(step) }
       _ = owed.swap_remove(before)
-      _ = owed.add(tab.value("Size"))
+      is_example = tab.count(css(".gallery [aria-pressed=true]")) == 1
+      if not is_example { _ = owed.add(tab.value("Size")) }
     }
 
     for piece in owed { expect is_stored(tab, piece) }

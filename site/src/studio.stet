@@ -4,36 +4,47 @@ import ./keeping
 import ./rules/design { Design, Radius }
 import ./rules/editing
 import ./rules/piece { Piece }
+import ./rules/shelf { Change, Move, Showing }
 
-pub var current = keeping.opening_piece()
-var history = History<Piece>.new()
+var showing = keeping.opening()
+var history = History<Showing>.new()
 
 // The piece as it was when a drag began. All of the drag is one step to undo.
-var before_gesture: Piece? = none
+var before_gesture: Showing? = none
 
 // Each size is scaled from the design that the resizing began with, so rounding doesn't build up.
 data Resizing { from: Design, to: Design }
 var resizing: Resizing? = none
 
+pub live current = @showing.piece
 pub live layout = @current.design
 pub live is_adjusting = @before_gesture is not none
-pub live can_undo = @history.can_undo() or (@before_gesture is some(before) and before != @current)
+
+pub live can_undo =
+  @history.can_undo() or (@before_gesture is some(before) and before.piece != @current)
+
 pub live can_redo = @history.can_redo()
 
 // Makes a change that's part of a gesture, which goes on until `finish`.
 pub fn adjust(next: Piece) {
-  if @before_gesture is none { @before_gesture = @current }
-  @current = next
+  if @before_gesture is none { @before_gesture = @showing }
+  @showing = Showing { piece: next, origin: :edited }
 }
 
 pub fn adjust_design(next: Design) { adjust(Piece { ..@current, design: next }) }
 
 pub fn finish() {
   before = @before_gesture.take() else return
-  if before == @current { return }
+  if before.piece == @current {
+    @showing = before
+    return
+  }
+
   @history.record(before)
-  keeping.save(before, @current)
+  save(:editing, before)
 }
+
+fn save(move: Move, from: Showing) { keeping.save(Change { move, from, to: @showing }) }
 
 // Makes a change that's a step by itself.
 pub fn change(next: Piece) {
@@ -44,13 +55,26 @@ pub fn change(next: Piece) {
 
 pub fn change_design(next: Design) { change(Piece { ..@current, design: next }) }
 
+// Shows an example or a surprise. That's a step to undo, but it isn't an edit of the piece on show.
+pub fn browse(piece: Piece) {
+  finish()
+  before = @showing
+  if piece != before.piece {
+    @history.record(before)
+    @showing = Showing { piece, origin: :gallery }
+  }
+
+  save(:browsing, before)
+}
+
 // This opens the piece, and the saved one is set aside in its place. It isn't a step to undo, since
 // that would change one piece into the other, and leave only one.
 pub fn bring_back(piece: Piece) {
   finish()
-  @current = piece
+  before = @showing
+  @showing = Showing { piece, origin: :storage }
   @history.clear()
-  keeping.save(piece, piece)
+  save(:bringing_back, before)
 }
 
 pub fn resize_with_heaps(radius: Radius) {
@@ -62,17 +86,22 @@ pub fn resize_with_heaps(radius: Radius) {
 
 pub fn step_back() {
   finish()
-  before = @current
-  if @history.undo(edit @current) { keeping.save(before, @current) }
+  before = @showing
+  if @history.undo(edit @showing) { save(move_to(before), before) }
 }
 
 pub fn step_forward() {
   finish()
-  before = @current
-  if @history.redo(edit @current) { keeping.save(before, @current) }
+  before = @showing
+  if @history.redo(edit @showing) { save(move_to(@showing), before) }
+}
+
+// The kind of step that put this on show.
+fn move_to(later: Showing) -> Move {
+  if later.origin is :gallery { :browsing } else { :editing }
 }
 
 // Puts back what an interrupted gesture had changed.
 pub fn abandon() {
-  if @before_gesture.take() is some(before) { @current = before }
+  if @before_gesture.take() is some(before) { @showing = before }
 }

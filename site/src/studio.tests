@@ -1,8 +1,20 @@
+import json
 import random
 import test_tabs { BrowserTab, open_tab }
 import ./helpers { copy_link_from, enter, grain_counts, open_own_brooch }
+import ./rules/examples { Example }
 
 with test_tabs
+
+// The grains in the first heap of each piece that's stored as set aside, oldest first.
+fn grains_aside(tab: BrowserTab) -> List<Int> {
+  pieces = json.decode<List<Piece>>(tab.stored(:local, "set aside") else "[]")
+  pieces.map(piece => Int(piece.design.heaps[0].grains))
+}
+
+fn is_chosen(tab: BrowserTab, button: Str) -> Bool {
+  tab.attribute(button, "aria-pressed") == "true"
+}
 
 test "her own piece outlasts a look at an example or a surprise, and a reload" {
   tab = open_tab("/")
@@ -13,7 +25,104 @@ test "her own piece outlasts a look at an example or a surprise, and a reload" {
   expect tab.is_visible("Set aside")
   tab.click("Bring it back")
   expect grain_counts(tab) == ["11,086", "10,510", "576"]
-  expect tab.attribute("Jade", "aria-pressed") == "true"
+  expect is_chosen(tab, "Jade")
+}
+
+test "only the first of many looks sets anything aside, and an example is never set aside" {
+  tab = open_own_brooch("1200")
+  expect grain_counts(tab) == ["4,281", "4,059", "222"]
+  for look in ["Moth", "Lotus", "Surprise me", "Surprise me", "Surprise me", "Pendant"] {
+    tab.click(look)
+  }
+
+  tab.reload()
+  expect is_chosen(tab, "Pendant") and grains_aside(tab) == [1200]
+  tab.click("Bring it back")
+  expect grain_counts(tab) == ["4,281", "4,059", "222"]
+  expect grains_aside(tab) == [] and not tab.is_visible("Set aside")
+}
+
+test "a surprise is only hers once the page has opened with it" {
+  tab = open_tab("/")
+  for example in Example.all { tab.click(example.label) }
+  for _ in 0..5 { tab.click("Surprise me") }
+  tab.reload()
+  expect grains_aside(tab) == []
+  surprise = tab.stored(:local, "piece") else ""
+  tab.click("Moth")
+  expect tab.stored(:local, "set aside") == "[{surprise}]"
+}
+
+test "a surprise that another tab has opened with is kept when the first tab moves on" {
+  tab = open_tab("/")
+  for look in ["Brooch", "Surprise me"] { tab.click(look) }
+  surprise = open_tab("/").stored(:local, "piece") else ""
+  for look in ["Surprise me", "Pendant"] { tab.click(look) }
+  expect tab.stored(:local, "set aside") == "[{surprise}]"
+}
+
+test "a color or a finish makes it hers, Undo takes it off the list, and Redo puts it back" {
+  choice = each("Jade", "Smooth")
+  tab = open_tab("/")
+  for button in ["Brooch", choice, "Moth"] { tab.click(button) }
+  expect grains_aside(tab) == [900]
+  tab.click("Undo")
+  expect tab.value("Size") == "18" and is_chosen(tab, choice) and grains_aside(tab) == []
+  tab.click("Redo")
+  tab.reload()
+  expect is_chosen(tab, "Moth") and grains_aside(tab) == [900]
+  tab.click("Bring it back")
+  expect tab.value("Size") == "18" and is_chosen(tab, choice)
+}
+
+test "a link's piece or a surprise isn't hers once her change to it is undone" {
+  link = copy_link_from(open_own_brooch("1300", browser: "friend"))
+  tab = open_own_brooch("1200")
+  tab.visit(link)
+  if each(false, true) { tab.click("Surprise me") }
+  for button in ["Smooth", "Undo", "Pendant", "Undo", "Redo"] { tab.click(button) }
+  expect grains_aside(tab) == [1200]
+}
+
+test "a link to her own piece doesn't make it any less hers" {
+  tab = open_own_brooch("1200")
+  link = copy_link_from(tab)
+  if each(false, true) { tab.click("Brooch") }
+  tab.visit(link)
+  for button in ["Smooth", "Undo", "Pendant"] { tab.click(button) }
+  expect grains_aside(tab) == [1200]
+}
+
+test "bringing a piece back sets a surprise aside in its place" {
+  tab = open_own_brooch("1200")
+  tab.click("Surprise me")
+  surprise = tab.stored(:local, "piece") else ""
+  tab.click("Bring it back")
+  expect tab.stored(:local, "set aside") == "[{surprise}]"
+}
+
+test "with no room to set her piece aside, it stays the saved one" {
+  tab = open_own_brooch("1200")
+  tab.set_storage_full(true)
+  tab.click("Moth")
+  if each(false, true) {
+    for button in ["Surprise me", "Undo", "Undo", "Redo", "Jade"] { tab.click(button) }
+  }
+
+  expect tab.is_visible("Your changes couldn't be saved on this device.")
+  tab.reload()
+  expect grain_counts(tab) == ["4,281", "4,059", "222"]
+}
+
+test "once there's room, bringing a piece back sets aside one that couldn't be saved" {
+  tab = open_own_brooch("1200")
+  tab.set_storage_full(true)
+  tab.click("Pendant")
+  enter(tab, "Grains", "2000")
+  tab.set_storage_full(false)
+  tab.click("Bring it back")
+  tab.reload()
+  expect tab.value("Grains") == "1200" and grains_aside(tab) == [2000]
 }
 
 fn times_stored(tab: BrowserTab, key: Str, grains: Str) -> Int {

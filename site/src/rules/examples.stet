@@ -24,6 +24,8 @@ pub fn Example.piece(self) -> Piece {
   Piece { design, enamel: @palette.enamel(), finish: @finish }
 }
 
+pub fn is_example(piece: Piece) -> Bool { Example.all.any(example => example.piece() == piece) }
+
 fn Example.heaps(self) -> List<Heap> {
   match self {
     :rose_window => [middle(12_000), Heap { x: 31, y: 31, grains: 1500, repeat: :ring }]

@@ -1,14 +1,71 @@
-// The browser saves one piece. A link or a second tab can be showing another, so a change there
-// would erase work that it knows nothing of. That work is set aside instead.
+// The browser saves one piece. An example, a link or a second tab can put another in its place, and
+// that would erase her work. It's set aside instead.
+import ./examples { is_example }
 import ./piece { Piece }
 
-// What's set aside, oldest first, once `from` has been changed into `to`, which replaces `saved`.
-pub fn after_saving(aside: [Piece], saved: Piece?, from: Piece, to: Piece) -> List<Piece> {
-  claim every piece: Piece {
-    result.has(piece) == ((aside.has(piece) or saved == piece) and piece != from and piece != to)
+// How a piece came to be on show. The gallery has the examples and the surprises.
+pub type Origin = storage | link | gallery | edited
+
+pub data Showing { piece: Piece, origin: Origin }
+
+pub fn Showing.is_own(self) -> Bool { @origin is not :link | :gallery and not is_example(@piece) }
+
+// Undoing or redoing a step is the same kind of move as that step was.
+pub type Move = editing | browsing | bringing_back
+
+pub data Change { move: Move, from: Showing, to: Showing }
+
+// The pieces that have to be set aside before the change replaces `saved`. `last_saved` is what
+// this tab last knew to be saved, which is another piece if some other tab has saved since.
+pub fn Change.displaced(self, saved: Piece, last_saved: Showing) -> List<Piece> {
+  claim every piece in result { (piece == saved or piece == @from.piece) and not is_example(piece) }
+
+  // Looking at something else sets her own piece aside.
+  claim if @move is :browsing and @from.is_own() and @from.piece != @to.piece {
+    result.last() == @from.piece
   }
 
-  var kept = aside.list()
-  if saved is some(piece) and not kept.has(piece) { kept.push(piece) }
-  kept.filter(piece => piece != from and piece != to)
+  // Unless it's the very piece that she's editing, what's saved is only dropped if it isn't hers.
+  claim result.has(saved)
+    or saved == @to.piece
+    or (@move is :editing and saved == @from.piece)
+    or is_example(saved)
+    or (saved == last_saved.piece and last_saved.origin is :link | :gallery)
+
+  // Going on from one example or surprise to the next sets nothing aside.
+  claim if @move is :browsing and @from.origin is :gallery and last_saved == @from {
+    saved != @from.piece or result.is_empty()
+  }
+
+  is_passed_over = @move is not :bringing_back and saved == last_saved.piece and not last_saved.is_own()
+  var pieces = List<Piece>()
+  if not (is_example(saved) or is_passed_over or @releases(saved)) { pieces.push(saved) }
+
+  // Bringing a piece back clears Undo, which is all that holds a piece that couldn't be saved.
+  is_left = @move is :browsing or (@move is :bringing_back and @from.piece != last_saved.piece)
+  if is_left and @from.is_own() { pieces.push(@from.piece) }
+  pieces
+}
+
+// Whether the piece leaves the list once the change is saved.
+pub fn Change.releases(self, piece: Piece) -> Bool {
+  claim if result { piece == @to.piece or (@move is :editing and piece == @from.piece) }
+
+  if piece == @to.piece { return @to.is_own() or is_example(piece) }
+  @move is :editing and piece == @from.piece
+}
+
+// The list, oldest first, once these pieces have been set aside in turn.
+pub fn with_added(aside: [Piece], pieces: [Piece]) -> List<Piece> {
+  claim every piece: Piece { result.has(piece) == (aside.has(piece) or pieces.has(piece)) }
+  claim every piece: Piece { result.count(other => other == piece) <= 1 }
+  claim pieces.is_empty() or result.last() == pieces.last()
+
+  var kept = List<Piece>()
+  for piece in aside.list() + pieces {
+    kept.retain(other => other != piece)
+    kept.push(piece)
+  }
+
+  kept
 }

@@ -24,7 +24,7 @@ pub view Gallery() {
 
   fn show_surprise() {
     seed = u32(Random.below(1 << 32))
-    studio.change(surprise(seed, studio.layout.radius, studio.current.finish))
+    studio.browse(surprise(seed, studio.layout.radius, studio.current.finish))
   }
 
   <div class="gallery" role="group" aria-label="Examples">
@@ -32,7 +32,7 @@ pub view Gallery() {
       <button
         class="plain"
         aria-pressed={studio.current == example.piece()}
-        on.click={studio.change(example.piece())}
+        on.click={studio.browse(example.piece())}
       >
         <span class="thumbnail">
           if @thumbnails.get(i) is some(small) {
