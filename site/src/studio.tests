@@ -125,6 +125,12 @@ test "once there's room, bringing a piece back sets aside one that couldn't be s
   expect tab.value("Grains") == "1200" and grains_aside(tab) == [2000]
 }
 
+test "trying palettes on an example doesn't erase the one that she has set aside in Jade" {
+  tab = open_tab("/")
+  for button in ["Brooch", "Jade", "Brooch", "Jade", "Garnet"] { tab.click(button) }
+  expect grains_aside(tab) == [900]
+}
+
 fn times_stored(tab: BrowserTab, key: Str, grains: Str) -> Int {
   (tab.stored(:local, key) else "").split_text("\"grains\":{grains},\"repeat\":\"once\"")
       .list().size
