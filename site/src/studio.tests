@@ -131,6 +131,30 @@ test "trying palettes on an example doesn't erase the one that she has set aside
   expect grains_aside(tab) == [900]
 }
 
+test "her piece is kept whatever is done to another, though that often comes to match it" {
+  set_time_limit(180s)
+  (is_linked, seed) = (each(false, true), each(1, 2))
+  var rng = random.new(seed)
+  tab = open_tab("/")
+  tab.click("Brooch")
+  link = copy_link_from(tab)
+  enter(tab, "Grains", "1200")
+  if is_linked { tab.visit(link) } else { tab.click("Brooch") }
+
+  // This leaves no edit of her own piece to undo.
+  tab.reload()
+  for _ in 0..25 {
+    step = ["1200", "1200", "1300", "Undo", "Redo", "Brooch"][rng.below(6)]
+    if step.starts_with("1") {
+      enter(tab, "Grains", step)
+    } else if tab.is_enabled(step) {
+      tab.click(step)
+    }
+
+    expect times_stored(tab, "piece", "1200") == 1 or times_stored(tab, "set aside", "1200") == 1
+  }
+}
+
 fn times_stored(tab: BrowserTab, key: Str, grains: Str) -> Int {
   (tab.stored(:local, key) else "").split_text("\"grains\":{grains},\"repeat\":\"once\"")
       .list().size
