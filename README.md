@@ -33,6 +33,8 @@ it back or discard it. Undo returns to it, and Redo sets it aside again.
 - If a change to a link's piece, or in another tab, takes the place of a different saved piece, that
   one is set aside too. Bringing one back sets the saved piece aside in turn, and starts Undo afresh.
   An unchanged example is never set aside.
+- If your edits happen to reproduce a piece that you're keeping, that one is still there when you
+  edit on.
 - With no room to set your piece aside, it stays the saved one, and the page says that the change
   couldn't be saved.
 

@@ -28,7 +28,7 @@ pub fn opening() -> Showing {
   Showing { piece, origin: if is_kept(piece) { :storage } else { :link } }
 }
 
-fn is_kept(piece: Piece) -> Bool { @saved.value == piece or @aside.has(piece) }
+pub fn is_kept(piece: Piece) -> Bool { @saved.value == piece or @aside.has(piece) }
 
 task mark_opened {
   if @saved.found is some(piece) and opening().piece == piece {

@@ -40,6 +40,7 @@ pub fn finish() {
     return
   }
 
+  if keeping.is_kept(@current) { @showing.origin = :twin }
   @history.record(before)
   save(:editing, before)
 }

@@ -3,8 +3,9 @@
 import ./examples { is_example }
 import ./piece { Piece }
 
-// How a piece came to be on show. The gallery has the examples and the surprises.
-pub type Origin = storage | link | gallery | edited
+// How a piece came to be on show. The gallery has the examples and the surprises. A twin was
+// edited until it matched a piece that she was already keeping, which it mustn't use up.
+pub type Origin = storage | link | gallery | edited | twin
 
 pub data Showing { piece: Piece, origin: Origin }
 
@@ -50,9 +51,10 @@ pub fn Change.displaced(self, saved: Piece, last_saved: Showing) -> List<Piece> 
 // Whether the piece leaves the list once the change is saved.
 pub fn Change.releases(self, piece: Piece) -> Bool {
   claim if result { piece == @to.piece or (@move is :editing and piece == @from.piece) }
+  claim if result { (if piece == @to.piece { @to.origin } else { @from.origin }) is not :twin or is_example(piece) }
 
-  if piece == @to.piece { return @to.is_own() or is_example(piece) }
-  @move is :editing and piece == @from.piece
+  if piece == @to.piece { return @to.origin is :storage | :edited or is_example(piece) }
+  @move is :editing and piece == @from.piece and @from.origin is not :twin
 }
 
 // The list, oldest first, once these pieces have been set aside in turn.
