@@ -25,7 +25,8 @@ The page opens with the piece that was changed last, in any tab. **Copy link** p
 an address, and opening one saves nothing until you change it.
 
 Choosing an example or a surprise **sets aside** the piece on show, if it's your own, until you bring
-it back or discard it. Undo returns to it, and Redo sets it aside again.
+it back or discard it. Undo returns to it, and Redo sets it aside again. The list has the latest
+first, and scrolls past three.
 
 - Every piece is your own except an unchanged example, an unchanged link's piece, and an unchanged
   surprise that was made since the page loaded. A surprise that any tab opens with is yours, and so
@@ -132,5 +133,6 @@ It needs Node 22.15 or later, and Chromium for the tests.
 | The top level | The page's state: the piece and its history, the worker, and what's saved |
 
 It uses Stet's look, icons, dialog, toasts, tooltips, shortcuts, extra/zoomable and extra/undo. It
-leaves out extra/data_table, since the only list of figures is the chart's key, which has to be in the
-saved drawing, and widgets/tabs, since all the controls fit beside the medallion.
+leaves out extra/data_table, since the chart's key has to be in the saved drawing, and the pieces that
+are set aside have no columns to sort or filter. It leaves out widgets/tabs, since all the controls
+fit beside the medallion.

@@ -45,6 +45,12 @@ pub fn copy_link_from(tab: BrowserTab) -> Text {
   "/?{query else ""}"
 }
 
+// The descriptions of the pieces that are set aside.
+pub fn listed(tab: BrowserTab) -> List<Text> { tab.texts(css(".shelf li p")) }
+
+// A button of one of those pieces, counting from 1.
+pub fn in_listed(row: Int, button: Str) -> Text { css(".shelf li:nth-child({row}) button", text: button) }
+
 // Where a place on a medallion of size 5 is, in pixels from the canvas's corner. With its rim, the
 // canvas is 13.845 cells wide.
 pub fn pixel_for(tab: BrowserTab, x: F64, y: F64) -> (F64, F64) {

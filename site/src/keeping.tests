@@ -1,6 +1,6 @@
 import random
 import test_tabs { BrowserTab, css, open_blank_tab, open_tab }
-import ./helpers { copy_link_from, grain_counts }
+import ./helpers { copy_link_from, grain_counts, in_listed, listed }
 
 with test_tabs
 
@@ -98,16 +98,15 @@ test "a piece that's brought back changes places with the one on show, until tha
     tab.type("Size", size)
   }
 
-  expect tab.texts(css(".shelf p"))
-    == ["You have another medallion: Rosette, size 30, 1 heap. It's the oldest of 2."]
+  expect listed(tab) == ["Hexagon, size 12, 1 heap", "Rosette, size 30, 1 heap"]
   for size in ["30", "12", "13", "30"] {
-    tab.click("Bring it back")
+    tab.click(in_listed(2, "Bring it back"))
     tab.reload()
     expect tab.value("Size") == size
   }
 
-  tab.double_click("Discard it")
-  expect tab.texts(css(".shelf p")) == ["You have another medallion: Hexagon, size 13, 1 heap."]
+  tab.double_click(in_listed(2, "Discard it"))
+  expect listed(tab) == ["Hexagon, size 13, 1 heap"]
   tab.click("Discard it")
   tab.reload()
   expect tab.value("Size") == "30" and not tab.is_visible("Set aside")

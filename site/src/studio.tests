@@ -1,7 +1,7 @@
 import json
 import random
 import test_tabs { BrowserTab, open_tab }
-import ./helpers { copy_link_from, enter, grain_counts, open_own_brooch }
+import ./helpers { copy_link_from, enter, grain_counts, listed, open_own_brooch }
 import ./rules/examples { Example }
 
 with test_tabs
@@ -37,6 +37,7 @@ test "only the first of many looks sets anything aside, and an example is never 
 
   tab.reload()
   expect is_chosen(tab, "Pendant") and grains_aside(tab) == [1200]
+  expect listed(tab) == ["Hexagon, size 18, 1 heap"]
   tab.click("Bring it back")
   expect grain_counts(tab) == ["4,281", "4,059", "222"]
   expect grains_aside(tab) == [] and not tab.is_visible("Set aside")
@@ -192,7 +193,7 @@ test "whatever two tabs do, her piece is kept until she edits it, and browsing p
     if rng.below(5) == 0 { (at, was_looking) = (1 - at, false) }
     (tab, step) = (tabs[at], choices[rng.below(choices.size)])
     (grains, size) = (tab.value("Grains"), tab.value("Size"))
-    listed = tab.stored(:local, "set aside")
+    list_before = tab.stored(:local, "set aside")
     if step.starts_with("/") {
       tab.visit(step)
       if step == "/" { _ = owed.add(tab.value("Grains")) }
@@ -211,7 +212,7 @@ test "whatever two tabs do, her piece is kept until she edits it, and browsing p
       expect times_listed == 1 or (times_listed == 0 and times_stored(tab, "piece", piece) == 1)
     }
 
-    if was_looking and looks.has(step) { expect tab.stored(:local, "set aside") == listed }
+    if was_looking and looks.has(step) { expect tab.stored(:local, "set aside") == list_before }
     was_looking = looks.has(step)
   }
 }

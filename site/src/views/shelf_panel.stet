@@ -1,27 +1,35 @@
-// Offers back a piece that was set aside, one at a time.
+// Lists the pieces that were set aside, latest first.
 import ../keeping
 import ../rules/piece { Piece }
 import ../studio
 
 pub view ShelfPanel() {
-  live others = keeping.aside.filter(piece => piece != studio.current)
+  live others = keeping.aside.filter(piece => piece != studio.current).reversed()
 
-  if @others.first() is some(piece) {
+  if not @others.is_empty() {
     <section class="shelf" aria-labelledby="shelf" tabindex="-1">
-      <h2 id="shelf">"Set aside"</h2>
-      <p>
-        "You have another medallion: {describe(piece)}."
-        if @others.size > 1 { " It's the oldest of {@others.size}." }
-      </p>
-      <footer>
-        <button class="small" on.click={studio.bring_back(piece)}>"Bring it back"</button>
-        // The key makes this a new button for each piece, so a double click can't discard two.
-        <button class="small ghost" key={@others.size} on.click={keeping.discard(piece)}>
-          "Discard it"
-        </button>
-      </footer>
+      <header>
+        <h2 id="shelf">"Set aside"</h2>
+        <p>{@others.size.with_noun("piece", "pieces")}</p>
+      </header>
+      <ul>
+        // The key gives each piece its own buttons, so a double click can't discard two.
+        for piece in @others key piece { <Row piece={piece}/> }
+      </ul>
     </section>
   }
+}
+
+view Row(piece: Piece) {
+  <li>
+    <div role="group" aria-label={describe(piece)}>
+      <p>{describe(piece)}</p>
+      <footer>
+        <button class="small" on.click={studio.bring_back(piece)}>"Bring it back"</button>
+        <button class="small ghost" on.click={keeping.discard(piece)}>"Discard it"</button>
+      </footer>
+    </div>
+  </li>
 }
 
 fn describe(piece: Piece) -> Text {
