@@ -26,7 +26,7 @@ an address, and opening one saves nothing until you change it.
 
 Choosing an example or a surprise **sets aside** the piece on show, if it's your own, until you bring
 it back or discard it. Undo returns to it, and Redo sets it aside again. The list has the latest
-first, and scrolls past three.
+first, and scrolls past three. Each likeness is small and smooth, as the gallery's are.
 
 - Every piece is your own except an unchanged example, an unchanged link's piece, and an unchanged
   surprise that was made since the page loaded. A surprise that any tab opens with is yours, and so

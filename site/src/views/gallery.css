@@ -14,5 +14,14 @@ button {
 }
 
 button:hover, [aria-pressed=true] { background: #ffffff0d; color: var(--gold) }
-.thumbnail, canvas { display: grid; place-items: center; width: 50px; height: 50px }
-.dice { border: 1.5px dashed #6d5a35; border-radius: 50%; font-size: 20px; color: var(--gold) }
+
+.dice {
+  display: grid;
+  place-items: center;
+  width: 50px;
+  height: 50px;
+  border: 1.5px dashed #6d5a35;
+  border-radius: 50%;
+  font-size: 20px;
+  color: var(--gold);
+}

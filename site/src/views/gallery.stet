@@ -1,25 +1,16 @@
 // Small pictures of the examples, to start from.
-import browser
 import icons { Icon }
 import worker
-import ../paint/medallion { square_image }
-import ../rules/editing
 import ../rules/examples { Example, surprise }
-import ../rules/kiln { Kiln }
-import ../rules/picture { Picture }
-import ../rules/piece { Piece }
 import ../studio
-
-const thumbnail_radius = 36
-const thumbnail_side = 100
-
-data Thumbnail { piece: Piece, picture: Picture }
+import ./thumbnail { Likeness, Thumbnail }
 
 pub view Gallery() {
   var thumbnails: List<Thumbnail> = []
 
   task grow_thumbnails {
-    @thumbnails = await worker.run(() => Example.all.map(thumbnail_of)) else []
+    @thumbnails =
+      await worker.run(() => Example.all.map(example => Thumbnail.of(example.piece()))) else []
   }
 
   fn show_surprise() {
@@ -34,34 +25,13 @@ pub view Gallery() {
         aria-pressed={studio.current == example.piece()}
         on.click={studio.browse(example.piece())}
       >
-        <span class="thumbnail">
-          if @thumbnails.get(i) is some(small) {
-            <canvas
-              aria-hidden="true"
-              width={thumbnail_side}
-              height={thumbnail_side}
-              on.mount={show(element, small)}
-            ></canvas>
-          }
-        </span>
+        <Likeness thumbnail={@thumbnails.get(i)}/>
         {example.label}
       </button>
     }
     <button class="plain" on.click={show_surprise()}>
-      <span class="thumbnail dice"><Icon name={icons.dices}/></span>
+      <span class="dice"><Icon name={icons.dices}/></span>
       "Surprise me"
     </button>
   </div>
-}
-
-fn show(canvas: HTMLCanvasElement, small: Thumbnail) {
-  pen = canvas.get_context("2d") else return
-  pen.draw_image(square_image(thumbnail_side, small.piece, small.picture), 0, 0)
-}
-
-fn thumbnail_of(example: Example) -> Thumbnail {
-  full = example.piece()
-  design = editing.scaled(full.design, min(full.design.radius, thumbnail_radius))
-  var oven = Kiln(design, :wedge)
-  Thumbnail { piece: Piece { ..full, design, finish: :smooth }, picture: oven.fire(100_000_000) }
 }

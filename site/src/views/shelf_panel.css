@@ -10,6 +10,6 @@ ul {
   scrollbar-width: thin;
 }
 
-li { display: flex; align-items: center; gap: 10px; min-height: var(--row-height); margin: 0 }
+li { display: flex; align-items: center; gap: 10px; min-height: var(--row-height); margin: 0; padding-block: 4px }
 footer { display: flex; flex-wrap: wrap; gap: 2px; margin-top: 3px }
 button { scroll-margin-block: 2rem 0.5rem }

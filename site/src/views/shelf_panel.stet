@@ -1,7 +1,9 @@
 // Lists the pieces that were set aside, latest first.
+import worker
 import ../keeping
 import ../rules/piece { Piece }
 import ../studio
+import ./thumbnail { Likeness, Thumbnail }
 
 pub view ShelfPanel() {
   live others = keeping.aside.filter(piece => piece != studio.current).reversed()
@@ -21,7 +23,15 @@ pub view ShelfPanel() {
 }
 
 view Row(piece: Piece) {
+  var small: Thumbnail? = none
+
+  task grow_thumbnail {
+    full = piece
+    @small = await worker.run(() => Thumbnail.of(full))
+  }
+
   <li>
+    <Likeness thumbnail={@small}/>
     <div role="group" aria-label={describe(piece)}>
       <p>{describe(piece)}</p>
       <footer>
