@@ -50,6 +50,35 @@ test "only a whole number of grains within the limits is poured" {
   expect grain_counts(tab)[0] == "1,000,000"
 }
 
+test "a refused number of grains is told what's allowed" {
+  tab = open_tab("/")
+  tab.click("Brooch")
+  message = "Grains: Pour from 1 to 1,000,000 grains."
+  for mistake in ["2000000", "0", "1000001", "2.5", "many", ""] {
+    enter(tab, "Grains", mistake)
+    expect tab.is_visible(message)
+    expect grain_counts(tab) == ["3,981", "3,981", "0"]
+    tab.click("Dismiss")
+    wait(1s)
+  }
+
+  enter(tab, "Grains", "1,000,000")
+  expect not tab.is_visible(message)
+  expect grain_counts(tab) == ["1,003,081", "3,517", "999,564"]
+}
+
+test "a refused place is told what's allowed" {
+  tab = open_tab("/")
+  tab.click("Brooch")
+  for (field, mistake) in [("Across", "201"), ("Down-right", "-201")] {
+    enter(tab, field, mistake)
+    expect tab.is_visible("{field}: Choose from -200 to 200.")
+  }
+
+  enter(tab, "Across", "-200")
+  expect grain_counts(tab) == ["3,981", "3,081", "900"]
+}
+
 test "a number that's left in its field goes to the heap that it was typed for" {
   tab = open_tab("/")
   tab.type("Grains", "777")
