@@ -1,5 +1,5 @@
 import test_tabs { css, open_blank_tab, open_tab, wait }
-import ./helpers { enter, grain_counts, open_bare_square }
+import ./helpers { enter, grain_counts, open_bare_square, settle }
 
 with test_tabs
 
@@ -77,6 +77,42 @@ test "a refused place is told what's allowed" {
 
   enter(tab, "Across", "-200")
   expect grain_counts(tab) == ["3,981", "3,081", "900"]
+}
+
+test "every field gives its name and its limits, and nothing else, for every kind of mistake" {
+  set_time_limit(180s)
+  (example, field, limits) = each(
+    ("Brooch", "Grains", "Pour from 1 to 1,000,000 grains."),
+    ("Brooch", "Across", "Choose from -200 to 200."),
+    ("Brooch", "Down-right", "Choose from -200 to 200."),
+    ("Pendant", "Down", "Choose from -200 to 200."),
+  )
+  tab = open_tab("/")
+  tab.click(example)
+  settle(tab)
+  before = tab.value(field)
+  mistakes: List<Text> = [
+    "",
+    " ",
+    "-",
+    "three",
+    "many",
+    "2.5",
+    "1e2",
+    "-201",
+    "1000001",
+    "9".repeat(30),
+  ]
+  for mistake in mistakes {
+    for key in ["enter", "tab"] {
+      tab.type(field, mistake)
+      tab.press(key)
+      expect tab.is_visible("{field}: {limits}") and tab.count("Dismiss") == 1
+      expect tab.value(field) == before and tab.attribute(example, "aria-pressed") == "true"
+      tab.click("Dismiss")
+      wait(1s)
+    }
+  }
 }
 
 test "a number that's left in its field goes to the heap that it was typed for" {
