@@ -16,6 +16,8 @@ It's written in Stet, whose pages are experimental. It has only been tried in Ch
   1,000,000 grains each. Grains that are poured outside the rim count as poured and as lost.
   Scaling, or changing the grid, never carries a heap's pin over the rim. While **Place heaps** is
   on, a double click zooms and also pours one heap.
+- A heap's fields take whole numbers: 1 to 1,000,000 grains, with commas or without, and a place
+  from -200 to 200. Anything else changes nothing, and a message names the field and its limits.
 - Pick a palette, or a color for each leftover count, and a smooth, cloisonné or beaded finish.
 - **Bead chart** saves a lettered chart as SVG, or its rows as text. **Save picture** gives a PNG.
 - **Show the computed cells** lights the wedge, and **Topple again in a random order** redoes the

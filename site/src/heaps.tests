@@ -1,4 +1,4 @@
-import test_tabs { css, open_blank_tab, open_tab, wait }
+import test_tabs { BrowserTab, css, open_blank_tab, open_tab, wait }
 import ./helpers { enter, grain_counts, open_bare_square, settle }
 
 with test_tabs
@@ -79,6 +79,16 @@ test "a refused place is told what's allowed" {
   expect grain_counts(tab) == ["3,981", "3,081", "900"]
 }
 
+// `type` can send a change of its own when a number field turns down a letter, so this presses
+// keys.
+fn retype(tab: BrowserTab, field: Str, text: Str) {
+  tab.press_in(field, "ctrl+a")
+  tab.press("backspace")
+  for char in text.chars {
+    tab.press(if char == ' ' { "space" } else { "{char}" })
+  }
+}
+
 test "every field gives its name and its limits, and nothing else, for every kind of mistake" {
   set_time_limit(180s)
   (example, field, limits) = each(
@@ -105,7 +115,7 @@ test "every field gives its name and its limits, and nothing else, for every kin
   ]
   for mistake in mistakes {
     for key in ["enter", "tab"] {
-      tab.type(field, mistake)
+      retype(tab, field, mistake)
       tab.press(key)
       expect tab.is_visible("{field}: {limits}") and tab.count("Dismiss") == 1
       expect tab.value(field) == before and tab.attribute(example, "aria-pressed") == "true"
@@ -113,6 +123,18 @@ test "every field gives its name and its limits, and nothing else, for every kin
       wait(1s)
     }
   }
+}
+
+test "grains can have commas, and the arrow keys step a place as far as its limit" {
+  tab = open_tab("/")
+  tab.click("Brooch")
+  enter(tab, "Grains", "15,000")
+  expect grain_counts(tab)[0] == "18,081"
+  enter(tab, "Across", "198")
+  for _ in 0..4 { tab.press("up") }
+  expect tab.value("Across") == "200" and tab.count("Dismiss") == 0
+  tab.click("Undo")
+  expect tab.value("Across") == "199"
 }
 
 test "a number that's left in its field goes to the heap that it was typed for" {

@@ -13,8 +13,8 @@ pub const max_coordinate = 200
 
 pub type Radius = Int where min_radius <= it <= max_radius
 pub type Depth = Int where 0 <= it <= max_depth
-pub type Grains = Int where 1 <= it <= max_grains, "Pour from 1 to 1,000,000 grains."
-pub type Coordinate = Int where -max_coordinate <= it <= max_coordinate, "Choose from -200 to 200."
+pub type Grains = Int where 1 <= it <= max_grains
+pub type Coordinate = Int where -max_coordinate <= it <= max_coordinate
 
 // Where else a heap is poured, which saves placing its copies by hand.
 pub table Repeat | label: Str {

@@ -1,8 +1,10 @@
 // The list of heaps, and the controls for the one in hand.
 import icons { Icon }
+import widgets/toasts
 import ../heaps
-import ../rules/design { Grains, Heap, Repeat, max_grains }
+import ../rules/design { Coordinate, Grains, Heap, Repeat, max_coordinate, max_grains }
 import ../rules/editing
+import ../rules/typing { whole_number }
 import ../studio
 import ./slider { Slider }
 
@@ -66,22 +68,13 @@ view HeapFields(heap: Heap) {
     on.slide={heaps.adjust(Heap { ..heap, grains: notches[value] })}
   />
   <div class="fields">
-    <label>
-      "Grains"
-      <input
-        inputmode="numeric"
-        value={heap.grains}
-        on.change={heaps.change(Heap { ..heap, grains: value })}
-      />
-    </label>
-    <label>
-      "Across"
-      <input type="number" value={heap.x} on.change={heaps.change(Heap { ..heap, x: value })}/>
-    </label>
-    <label>
-      if studio.layout.lattice is :square { "Down" } else { "Down-right" }
-      <input type="number" value={heap.y} on.change={heaps.change(Heap { ..heap, y: value })}/>
-    </label>
+    <GrainsField grains={heap.grains} on.enter={heaps.change(Heap { ..heap, grains: value })}/>
+    <PlaceField label="Across" place={heap.x} on.enter={heaps.change(Heap { ..heap, x: value })}/>
+    <PlaceField
+      label={if studio.layout.lattice is :square { "Down" } else { "Down-right" }}
+      place={heap.y}
+      on.enter={heaps.change(Heap { ..heap, y: value })}
+    />
   </div>
   <div class="segmented" role="group" aria-label="Repeat">
     for choice in Repeat.all {
@@ -93,6 +86,34 @@ view HeapFields(heap: Heap) {
       </button>
     }
   </div>
+}
+
+// These two fields hold text. One that held a number would be refused by Stet, in its own words.
+view GrainsField(grains: Grains, on.enter: Grains) {
+  fn enter(typed: Str) {
+    if whole_number(typed) is some(number) and Grains.of(number) is some(allowed) {
+      on.enter(allowed)
+    } else {
+      toasts.show("Grains: Pour from 1 to {max_grains.with_commas()} grains.", kind: :error)
+    }
+  }
+
+  <label>"Grains" <input inputmode="numeric" value="{grains}" on.change={enter(value)}/></label>
+}
+
+view PlaceField(label: Str, place: Coordinate, on.enter: Coordinate) {
+  fn enter(typed: Str) {
+    if whole_number(typed) is some(number) and Coordinate.of(number) is some(allowed) {
+      on.enter(allowed)
+    } else {
+      toasts.show("{label}: Choose from {-max_coordinate} to {max_coordinate}.", kind: :error)
+    }
+  }
+
+  <label>
+    {label}
+    <input type="number" min={-max_coordinate} max={max_coordinate} value="{place}" on.change={enter(value)}/>
+  </label>
 }
 
 fn summary(heap: Heap) -> Text {
