@@ -1,6 +1,9 @@
+import codec
+import json
 import random
-import test_tabs { BrowserTab, css, open_blank_tab, open_tab }
-import ./helpers { copy_link_from, grain_counts, in_listed, listed }
+import test_tabs { BrowserTab, becomes_true, css, open_blank_tab, open_tab }
+import ./helpers { copy_link_from, grain_counts, in_listed, listed, settle }
+import ./rules/examples { Example }
 
 with test_tabs
 
@@ -164,4 +167,41 @@ test "whatever two tabs do, a saved piece only goes when someone changes that ve
 
     for piece in owed { expect is_stored(tab, piece) }
   }
+}
+
+fn see_through_brooch() -> Text {
+  json.encode(Example.brooch.piece())
+    .replace("#10265c", "#10265c00")
+    .replace("#1f7fa8", "#1f7fa880")
+}
+
+// A line across the medallion, the colors of the chart's preview, and the saved picture and chart.
+data Renderings { pixels: List<(Int, Int, Int, Int)>, fills: List<Text?>, files: List<List<u8>> }
+
+fn renderings(tab: BrowserTab) -> Renderings {
+  settle(tab)
+  pixels = List.filled_by(20, i => tab.color_at(css("#medallion"), F64(100 + 20 * i), 250.0))
+  tab.click("Save picture")
+  expect becomes_true(30s, () => not tab.downloads().is_empty())
+  tab.click("Bead chart")
+  tab.click("Save chart")
+  Renderings {
+    pixels: pixels.map(it => (it.r, it.g, it.b, it.a)),
+    fills: List.filled_by(
+      tab.count(css(".sheet path")),
+      i => tab.attribute(css(".sheet path:nth-of-type({i + 1})"), "fill"),
+    ),
+    files: tab.downloads().map(file => file.body),
+  }
+}
+
+test "a link with see-through colors is drawn and saved just as with solid ones" {
+  set_time_limit(180s)
+  solid = renderings(open_tab(link_to_brooch()))
+  tab = open_tab("/?medallion={codec.base64_url(see_through_brooch())}")
+  found = renderings(tab)
+  expect found.fills == solid.fills
+  expect found.pixels == solid.pixels and found.files == solid.files
+  expect tab.texts(css(".sheet text"))[10..14]
+    == ["E", "96 beads, #1f7fa8", "F", "498 beads, #10265c"]
 }
