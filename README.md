@@ -19,6 +19,7 @@ It's written in Stet, whose pages are experimental. It has only been tried in Ch
 - A heap's fields take whole numbers: 1 to 1,000,000 grains, with commas or without, and a place
   from -200 to 200. Anything else changes nothing, and a message names the field and its limits.
 - Pick a palette, or a color for each leftover count, and a smooth, cloisonné or beaded finish.
+  Colors are solid: any transparency in a link or in storage is ignored.
 - **Bead chart** saves a lettered chart as SVG, or its rows as text. **Save picture** gives a PNG.
 - **Show the computed cells** lights the wedge, and **Topple again in a random order** redoes the
   whole grid without it and compares the two.
@@ -108,6 +109,9 @@ save within a few milliseconds could still lose a piece.
 **Of several examples and surprises in a row, only the first can set anything aside.** It's proved
 that going from one to the next marks nothing, so long as no other tab has saved or opened in
 between and the first could be saved. That the page then leaves the list alone is only tested.
+
+**Colors are solid.** It's proved that no piece can hold a see-through color. That reading one keeps
+its red, green and blue is only tested.
 
 The rest is only tested:
 

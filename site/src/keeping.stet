@@ -19,7 +19,8 @@ live shelved = storage.slot("set aside", List<Piece>())
 // What this tab last knew to be saved.
 var last_saved = Showing { piece: @saved.value, origin: :storage }
 
-pub live aside = @shelved.value
+// Two stored pieces are read as the same one if they differ only in transparency.
+pub live aside = shelf.with_added([], @shelved.value)
 
 // A link's piece is only looked at. It doesn't replace the saved one until it's changed. But a link
 // to a piece that she's keeping opens it as hers.

@@ -197,11 +197,23 @@ fn renderings(tab: BrowserTab) -> Renderings {
 
 test "a link with see-through colors is drawn and saved just as with solid ones" {
   set_time_limit(180s)
-  solid = renderings(open_tab(link_to_brooch()))
+  solid = renderings(open_tab(link_to_brooch(), browser: "friend"))
   tab = open_tab("/?medallion={codec.base64_url(see_through_brooch())}")
   found = renderings(tab)
   expect found.fills == solid.fills
   expect found.pixels == solid.pixels and found.files == solid.files
   expect tab.texts(css(".sheet text"))[10..14]
     == ["E", "96 beads, #1f7fa8", "F", "498 beads, #10265c"]
+}
+
+test "stored pieces with see-through colors open solid, and are listed once" {
+  (faint, solid) = (see_through_brooch(), json.encode(Example.brooch.piece()))
+  tab = open_blank_tab()
+  tab.store(:local, "piece", faint)
+  tab.store(:local, "set aside", "[{faint},{solid}]".replace(":900,", ":1200,"))
+  tab.visit("/")
+  expect tab.attribute("Brooch", "aria-pressed") == "true" and listed(tab).size == 1
+  tab.click("Bring it back")
+  expect tab.value("Grains") == "1200" and tab.attribute("Lapis", "aria-pressed") == "true"
+  expect listed(tab) == []
 }

@@ -5,7 +5,20 @@ import ./lattice { Lattice }
 
 // The first color is for the fullest cells, which are the most common on both lattices. So a
 // palette keeps its character when the lattice changes. The square one uses only four.
-pub data Enamel is Json { colors: [Color; 6] }
+pub type Enamel { pub readonly colors: [Color; 6] }
+  claim every color in @colors { color.alpha() == 255 }
+
+// An enamel as it's written in a link or in storage, where its colors may be see-through.
+pub data WrittenEnamel is Json { colors: [Color; 6] }
+
+pub Enamel is StandIn {
+  fn stand_in(self) -> WrittenEnamel { WrittenEnamel { colors: @colors } }
+
+  fn from_stand_in(take written: WrittenEnamel) -> Enamel? {
+    for edit color in written.colors { color = color.with_alpha(255) }
+    Enamel { colors: written.colors }
+  }
+}
 
 pub table Palette | label: Str | codes: [u32; 6] {
   lapis           | "Lapis"    | [0x10265c, 0x1f7fa8, 0xe8c36a, 0xfaf3df, 0xb5332e, 0x14141f]
@@ -30,7 +43,7 @@ pub fn Palette.enamel(self) -> Enamel {
 pub fn Enamel.color(self, lattice: Lattice, grains: Int) -> Color { @colors[slot(lattice, grains)] }
 
 pub fn Enamel.set(edit self, lattice: Lattice, grains: Int, color: Color) {
-  @colors[slot(lattice, grains)] = color
+  @colors[slot(lattice, grains)] = color.with_alpha(255)
 }
 
 fn slot(lattice: Lattice, grains: Int) -> Int {
