@@ -27,13 +27,14 @@ It's written in Stet, whose pages are experimental. It has only been tried in Ch
 The page opens with the piece that was changed last, in any tab. **Copy link** puts a whole piece in
 an address, and opening one saves nothing until you change it.
 
-Choosing an example or a surprise **sets aside** the piece on show, if it's your own, until you bring
-it back or discard it. Undo returns to it, and Redo sets it aside again. The list has the latest
-first, and scrolls past three. Each likeness is small and smooth, as the gallery's are.
+Choosing an example or a surprise **sets aside** the piece on show, if it's your own, until you
+bring it back or discard it. Undo returns to it, and Redo sets it aside again. The list has the
+latest first, and scrolls past three. Each likeness is small and smooth, as the gallery's are.
 
 - Every piece is your own except an unchanged example, an unchanged link's piece, and an unchanged
-  surprise that was made since the page loaded. A surprise that any tab opens with is yours, and so
-  is a link's piece that you already had saved or set aside.
+  surprise that was made since the page loaded. A surprise or a link's piece becomes yours once you
+  bring it back, or a tab opens with it as the saved piece. A link to a piece that you already have
+  saved or set aside opens it as yours.
 - If a change to a link's piece, or in another tab, takes the place of a different saved piece, that
   one is set aside too. Bringing one back sets the saved piece aside in turn, and starts Undo afresh.
   An unchanged example is never set aside.
@@ -99,12 +100,12 @@ outline on both grids.
 
 **Her own piece stays on show or set aside** until she edits it, undoes her edits to it or discards
 it. It's proved that an example or a surprise marks her piece to be set aside, and that any change
-marks the saved piece too, unless that's on show, is the one being edited, is an example, or is a link's
-piece or a surprise that this tab saved. It's proved that the list gains what's marked, with nothing
-twice, and that a change takes off it only the piece that's edited or put on show. Keeping track of
-where a piece came from and what kind of step was taken is only tested. So are recognizing an
-example, and storing the list before the save. A browser has no lock on its storage, so two tabs that
-save within a few milliseconds could still lose a piece.
+marks the saved piece too, unless that's on show, is the one being edited, is an example, or is a
+link's piece or a surprise that this tab saved. It's proved that the list gains what's marked, with
+nothing twice, and that a change takes off it only the piece that's edited or put on show. Keeping
+track of where a piece came from and what kind of step was taken is only tested. So are telling
+which pieces are her own, and storing the list before the save. A browser has no lock on its
+storage, so two tabs that save within a few milliseconds could still lose a piece.
 
 **Of several examples and surprises in a row, only the first can set anything aside.** It's proved
 that going from one to the next marks nothing, so long as no other tab has saved or opened in
@@ -119,7 +120,8 @@ The rest is only tested:
   designs with sand that's toppled by hand in a random order.
 - The painting. Tests read every cell's color in a small medallion back from the canvas and from the
   saved PNG, on both grids.
-- The figures that are shown, and the controls, dragging, undo, saving and links.
+- The figures that are shown, the likenesses, the messages for refused numbers, and the controls,
+  dragging, undo, saving and links.
 
 ## Working on it
 

@@ -49,7 +49,9 @@ pub fn copy_link_from(tab: BrowserTab) -> Text {
 pub fn listed(tab: BrowserTab) -> List<Text> { tab.texts(css(".shelf li p")) }
 
 // A button of one of those pieces, counting from 1.
-pub fn in_listed(row: Int, button: Str) -> Text { css(".shelf li:nth-child({row}) button", text: button) }
+pub fn in_listed(row: Int, button: Str) -> Text {
+  css(".shelf li:nth-child({row}) button", text: button)
+}
 
 // Where a place on a medallion of size 5 is, in pixels from the canvas's corner. With its rim, the
 // canvas is 13.845 cells wide.

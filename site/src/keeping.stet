@@ -39,8 +39,7 @@ task mark_opened {
 
 fn checksum(piece: Piece) -> Text { "{crc.crc32(0, piece.code())}" }
 
-// Any of these writes can fail, so a piece is always stored in its new place before it leaves the
-// old.
+// Any of these writes can fail, so a piece is stored in its new place before it leaves the old.
 pub fn save(change: Change) {
   if Storage.get(:local, opened_key) == checksum(@last_saved.piece) {
     @last_saved.origin = :storage

@@ -19,7 +19,9 @@ pub data Change { move: Move, from: Showing, to: Showing }
 // The pieces that have to be set aside before the change replaces `saved`. `last_saved` is what
 // this tab last knew to be saved, which is another piece if some other tab has saved since.
 pub fn Change.displaced(self, saved: Piece, last_saved: Showing) -> List<Piece> {
-  claim every piece in result { (piece == saved or piece == @from.piece) and not is_example(piece) }
+  claim every piece in result {
+    (piece == saved or piece == @from.piece) and not is_example(piece)
+  }
 
   // Looking at something else sets her own piece aside.
   claim if @move is :browsing and @from.is_own() and @from.piece != @to.piece {
@@ -38,7 +40,8 @@ pub fn Change.displaced(self, saved: Piece, last_saved: Showing) -> List<Piece> 
     saved != @from.piece or result.is_empty()
   }
 
-  is_passed_over = @move is not :bringing_back and saved == last_saved.piece and not last_saved.is_own()
+  is_passed_over =
+    @move is not :bringing_back and saved == last_saved.piece and not last_saved.is_own()
   var pieces = List<Piece>()
   if not (is_example(saved) or is_passed_over or @releases(saved)) { pieces.push(saved) }
 
@@ -50,8 +53,13 @@ pub fn Change.displaced(self, saved: Piece, last_saved: Showing) -> List<Piece> 
 
 // Whether the piece leaves the list once the change is saved.
 pub fn Change.releases(self, piece: Piece) -> Bool {
-  claim if result { piece == @to.piece or (@move is :editing and piece == @from.piece) }
-  claim if result { (if piece == @to.piece { @to.origin } else { @from.origin }) is not :twin or is_example(piece) }
+  claim if result {
+    piece == @to.piece or (@move is :editing and piece == @from.piece)
+  }
+
+  claim if result {
+    (if piece == @to.piece { @to.origin } else { @from.origin }) is not :twin or is_example(piece)
+  }
 
   if piece == @to.piece { return @to.origin is :storage | :edited or is_example(piece) }
   @move is :editing and piece == @from.piece and @from.origin is not :twin

@@ -112,7 +112,13 @@ view PlaceField(label: Str, place: Coordinate, on.enter: Coordinate) {
 
   <label>
     {label}
-    <input type="number" min={-max_coordinate} max={max_coordinate} value="{place}" on.change={enter(value)}/>
+    <input
+      type="number"
+      min={-max_coordinate}
+      max={max_coordinate}
+      value="{place}"
+      on.change={enter(value)}
+    />
   </label>
 }
 

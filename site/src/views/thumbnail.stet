@@ -17,7 +17,9 @@ pub fn Thumbnail.of(full: Piece) -> Thumbnail {
   var oven = Kiln(design, :wedge)
   loop {
     picture = oven.fire(100_000_000)
-    if picture.is_at_rest { return Thumbnail { piece: Piece { ..full, design, finish: :smooth }, picture } }
+    if picture.is_at_rest {
+      return Thumbnail { piece: Piece { ..full, design, finish: :smooth }, picture }
+    }
   }
 }
 
@@ -25,7 +27,12 @@ pub fn Thumbnail.of(full: Piece) -> Thumbnail {
 pub view Likeness(thumbnail: Thumbnail?) {
   <span class="likeness">
     if thumbnail is some(small) {
-      <canvas aria-hidden="true" width={side} height={side} on.mount={show(element, small)}></canvas>
+      <canvas
+        aria-hidden="true"
+        width={side}
+        height={side}
+        on.mount={show(element, small)}
+      ></canvas>
     }
   </span>
 }
