@@ -47,6 +47,30 @@ Most designs settle in a second or so. The largest, with no symmetry, took about
 can be used meanwhile, but the sand waits while its tab is hidden. Toppling a large design again
 took 100 seconds where its wedge took 6, and the chart and the picture wait for that too.
 
+## Beading along
+
+**Bead along**, in the bead chart, follows the chart a run at a time from the top. Like the chart,
+it waits for the sand to rest. A gap ends a run, and is shown as "skip 9" before the next.
+
+- **Next** and **Back**, or the right and left arrow keys outside a field, mark and unmark one run.
+  **Next row** completes the row, and **Go to row** leaves just the rows above that one done.
+- Even rows go right to left, unless you choose **Always left to right**. You can switch only while
+  none of the current row is done.
+- Your place and direction belong to the design: its grid, outline, size, depth and heaps. Tabs
+  share them. They're no part of the piece, its link or Undo. If storage is full you can go on, and
+  the page says that your place couldn't be saved.
+- From your first move the piece is listed under **Beading**, last worked first, in the colors and
+  finish of your last move. **Carry on** opens it as **Bring it back** would, at your place.
+  **Forget it** asks first, and nothing else takes it off the list.
+
+Where the ticket left room, these were decided:
+
+- The same heaps in another order are the same design.
+- Choosing a direction is remembered, but isn't a move, so it doesn't list the piece. Nor does a
+  press that leaves your place where it was. **Forget it** leaves the direction as it is.
+- The direction can't be switched at "Finished". After a switch, **Back** goes through the rows
+  above in the new direction.
+
 ## The rules, and how they're kept
 
 The proofs are about calls that return, and nearly all are of the code in `rules/` and `chart/`.
