@@ -1,0 +1,113 @@
+import ../rules/design { Design, Heap }
+import ../rules/examples { Example }
+import ../rules/kiln { Kiln }
+import ../rules/lattice { Lattice, Point }
+import ../rules/outline { Outline }
+
+pub fn at_rest(design: Design) -> Picture {
+  var oven = Kiln(design, :wedge)
+  oven.fire(100_000_000)
+}
+
+pub fn course_of(picture: Picture, direction: Direction = :turning) -> Course {
+  Course.of(picture, direction) else panic("it's at rest")
+}
+
+// A lopsided medallion, which may have a gap in one row and no beads at all in another.
+pub fn lopsided(lattice: Lattice, outline: Outline, has_holes: Bool) -> Picture {
+  heaps: List<Heap> = [Heap { x: 2, y: -1, grains: 130 }]
+  var picture = at_rest(Design { lattice, outline, radius: 7, depth: 1, heaps })
+  for cell in 0..picture.grains.size {
+    point = picture.grid.point_of(cell)
+    if has_holes and (point.y == -2 or (point.y == 1 and point.x is 0 | 1)) {
+      picture.is_inside[cell] = false
+    }
+  }
+
+  picture
+}
+
+// A run as the ticket describes it, read straight from the picture. `row` counts from 1.
+data PlainRun { row: Int, bead: Int, length: Int, skip: Int }
+
+fn plain_runs(picture: Picture, direction: Direction) -> List<PlainRun> {
+  reach = picture.grid.reach
+  var runs = List<PlainRun>(), row = 0
+  for y in -reach..=reach {
+    var cells = List.filled_by(2 * reach + 1, i => picture.at(Point { x: i - reach, y }))
+    if row > 0 or cells.any(cell => cell is not none) { row += 1 }
+    if direction is :turning and row % 2 == 0 { cells.reverse() }
+    var gap = 0
+    for cell in cells {
+      bead = cell else {
+        gap += 1
+        continue
+      }
+
+      is_first = runs.last()?.row != row
+      if not is_first and gap == 0 and runs.last()?.bead == bead {
+        runs[runs.size - 1].length += 1
+      } else {
+        runs.push(PlainRun { row, bead, length: 1, skip: if is_first { 0 } else { gap } })
+      }
+
+      gap = 0
+    }
+  }
+
+  runs
+}
+
+fn run_at(course: Course, place: Place) -> PlainRun? {
+  steps = try course.rows.get(place.row)
+  (step, skip) = (steps[place.run], skip_before(steps, place.run))
+  PlainRun { row: place.row + 1, bead: step.bead, length: step.length, skip }
+}
+
+test "Next gives every run of the picture once, in working order, and Back retraces them" {
+  picture = lopsided(each(Lattice.all), each(Outline.all), each(false, true))
+  course = course_of(picture, each(Direction.all))
+  var place = Place {}
+  for run in plain_runs(picture, course.direction) {
+    expect run_at(course, place) == run
+    next = course.moved(place, :next)
+    expect course.moved(next, :back) == place
+    place = next
+  }
+
+  expect place == Place { row: course.rows.size } and course.moved(place, :next) == place
+  expect course.moved(Place {}, :back) == Place {}
+}
+
+test "any moves agree with a plain count of the runs that are done" (
+  lattice: Lattice,
+  outline: Outline,
+  direction: Direction,
+  moves: List<Move>,
+) {
+  picture = lopsided(lattice, outline, true)
+  (course, runs) = (course_of(picture, direction), plain_runs(picture, direction))
+  var place = Place {}, done = 0
+  for move in moves {
+    place = course.moved(place, move)
+    done = match move {
+      :next => min(done + 1, runs.size)
+      :back => max(done - 1, 0)
+      :next_row => runs.count(run => run.row <= (runs.get(done)?.row else run.row))
+      :to_row(index) => runs.count(run => run.row <= index)
+    }
+
+    expect run_at(course, place) == runs.get(done)
+    for bead, total in course.chart.totals {
+      threaded = runs[..done].filter(run => run.bead == bead).sum(run => run.length)
+      expect course.tally(place, bead) == Tally { done: threaded, left: total - threaded }
+    }
+  }
+}
+
+test "a stored place that the chart doesn't have is read as the next one that it does" {
+  course = course_of(at_rest(Example.brooch.piece().design))
+  expect course.rows.sum(steps => steps.size) == 585
+  expect course.settled(Place { row: 1, run: 5 }) == Place { row: 2 }
+  expect course.moved(Place { row: 1 << 56, run: 1 << 56 }, :back) == Place { row: 36 }
+}
