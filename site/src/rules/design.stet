@@ -113,6 +113,14 @@ fn Heap.pours(self, lattice: Lattice) -> List<Pour> {
   pours
 }
 
+// Two designs have the same key if they differ only in the order that their heaps were added in.
+pub fn Design.key(self) -> Design {
+  claim result.lattice == @lattice and result.outline == @outline
+  claim result.radius == @radius and result.depth == @depth and is_permutation(result.heaps, @heaps)
+
+  Design { ..self, heaps: @heaps.sorted_by(heap => (heap.x, heap.y, heap.grains, Int(heap.repeat))) }
+}
+
 // From the middle to the outline's far side, in cells. A curve that just touched a row of cells
 // would leave one sticking out by itself, so round outlines are nearly half a cell larger.
 pub fn Design.extent(self) -> F64 {

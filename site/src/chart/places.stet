@@ -1,0 +1,60 @@
+// Her place in each design that she's beading, and her direction.
+import json { Json }
+import ../rules/design { Design }
+import ../rules/piece { Piece }
+import ./course { Course, Direction, Move, Place }
+
+// A piece that she has begun, in the colors and finish of her last move. The rows are counted here
+// so that it can be listed without toppling it.
+pub data Work is Json { piece: Piece, place: Place, row_count: Size }
+
+fn Work.is_of(self, design: Design) -> Bool { @piece.design.key() == design.key() }
+
+pub fn Work.is_finished(self) -> Bool { @place.row >= @row_count }
+
+pub fn Work.progress(self) -> Text {
+  if @is_finished() { "Finished" } else { "Row {@place.row + 1} of {@row_count}" }
+}
+
+// The last work is the last that she moved in. `on_loom` has the keys of the designs that she works
+// from left to right, which she can choose before she has begun them.
+pub type Places { pub readonly works: List<Work> = [], on_loom: List<Design> = [] }
+
+pub Places is Json
+
+pub fn Places.new() -> Places { Places {} }
+
+pub fn Places.work(self, design: Design) -> Work? { @works.last_where(work => work.is_of(design)) }
+
+pub fn Places.place(self, design: Design) -> Place { @work(design)?.place else Place {} }
+
+pub fn Places.direction(self, design: Design) -> Direction {
+  if @on_loom.has(design.key()) { :loom } else { :turning }
+}
+
+// A press that leaves her where she was isn't a move.
+pub fn Places.is_moved_by(self, design: Design, course: Course, move: Move) -> Bool {
+  course.moved(@place(design), move) != course.settled(@place(design))
+}
+
+// `course` is the one for the piece's design.
+pub fn Places.make_move(edit self, piece: Piece, course: Course, move: Move) {
+  if not @is_moved_by(piece.design, course, move) { return }
+  place = course.moved(@place(piece.design), move)
+  @forget(piece.design)
+  @works.push(Work { piece, place, row_count: course.rows.size })
+}
+
+// Switching partway along a row would mark its other end as done.
+pub fn Places.can_switch(self, design: Design) -> Bool {
+  work = @work(design) else return true
+  work.place.run == 0 and not work.is_finished()
+}
+
+pub fn Places.switch(edit self, design: Design, direction: Direction) {
+  if not @can_switch(design) { return }
+  @on_loom.retain(key => key != design.key())
+  if direction is :loom { @on_loom.push(design.key()) }
+}
+
+pub fn Places.forget(edit self, design: Design) { @works.retain(work => not work.is_of(design)) }
