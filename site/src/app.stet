@@ -5,6 +5,7 @@ import widgets/tooltips
 import ./commands
 import ./firing
 import ./studio
+import ./views/beading_dialog { BeadingDialog }
 import ./views/chart_dialog { ChartDialog }
 import ./views/enamel_panel { EnamelPanel }
 import ./views/gallery { Gallery }
@@ -22,6 +23,7 @@ const config = site.Config { base: "./", wasm: ["site/src/rules/kiln"] }
 view Page() {
   var shows_wedge = false
   var shows_chart = false
+  var is_beading = false
   var shows_help = false
   var listener = shortcuts.Listener()
 
@@ -50,7 +52,13 @@ view Page() {
         />
       }
     </aside>
-    if @shows_chart { <ChartDialog on.close={@shows_chart = false}/> }
+    if @shows_chart {
+      <ChartDialog
+        on.close={@shows_chart = false}
+        on.bead={(@shows_chart, @is_beading) = (false, true)}
+      />
+    }
+    if @is_beading { <BeadingDialog on.close={@is_beading = false}/> }
     if @shows_help { <HelpDialog on.close={@shows_help = false}/> }
     <toasts.ToastList/>
     <tooltips.Tooltips/>

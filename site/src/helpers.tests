@@ -104,3 +104,21 @@ pub fn open_lopsided(is_hexagonal: Bool) -> BrowserTab {
   settle(tab)
   tab
 }
+
+pub fn bead_along(tab: BrowserTab) {
+  settle(tab)
+  tab.click("Bead chart")
+  tab.click("Bead along")
+}
+
+pub fn open_beading(example: Str) -> BrowserTab {
+  tab = open_tab("/")
+  tab.click(example)
+  bead_along(tab)
+  tab
+}
+
+// The row, its direction, any gap, the current run, and the beads that are done and left.
+pub fn position(tab: BrowserTab) -> Text {
+  tab.texts(css(".now h3, .now .way, .now .skip, .now .swatch, .tallies b")).join("; ")
+}

@@ -135,7 +135,7 @@ fn disc(x: Int, y: Int, radius: Int) -> Text {
   "M{x - radius} {y}a1 1 0 0 0 {2 * radius} 0a1 1 0 0 0 -{2 * radius} 0"
 }
 
-fn ink_on(color: Color) -> Color {
+pub fn ink_on(color: Color) -> Color {
   if is_light(color) { black } else { white }
 }
 

@@ -10,7 +10,7 @@ import ../studio
 // More beads than this would take most people weeks.
 const many_beads = 5000
 
-pub view ChartDialog(on.close) {
+pub view ChartDialog(on.close, on.bead) {
   live chart: Chart? = if firing.finished_picture is some(picture) {
     Chart.of(picture)
   } else {
@@ -20,6 +20,7 @@ pub view ChartDialog(on.close) {
   <dialog.Dialog class="chart" aria-label="Bead chart" on.close={on.close()}>
     <header>
       <h2>"Bead chart"</h2>
+      <button class="primary" on.click={on.bead()}>"Bead along"</button>
       <button class="ghost icon" aria-label="Close" on.click={on.close()}>
         <Icon name={icons.x}/>
       </button>

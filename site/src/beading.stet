@@ -1,0 +1,33 @@
+// Follows the chart of the design on show, and keeps her places in the browser.
+import storage
+import ./chart/course { Course, Direction, Move }
+import ./chart/places { Places }
+import ./firing
+import ./studio
+
+live stored = storage.slot("beading", Places(), shows_notice: false)
+
+pub live is_unsaved = @stored.has_failed
+
+// These are about the design as it is now. It has no course until its sand is at rest.
+pub live place = @stored.value.place(studio.layout)
+pub live direction = @stored.value.direction(studio.layout)
+pub live can_switch = @stored.value.can_switch(studio.layout)
+pub live current: Course? = if firing.finished_picture is some(picture) {
+  Course.of(picture, @direction)
+} else {
+  none
+}
+
+pub fn make_move(move: Move) {
+  (piece, course) = (studio.current, @current else return)
+
+  // Otherwise a press that does nothing could still be reported as unsaved.
+  if not @stored.value.is_moved_by(piece.design, course, move) { return }
+  @stored.change(it => it.make_move(piece, course, move))
+}
+
+pub fn switch(choice: Direction) {
+  design = studio.layout
+  if choice != @direction { @stored.change(it => it.switch(design, choice)) }
+}

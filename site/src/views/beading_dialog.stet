@@ -1,0 +1,178 @@
+// Leads her through the chart a run at a time. It fills the window, so no tap can reach the design.
+import icons { Icon }
+import widgets/dialog
+import ../beading
+import ../chart/beads { letter }
+import ../chart/course { Course, Direction, Place, Step, skip_before }
+import ../chart/drawing { ink_on }
+import ../rules/enamel { hex_code }
+import ../rules/typing { whole_number }
+import ../studio
+
+pub view BeadingDialog(on.close) {
+  <dialog.Dialog
+    class="bead-along"
+    aria-label="Bead along"
+    on.close={on.close()}
+    on.keydown={press_key(event)}
+  >
+    <header>
+      <h2>"Bead along"</h2>
+      <button class="ghost icon" aria-label="Close" on.click={on.close()}>
+        <Icon name={icons.x}/>
+      </button>
+    </header>
+    if beading.current is some(course) {
+      <Guide course={course} place={course.settled(beading.place)}/>
+    } else {
+      <p role="status">"You can bead along when the sand is at rest."</p>
+    }
+  </dialog.Dialog>
+}
+
+fn press_key(event: KeyEvent) {
+  if event.in_text_field or event.alt or event.ctrl or event.meta { return }
+  match event.key {
+    "ArrowRight" => beading.make_move(:next)
+    "ArrowLeft" => beading.make_move(:back)
+    else => return
+  }
+
+  event.prevent_default()
+}
+
+view Guide(course: Course, place: Place) {
+  <div class="guide" id="guide" tabindex="-1">
+    <div class="now" role="status">
+      if course.rows.get(place.row) is some(steps) {
+        <CurrentRun course={course} place={place} steps={steps}/>
+      } else {
+        <h3 class="finished">"Finished"</h3>
+      }
+    </div>
+    <Runs steps={course.rows.get(place.row) else []} current={place.run}/>
+    <Tallies course={course} place={place}/>
+    <div class="segmented" role="group" aria-label="Direction">
+      for choice in Direction.all {
+        <button
+          aria-pressed={course.direction == choice}
+          disabled={not beading.can_switch}
+          on.click={beading.switch(choice)}
+        >
+          {choice.label}
+        </button>
+      }
+    </div>
+    <RowControls row_count={course.rows.size}/>
+  </div>
+  if beading.is_unsaved {
+    <p class="alert danger" role="alert">"Your place couldn't be saved on this device."</p>
+  }
+
+  // These stay enabled at either end, so that they keep the focus.
+  <footer>
+    <button on.click={beading.make_move(:back)}>"Back"</button>
+    <button class="primary" autofocus on.click={beading.make_move(:next)}>"Next"</button>
+  </footer>
+}
+
+view CurrentRun(course: Course, place: Place, steps: [Step]) {
+  (step, skip) = (steps[place.run], skip_before(steps, place.run))
+  color = studio.current.enamel.color(studio.layout.lattice, step.bead)
+  is_leftward = course.direction.is_leftward(place.row)
+
+  <div>
+    <h3>"Row {place.row + 1} of {course.rows.size}"</h3>
+    <p class="way">
+      <Icon name={if is_leftward { icons.arrow_left } else { icons.arrow_right }}/>
+      if is_leftward { "Right to left" } else { "Left to right" }
+    </p>
+  </div>
+  <div class="run">
+    if skip > 0 { <p class="skip">"skip {skip}"</p> }
+    <p class="large"><Swatch bead={step.bead}>"{step.length}{letter(step.bead)}"</Swatch></p>
+    <small>
+      "{step.length.with_noun("bead", "beads")} of {letter(step.bead)}, {hex_code(color)}"
+    </small>
+  </div>
+}
+
+view Runs(steps: [Step], current: Int) {
+  <ol class="runs" id="runs" aria-label="This row's runs">
+    for run, step in steps key run {
+      skip = skip_before(steps, run)
+      if skip > 0 {
+        <li class="skip" class.done={run < current}>"skip {skip}"</li>
+      }
+      <li class.done={run < current} aria-current={if run == current { "step" } else { "false" }}>
+        <Swatch bead={step.bead}>"{step.length}{letter(step.bead)}"</Swatch>
+      </li>
+    }
+  </ol>
+}
+
+view Tallies(course: Course, place: Place) {
+  live tallies = List.filled_by(course.chart.totals.size, bead => course.tally(place, bead))
+
+  (done, left) = (@tallies.sum(tally => tally.done), @tallies.sum(tally => tally.left))
+
+  <div class="tallies">
+    <p>
+      <b>"{done.with_commas()} done, {left.with_commas()} left"</b>
+      ", of which:"
+    </p>
+    <dl aria-label="Beads left of each letter">
+      for bead, tally in @tallies key bead {
+        if course.chart.totals[bead] == 0 { continue }
+        <div>
+          <dt><Swatch bead={bead}>{letter(bead)}</Swatch></dt>
+          <dd>{tally.left.with_commas()}</dd>
+        </div>
+      }
+    </dl>
+  </div>
+}
+
+// The refusal is written here, since on a phone a toast would cover Next and Back.
+view RowControls(row_count: Int) {
+  var typed = ""
+  var is_refused = false
+
+  task withdraw_refusal {
+    restart on beading.place
+
+    @is_refused = false
+  }
+
+  fn go() {
+    if whole_number(@typed) is some(row) and 1 <= row <= row_count {
+      beading.make_move(:to_row(row - 1))
+      (@typed, @is_refused) = ("", false)
+
+      // The arrow keys only work outside the field.
+      Window.focus("guide")
+    } else {
+      @is_refused = true
+    }
+  }
+
+  <form class="jump" on.submit={go()}>
+    <label>
+      "Go to row"
+      <input inputmode="numeric" autocomplete="off" aria-invalid={@is_refused} value={edit @typed}/>
+    </label>
+    <button>"Go"</button>
+    <button type="button" class="end" on.click={beading.make_move(:next_row)}>"Next row"</button>
+    if @is_refused {
+      <p class="danger" role="alert">"Choose a row from 1 to {row_count}."</p>
+    }
+  </form>
+}
+
+view Swatch(bead: Int, children: view()) {
+  color = studio.current.enamel.color(studio.layout.lattice, bead)
+
+  <span class="swatch" style.background-color="{color}" style.color="{ink_on(color)}">
+    children()
+  </span>
+}

@@ -1,0 +1,101 @@
+import test_tabs { BrowserTab, css, open_tab, role }
+import ../helpers { bead_along, enter, open_beading, position, settle }
+
+with test_tabs
+
+fn runs(tab: BrowserTab) -> Text { tab.texts(css(".runs li")).join(" ") }
+
+fn letters_left(tab: BrowserTab) -> Text { tab.texts(css(".tallies dt, .tallies dd")).join(" ") }
+
+test "the Brooch can be followed from its first run to its last, and no further" {
+  set_time_limit(180s)
+  tab = open_beading("Brooch")
+  expect position(tab) == "Row 1 of 37; Left to right; 19D; 0 done, 1,027 left"
+  tab.click("Back")
+  expect position(tab) == "Row 1 of 37; Left to right; 19D; 0 done, 1,027 left"
+  for _ in 0..3 { tab.click("Next") }
+  expect position(tab) == "Row 2 of 37; Right to left; 16F; 21 done, 1,006 left"
+  expect runs(tab) == "1D 1E 16F 1E 1D" and tab.texts(css(".runs .done")) == ["1D", "1E"]
+  expect tab.texts(css(".runs [aria-current=step]")) == ["16F"]
+  expect tab.is_visible("16 beads of F, #10265c")
+  expect letters_left(tab) == "A 6 B 78 C 18 D 311 E 95 F 498"
+
+  for _ in 0..582 { tab.press("right") }
+  expect position(tab) == "Finished; 1,027 done, 0 left"
+  expect letters_left(tab) == "A 0 B 0 C 0 D 0 E 0 F 0"
+  tab.press("right")
+  tab.click("Next row")
+  expect position(tab) == "Finished; 1,027 done, 0 left"
+  tab.click("Back")
+  expect position(tab) == "Row 37 of 37; Left to right; 19D; 1,008 done, 19 left"
+}
+
+test "the direction can be switched only between rows, and outlasts a reload" {
+  tab = open_tab("/")
+  tab.click("Brooch")
+  enter(tab, "Across", "3")
+  bead_along(tab)
+  tab.click("Next")
+  expect runs(tab) == "15F 1E 4D"
+  tab.click("Always left to right")
+  expect runs(tab) == "4D 1E 15F"
+  expect position(tab) == "Row 2 of 37; Left to right; 4D; 19 done, 1,008 left"
+  tab.click("Next")
+  expect position(tab) == "Row 2 of 37; Left to right; 1E; 23 done, 1,004 left"
+  expect tab.is_disabled("Turn at each row")
+  tab.reload()
+  bead_along(tab)
+  expect position(tab) == "Row 2 of 37; Left to right; 1E; 23 done, 1,004 left"
+  expect tab.attribute("Always left to right", "aria-pressed") == "true"
+}
+
+test "a gap is skipped, and only a row's number is gone to" {
+  tab = open_beading("Rose window")
+  enter(tab, "Go to row", "32")
+  expect position(tab) == "Row 32 of 209; Right to left; 1F; 1,604 done, 24,197 left"
+  expect runs(tab).starts_with("1F 1E 1B 1E 1F 1B skip 9 1F 1D ")
+  for _ in 0..6 { tab.click("Next") }
+  expect position(tab) == "Row 32 of 209; Right to left; skip 9; 1F; 1,610 done, 24,191 left"
+  tab.click("Next row")
+  at_33 = position(tab)
+  expect at_33.starts_with("Row 33 of 209; Left") and at_33.ends_with("; 1,686 done, 24,115 left")
+  for wrong in ["0", "210", "2.5", "", "-1", "3 4", "99999999999999999999"] {
+    enter(tab, "Go to row", wrong)
+    expect tab.is_visible("Choose a row from 1 to 209.") and position(tab) == at_33
+    enter(tab, "Go to row", "33")
+    expect not tab.is_visible("Choose a row from 1 to 209.")
+  }
+
+  tab.type("Go to row", "209")
+  tab.click("Go")
+  expect position(tab).starts_with("Row 209 of 209;")
+}
+
+test "the arrow keys move her wherever the focus was, except in the field" {
+  tab = open_beading("Brooch")
+  tab.press("right")
+  tab.click("Always left to right")
+  for key in ["right", "right", "right", "left", "alt+right", "ctrl+z"] { tab.press(key) }
+  expect position(tab) == "Row 2 of 37; Left to right; 16F; 21 done, 1,006 left"
+  tab.press_in("Go to row", "right")
+  expect position(tab) == "Row 2 of 37; Left to right; 16F; 21 done, 1,006 left"
+  enter(tab, "Go to row", "1")
+  tab.press("right")
+  expect position(tab) == "Row 2 of 37; Left to right; 1D; 19 done, 1,008 left"
+  tab.press("escape")
+  tab.press("right")
+  bead_along(tab)
+  tab.double_click("Next")
+  expect position(tab) == "Row 2 of 37; Left to right; 16F; 21 done, 1,006 left"
+}
+
+test "it waits for the sand to rest, and nothing moves her meanwhile" {
+  tab = open_beading("Brooch")
+  tab.click("Close")
+  for button in ["Rose window", "Bead chart", "Bead along"] { tab.click(button) }
+  expect tab.is_visible("You can bead along when the sand is at rest.")
+  tab.press("right")
+  expect tab.count(role(:button, "Next")) == 0
+  settle(tab)
+  expect position(tab).ends_with("; 0 done, 25,801 left")
+}
