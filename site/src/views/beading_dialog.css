@@ -19,6 +19,7 @@
 }
 
 header { display: flex; align-items: center; justify-content: space-between; margin: 0 }
+header button { margin: 0 }
 h2 { margin: 0; font-size: 1.4rem; font-weight: 500; color: var(--gold) }
 h3, p { margin: 0 }
 footer { display: grid; grid-template-columns: 1fr 2fr; gap: 8px; margin: 0 }
@@ -41,15 +42,16 @@ footer button { height: 54px; font-size: 1.25rem }
 
 .guide > .runs { flex: 1 1 0; display: flex; flex-wrap: wrap; align-content: start; align-items: center; gap: 7px; min-height: 76px; margin: 0; padding: 7px; overflow-y: auto; border-radius: 6px; background: var(--well); list-style: none }
 .runs li { margin: 0; border-radius: 6px }
-.runs .done { opacity: 0.4 }
+.runs .done { opacity: 0.5 }
 .runs [aria-current=step] { outline: 3px solid #fff; outline-offset: 1px }
 
-.tallies dl { display: flex; flex-wrap: wrap; gap: 4px 12px; margin: 4px 0 0 }
+.tallies dl { display: flex; flex-wrap: wrap; gap: 4px 6px; margin: 4px 0 0 }
 .tallies dl div { display: grid; justify-items: center; min-width: 44px }
 .tallies dd { margin: 0 }
 
 .segmented { display: flex }
-.segmented button { flex: 1 }
+.segmented button { flex: auto; padding-inline: 4px }
+.segmented [aria-pressed=true] { color: var(--gold); opacity: 1 }
 
 .jump { display: flex; flex-flow: row wrap; align-items: center; gap: 4px 6px; margin: 0 }
 .jump label { display: flex; align-items: center; gap: 8px }

@@ -1,5 +1,6 @@
 // Leads her through the chart a run at a time. It fills the window, so no tap can reach the design.
 import icons { Icon }
+import page
 import widgets/dialog
 import ../beading
 import ../chart/beads { letter }
@@ -8,6 +9,7 @@ import ../chart/drawing { ink_on }
 import ../rules/enamel { hex_code }
 import ../rules/typing { whole_number }
 import ../studio
+import ./close_up { CloseUp }
 
 pub view BeadingDialog(on.close) {
   <dialog.Dialog
@@ -50,8 +52,10 @@ view Guide(course: Course, place: Place) {
         <h3 class="finished">"Finished"</h3>
       }
     </div>
+    <CloseUp course={course} place={place}/>
     <Runs steps={course.rows.get(place.row) else []} current={place.run}/>
     <Tallies course={course} place={place}/>
+    <RowControls row_count={course.rows.size}/>
     <div class="segmented" role="group" aria-label="Direction">
       for choice in Direction.all {
         <button
@@ -63,7 +67,6 @@ view Guide(course: Course, place: Place) {
         </button>
       }
     </div>
-    <RowControls row_count={course.rows.size}/>
   </div>
   if beading.is_unsaved {
     <p class="alert danger" role="alert">"Your place couldn't be saved on this device."</p>
@@ -98,6 +101,16 @@ view CurrentRun(course: Course, place: Place, steps: [Step]) {
 }
 
 view Runs(steps: [Step], current: Int) {
+  // Only the list is scrolled, so that no button moves from under her finger.
+  task keep_current_in_sight {
+    restart on steps, current
+
+    await next_draw()
+    (list, first) = (page.rect("#runs") else return, page.rect("#runs li") else return)
+    run = page.rect("#runs [aria-current=step]") else return
+    Window.scroll("runs", 0, (run.y - first.y - (list.height - run.height) / 3.0).to_int_clamped())
+  }
+
   <ol class="runs" id="runs" aria-label="This row's runs">
     for run, step in steps key run {
       skip = skip_before(steps, run)

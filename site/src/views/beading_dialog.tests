@@ -1,4 +1,4 @@
-import test_tabs { BrowserTab, css, open_tab, role }
+import test_tabs { BrowserTab, css, open_blank_tab, open_tab, role, wait }
 import ../helpers { bead_along, enter, open_beading, position, settle }
 
 with test_tabs
@@ -98,4 +98,62 @@ test "it waits for the sand to rest, and nothing moves her meanwhile" {
   expect tab.count(role(:button, "Next")) == 0
   settle(tab)
   expect position(tab).ends_with("; 0 done, 25,801 left")
+}
+
+// The close-up's letters that match, from its top left.
+fn close_up(tab: BrowserTab, standing: Str) -> Text {
+  tab.texts(css(".close-up .{standing} text")).join("")
+}
+
+test "the close-up marks the current run, under the dimmed row above" {
+  tab = open_beading("Brooch")
+  for _ in 0..3 { tab.click("Next") }
+  expect close_up(tab, "current") == "F".repeat(16)
+  expect close_up(tab, "done") == "D".repeat(19) + "DE"
+  expect [21, 22].map(at => tab.attribute(css(".close-up g:nth-child({at}) rect"), "fill"))
+    == ["#1f7fa8ff", "#10265cff"]
+
+  marker = tab.bounding_box(css(".close-up .marker"))
+  letters = tab.bounding_boxes(css(".close-up .current text"))
+  expect letters.all(box => marker.x < box.x < marker.x + marker.width and box.overlaps(marker))
+  expect marker.width < 16.2 * (letters[1].x - letters[0].x)
+  expect tab.bounding_boxes(css(".close-up .done text"))[0].y < marker.y
+}
+
+fn is_within(tab: BrowserTab, inner: Str, outer: Str) -> Bool {
+  (box, frame) = (tab.bounding_box(inner), tab.bounding_box(outer))
+  frame.x <= box.x <= frame.x + frame.width - box.width
+    and frame.y <= box.y <= frame.y + frame.height - box.height
+}
+
+test "on a phone the current run and the letters round it are large, and Next and Back in reach" {
+  set_time_limit(120s)
+  tab = open_blank_tab()
+  tab.add_touch_screen()
+  tab.visit("/")
+  bead_along(tab)
+  enter(tab, "Go to row", "32")
+  for _ in 0..6 { tab.tap("Next") }
+  for (width, height) in [(390, 664), (320, 568), (740, 360)] {
+    tab.resize(width, height)
+    tab.scroll_by(css(".close-up"), 0.0, -500.0)
+    dialog = tab.bounding_box(css("dialog"))
+    expect (dialog.x, dialog.y, dialog.width, dialog.height) == (0.0, 0.0, F64(width), F64(height))
+    expect not tab.overflows_horizontally(css("dialog, .guide, .runs"))
+    expect ["Next", "Back"].all(button => is_within(tab, button, css("dialog")))
+    expect is_within(tab, css(".now"), css(".guide"))
+      and is_within(tab, css(".close-up"), css(".guide"))
+    expect is_within(tab, css(".marker"), css(".close-up"))
+    expect tab.bounding_boxes(css(".close-up text")).all(box => box.height >= 16.0)
+    expect tab.bounding_box(css(".now .swatch")).height >= 40.0
+  }
+
+  // The longest rows have more runs than there's room for.
+  tab.resize(390, 664)
+  enter(tab, "Go to row", "105")
+  for button in ["Back", "Next"] {
+    tab.tap(button)
+    wait(50ms)
+    expect is_within(tab, css(".runs [aria-current=step]"), css(".runs"))
+  }
 }

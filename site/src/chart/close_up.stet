@@ -1,0 +1,50 @@
+// The part of a chart that's round her place, to be shown enlarged.
+import ./course { Course, Place }
+
+const rows_above = 2
+const rows_below = 1
+
+// In half beads: how far it goes to each side, and how much of a run even a phone has room for.
+const reach = 26
+const room = 16
+
+pub type Standing = done | current | waiting
+
+// `across` is from the close-up's middle to the bead's, in half beads. `down` is from her row.
+pub data Spot { across: Int, down: Int, bead: Int, standing: Standing }
+
+// The current run is in the middle, or its beginning is if it's long. At the end, the last run is.
+pub fn spots_round(course: Course, place: Place) -> List<Spot> {
+  focus = if place.row < course.rows.size { place } else { course.moved(place, :back) }
+  middle = middle_of(course, focus)
+  var spots = List<Spot>()
+  for row in max(focus.row - rows_above, 0)..min(focus.row + rows_below + 1, course.rows.size) {
+    for run, step in course.rows[row] {
+      for spot in step.start..step.end() {
+        across = course.chart.rows[row].indent + 2 * spot + 1 - middle
+        if across.abs() > reach { continue }
+        standing = standing_of(place, row, run)
+        spots.push(Spot { across, down: row - focus.row, bead: step.bead, standing })
+      }
+    }
+  }
+
+  spots
+}
+
+// In half beads from the chart's left side.
+fn middle_of(course: Course, place: Place) -> Int {
+  (step, indent) = (course.rows[place.row][place.run], course.chart.rows[place.row].indent)
+  lead = min(step.length, room / 2)
+  indent
+    + if course.direction.is_leftward(place.row) {
+      2 * step.end() - lead
+    } else {
+      2 * step.start + lead
+    }
+}
+
+fn standing_of(place: Place, row: Int, run: Int) -> Standing {
+  if place.has_done(row, run) { return :done }
+  if row == place.row and run == place.run { :current } else { :waiting }
+}

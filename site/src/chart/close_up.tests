@@ -1,0 +1,57 @@
+import ../rules/lattice { Lattice, Point }
+import ../rules/picture { Picture }
+import ./course { Direction, course_of, lopsided }
+
+// Every bead of the picture, as its place across in half beads, its row and its grains.
+fn beads_of(picture: Picture) -> List<(Int, Int, Int)> {
+  points = List.filled_by(picture.grains.size, cell => picture.grid.point_of(cell))
+  points.filter_map(point => {
+    shift = if picture.grid.lattice is :hexagonal { point.y } else { 0 }
+    (2 * point.x + shift, point.y, try picture.at(point))
+  })
+}
+
+test "at every step it shows the picture round the next bead, with just the earlier ones done" {
+  picture = lopsided(each(Lattice.all), each(:square, :triangle, :rosette), each(false, true))
+  course = course_of(picture, each(Direction.all))
+  all = beads_of(picture)
+  top = all[0].1
+  is_leftward = course.direction is :turning
+  in_order =
+    all.sorted_by(((x, y, _)) => (y, if is_leftward and (y - top) % 2 == 1 { -x } else { x }))
+  var place = Place {}, done = 0
+  while done < all.size {
+    (next_x, next_y, _) = in_order[done]
+    length = course.rows[place.row][place.run].length
+    spots = spots_round(course, place)
+    marked = spots.filter(spot => spot.standing is :current).map(spot => spot.across)
+    first = if is_leftward and (next_y - top) % 2 == 1 {
+      marked[marked.size - 1]
+    } else {
+      marked[0]
+    }
+
+    expect first.abs() == min(length, 8) - 1
+
+    var expected = List<Spot>()
+    for at, (x, y, bead) in in_order {
+      standing: Standing = if at < done {
+        :done
+      } else if at < done + length {
+        :current
+      } else {
+        :waiting
+      }
+
+      spot = Spot { across: x - next_x + first, down: y - next_y, bead, standing }
+      if spot.across.abs() <= 26 and -2 <= spot.down <= 1 { expected.push(spot) }
+    }
+
+    expect spots.sorted_by(spot => (spot.down, spot.across))
+      == expected.sorted_by(spot => (spot.down, spot.across))
+    (place, done) = (course.moved(place, :next), done + length)
+  }
+
+  last = spots_round(course, place)
+  expect not last.is_empty() and last.all(spot => spot.standing is :done)
+}
