@@ -44,6 +44,12 @@ main {
   .segmented button { flex: auto; padding-inline: 6px }
 }
 
+/* While she's beading, the foot of the window is for Next and Back. */
+:root:has(.bead-along) {
+  .toasts { --toasts-inset: auto 1rem 9rem auto }
+  #notices { bottom: 9rem }
+}
+
 .slider {
   grid-template-columns: auto auto;
   justify-content: space-between;

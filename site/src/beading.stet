@@ -13,6 +13,7 @@ pub live is_unsaved = @stored.has_failed
 pub live place = @stored.value.place(studio.layout)
 pub live direction = @stored.value.direction(studio.layout)
 pub live can_switch = @stored.value.can_switch(studio.layout)
+
 pub live current: Course? = if firing.finished_picture is some(picture) {
   Course.of(picture, @direction)
 } else {

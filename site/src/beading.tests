@@ -1,0 +1,78 @@
+import test_tabs { css, open_blank_tab }
+import ./helpers { bead_along, enter, open_beading, position }
+
+with test_tabs
+
+const unsaved = "Your place couldn't be saved on this device."
+
+test "two tabs follow each other's moves, and each design keeps its own place" {
+  (first, second) = (open_beading("Brooch"), open_beading("Brooch"))
+  enter(first, "Go to row", "19")
+  expect [first, second].all(tab => position(tab).ends_with("; 495 done, 532 left"))
+  second.click("Next")
+  expect [first, second].all(tab => position(tab).ends_with("; 496 done, 531 left"))
+  for button in ["Close", "Pendant"] { second.click(button) }
+  bead_along(second)
+  second.click("Next")
+  expect position(second).ends_with("; 7 done, 1,554 left")
+  expect position(first).ends_with("; 496 done, 531 left")
+
+  first.reload()
+  for (example, tally) in [
+    ("Pendant", "; 7 done, 1,554 left"),
+    ("Brooch", "; 496 done, 531 left"),
+  ] {
+    first.click(example)
+    bead_along(first)
+    expect position(first).ends_with(tally)
+    first.click("Close")
+  }
+}
+
+test "a tab that hasn't heard of another's move goes on from that, and can't switch in its row" {
+  tab = open_beading("Brooch")
+  tab.click("Next")
+  at_row_2 = tab.stored(:local, "beading") else ""
+  tab.store(:local, "beading", at_row_2.replace(`"run":0`, `"run":2`), is_heard: false)
+  tab.click("Always left to right")
+  tab.click("Next")
+  expect position(tab) == "Row 2 of 37; Right to left; 1E; 37 done, 990 left"
+}
+
+test "with storage full she can go on, and is told that her place isn't saved" {
+  tab = open_beading("Brooch")
+  enter(tab, "Go to row", "12")
+  expect position(tab).ends_with("; 264 done, 763 left") and not tab.is_visible(unsaved)
+  tab.set_storage_full(true)
+  for _ in 0..2 { tab.click("Next") }
+  expect position(tab).ends_with("; 3D; 271 done, 756 left") and tab.is_visible(unsaved)
+  tab.reload()
+  bead_along(tab)
+  expect position(tab).ends_with("; 264 done, 763 left")
+
+  tab.click("Next")
+  tab.set_storage_full(false)
+  tab.click("Next")
+  expect not tab.is_visible(unsaved)
+  tab.reload()
+  bead_along(tab)
+  expect position(tab).ends_with("; 3D; 271 done, 756 left")
+}
+
+test "on a phone, no other message covers Next, Back or the one about her place" {
+  tab = open_blank_tab()
+  tab.add_touch_screen()
+  tab.resize(390, 664)
+  tab.visit("/?medallion=damaged")
+  tab.set_storage_full(true)
+  tab.click("Brooch")
+  bead_along(tab)
+  expect tab.is_visible("Your changes couldn't be saved on this device.")
+  expect tab.is_visible("That link is damaged, so its medallion couldn't be opened.")
+  for button in ["Next", "Next", "Back"] { tab.tap(button) }
+  expect position(tab).ends_with("; 19 done, 1,008 left")
+  for message in tab.bounding_boxes(css(".toast, #notices")) {
+    expect tab.bounding_boxes(css("dialog > footer, dialog > .alert"))
+      .all(box => not box.overlaps(message))
+  }
+}
