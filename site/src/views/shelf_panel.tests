@@ -4,6 +4,7 @@ import ../helpers { enter, grain_counts, in_listed, listed, open_own_brooch }
 import ../rules/editing
 import ../rules/enamel { Palette }
 import ../rules/examples { Example }
+import ../rules/piece { Piece }
 
 with test_tabs
 
@@ -108,4 +109,13 @@ test "the Tab key brings each button into sight" {
 
   tab.press("enter")
   expect listed(tab).size == 19 and listed(tab).last() == "Hexagon, size 22, 1 heap"
+}
+
+test "the header says when there are more than the three that show" {
+  tab = open_with(4, is_phone: each(false, true))
+  expect tab.texts(css(".shelf header p")) == ["4 pieces, scroll for more"]
+  list = tab.bounding_box(css(".shelf ul"))
+  expect tab.bounding_boxes(css(".shelf li")).count(row => row.y < list.y + list.height) == 3
+  tab.click(in_listed(1, "Discard it"))
+  expect tab.texts(css(".shelf header p")) == ["3 pieces"]
 }

@@ -1,15 +1,0 @@
-section { outline: none }
-
-/* Three rows show, and the rest are scrolled to. */
-ul {
-  --row-height: 62px;
-  max-height: calc(3 * var(--row-height));
-  margin: 0 -12px 0 0;
-  padding: 0;
-  overflow-y: auto;
-  scrollbar-width: thin;
-}
-
-li { display: flex; align-items: center; gap: 10px; min-height: var(--row-height); margin: 0; padding-block: 4px }
-footer { display: flex; flex-wrap: wrap; gap: 2px; margin-top: 3px }
-button { scroll-margin-block: 2rem 0.5rem }
