@@ -1,4 +1,5 @@
 import site
+import widgets/dialog
 import widgets/shortcuts
 import widgets/toasts
 import widgets/tooltips
@@ -6,6 +7,7 @@ import ./commands
 import ./firing
 import ./studio
 import ./views/beading_dialog { BeadingDialog }
+import ./views/beading_panel { BeadingPanel }
 import ./views/chart_dialog { ChartDialog }
 import ./views/enamel_panel { EnamelPanel }
 import ./views/gallery { Gallery }
@@ -41,7 +43,8 @@ view Page() {
     <Masthead on.help={@shows_help = true} on.chart={@shows_chart = true}/>
     <main><Stage shows_wedge={@shows_wedge}/><Gallery/></main>
     <aside class="panel left" aria-label="Design"><ShelfPanel/><TrayPanel/><HeapPanel/></aside>
-    <aside class="panel right" aria-label="Colors and figures">
+    <aside class="panel right" aria-label="Beading, colors and figures">
+      <BeadingPanel on.bead={@is_beading = true}/>
       <EnamelPanel/>
       if firing.growth is some(growth) and firing.folding is some(folds) {
         <Ledger sand={growth.picture}/>
@@ -60,6 +63,7 @@ view Page() {
     }
     if @is_beading { <BeadingDialog on.close={@is_beading = false}/> }
     if @shows_help { <HelpDialog on.close={@shows_help = false}/> }
+    <dialog.ConfirmDialog/>
     <toasts.ToastList/>
     <tooltips.Tooltips/>
   </div>

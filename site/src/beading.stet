@@ -1,12 +1,16 @@
 // Follows the chart of the design on show, and keeps her places in the browser.
 import storage
+import widgets/dialog
+import widgets/toasts
 import ./chart/course { Course, Direction, Move }
-import ./chart/places { Places }
+import ./chart/places { Places, Work }
 import ./firing
 import ./studio
 
 live stored = storage.slot("beading", Places(), shows_notice: false)
 
+// Last worked first.
+pub live works = @stored.value.works.reversed()
 pub live is_unsaved = @stored.has_failed
 
 // These are about the design as it is now. It has no course until its sand is at rest.
@@ -31,4 +35,20 @@ pub fn make_move(move: Move) {
 pub fn switch(choice: Direction) {
   design = studio.layout
   if choice != @direction { @stored.change(it => it.switch(design, choice)) }
+}
+
+pub action ask_to_forget(work: Work) {
+  skip if running
+
+  is_agreed = await dialog.confirm(
+    "Forget your place in this piece?",
+    detail: "{work.piece.description()}. {work.progress()}. This can't be undone.",
+    accept: "Forget my place",
+    is_destructive: true,
+  )
+
+  if not is_agreed { return }
+  design = work.piece.design
+  @stored.change(it => it.forget(design))
+  if @is_unsaved { toasts.show("That place couldn't be erased from this device.", kind: :error) }
 }

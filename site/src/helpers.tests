@@ -1,6 +1,7 @@
 // What the page tests share. The figures that they expect come from a separate, plain program that
 // topples the whole grid.
 import test_tabs { BrowserTab, becomes_true, css, open_tab, wait }
+import ./rules/enamel { Palette }
 
 pub fn settle(tab: BrowserTab) {
   expect becomes_true(30s, () => tab.count(css(".stage[aria-busy=false]")) == 1)
@@ -51,6 +52,20 @@ pub fn listed(tab: BrowserTab) -> List<Text> { tab.texts(css(".shelf li p")) }
 // A button of one of those pieces, counting from 1.
 pub fn in_listed(row: Int, button: Str) -> Text {
   css(".shelf li:nth-child({row}) button", text: button)
+}
+
+// The palettes whose commonest color is in a row's likeness.
+pub fn palettes_in(tab: BrowserTab, list: Str, row: Int) -> List<Palette> {
+  canvas = css("{list} li:nth-child({row}) canvas")
+  expect becomes_true(30s, () => tab.count(canvas) == 1)
+  seen = List.filled_by(36, i => tab.color_at(canvas, F64(12 + 5 * (i % 6)), F64(14 + 2 * (i / 6))))
+  [Palette.garnet, Palette.jade, Palette.lapis].filter(palette => {
+    color = palette.enamel().colors[0]
+    seen.any(
+      it => (it.r - color.red()).abs() + (it.g - color.green()).abs() + (it.b - color.blue()).abs()
+        < 6
+    )
+  })
 }
 
 // Where a place on a medallion of size 5 is, in pixels from the canvas's corner. With its rim, the

@@ -14,6 +14,11 @@ pub Finish is Json
 
 pub data Piece is Json { design: Design, enamel: Enamel, finish: Finish = :smooth }
 
+pub fn Piece.description(self) -> Text {
+  heaps = @design.heaps.size.with_noun("heap", "heaps")
+  "{@design.outline.label}, size {@design.radius}, {heaps}"
+}
+
 // The piece as text that's safe in an address.
 pub fn Piece.code(self) -> Text { codec.base64_url(json.encode(self)) }
 

@@ -21,7 +21,7 @@ pub view PieceList(title: Str, count: Int, children: view(), ...section) {
 }
 
 // The children are its buttons. It needs the piece as its key, since it grows its likeness once.
-pub view PieceRow(piece: Piece, children: view()) {
+pub view PieceRow(piece: Piece, children: view(), note: Str = "") {
   var small: Thumbnail? = none
 
   task grow_thumbnail {
@@ -31,15 +31,10 @@ pub view PieceRow(piece: Piece, children: view()) {
 
   <li>
     <Likeness thumbnail={@small}/>
-    <div role="group" aria-label={describe(piece)}>
-      <p>{describe(piece)}</p>
+    <div role="group" aria-label={piece.description()}>
+      <p>{piece.description()}</p>
+      if not note.is_empty() { <p class="note">{note}</p> }
       <footer>children()</footer>
     </div>
   </li>
-}
-
-fn describe(piece: Piece) -> Text {
-  design = piece.design
-  heaps = design.heaps.size.with_noun("heap", "heaps")
-  "{design.outline.label}, size {design.radius}, {heaps}"
 }

@@ -1,8 +1,7 @@
 import json
-import test_tabs { BrowserTab, becomes_true, css, open_blank_tab, wait }
-import ../helpers { enter, grain_counts, in_listed, listed, open_own_brooch }
+import test_tabs { BrowserTab, css, open_blank_tab, wait }
+import ../helpers { enter, grain_counts, in_listed, listed, open_own_brooch, palettes_in }
 import ../rules/editing
-import ../rules/enamel { Palette }
 import ../rules/examples { Example }
 import ../rules/piece { Piece }
 
@@ -50,26 +49,12 @@ test "every piece is listed, latest first, with buttons of its own" {
   expect grain_counts(tab) == ["4,281", "4,059", "222"]
 }
 
-// The palettes whose commonest color is in a row's likeness.
-fn palettes_in(tab: BrowserTab, row: Int) -> List<Palette> {
-  canvas = css(".shelf li:nth-child({row}) canvas")
-  expect becomes_true(30s, () => tab.count(canvas) == 1)
-  seen = List.filled_by(36, i => tab.color_at(canvas, F64(12 + 5 * (i % 6)), F64(14 + 2 * (i / 6))))
-  [Palette.garnet, Palette.jade, Palette.lapis].filter(palette => {
-    color = palette.enamel().colors[0]
-    seen.any(
-      it => (it.r - color.red()).abs() + (it.g - color.green()).abs() + (it.b - color.blue()).abs()
-        < 6
-    )
-  })
-}
-
 test "each piece has a likeness in its own colors, which stays with it" {
   set_time_limit(120s)
   tab = open_with_three()
-  expect [1, 2, 3].map(row => palettes_in(tab, row)) == [[:garnet], [:jade], [:lapis]]
+  expect [1, 2, 3].map(row => palettes_in(tab, ".shelf", row)) == [[:garnet], [:jade], [:lapis]]
   tab.click(in_listed(1, "Discard it"))
-  expect [1, 2].map(row => palettes_in(tab, row)) == [[:jade], [:lapis]]
+  expect [1, 2].map(row => palettes_in(tab, ".shelf", row)) == [[:jade], [:lapis]]
 }
 
 test "a double click discards one piece, wherever it is in the list" {

@@ -1,0 +1,165 @@
+import json
+import test_tabs { BrowserTab, css, open_blank_tab, open_tab }
+import ../helpers {
+  bead_along, copy_link_from, enter, grain_counts, listed, open_beading, open_own_brooch,
+  palettes_in, position, settle,
+}
+import ../chart/course { Place }
+import ../chart/places { Work }
+import ../rules/editing
+import ../rules/examples { Example }
+
+with test_tabs
+
+const brooch = "Hexagon, size 18, 1 heap"
+const pendant = "Quatrefoil, size 24, 1 heap"
+
+// Each entry's description and place.
+fn entries(tab: BrowserTab) -> List<Text> { tab.texts(css(".beading li p")) }
+
+fn in_entry(row: Int, button: Str) -> Text {
+  css(".beading li:nth-child({row}) button", text: button)
+}
+
+fn position_after(tab: BrowserTab, button: Str) -> Text {
+  for control in ["Close", button] { tab.click(control) }
+  bead_along(tab)
+  position(tab)
+}
+
+test "her place belongs to the design, and its entry keeps the colors of her last move" {
+  set_time_limit(120s)
+  at_3d = "Row 12 of 37; Right to left; 3D; 271 done, 756 left"
+  tab = open_beading("Brooch")
+  enter(tab, "Go to row", "12")
+  for _ in 0..2 { tab.click("Next") }
+  expect position(tab) == at_3d and position_after(tab, "Jade") == at_3d
+  expect tab.is_visible("3 beads of D, #e9e4c4")
+  tab.click("Close")
+  enter(tab, "Grains", "1200")
+  bead_along(tab)
+  expect position(tab) == "Row 1 of 37; Left to right; 1B; 0 done, 1,027 left"
+  expect tab.texts(css(".tallies dt")) == ["B", "C", "D", "E", "F"]
+  expect position_after(tab, "Undo") == at_3d
+  for button in ["Close", "Redo"] { tab.click(button) }
+
+  tab.reload()
+  expect entries(tab) == [brooch, "Row 12 of 37"] and palettes_in(tab, ".beading", 1) == [:lapis]
+  tab.click("Carry on")
+  settle(tab)
+  expect position(tab) == at_3d and tab.is_visible("3 beads of D, #e8c36a")
+  tab.click("Close")
+  expect tab.attribute("Brooch", "aria-pressed") == "true" and listed(tab) == [brooch]
+  expect palettes_in(tab, ".shelf", 1) == [:jade]
+  tab.click("Bring it back")
+  expect tab.value("Grains") == "1200"
+
+  enter(tab, "Grains", "900")
+  bead_along(tab)
+  for button in ["Next row", "Close"] { tab.click(button) }
+  expect entries(tab) == [brooch, "Row 13 of 37"] and palettes_in(tab, ".beading", 1) == [:jade]
+}
+
+test "entries are listed last worked first, and one is forgotten only if she agrees" {
+  tab = open_beading("Brooch")
+  enter(tab, "Go to row", "12")
+  _ = position_after(tab, "Pendant")
+  for _ in 0..2 { tab.click("Next") }
+  expect position(tab).starts_with("Row 3 of 49;")
+  expect position(tab).ends_with("; 18 done, 1,543 left")
+  for button in ["Close", "Moth"] { tab.click(button) }
+  tab.reload()
+  expect listed(tab) == [] and entries(tab) == [pendant, "Row 3 of 49", brooch, "Row 12 of 37"]
+
+  for button in [in_entry(1, "Forget it"), "Cancel"] { tab.click(button) }
+  expect entries(tab) == [pendant, "Row 3 of 49", brooch, "Row 12 of 37"]
+  for button in [in_entry(1, "Forget it"), "Forget my place"] { tab.click(button) }
+  tab.reload()
+  expect entries(tab) == [brooch, "Row 12 of 37"] and tab.value("Size") == "80"
+  tab.click("Pendant")
+  bead_along(tab)
+  expect position(tab).starts_with("Row 1 of 49;")
+}
+
+test "beading a link's piece doesn't change what's saved, and her place isn't in its link" {
+  set_time_limit(120s)
+  friend = open_tab("/", browser: "friend")
+  friend.click("Pendant")
+  enter(friend, "Grains", "2000")
+  link = copy_link_from(friend)
+  tab = open_own_brooch("1200")
+  tab.visit(link)
+  bead_along(tab)
+  tab.click("Next row")
+  at_row_2 = position(tab)
+  expect at_row_2.starts_with("Row 2 of 49;") and at_row_2.ends_with("; 7 done, 1,554 left")
+  tab.click("Close")
+  expect tab.is_disabled("Undo")
+
+  tab.visit("/")
+  expect grain_counts(tab)[0] == "4,281" and listed(tab) == []
+  tab.click("Carry on")
+  settle(tab)
+  expect position(tab) == at_row_2
+  tab.click("Close")
+  expect grain_counts(tab)[0] == "5,122" and listed(tab) == [brooch]
+  expect copy_link_from(tab) == link
+  friend.visit(link)
+  bead_along(friend)
+  expect position(friend).starts_with("Row 1 of 49;")
+}
+
+test "only a move lists a piece, and it stays listed whatever is discarded" {
+  tab = open_own_brooch("1200")
+  bead_along(tab)
+  enter(tab, "Go to row", "1")
+  for button in ["Back", "Always left to right", "Close"] { tab.click(button) }
+  expect not tab.is_visible("Beading")
+  bead_along(tab)
+  enter(tab, "Go to row", "37")
+  for button in ["Next row", "Close", "Pendant", "Discard it"] { tab.click(button) }
+  expect tab.is_visible("Beading") and entries(tab) == [brooch, "Finished"]
+  tab.click("Carry on")
+  settle(tab)
+  expect position(tab) == "Finished; 1,027 done, 0 left"
+
+  // It's on show now, so carrying on again has nothing to set aside.
+  for button in ["Close", "Carry on", "Close"] { tab.click(button) }
+  expect tab.value("Grains") == "1200" and tab.stored(:local, "set aside") == "[]"
+}
+
+test "a place that can't be erased says so" {
+  tab = open_beading("Brooch")
+  for button in ["Next", "Close", "Forget it"] { tab.click(button) }
+  tab.set_storage_full(true)
+  tab.click("Forget my place")
+  expect tab.is_visible("That place couldn't be erased from this device.")
+}
+
+test "the list shows three rows, says that there are more, and leaves the tray where it was" {
+  set_time_limit(120s)
+  tab = open_blank_tab()
+  if each(false, true) {
+    tab.add_touch_screen()
+    tab.resize(390, 800)
+  }
+
+  piece = Example.brooch.piece()
+  tab.store(:local, "piece", json.encode(piece))
+  tab.visit("/")
+  tray = tab.bounding_box(css(".tray"))
+  works = List.filled_by(5, i => {
+    design = editing.scaled(piece.design, 21 + i)
+    Work { piece: Piece { ..piece, design }, place: Place { row: i }, row_count: 43 + 2 * i }
+  })
+
+  tab.store(:local, "beading", "\{\"works\":{json.encode(works)}}")
+  expect tab.texts(css(".beading header p")) == ["5 pieces, scroll for more"]
+  list = tab.bounding_box(css(".beading ul"))
+  expect tab.bounding_boxes(css(".beading li")).count(row => row.y < list.y + list.height) == 3
+  expect tab.bounding_box(css(".tray")) == tray
+  expect not tab.overflows_horizontally(css("html, .panel, .beading ul"))
+  tab.click(in_entry(5, "Carry on"))
+  settle(tab)
+  expect position(tab).starts_with("Row 1 of 43;")
+}
