@@ -10,26 +10,29 @@ const room = 16
 
 pub type Standing = done | current | waiting
 
-// `across` is from the close-up's middle to the bead's, in half beads. `down` is from her row.
-pub data Spot { across: Int, down: Int, bead: Int, standing: Standing }
+// `across` is from the chart's left side to the bead's middle, in half beads.
+pub data Spot { across: Int, row: Int, bead: Int, standing: Standing }
+
+// `across` and `row` say where on the chart its middle is.
+pub data Patch { across: Int, row: Int, spots: List<Spot> }
 
 // The current run is in the middle, or its beginning is if it's long. At the end, the last run is.
-pub fn spots_round(course: Course, place: Place) -> List<Spot> {
+pub fn Patch.round(course: Course, place: Place) -> Patch {
   focus = if place.row < course.rows.size { place } else { course.moved(place, :back) }
   middle = middle_of(course, focus)
   var spots = List<Spot>()
   for row in max(focus.row - rows_above, 0)..min(focus.row + rows_below + 1, course.rows.size) {
     for run, step in course.rows[row] {
       for spot in step.start..step.end() {
-        across = course.chart.rows[row].indent + 2 * spot + 1 - middle
-        if across.abs() > reach { continue }
+        across = course.chart.rows[row].indent + 2 * spot + 1
+        if (across - middle).abs() > reach { continue }
         standing = standing_of(place, row, run)
-        spots.push(Spot { across, down: row - focus.row, bead: step.bead, standing })
+        spots.push(Spot { across, row, bead: step.bead, standing })
       }
     }
   }
 
-  spots
+  Patch { across: middle, row: focus.row, spots }
 }
 
 // In half beads from the chart's left side.

@@ -23,15 +23,15 @@ test "at every step it shows the picture round the next bead, with just the earl
   while done < all.size {
     (next_x, next_y, _) = in_order[done]
     length = course.rows[place.row][place.run].length
-    spots = spots_round(course, place)
-    marked = spots.filter(spot => spot.standing is :current).map(spot => spot.across)
+    patch = Patch.round(course, place)
+    marked = patch.spots.filter(spot => spot.standing is :current).map(spot => spot.across)
     first = if is_leftward and (next_y - top) % 2 == 1 {
       marked[marked.size - 1]
     } else {
       marked[0]
     }
 
-    expect first.abs() == min(length, 8) - 1
+    expect (first - patch.across).abs() == min(length, 8) - 1 and patch.row == next_y - top
 
     var expected = List<Spot>()
     for at, (x, y, bead) in in_order {
@@ -43,15 +43,15 @@ test "at every step it shows the picture round the next bead, with just the earl
         :waiting
       }
 
-      spot = Spot { across: x - next_x + first, down: y - next_y, bead, standing }
-      if spot.across.abs() <= 26 and -2 <= spot.down <= 1 { expected.push(spot) }
+      spot = Spot { across: x - next_x + first, row: y - top, bead, standing }
+      if (spot.across - patch.across).abs() <= 26 and -2 <= y - next_y <= 1 { expected.push(spot) }
     }
 
-    expect spots.sorted_by(spot => (spot.down, spot.across))
-      == expected.sorted_by(spot => (spot.down, spot.across))
+    expect patch.spots.sorted_by(spot => (spot.row, spot.across))
+      == expected.sorted_by(spot => (spot.row, spot.across))
     (place, done) = (course.moved(place, :next), done + length)
   }
 
-  last = spots_round(course, place)
+  last = Patch.round(course, place).spots
   expect not last.is_empty() and last.all(spot => spot.standing is :done)
 }

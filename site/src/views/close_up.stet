@@ -1,15 +1,18 @@
 // Draws the chart round her place. A narrow window cuts off its sides, so the letters stay large.
 import ../chart/beads { letter }
-import ../chart/close_up { Spot, spots_round }
+import ../chart/close_up { Patch, Spot }
 import ../chart/course { Course, Place }
 import ../chart/drawing { ink_on }
 import ../studio
 
 const half_bead = 14
 
+live row_height = if studio.layout.lattice is :square { 2 * half_bead } else { 25 }
+live corner_radius = if studio.layout.lattice is :square { 0 } else { half_bead }
+
 pub view CloseUp(course: Course, place: Place) {
-  live spots = spots_round(course, place)
-  live marked = @spots.filter(spot => spot.standing is :current).map(spot => spot.across)
+  live patch = Patch.round(course, place)
+  live marked = @patch.spots.filter(spot => spot.standing is :current).map(spot => spot.across)
 
   <svg
     class="close-up"
@@ -18,37 +21,36 @@ pub view CloseUp(course: Course, place: Place) {
     role="img"
     aria-label="The chart round the current run"
   >
-    for i, spot in @spots key i { <Bead spot={spot}/> }
-    if @marked.min() is some(left) and @marked.max() is some(right) {
-      <rect
-        class="marker"
-        x={(left - 1) * half_bead}
-        y={-half_bead}
-        width={(right - left + 2) * half_bead}
-        height={2 * half_bead}
-        rx={corner_radius()}
-      />
-    }
+    // The beads slide as one, since laying out every letter again would slow each press.
+    <g transform="translate({-@patch.across * half_bead} {-@patch.row * @row_height})">
+      for spot in @patch.spots key (spot.row, spot.across) { <Bead spot={spot}/> }
+      if @marked.min() is some(left) and @marked.max() is some(right) {
+        <rect
+          class="marker"
+          x={(left - 1) * half_bead}
+          y={@patch.row * @row_height - half_bead}
+          width={(right - left + 2) * half_bead}
+          height={2 * half_bead}
+          rx={@corner_radius}
+        />
+      }
+    </g>
   </svg>
 }
 
 view Bead(spot: Spot) {
-  lattice = studio.layout.lattice
-  color = studio.current.enamel.color(lattice, spot.bead)
-  (x, y) = (spot.across * half_bead, spot.down * if lattice is :square { 2 * half_bead } else { 25 })
+  color = studio.current.enamel.color(studio.layout.lattice, spot.bead)
+  (x, y) = (spot.across * half_bead, spot.row * @row_height)
   <g class={spot.standing.name}>
     <rect
+      class="bead"
       x={x - half_bead}
       y={y - half_bead}
       width={2 * half_bead}
       height={2 * half_bead}
-      rx={corner_radius()}
+      rx={@corner_radius}
       fill="{color}"
     />
     <text x={x} y={y + 6} fill="{ink_on(color)}">{letter(spot.bead)}</text>
   </g>
-}
-
-fn corner_radius() -> Int {
-  if studio.layout.lattice is :square { 0 } else { half_bead }
 }
