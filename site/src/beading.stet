@@ -1,4 +1,5 @@
 // Follows the chart of the design on show, and keeps her places in the browser.
+import json
 import storage
 import widgets/dialog
 import widgets/toasts
@@ -7,7 +8,13 @@ import ./chart/places { Places, Work }
 import ./firing
 import ./studio
 
-live stored = storage.slot("beading", Places(), shows_notice: false)
+const key = "beading"
+
+live stored = storage.slot(key, Places(), shows_notice: false)
+live other_tabs = storage.watch(key, on.outside_change: catch_up())
+
+// What was in storage under the moves that couldn't be saved.
+var last_saved = Places()
 
 // Last worked first.
 pub live works = @stored.value.works.reversed()
@@ -29,12 +36,15 @@ pub fn make_move(move: Move) {
 
   // Otherwise a press that does nothing could still be reported as unsaved.
   if not @stored.value.is_moved_by(piece.design, course, move) { return }
+  catch_up()
   @stored.change(it => it.make_move(piece, course, move))
 }
 
 pub fn switch(choice: Direction) {
+  if choice == @direction { return }
   design = studio.layout
-  if choice != @direction { @stored.change(it => it.switch(design, choice)) }
+  catch_up()
+  @stored.change(it => it.switch(design, choice))
 }
 
 pub action ask_to_forget(work: Work) {
@@ -49,6 +59,17 @@ pub action ask_to_forget(work: Work) {
 
   if not is_agreed { return }
   design = work.piece.design
+  catch_up()
   @stored.change(it => it.forget(design))
-  if @is_unsaved { toasts.show("That place couldn't be erased from this device.", kind: :error) }
+  if @is_unsaved {
+    toasts.show("That place couldn't be erased from this device.", kind: :error)
+  }
+}
+
+// Once a save has failed, the slot neither takes another tab's places nor saves over them. This
+// merges the two, so it comes before every change.
+fn catch_up() {
+  newest = json.try_decode<Places>(Storage.get(:local, key) else "") else Places()
+  if @is_unsaved { @stored.set(newest.with_unsaved(@last_saved, @stored.value)) }
+  @last_saved = newest
 }

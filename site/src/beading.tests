@@ -76,3 +76,42 @@ test "on a phone, no other message covers Next, Back or the one about her place"
       .all(box => not box.overlaps(message))
   }
 }
+
+test "a tab that couldn't save still follows another, and neither loses a place" {
+  set_time_limit(120s)
+  (stuck, other) = (open_beading("Brooch"), open_beading("Pendant"))
+  enter(stuck, "Go to row", "12")
+  stuck.set_storage_full(true)
+  for _ in 0..2 { stuck.click("Next") }
+  expect stuck.is_visible(unsaved)
+  stuck.set_storage_full(false)
+  other.click("Next")
+  expect stuck.count(css(".beading li")) == 2
+  expect position(stuck).ends_with("; 271 done, 756 left")
+  stuck.click("Back")
+  at_end = position(stuck)
+  expect not stuck.is_visible(unsaved) and position(other).ends_with("; 7 done, 1,554 left")
+
+  stuck.reload()
+  expect stuck.texts(css(".beading .note")) == ["Row 12 of 37", "Row 2 of 49"]
+  stuck.click("Brooch")
+  bead_along(stuck)
+  expect position(stuck) == at_end
+}
+
+test "a later move from another tab stands, even while storage is still full" {
+  tab = open_beading("Brooch")
+  enter(tab, "Go to row", "12")
+  at_row_19 = (tab.stored(:local, "beading") else "").replace(`"row":11`, `"row":18`)
+  tab.set_storage_full(true)
+  tab.click("Next")
+  tab.store(:local, "beading", at_row_19)
+  expect position(tab).ends_with("; 495 done, 532 left")
+  tab.click("Next")
+  expect position(tab).ends_with("; 496 done, 531 left") and tab.is_visible(unsaved)
+  tab.set_storage_full(false)
+  for button in ["Next", "Back"] { tab.click(button) }
+  tab.reload()
+  bead_along(tab)
+  expect position(tab).ends_with("; 496 done, 531 left")
+}

@@ -58,3 +58,22 @@ pub fn Places.switch(edit self, design: Design, direction: Direction) {
 }
 
 pub fn Places.forget(edit self, design: Design) { @works.retain(work => not work.is_of(design)) }
+
+// Adds what a tab has done since `base` and couldn't save. Where she has moved in the same design
+// from another tab meanwhile, that move stands.
+pub fn Places.with_unsaved(self, base: Places, unsaved: Places) -> Places {
+  if self == base { return unsaved }
+  var merged = self
+  for design in base.designs() + unsaved.designs() {
+    (work, direction) = (unsaved.work(design), unsaved.direction(design))
+    if work == base.work(design) and direction == base.direction(design) { continue }
+    if @work(design) != base.work(design) { continue }
+    merged.forget(design)
+    merged.switch(design, direction)
+    if work is some(moved) { merged.works.push(moved) }
+  }
+
+  merged
+}
+
+fn Places.designs(self) -> List<Design> { @on_loom + @works.map(work => work.piece.design) }

@@ -74,3 +74,36 @@ test "a work says which row she's on, until it's finished" {
     expect places.works.map(work => work.progress()) == [words]
   }
 }
+
+fn Places.after(take self, turns: [Turn], courses: [Course]) -> Places {
+  for turn in turns {
+    design = design_of(turn.variant, is_reordered: turn.is_reordered)
+    piece = Piece { design, enamel: turn.palette.enamel() }
+    match turn.act {
+      :move(move) => @make_move(piece, courses[Int(turn.variant)], move)
+      :switch(direction) => @switch(design, direction)
+      :forget => @forget(design)
+    }
+  }
+
+  self
+}
+
+test "unsaved places are added to another tab's, unless she has moved in that design there" (
+  earlier: List<Turn>,
+  here: List<Turn>,
+  there: List<Turn>,
+) {
+  courses = Variant.all.map(variant => course_of(at_rest(design_of(variant))))
+  base = Places().after(earlier, courses)
+  (unsaved, saved) = (base.after(here, courses), base.after(there, courses))
+  merged = saved.with_unsaved(base, unsaved)
+  for design in Variant.all.map(variant => design_of(variant)) {
+    [was, ours, theirs, now] = [base, unsaved, saved, merged].map(
+      places => (places.work(design), places.direction(design))
+    ) else panic("there are four")
+
+    expect now == if theirs.0 != was.0 or ours == was { theirs } else { ours }
+    expect merged.works.count(work => work.is_of(design)) <= 1
+  }
+}
