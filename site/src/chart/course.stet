@@ -2,7 +2,7 @@
 // Rows and runs are counted from 0 here, so the chart's even rows have odd indexes.
 import json { Json }
 import ../rules/picture { Picture }
-import ./beads { Chart, Run }
+import ./beads { Chart, Run, threaded }
 
 pub table Direction | label: Str {
   turning           | "Turn at each row"
@@ -15,8 +15,6 @@ pub fn Direction.is_leftward(self, row: Int) -> Bool { self is :turning and row 
 pub data Step { bead: Int, start: Int, length: Int } where length > 0
 
 pub fn Step.end(self) -> Int { @start + @length }
-
-pub fn Step.covers(self, spot: Int) -> Bool { @start <= spot < @end() }
 
 // The run that's to be threaded next. Every run before it is done.
 pub data Place is Json { row: Size = 0, run: Size = 0 }
@@ -36,8 +34,44 @@ pub type Course {
   pub readonly direction: Direction,
   pub readonly rows: List<List<Step>>,
 }
+  claim @rows.size == @chart.rows.size
+  claim every row in 0..@rows.size {
+    gives_just_the_beads(@rows[row], threaded(@chart.rows[row].runs))
+      and is_in_order(@rows[row], @direction is :turning and (row + 1) % 2 == 0)
+  }
+
+// Every bead of a step is on the chart at that spot, and every bead of the chart is in a step.
+spec fn gives_just_the_beads(steps: [Step], spots: [Int?]) -> Bool {
+  (every step in steps {
+    0 <= step.start <= spots.size - step.length
+      and every spot in step.start..step.start + step.length { spots[spot] == step.bead }
+  })
+    and every spot in 0..spots.size {
+      spots[spot] is none or any step in steps { step.start <= spot < step.start + step.length }
+    }
+}
+
+// Each step is wholly beyond the ones before it, so no bead is in two.
+spec fn is_in_order(steps: [Step], is_leftward: Bool) -> Bool {
+  every later in 0..steps.size {
+    every earlier in 0..later {
+      (left, right) = if is_leftward {
+        (steps[later], steps[earlier])
+      } else {
+        (steps[earlier], steps[later])
+      }
+
+      left.start + left.length <= right.start
+    }
+  }
+}
 
 pub fn Course.of(picture: Picture, direction: Direction) -> Course? {
+  claim (result is none) == not picture.is_at_rest
+  claim if result is some(course) {
+    course.chart == Chart.of(picture) and course.direction == direction
+  }
+
   chart = try Chart.of(picture)
   rows = List.filled_by(chart.rows.size, row => {
     steps = steps_of(chart.rows[row].runs)
@@ -49,8 +83,13 @@ pub fn Course.of(picture: Picture, direction: Direction) -> Course? {
 
 // From left to right.
 fn steps_of(runs: [Run]) -> List<Step> {
+  claim gives_just_the_beads(result, threaded(runs)) and is_in_order(result, false)
+
   var steps = List<Step>(), start = 0
-  for run in runs {
+  for at, run in runs {
+    invariant start == threaded(runs[..at]).size
+    invariant gives_just_the_beads(steps, threaded(runs[..at])) and is_in_order(steps, false)
+
     if run.bead is some(bead) { steps.push(Step { bead, start, length: run.length }) }
     start += run.length
   }
@@ -65,8 +104,17 @@ pub fn skip_before(steps: [Step], run: Int) -> Int {
   max(step.start - earlier.end(), earlier.start - step.end())
 }
 
+spec fn Course.has_step(self, place: Place) -> Bool {
+  place.row < @rows.size and place.run < @rows[place.row].size
+}
+
 // The same place, named by a run that the chart has, or else as the row after its last.
 pub fn Course.settled(self, place: Place) -> Place {
+  claim @has_step(result) or result == Place { row: @rows.size }
+  claim every row in 0..@rows.size {
+    every run in 0..@rows[row].size { result.has_done(row, run) == place.has_done(row, run) }
+  }
+
   if @rows.get(place.row) is some(steps) and place.run < steps.size { return place }
   for row in place.row + 1..@rows.size {
     if not @rows[row].is_empty() { return Place { row } }
@@ -76,6 +124,27 @@ pub fn Course.settled(self, place: Place) -> Place {
 }
 
 pub fn Course.moved(self, from: Place, move: Move) -> Place {
+  spec current = @settled(from)
+  claim @has_step(result) or result == Place { row: @rows.size }
+
+  // Next marks just the current run, and Back unmarks just the one that it goes to.
+  claim every row in 0..@rows.size {
+    every run in 0..@rows[row].size {
+      result.has_done(row, run) == match move {
+        :next => from.has_done(row, run) or (row == current.row and run == current.run)
+        :back => from.has_done(row, run) and not (row == result.row and run == result.run)
+        :next_row => row <= current.row
+        :to_row(chosen) => row < chosen
+      }
+    }
+  }
+
+  // Back stays put only when nothing is done.
+  claim if move is :back and not (@has_step(result) and from.has_done(result.row, result.run)) {
+    result == current
+      and every row in 0..@rows.size { @rows[row].is_empty() or not from.has_done(row, 0) }
+  }
+
   place = @settled(from)
   match move {
     :next => @settled(Place { row: place.row, run: place.run + 1 })

@@ -24,7 +24,24 @@ pub Places is Json
 
 pub fn Places.new() -> Places { Places {} }
 
-pub fn Places.work(self, design: Design) -> Work? { @works.last_where(work => work.is_of(design)) }
+pub fn Places.work(self, design: Design) -> Work? {
+  claim if result is some(found) {
+    found.piece.design.key() == design.key() and @works.has(found)
+  }
+
+  claim (result is none) == every work in @works { work.piece.design.key() != design.key() }
+
+  @works.last_where(work => work.is_of(design))
+}
+
+// Every other design has the same place, entry and direction in both.
+spec fn differ_only_in(design: Design, one: Places, another: Places) -> Bool {
+  every other: Design {
+    other.key() == design.key()
+      or (one.work(other) == another.work(other)
+        and one.direction(other) == another.direction(other))
+  }
+}
 
 pub fn Places.place(self, design: Design) -> Place { @work(design)?.place else Place {} }
 
@@ -39,6 +56,15 @@ pub fn Places.is_moved_by(self, design: Design, course: Course, move: Move) -> B
 
 // `course` is the one for the piece's design.
 pub fn Places.make_move(edit self, piece: Piece, course: Course, move: Move) {
+  claim differ_only_in(piece.design, self, old self) and @on_loom == old @on_loom
+  claim if (old self).is_moved_by(piece.design, course, move) {
+    @place(piece.design) == course.moved((old self).place(piece.design), move)
+      and @works.last()?.piece == piece
+      and @works.count(work => work.is_of(piece.design)) == 1
+  } else {
+    identical(self, old self)
+  }
+
   if not @is_moved_by(piece.design, course, move) { return }
   place = course.moved(@place(piece.design), move)
   @forget(piece.design)
@@ -52,12 +78,23 @@ pub fn Places.can_switch(self, design: Design) -> Bool {
 }
 
 pub fn Places.switch(edit self, design: Design, direction: Direction) {
+  claim differ_only_in(design, self, old self) and @works == old @works
+  claim if @can_switch(design) { @direction(design) == direction }
+
+  // Whole rows are the same beads from either end, so this changes none that are marked done.
+  claim @place(design).run == 0 or identical(self, old self)
+
   if not @can_switch(design) { return }
   @on_loom.retain(key => key != design.key())
   if direction is :loom { @on_loom.push(design.key()) }
 }
 
-pub fn Places.forget(edit self, design: Design) { @works.retain(work => not work.is_of(design)) }
+pub fn Places.forget(edit self, design: Design) {
+  claim differ_only_in(design, self, old self) and @on_loom == old @on_loom
+  claim @work(design) is none
+
+  @works.retain(work => not work.is_of(design))
+}
 
 // Adds what a tab has done since `base` and couldn't save. Where she has moved in the same design
 // from another tab meanwhile, that move stands.

@@ -118,7 +118,10 @@ pub fn Design.key(self) -> Design {
   claim result.lattice == @lattice and result.outline == @outline
   claim result.radius == @radius and result.depth == @depth and is_permutation(result.heaps, @heaps)
 
-  Design { ..self, heaps: @heaps.sorted_by(heap => (heap.x, heap.y, heap.grains, Int(heap.repeat))) }
+  Design {
+    ..self,
+    heaps: @heaps.sorted_by(heap => (heap.x, heap.y, heap.grains, Int(heap.repeat))),
+  }
 }
 
 // From the middle to the outline's far side, in cells. A curve that just touched a row of cells

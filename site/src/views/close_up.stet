@@ -41,6 +41,7 @@ pub view CloseUp(course: Course, place: Place) {
 view Bead(spot: Spot) {
   color = studio.current.enamel.color(studio.layout.lattice, spot.bead)
   (x, y) = (spot.across * half_bead, spot.row * @row_height)
+
   <g class={spot.standing.name}>
     <rect
       class="bead"
