@@ -24,6 +24,11 @@ pub fn Chart.of(picture: Picture) -> Chart? {
       and any corner: (Int, Int) { depicts(chart.rows, picture, corner) }
   }
 
+  // The totals are counted from the picture, and the rows come to the same.
+  claim if result is some(chart) and picture.grains.size == picture.grid.size() {
+    every bead, total in chart.totals { chart.rows.sum(row => count_in(row.runs, bead)) == total }
+  }
+
   if not picture.is_at_rest { return none }
   reach = picture.grid.reach
   all = List.filled_by(picture.grid.width(), i => row_at(picture, i - reach))
@@ -35,6 +40,13 @@ pub fn Chart.of(picture: Picture) -> Chart? {
 
   lattice = picture.grid.lattice
   totals = List.filled_by(lattice.neighbor_count, grains => picture.cells_holding(grains))
+  prove every bead in 0..totals.size {
+    picture.grains.size != picture.grid.size()
+      or rows.sum(row => count_in(row.runs, bead)) == totals[bead]
+  } by {
+    if picture.grains.size == picture.grid.size() { rows_add_up(picture, all, rows, first, bead) }
+  }
+
   Chart { lattice, rows, totals }
 }
 
@@ -70,9 +82,28 @@ spec fn has_totals_of(picture: Picture, totals: [Int]) -> Bool {
     and every bead in 0..totals.size { totals[bead] == count_holding(picture, bead) }
 }
 
+pub spec fn count_in(runs: [Run], bead: Int) -> Int {
+  runs.sum(run => if run.bead == bead { run.length } else { 0 })
+}
+
+// How many of this bead there are in the picture's row, which is counted from its top.
+spec fn count_along(picture: Picture, row: Int, bead: Int) -> Int {
+  width = 2 * picture.grid.reach + 1
+  range_list(row * width, row * width + width).count(cell => holds(picture, cell, bead))
+}
+
+spec fn holds(picture: Picture, cell: Int, bead: Int) -> Bool {
+  picture.is_inside.get(cell) == true and picture.grains[cell] == bead
+}
+
 // Here the indent is from the picture's middle.
 fn row_at(picture: Picture, y: Int) -> Row {
   claim every across: Int { result.bead_at(across) == cell_at(picture, across, y) }
+  claim if y.abs() <= picture.grid.reach {
+    every bead: Int {
+      count_in(result.runs, bead) == count_along(picture, y + picture.grid.reach, bead)
+    }
+  }
 
   reach = picture.grid.reach
   cells = List.filled_by(picture.grid.width(), i => picture.at(Point { x: i - reach, y }))
@@ -81,6 +112,15 @@ fn row_at(picture: Picture, y: Int) -> Row {
   shift = if picture.grid.lattice is :hexagonal { y } else { 0 }
   row = Row { indent: 2 * (first - reach) + shift, runs: runs_of(cells[first..last + 1]) }
   proof row_keeps_every_bead(picture, y, cells, row, first, last + 1)
+  prove every bead: Int {
+    y.abs() > reach
+      or cells[first..last + 1].count(cell => cell == bead) == count_along(picture, y + reach, bead)
+  } by {
+    if y.abs() <= reach {
+      row_adds_up(picture, y + reach, cells, first, last + 1, bead, cells.size)
+    }
+  }
+
   row
 }
 
@@ -96,6 +136,7 @@ pub spec fn threaded(runs: [Run]) -> [Int?] {
 
 fn runs_of(cells: [Int?]) -> List<Run> {
   claim threaded(result) == cells
+  claim every bead: Int { count_in(result, bead) == cells.count(cell => cell == bead) }
 
   var runs = List<Run>()
   for bead in cells {

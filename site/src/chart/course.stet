@@ -2,7 +2,7 @@
 // Rows and runs are counted from 0 here, so the chart's even rows have odd indexes.
 import json { Json }
 import ../rules/picture { Picture }
-import ./beads { Chart, Run, threaded }
+import ./beads { Chart, Run, count_in, threaded }
 
 pub table Direction | label: Str {
   turning           | "Turn at each row"
@@ -39,6 +39,11 @@ pub type Course {
     gives_just_the_beads(@rows[row], threaded(@chart.rows[row].runs))
       and is_in_order(@rows[row], @direction is :turning and (row + 1) % 2 == 0)
   }
+  claim every bead, total in @chart.totals { @rows.sum(steps => beads_in(steps, bead)) == total }
+
+spec fn beads_in(steps: [Step], bead: Int) -> Int {
+  steps.sum(step => if step.bead == bead { step.length } else { 0 })
+}
 
 // Every bead of a step is on the chart at that spot, and every bead of the chart is in a step.
 spec fn gives_just_the_beads(steps: [Step], spots: [Int?]) -> Bool {
@@ -67,6 +72,7 @@ spec fn is_in_order(steps: [Step], is_leftward: Bool) -> Bool {
 }
 
 pub fn Course.of(picture: Picture, direction: Direction) -> Course? {
+  require picture.grains.size == picture.grid.size()
   claim (result is none) == not picture.is_at_rest
   claim if result is some(course) {
     course.chart == Chart.of(picture) and course.direction == direction
@@ -84,6 +90,7 @@ pub fn Course.of(picture: Picture, direction: Direction) -> Course? {
 // From left to right.
 fn steps_of(runs: [Run]) -> List<Step> {
   claim gives_just_the_beads(result, threaded(runs)) and is_in_order(result, false)
+  claim every bead: Int { beads_in(result, bead) == count_in(runs, bead) }
 
   var steps = List<Step>(), start = 0
   for at, run in runs {
@@ -160,11 +167,34 @@ fn Course.before(self, place: Place) -> Place {
   Place { row, run: @rows[row].size - 1 }
 }
 
+// How many of this bead are done in a row's steps, up to `end`.
+spec fn done_in(steps: [Step], end: Int, row: Int, place: Place, bead: Int) -> Int {
+  require end <= steps.size
+
+  range_list(0, end).sum(run => if place.has_done(row, run) and steps[run].bead == bead {
+    steps[run].length
+  } else {
+    0
+  })
+}
+
 // Both are counted from the steps, and neither is worked out from the other.
 pub fn Course.tally(self, place: Place, bead: Int) -> Tally {
+  claim if @chart.totals.get(bead) is some(total) { result.done + result.left == total }
+  claim result.done
+    == range_list(0, @rows.size).sum(row => done_in(@rows[row], @rows[row].size, row, place, bead))
+
   var done = 0, left = 0
   for row, steps in @rows {
+    invariant done + left == @rows[..row].sum(earlier => beads_in(earlier, bead))
+    invariant done == range_list(0, row)
+      .sum(above => done_in(@rows[above], @rows[above].size, above, place, bead))
+
+    spec (done_above, left_above) = (done, left)
     for run, step in steps {
+      invariant done + left == done_above + left_above + beads_in(steps[..run], bead)
+      invariant done == done_above + done_in(steps, run, row, place, bead)
+
       if step.bead != bead { continue }
       if place.has_done(row, run) { done += step.length } else { left += step.length }
     }

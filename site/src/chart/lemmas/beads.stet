@@ -40,3 +40,54 @@ proof fn trimming_keeps_every_bead(picture: Picture, all: [Row], rows: [Row], co
 
   claim depicts(rows, picture, corner)
 }
+
+// This goes along a row of the picture as far as `done`.
+proof fn row_adds_up(
+  picture: Picture,
+  row: Int,
+  cells: [Int?],
+  first: Int,
+  end: Int,
+  bead: Int,
+  done: Int,
+) {
+  spec start = row * cells.size
+
+  require 0 <= first <= end <= cells.size and 0 <= done <= cells.size
+  require every i in 0..cells.size { (cells[i] == bead) == holds(picture, start + i, bead) }
+  require every i in 0..cells.size { first <= i < end or cells[i] is none }
+
+  claim cells[first..min(max(done, first), end)].count(cell => cell == bead)
+    == range_list(start, start + done).count(cell => holds(picture, cell, bead))
+
+  if done > 0 { row_adds_up(picture, row, cells, first, end, bead, done - 1) }
+}
+
+proof fn rows_add_up(picture: Picture, all: [Row], rows: [Row], first: Int, bead: Int) {
+  spec width = 2 * picture.grid.reach + 1
+
+  require all.size == width and picture.grains.size == width * width
+  require 0 <= first <= all.size - rows.size
+  require every i in 0..all.size { count_in(all[i].runs, bead) == count_along(picture, i, bead) }
+  require every i in 0..all.size { first <= i < first + rows.size or all[i].runs.is_empty() }
+  require every i in 0..rows.size { rows[i].runs == all[first + i].runs }
+
+  claim rows.sum(row => count_in(row.runs, bead)) == count_holding(picture, bead)
+
+  top_rows_add_up(picture, rows, first, bead, width)
+}
+
+proof fn top_rows_add_up(picture: Picture, rows: [Row], first: Int, bead: Int, end: Int) {
+  spec width = 2 * picture.grid.reach + 1
+
+  require 0 <= first and 0 <= end
+  require every i in 0..end {
+    count_along(picture, i, bead)
+      == if rows.get(i - first) is some(row) { count_in(row.runs, bead) } else { 0 }
+  }
+
+  claim rows[..min(max(end - first, 0), rows.size)].sum(row => count_in(row.runs, bead))
+    == range_list(0, end * width).count(cell => holds(picture, cell, bead))
+
+  if end > 0 { top_rows_add_up(picture, rows, first, bead, end - 1) }
+}
