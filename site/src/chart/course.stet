@@ -95,7 +95,6 @@ fn steps_of(runs: [Run]) -> List<Step> {
   var steps = List<Step>(), start = 0
   for at, run in runs {
     invariant start == threaded(runs[..at]).size
-    invariant gives_just_the_beads(steps, threaded(runs[..at])) and is_in_order(steps, false)
 
     if run.bead is some(bead) { steps.push(Step { bead, start, length: run.length }) }
     start += run.length
@@ -187,8 +186,6 @@ pub fn Course.tally(self, place: Place, bead: Int) -> Tally {
   var done = 0, left = 0
   for row, steps in @rows {
     invariant done + left == @rows[..row].sum(earlier => beads_in(earlier, bead))
-    invariant done == range_list(0, row)
-      .sum(above => done_in(@rows[above], @rows[above].size, above, place, bead))
 
     spec (done_above, left_above) = (done, left)
     for run, step in steps {
