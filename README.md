@@ -29,7 +29,8 @@ an address, and opening one saves nothing until you change it.
 
 Choosing an example or a surprise **sets aside** the piece on show, if it's your own, until you
 bring it back or discard it. Undo returns to it, and Redo sets it aside again. The list has the
-latest first, and scrolls past three. Each likeness is small and smooth, as the gallery's are.
+latest first. It scrolls past three, and says so. Each likeness is small and smooth, as the
+gallery's are.
 
 - Every piece is your own except an unchanged example, an unchanged link's piece, and an unchanged
   surprise that was made since the page loaded. A surprise or a link's piece becomes yours once you
@@ -45,7 +46,8 @@ latest first, and scrolls past three. Each likeness is small and smooth, as the 
 
 Most designs settle in a second or so. The largest, with no symmetry, took about a minute. The page
 can be used meanwhile, but the sand waits while its tab is hidden. Toppling a large design again
-took 100 seconds where its wedge took 6, and the chart and the picture wait for that too.
+took 100 seconds where its wedge took 6, and the chart, beading along and the picture wait for
+that too.
 
 ## Beading along
 
@@ -70,6 +72,8 @@ Where the ticket left room, these were decided:
   press that leaves your place where it was. **Forget it** leaves the direction as it is.
 - The direction can't be switched at "Finished". After a switch, **Back** goes through the rows
   above in the new direction.
+- A place that couldn't be saved is tried again at the next move. If you move in the same design in
+  another tab meanwhile, that move stands.
 
 ## The rules, and how they're kept
 
@@ -122,6 +126,26 @@ drawing spaces a row's beads as its runs say, gaps included. Placing the rows on
 writing them as SVG or as words, are only tested: every bead is read back from both, for every
 outline on both grids.
 
+**The steps give every bead of the finished medallion exactly once, in its place.** It's proved that
+each row's steps cover just that row's beads in the chart, with their letters, and follow one
+another in the row's direction without overlapping. It's proved that Next marks just the current
+step, that Back unmarks just the last one before it, that Next row and Go to row leave whole rows
+done, and that her place is always a step or the end. For each letter, it's proved that the beads
+done are those of the marked steps, and that done plus left is the chart's total. That the picture
+has just its grid's cells is checked on every call. That a step is a whole run, the size of a skip,
+the close-up and all that the page shows are only tested, against runs read straight from a picture
+and the ticket's cases.
+
+**The beads marked done change only when she moves her place or forgets it, and are never shown on
+another design.** It's proved that a place is only found for a design with the same grid, outline,
+size, depth and heaps, and that moving, switching or forgetting in one design changes nothing of
+another's. It's proved that a move leaves one entry for the design, as the latest, with that move's
+piece, and that a switch moves no place and is refused partway along a row. The rest is only tested:
+that reordered heaps find the same place, that the page asks about the design on show, that it asks
+before forgetting, that a move leaves the piece alone, and the storing, including the merge with
+another tab's places after a failed save. Two tabs that move within a few milliseconds could lose
+one of the moves.
+
 **Her own piece stays on show or set aside** until she edits it, undoes her edits to it or discards
 it. It's proved that an example or a surprise marks her piece to be set aside, and that any change
 marks the saved piece too, unless that's on show, is the one being edited, is an example, or is a
@@ -159,12 +183,14 @@ It needs Node 22.15 or later, and Chromium for the tests.
 | In site/src | |
 |-|-|
 | rules/ | A `design` is poured on a `tray`, folded into a `wedge`, toppled as a `pile` and read as a `picture`. `kiln` runs those as Wasm, and `progress` says when it has finished |
-| chart/ | The bead chart's rows, and its layout |
+| chart/ | The bead chart's rows and its layout, the `course` that she beads along, and her `places` |
 | paint/ | The canvas |
 | views/ | The panels, the stage and the dialogs |
-| The top level | The page's state: the piece and its history, the worker, and what's saved |
+| The top level | The page's state: the piece and its history, the worker, her beading, and what's saved |
 
 It uses Stet's look, icons, dialog, toasts, tooltips, shortcuts, extra/zoomable and extra/undo. It
-leaves out extra/data_table, since the chart's key has to be in the saved drawing, and the pieces that
-are set aside have no columns to sort or filter. It leaves out widgets/tabs, since all the controls
-fit beside the medallion.
+leaves out extra/data_table, since the chart's key has to be in the saved drawing, and the two lists of
+pieces have no columns to sort or filter. It leaves out widgets/tabs, since all the controls fit
+beside the medallion. Beading along does without extra/zoomable, since its close-up follows her and
+the arrow keys are taken, and writes its messages in place, since on a phone a toast would cover the
+controls.

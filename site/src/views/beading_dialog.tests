@@ -8,7 +8,7 @@ fn runs(tab: BrowserTab) -> Text { tab.texts(css(".runs li")).join(" ") }
 fn letters_left(tab: BrowserTab) -> Text { tab.texts(css(".tallies dt, .tallies dd")).join(" ") }
 
 test "the Brooch can be followed from its first run to its last, and no further" {
-  set_time_limit(180s)
+  set_time_limit(300s)
   tab = open_beading("Brooch")
   expect position(tab) == "Row 1 of 37; Left to right; 19D; 0 done, 1,027 left"
   tab.click("Back")

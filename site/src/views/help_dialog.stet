@@ -30,6 +30,7 @@ pub view HelpDialog(on.close) {
       "A dragged pin snaps to the mirror lines, unless you hold Shift. With a pin selected, the"
       " arrow keys move it and Delete removes it."
     </p>
+    <p>"While you bead along, the right and left arrow keys are Next and Back."</p>
     <shortcuts.Sheet commands={commands.all}/>
     <footer><button class="primary" on.click={on.close()}>"Close"</button></footer>
   </dialog.Dialog>
