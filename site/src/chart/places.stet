@@ -56,9 +56,10 @@ pub fn Places.is_moved_by(self, design: Design, course: Course, move: Move) -> B
 
 // `course` is the one for the piece's design.
 pub fn Places.make_move(edit self, piece: Piece, course: Course, move: Move) {
+  spec before = (old self).place(piece.design)
   claim differ_only_in(piece.design, self, old self) and @on_loom == old @on_loom
-  claim if (old self).is_moved_by(piece.design, course, move) {
-    @place(piece.design) == course.moved((old self).place(piece.design), move)
+  claim if course.moved(before, move) != course.settled(before) {
+    @place(piece.design) == course.moved(before, move)
       and @works.last()?.piece == piece
       and @works.count(work => work.is_of(piece.design)) == 1
   } else {
