@@ -49,6 +49,14 @@ can be used meanwhile, but the sand waits while its tab is hidden. Toppling a la
 took 100 seconds where its wedge took 6, and the chart, beading along and the picture wait for
 that too.
 
+## The chart's letters
+
+A is for 0 grains, B for 1, and so on. But counts that have exactly the same color share the first
+of their letters, even if no cell holds that count. On the square grid only its four colors count.
+Neighboring beads of one letter are one run, and the key has one line and one total for each letter
+that has any beads. That holds alike on the page, in the saved chart and rows, and in **Bead along**,
+and it follows the colors as they are now. The Enamel panel still counts cells by their grains.
+
 ## Beading along
 
 **Bead along**, in the bead chart, follows the chart a run at a time from the top. Like the chart,
@@ -64,8 +72,10 @@ it waits for the sand to rest. A gap ends a run, and is shown as "skip 9" before
 - From your first move the piece is listed under **Beading**, last worked first, in the colors and
   finish of your last move. **Carry on** opens it as **Bring it back** would, at your place.
   **Forget it** asks first, and nothing else takes it off the list.
+- On a desktop the list of runs takes just the room that it needs, and the enlarged chart has the
+  rest. A phone shows four rows of it.
 
-Where the ticket left room, these were decided:
+Where the tickets left room, these were decided:
 
 - The same heaps in another order are the same design.
 - Choosing a direction is remembered, but isn't a move, so it doesn't list the piece. Nor does a
@@ -74,6 +84,9 @@ Where the ticket left room, these were decided:
   above in the new direction.
 - A place that couldn't be saved is tried again at the next move. If you move in the same design in
   another tab meanwhile, that move stands.
+- Changing colors never changes which beads are done, so it can leave you partway through a run.
+  The list then has the whole run, and what's left of it is shown large, as "17E" beside "rest of
+  18E". **Next** marks that rest, and **Back** unmarks the part that's done.
 
 ## The rules, and how they're kept
 
