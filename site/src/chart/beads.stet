@@ -165,11 +165,16 @@ pub fn Chart.summary(self) -> Text {
 
 pub fn letter(bead: Int) -> Text { "{Char(u8(bead) + 'A')}" }
 
+// The beads that its key lists, in the order of their letters.
+pub fn Chart.in_use(self) -> List<Int> {
+  List.filled_by(@totals.size, bead => bead).filter(bead => @totals[bead] > 0)
+}
+
 pub fn Chart.in_words(self, enamel: Enamel) -> Text {
   var lines: List<Text> = ["Medallion of toppling sand", @summary(), ""]
-  for bead, total in @totals {
+  for bead in @in_use() {
     color = hex_code(enamel.color(@lattice, bead))
-    lines.push("{letter(bead)}  {color}  {total.with_noun("bead", "beads")}")
+    lines.push("{letter(bead)}  {color}  {@totals[bead].with_noun("bead", "beads")}")
   }
 
   lines.push(

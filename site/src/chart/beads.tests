@@ -16,9 +16,9 @@ fn words_for(picture: Picture) -> List<Text> {
 test "a hexagonal chart steps in by half a bead" {
   lines = words_for(fired(:hexagonal, :hexagon, Heap { x: 1, y: -3, grains: 120 }))
   expect lines[1] == "91 beads in 11 rows, for brick stitch"
-  expect lines[3..6] == ["A  #14141f  0 beads", "B  #b5332e  58 beads", "C  #faf3df  7 beads"]
-  expect lines[12..14] == ["Row 1, indent 2.5: 1B 1E 1D 1E 1B 1D", "Row 2, indent 2: 1B 4F 1B 1C"]
-  expect lines[17] == "Row 6, indent 0: 2B 1C 1F 2B 1F 1C 3B"
+  expect lines[3..5] == ["B  #b5332e  58 beads", "C  #faf3df  7 beads"]
+  expect lines[11..13] == ["Row 1, indent 2.5: 1B 1E 1D 1E 1B 1D", "Row 2, indent 2: 1B 4F 1B 1C"]
+  expect lines[16] == "Row 6, indent 0: 2B 1C 1F 2B 1F 1C 3B"
   expect lines.last() == "Row 11, indent 2.5: 6B"
 }
 

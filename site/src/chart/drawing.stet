@@ -49,9 +49,9 @@ fn Sheet.scaled(self, length: Int) -> Int { length * @width / least_width }
 fn Sheet.add_heading(edit self, chart: Chart, enamel: Enamel) {
   @add_caption("Medallion of toppling sand", 30, 40, size: 20)
   @add_caption(chart.summary(), 30, 59)
-  for bead, total in chart.totals {
-    (x, y) = (40 + 190 * (bead % 3), 86 + 26 * (bead / 3))
-    color = enamel.color(chart.lattice, bead)
+  for i, bead in chart.in_use() {
+    (x, y) = (40 + 190 * (i % 3), 86 + 26 * (i / 3))
+    (color, total) = (enamel.color(chart.lattice, bead), chart.totals[bead])
     @shapes.push(Shape { path: disc(@scaled(x), @scaled(y), @scaled(10)), color })
     @add_caption(letter(bead), x, y + 4, anchor: :middle, color: ink_on(color))
     @add_caption("{total.with_noun("bead", "beads")}, {hex_code(color)}", x + 16, y + 4)

@@ -73,9 +73,14 @@ fn checked_chart(design: Design) -> Chart {
   expect letters.all(bead => 10 <= bead.x <= sheet.width - 10 and bead.y <= sheet.height - 10)
 
   for grains in 0..design.lattice.neighbor_count {
-    total = expected.count(bead => bead.grains == grains).with_noun("bead", "beads")
+    count = expected.count(bead => bead.grains == grains)
+    total = count.with_noun("bead", "beads")
     color = hex_code(Palette.lapis.enamel().color(design.lattice, grains))
-    expect svg.contains(">{total}, {color}<") and words.contains("  {color}  {total}\n")
+    if count > 0 {
+      expect svg.contains(">{total}, {color}<") and words.contains("  {color}  {total}\n")
+    } else {
+      expect not svg.contains(color) and not words.contains(color)
+    }
   }
 
   // Each row has its number at both ends.

@@ -135,11 +135,10 @@ view Tallies(course: Course, place: Place) {
       ", of which:"
     </p>
     <dl aria-label="Beads left of each letter">
-      for bead, tally in @tallies key bead {
-        if course.chart.totals[bead] == 0 { continue }
+      for bead in course.chart.in_use() {
         <div>
           <dt><Swatch bead={bead}>{letter(bead)}</Swatch></dt>
-          <dd>{tally.left.with_commas()}</dd>
+          <dd>{@tallies[bead].left.with_commas()}</dd>
         </div>
       }
     </dl>

@@ -1,6 +1,6 @@
-import test_tabs { css, open_tab, wait }
-import ../chart/reading { Bead, colored, lettered }
-import ../helpers { lopsided_hexagon, lopsided_square, open_lopsided, settle }
+import test_tabs { BrowserTab, css, open_tab, wait }
+import ../chart/reading { Bead, between, colored, lettered }
+import ../helpers { lopsided_hexagon, lopsided_square, open_lopsided, open_own_brooch, settle }
 
 with test_tabs
 
@@ -81,4 +81,36 @@ test "after a change, the chart is of the new design and never of the old one" {
   expect not tab.is_visible("Save chart")
   settle(tab)
   expect tab.has_text(css("dialog footer"), "25,801 beads")
+}
+
+// `key` has each letter and its total.
+data Saved { key: Text, words: Text, svg: Text }
+
+// Saves both files, and checks that they have the same key as the page, colors included.
+fn saved_from(tab: BrowserTab) -> Saved {
+  settle(tab)
+  for button in ["Bead chart", "Save rows as text", "Save chart"] { tab.click(button) }
+  [svg, words, ..] = tab.downloads().reversed().map(file => file.text()) else panic("two are saved")
+  on_page = key_in(tab.texts(css(".sheet text")))
+  in_svg =
+    key_in(svg.lines().filter(it => it.starts_with("<text")).map(it => "{between(it, "'>", "<")}"))
+  in_words = words.lines().filter(line => line.contains("  #"))
+  expect on_page == in_words.map(line => "{line}") and in_svg == on_page
+  tab.click("Close")
+  key = in_words.map(line => "{line[..1]} {between(line[3..], "  ", " ")}").join(", ")
+  Saved { key, words, svg }
+}
+
+// The key among a drawing's labels, in the form that the saved rows have it.
+fn key_in(labels: [Text]) -> List<Text> {
+  List.filled_by(labels.size, i => i).filter_map(i => {
+    (total, color) = labels[i].cut_text(", #")
+    code = try color
+    "{labels[i - 1]}  #{code}  {total}"
+  })
+}
+
+test "a letter with no beads is left out of the key" {
+  tab = open_own_brooch("1200")
+  expect saved_from(tab).key == "B 108, C 36, D 211, E 114, F 558"
 }
