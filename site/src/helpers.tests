@@ -137,3 +137,15 @@ pub fn open_beading(example: Str) -> BrowserTab {
 pub fn position(tab: BrowserTab) -> Text {
   tab.texts(css(".now h3, .now .way, .now .skip, .now .swatch, .tallies b")).join("; ")
 }
+
+// Gives each of these counts of grains the color.
+pub fn recolor(tab: BrowserTab, counts: [Int], code: Str) {
+  for grains in counts { tab.type("Color for {grains.with_noun("grain", "grains")}", code) }
+}
+
+pub fn open_recolored(example: Str, counts: [Int], code: Str) -> BrowserTab {
+  tab = open_tab("/")
+  tab.click(example)
+  recolor(tab, counts, code)
+  tab
+}

@@ -5,7 +5,8 @@ import ../rules/picture { Picture, count_holding }
 
 part lemmas/beads
 
-// Some beads in a row that are alike. A bead is known by its cell's grains, and none is a gap.
+// Some beads in a row that are alike. A bead is known by the fewest grains that have its color, and
+// none is a gap.
 pub data Run { bead: Int?, length: Int } where length > 0
 
 // `indent` is from the chart's left side to the row's first bead, in half beads.
@@ -15,7 +16,12 @@ pub data Row { indent: Int, runs: List<Run> }
 pub data Chart { lattice: Lattice, rows: List<Row>, totals: List<Int> }
 
 // There's no chart of sand that's still toppling.
-pub fn Chart.of(picture: Picture) -> Chart? {
+pub fn Chart.of(picture: Picture, enamel: Enamel) -> Chart? {
+  (try Chart.by_grains(picture)).merged(enamel)
+}
+
+// The chart as it would be if every count of grains had a color of its own.
+pub fn Chart.by_grains(picture: Picture) -> Chart? {
   claim (result is none) == not picture.is_at_rest
   claim if result is some(chart) {
     chart.lattice == picture.grid.lattice
@@ -139,15 +145,36 @@ fn runs_of(cells: [Int?]) -> List<Run> {
   claim every bead: Int { count_in(result, bead) == cells.count(cell => cell == bead) }
 
   var runs = List<Run>()
-  for bead in cells {
-    if runs.last() is some(last) and last.bead == bead {
-      runs[runs.size - 1].length += 1
-    } else {
-      runs.push(Run { bead, length: 1 })
-    }
-  }
+  for bead in cells { add_run(edit runs, Run { bead, length: 1 }) }
 
   runs
+}
+
+fn add_run(edit runs: List<Run>, run: Run) {
+  if runs.last() is some(last) and last.bead == run.bead {
+    runs[runs.size - 1].length += run.length
+  } else {
+    runs.push(run)
+  }
+}
+
+// Gives counts of grains that have the same color one letter, and joins their runs.
+pub fn Chart.merged(self, enamel: Enamel) -> Chart {
+  rows = @rows.map(row => Row { ..row, runs: merged_runs(row.runs, enamel, @lattice) })
+  var totals = List.filled(@totals.size, 0)
+  for grains, total in @totals { totals[enamel.first_alike(@lattice, grains)] += total }
+
+  Chart { lattice: @lattice, rows, totals }
+}
+
+fn merged_runs(runs: [Run], enamel: Enamel, lattice: Lattice) -> List<Run> {
+  var merged = List<Run>()
+  for run in runs {
+    bead = run.bead.map(grains => enamel.first_alike(lattice, grains))
+    add_run(edit merged, Run { bead, length: run.length })
+  }
+
+  merged
 }
 
 // In beads.

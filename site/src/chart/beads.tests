@@ -1,3 +1,4 @@
+import colors
 import ../rules/design { Design, Heap }
 import ../rules/enamel { Palette }
 import ../rules/kiln { Kiln }
@@ -9,7 +10,7 @@ fn fired(lattice: Lattice, outline: Outline, heap: Heap, visits: Int = 1_000_000
 }
 
 fn words_for(picture: Picture) -> List<Text> {
-  chart = Chart.of(picture) else panic("it's at rest")
+  chart = Chart.of(picture, Palette.lapis.enamel()) else panic("it's at rest")
   chart.in_words(Palette.lapis.enamel()).lines().map(line => "{line}")
 }
 
@@ -29,12 +30,13 @@ test "a gap in a row is skipped" {
 }
 
 test "there's no chart until the sand rests" {
-  expect Chart.of(fired(:square, :square, Heap { x: 0, y: 0, grains: 500 }, visits: 1)) is none
+  picture = fired(:square, :square, Heap { x: 0, y: 0, grains: 500 }, visits: 1)
+  expect Chart.of(picture, Palette.lapis.enamel()) is none
 }
 
 test "the rows have just the beads that the totals ask for" (lattice: Lattice, outline: Outline) {
-  chart =
-    Chart.of(fired(lattice, outline, Heap { x: 1, y: 1, grains: 70 })) else panic("it's at rest")
+  picture = fired(lattice, outline, Heap { x: 1, y: 1, grains: 70 })
+  chart = Chart.of(picture, Palette.lapis.enamel()) else panic("it's at rest")
   runs = chart.rows.flat_map(row => row.runs)
   for bead, total in chart.totals {
     expect runs.filter(run => run.bead == bead).sum(run => run.length) == total
@@ -48,4 +50,45 @@ test "a row with no beads keeps its place" {
   }
 
   expect words_for(split).has("Row 6, indent 0: 5B 1C 5B")
+}
+
+// Three colors that only just differ, so that six counts of grains have to share some.
+pub type Blue = Int where 0 <= it <= 2
+
+// `blues` has a color for each count of grains on the hexagonal grid.
+pub fn enamel_of(blues: [Blue; 6]) -> Enamel {
+  var enamel = Palette.lapis.enamel()
+  for grains, blue in blues {
+    enamel.set(:hexagonal, grains, colors.rgb(16, 38, u8(92 + blue)))
+  }
+
+  enamel
+}
+
+// A cell's letter as the ticket describes it.
+pub fn plain_letter(enamel: Enamel, lattice: Lattice, grains: Int) -> Int {
+  shades = List.filled_by(lattice.neighbor_count, count => hex_code(enamel.color(lattice, count)))
+  shades.find(shades[grains]) else panic("it has its own color")
+}
+
+test "whichever colors are shared, each bead has its color's first letter, in whole runs" (
+  lattice: Lattice,
+  outline: Outline,
+  blues: [Blue; 6],
+) {
+  (picture, enamel) = (fired(lattice, outline, Heap { x: 1, y: 1, grains: 70 }), enamel_of(blues))
+  chart = Chart.of(picture, enamel) else panic("it's at rest")
+  expected = List
+    .filled_by(picture.grains.size, cell => picture.at(picture.grid.point_of(cell)))
+    .filter_map(cell => plain_letter(enamel, lattice, try cell))
+
+  runs = chart.rows.flat_map(row => row.runs)
+  expect runs.flat_map(run => List.filled(run.length, run.bead)).filter_map(it => it) == expected
+  for row in chart.rows {
+    for at in 1..row.runs.size { expect row.runs[at - 1].bead != row.runs[at].bead }
+  }
+
+  for bead, total in chart.totals { expect total == expected.count(other => other == bead) }
+  expect chart.totals.sum() == picture.cell_count()
+  expect chart.in_use() == [0, 1, 2, 3, 4, 5].filter(bead => expected.has(bead))
 }

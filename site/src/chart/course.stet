@@ -75,10 +75,10 @@ pub fn Course.of(picture: Picture, direction: Direction) -> Course? {
   require picture.grains.size == picture.grid.size()
   claim (result is none) == not picture.is_at_rest
   claim if result is some(course) {
-    course.chart == Chart.of(picture) and course.direction == direction
+    course.chart == Chart.by_grains(picture) and course.direction == direction
   }
 
-  chart = try Chart.of(picture)
+  chart = try Chart.by_grains(picture)
   rows = List.filled_by(chart.rows.size, row => {
     steps = steps_of(chart.rows[row].runs)
     if direction.is_leftward(row) { steps.reversed() } else { steps }

@@ -57,7 +57,7 @@ fn threaded_from(words: Str, lattice: Lattice) -> List<Bead> {
 fn checked_chart(design: Design) -> Chart {
   var oven = Kiln(design, :wedge)
   picture = oven.fire(1_000_000_000)
-  chart = Chart.of(picture) else panic("it's at rest")
+  chart = Chart.of(picture, Palette.lapis.enamel()) else panic("it's at rest")
   sheet = Sheet.of(chart, Palette.lapis.enamel())
   (svg, words) = (sheet.svg_file(), chart.in_words(Palette.lapis.enamel()))
 

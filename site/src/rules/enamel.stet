@@ -42,6 +42,15 @@ pub fn Palette.enamel(self) -> Enamel {
 
 pub fn Enamel.color(self, lattice: Lattice, grains: Int) -> Color { @colors[slot(lattice, grains)] }
 
+// The fewest grains that have just the same color as this many.
+pub fn Enamel.first_alike(self, lattice: Lattice, grains: Int) -> Int {
+  for fewer in 0..grains {
+    if @color(lattice, fewer) == @color(lattice, grains) { return fewer }
+  }
+
+  grains
+}
+
 pub fn Enamel.set(edit self, lattice: Lattice, grains: Int, color: Color) {
   @colors[slot(lattice, grains)] = color.with_alpha(255)
 }

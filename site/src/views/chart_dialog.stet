@@ -12,7 +12,7 @@ const many_beads = 5000
 
 pub view ChartDialog(on.close, on.bead) {
   live chart: Chart? = if firing.finished_picture is some(picture) {
-    Chart.of(picture)
+    Chart.of(picture, studio.current.enamel)
   } else {
     none
   }

@@ -1,6 +1,9 @@
 import test_tabs { BrowserTab, css, open_tab, wait }
 import ../chart/reading { Bead, between, colored, lettered }
-import ../helpers { lopsided_hexagon, lopsided_square, open_lopsided, open_own_brooch, settle }
+import ../helpers {
+  copy_link_from, lopsided_hexagon, lopsided_square, open_lopsided, open_own_brooch, open_recolored,
+  recolor, settle,
+}
 
 with test_tabs
 
@@ -86,6 +89,10 @@ test "after a change, the chart is of the new design and never of the old one" {
 // `key` has each letter and its total.
 data Saved { key: Text, words: Text, svg: Text }
 
+fn Saved.row(self, number: Int) -> Text {
+  between(between(@words, "\nRow {number}, ", "\n"), ": ", "\n")
+}
+
 // Saves both files, and checks that they have the same key as the page, colors included.
 fn saved_from(tab: BrowserTab) -> Saved {
   settle(tab)
@@ -110,7 +117,50 @@ fn key_in(labels: [Text]) -> List<Text> {
   })
 }
 
-test "a letter with no beads is left out of the key" {
+test "a letter with no beads is left out of the key, but is still the first for its color" {
   tab = open_own_brooch("1200")
   expect saved_from(tab).key == "B 108, C 36, D 211, E 114, F 558"
+  recolor(tab, [0], "#e8c36a")
+  saved = saved_from(tab)
+  expect saved.key == "A 211, B 108, C 36, E 114, F 558"
+  expect saved.row(1) == "1B 1A 1E 13F 1E 1A 1B"
+}
+
+test "two counts of one color share a letter, until their colors differ again" {
+  tab = open_recolored("Brooch", [0], "#10265c")
+  saved = saved_from(tab)
+  expect saved.key == "A 504, B 78, C 18, D 331, E 96"
+  expect saved.words.contains("\nA  #10265c  504 beads\n")
+  expect saved.row(14) == "1D 8A 1D 1A 1E 3A 2D 3A 1E 1A 1D 8A 1D"
+  beads = lettered(saved.svg)
+  expect List.filled_by(6, i => beads.count(bead => bead.grains == i)) == [504, 78, 18, 331, 96, 0]
+  expect tab.texts(css(".pot small")) == ["6", "78", "18", "331", "96", "498"]
+  tab.click("Undo")
+  expect saved_from(tab).key == "A 6, B 78, C 18, D 331, E 96, F 498"
+}
+
+test "colors that differ at all stay apart" {
+  saved = saved_from(open_recolored("Brooch", [4], "#10265d"))
+  expect saved.key == "A 6, B 78, C 18, D 331, E 96, F 498" and saved.row(2) == "1D 1E 16F 1E 1D"
+}
+
+test "several letters can be shared at once, and a link shares them too" {
+  tab = open_recolored("Brooch", [1, 2], "#e8c36a")
+  recolor(tab, [4], "#10265c")
+  saved = saved_from(tab)
+  expect saved.key == "A 6, B 427, E 594" and saved.row(3) == "1B 1E 2B 13E 2B 1E 1B"
+  expect saved_from(open_tab(copy_link_from(tab), browser: "friend")) == saved
+}
+
+test "on the square grid only its four colors count" {
+  tab = open_recolored("Pendant", [0], "#c4452d")
+  expect saved_from(tab).key == "A 100, B 252, C 313, D 896"
+  recolor(tab, [3], "#3f9469")
+  saved = saved_from(tab)
+  expect saved.key == "A 100, B 252, C 1,209" and saved.row(3) == "15C"
+}
+
+test "a gap still ends a run when every bead is alike" {
+  saved = saved_from(open_recolored("Rose window", [0, 1, 2, 3, 4, 5], "#10265c"))
+  expect saved.key == "A 25,801" and saved.row(32) == "6A (skip 9) 70A (skip 9) 6A"
 }
