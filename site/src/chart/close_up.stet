@@ -22,12 +22,12 @@ pub fn Patch.round(course: Course, place: Place) -> Patch {
   middle = middle_of(course, focus)
   var spots = List<Spot>()
   for row in max(focus.row - rows_above, 0)..min(focus.row + rows_below + 1, course.rows.size) {
-    for run, step in course.rows[row] {
-      for spot in step.start..step.end() {
+    for at, stretch in course.rows[row] {
+      for spot in stretch.start..stretch.end() {
         across = course.chart.rows[row].indent + 2 * spot + 1
         if (across - middle).abs() > reach { continue }
-        standing = standing_of(place, row, run)
-        spots.push(Spot { across, row, bead: step.bead, standing })
+        standing = standing_of(place, row, at)
+        spots.push(Spot { across, row, bead: stretch.bead, standing })
       }
     }
   }
@@ -37,17 +37,17 @@ pub fn Patch.round(course: Course, place: Place) -> Patch {
 
 // In half beads from the chart's left side.
 fn middle_of(course: Course, place: Place) -> Int {
-  (step, indent) = (course.rows[place.row][place.run], course.chart.rows[place.row].indent)
-  lead = min(step.length, room / 2)
+  (stretch, indent) = (course.rows[place.row][place.stretch], course.chart.rows[place.row].indent)
+  lead = min(stretch.length, room / 2)
   indent
     + if course.direction.is_leftward(place.row) {
-      2 * step.end() - lead
+      2 * stretch.end() - lead
     } else {
-      2 * step.start + lead
+      2 * stretch.start + lead
     }
 }
 
-fn standing_of(place: Place, row: Int, run: Int) -> Standing {
-  if place.has_done(row, run) { return :done }
-  if row == place.row and run == place.run { :current } else { :waiting }
+fn standing_of(place: Place, row: Int, at: Int) -> Standing {
+  if place.has_done(row, at) { return :done }
+  if row == place.row and at == place.stretch { :current } else { :waiting }
 }

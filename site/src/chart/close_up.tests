@@ -22,7 +22,7 @@ test "at every step it shows the picture round the next bead, with just the earl
   var place = Place {}, done = 0
   while done < all.size {
     (next_x, next_y, _) = in_order[done]
-    length = course.rows[place.row][place.run].length
+    length = course.rows[place.row][place.stretch].length
     patch = Patch.round(course, place)
     marked = patch.spots.filter(spot => spot.standing is :current).map(spot => spot.across)
     first = if is_leftward and (next_y - top) % 2 == 1 {

@@ -1,5 +1,5 @@
 // The order in which a chart's beads are threaded, and the moves that she can make along it.
-// Rows and runs are counted from 0 here, so the chart's even rows have odd indexes.
+// Rows and stretches are counted from 0 here, so the chart's even rows have odd indexes.
 import json { Json }
 import ../rules/picture { Picture }
 import ./beads { Chart, Run, count_in, threaded }
@@ -11,16 +11,19 @@ pub table Direction | label: Str {
 
 pub fn Direction.is_leftward(self, row: Int) -> Bool { self is :turning and row % 2 == 1 }
 
-// A run of beads. `start` is how many places of its row are to the left of it, gaps included.
-pub data Step { bead: Int, start: Int, length: Int } where length > 0
+// Neighboring beads whose cells hold the same number of grains. `start` is how many places of its
+// row are to the left of it, gaps included.
+pub data Stretch { bead: Int, start: Int, length: Int } where length > 0
 
-pub fn Step.end(self) -> Int { @start + @length }
+pub fn Stretch.end(self) -> Int { @start + @length }
 
-// The run that's to be threaded next. Every run before it is done.
-pub data Place is Json { row: Size = 0, run: Size = 0 }
+// The stretch that's to be threaded next. Every stretch before it is done.
+pub data Place { row: Size = 0, stretch: Size = 0 }
 
-pub fn Place.has_done(self, row: Int, run: Int) -> Bool {
-  row < @row or (row == @row and run < @run)
+pub Place is Json { stretch as "run" }
+
+pub fn Place.has_done(self, row: Int, at: Int) -> Bool {
+  row < @row or (row == @row and at < @stretch)
 }
 
 pub type Move = next | back | next_row | to_row(Size)
@@ -28,42 +31,47 @@ pub type Move = next | back | next_row | to_row(Size)
 // How many beads of one letter are done, and how many are left.
 pub data Tally { done: Int, left: Int }
 
-// Each of `rows` has its steps in working order.
+// Each of `rows` has its stretches in working order.
 pub type Course {
   pub readonly chart: Chart,
   pub readonly direction: Direction,
-  pub readonly rows: List<List<Step>>,
+  pub readonly rows: List<List<Stretch>>,
 }
   claim @rows.size == @chart.rows.size
   claim every row in 0..@rows.size {
     gives_just_the_beads(@rows[row], threaded(@chart.rows[row].runs))
       and is_in_order(@rows[row], @direction is :turning and (row + 1) % 2 == 0)
   }
-  claim every bead, total in @chart.totals { @rows.sum(steps => beads_in(steps, bead)) == total }
+  claim every bead, total in @chart.totals {
+    @rows.sum(stretches => beads_in(stretches, bead)) == total
+  }
 
-spec fn beads_in(steps: [Step], bead: Int) -> Int {
-  steps.sum(step => if step.bead == bead { step.length } else { 0 })
+spec fn beads_in(stretches: [Stretch], bead: Int) -> Int {
+  stretches.sum(stretch => if stretch.bead == bead { stretch.length } else { 0 })
 }
 
-// Every bead of a step is on the chart at that spot, and every bead of the chart is in a step.
-spec fn gives_just_the_beads(steps: [Step], spots: [Int?]) -> Bool {
-  (every step in steps {
-    0 <= step.start <= spots.size - step.length
-      and every spot in step.start..step.start + step.length { spots[spot] == step.bead }
+// Every bead of a stretch is on the chart at that spot, and every bead of the chart is in one.
+spec fn gives_just_the_beads(stretches: [Stretch], spots: [Int?]) -> Bool {
+  (every stretch in stretches {
+    0 <= stretch.start <= spots.size - stretch.length
+      and every spot in stretch.start..stretch.start + stretch.length {
+        spots[spot] == stretch.bead
+      }
   })
     and every spot in 0..spots.size {
-      spots[spot] is none or any step in steps { step.start <= spot < step.start + step.length }
+      spots[spot] is none
+        or any stretch in stretches { stretch.start <= spot < stretch.start + stretch.length }
     }
 }
 
-// Each step is wholly beyond the ones before it, so no bead is in two.
-spec fn is_in_order(steps: [Step], is_leftward: Bool) -> Bool {
-  every later in 0..steps.size {
+// Each stretch is wholly beyond the ones before it, so no bead is in two.
+spec fn is_in_order(stretches: [Stretch], is_leftward: Bool) -> Bool {
+  every later in 0..stretches.size {
     every earlier in 0..later {
       (left, right) = if is_leftward {
-        (steps[later], steps[earlier])
+        (stretches[later], stretches[earlier])
       } else {
-        (steps[earlier], steps[later])
+        (stretches[earlier], stretches[later])
       }
 
       left.start + left.length <= right.start
@@ -80,48 +88,48 @@ pub fn Course.of(picture: Picture, direction: Direction) -> Course? {
 
   chart = try Chart.by_grains(picture)
   rows = List.filled_by(chart.rows.size, row => {
-    steps = steps_of(chart.rows[row].runs)
-    if direction.is_leftward(row) { steps.reversed() } else { steps }
+    stretches = stretches_of(chart.rows[row].runs)
+    if direction.is_leftward(row) { stretches.reversed() } else { stretches }
   })
 
   Course { chart, direction, rows }
 }
 
 // From left to right.
-fn steps_of(runs: [Run]) -> List<Step> {
+fn stretches_of(runs: [Run]) -> List<Stretch> {
   claim gives_just_the_beads(result, threaded(runs)) and is_in_order(result, false)
   claim every bead: Int { beads_in(result, bead) == count_in(runs, bead) }
 
-  var steps = List<Step>(), start = 0
+  var stretches = List<Stretch>(), start = 0
   for at, run in runs {
     invariant start == threaded(runs[..at]).size
 
-    if run.bead is some(bead) { steps.push(Step { bead, start, length: run.length }) }
+    if run.bead is some(bead) { stretches.push(Stretch { bead, start, length: run.length }) }
     start += run.length
   }
 
-  steps
+  stretches
 }
 
-// How many empty places come just before one of a row's steps, whichever way they run.
-pub fn skip_before(steps: [Step], run: Int) -> Int {
-  if run == 0 { return 0 }
-  (earlier, step) = (steps[run - 1], steps[run])
-  max(step.start - earlier.end(), earlier.start - step.end())
+// How many empty places come just before one of a row's stretches, whichever way they run.
+pub fn skip_before(stretches: [Stretch], at: Int) -> Int {
+  if at == 0 { return 0 }
+  (earlier, stretch) = (stretches[at - 1], stretches[at])
+  max(stretch.start - earlier.end(), earlier.start - stretch.end())
 }
 
-spec fn Course.has_step(self, place: Place) -> Bool {
-  place.row < @rows.size and place.run < @rows[place.row].size
+spec fn Course.has_stretch(self, place: Place) -> Bool {
+  place.row < @rows.size and place.stretch < @rows[place.row].size
 }
 
-// The same place, named by a run that the chart has, or else as the row after its last.
+// The same place, named by a stretch that the chart has, or else as the row after its last.
 pub fn Course.settled(self, place: Place) -> Place {
-  claim @has_step(result) or result == Place { row: @rows.size }
+  claim @has_stretch(result) or result == Place { row: @rows.size }
   claim every row in 0..@rows.size {
-    every run in 0..@rows[row].size { result.has_done(row, run) == place.has_done(row, run) }
+    every at in 0..@rows[row].size { result.has_done(row, at) == place.has_done(row, at) }
   }
 
-  if @rows.get(place.row) is some(steps) and place.run < steps.size { return place }
+  if @rows.get(place.row) is some(stretches) and place.stretch < stretches.size { return place }
   for row in place.row + 1..@rows.size {
     if not @rows[row].is_empty() { return Place { row } }
   }
@@ -131,14 +139,14 @@ pub fn Course.settled(self, place: Place) -> Place {
 
 pub fn Course.moved(self, from: Place, move: Move) -> Place {
   spec current = @settled(from)
-  claim @has_step(result) or result == Place { row: @rows.size }
+  claim @has_stretch(result) or result == Place { row: @rows.size }
 
   // Next marks just the current run, and Back unmarks just the one that it goes to.
   claim every row in 0..@rows.size {
-    every run in 0..@rows[row].size {
-      result.has_done(row, run) == match move {
-        :next => from.has_done(row, run) or (row == current.row and run == current.run)
-        :back => from.has_done(row, run) and not (row == result.row and run == result.run)
+    every at in 0..@rows[row].size {
+      result.has_done(row, at) == match move {
+        :next => from.has_done(row, at) or (row == current.row and at == current.stretch)
+        :back => from.has_done(row, at) and not (row == result.row and at == result.stretch)
         :next_row => row <= current.row
         :to_row(chosen) => row < chosen
       }
@@ -146,14 +154,15 @@ pub fn Course.moved(self, from: Place, move: Move) -> Place {
   }
 
   // Back stays put only when nothing is done.
-  claim if move is :back and not (@has_step(result) and from.has_done(result.row, result.run)) {
+  claim if move is :back
+      and not (@has_stretch(result) and from.has_done(result.row, result.stretch)) {
     result == current
       and every row in 0..@rows.size { @rows[row].is_empty() or not from.has_done(row, 0) }
   }
 
   place = @settled(from)
   match move {
-    :next => @settled(Place { row: place.row, run: place.run + 1 })
+    :next => @settled(Place { row: place.row, stretch: place.stretch + 1 })
     :back => @before(place)
     :next_row => @settled(Place { row: place.row + 1 })
     :to_row(row) => @settled(Place { row })
@@ -161,39 +170,39 @@ pub fn Course.moved(self, from: Place, move: Move) -> Place {
 }
 
 fn Course.before(self, place: Place) -> Place {
-  if place.run > 0 { return Place { row: place.row, run: place.run - 1 } }
-  row = @rows[..place.row].find_last_where(steps => not steps.is_empty()) else return place
-  Place { row, run: @rows[row].size - 1 }
+  if place.stretch > 0 { return Place { row: place.row, stretch: place.stretch - 1 } }
+  row = @rows[..place.row].find_last_where(stretches => not stretches.is_empty()) else return place
+  Place { row, stretch: @rows[row].size - 1 }
 }
 
-// How many of this bead are done in a row's steps, up to `end`.
-spec fn done_in(steps: [Step], end: Int, row: Int, place: Place, bead: Int) -> Int {
-  require end <= steps.size
+// How many of this bead are done in a row's stretches, up to `end`.
+spec fn done_in(stretches: [Stretch], end: Int, row: Int, place: Place, bead: Int) -> Int {
+  require end <= stretches.size
 
-  range_list(0, end).sum(run => if place.has_done(row, run) and steps[run].bead == bead {
-    steps[run].length
+  range_list(0, end).sum(at => if place.has_done(row, at) and stretches[at].bead == bead {
+    stretches[at].length
   } else {
     0
   })
 }
 
-// Both are counted from the steps, and neither is worked out from the other.
+// Both are counted from the stretches, and neither is worked out from the other.
 pub fn Course.tally(self, place: Place, bead: Int) -> Tally {
   claim if @chart.totals.get(bead) is some(total) { result.done + result.left == total }
   claim result.done
     == range_list(0, @rows.size).sum(row => done_in(@rows[row], @rows[row].size, row, place, bead))
 
   var done = 0, left = 0
-  for row, steps in @rows {
+  for row, stretches in @rows {
     invariant done + left == @rows[..row].sum(earlier => beads_in(earlier, bead))
 
     spec (done_above, left_above) = (done, left)
-    for run, step in steps {
-      invariant done + left == done_above + left_above + beads_in(steps[..run], bead)
-      invariant done == done_above + done_in(steps, run, row, place, bead)
+    for at, stretch in stretches {
+      invariant done + left == done_above + left_above + beads_in(stretches[..at], bead)
+      invariant done == done_above + done_in(stretches, at, row, place, bead)
 
-      if step.bead != bead { continue }
-      if place.has_done(row, run) { done += step.length } else { left += step.length }
+      if stretch.bead != bead { continue }
+      if place.has_done(row, at) { done += stretch.length } else { left += stretch.length }
     }
   }
 

@@ -60,7 +60,7 @@ fn plain_runs(picture: Picture, direction: Direction) -> List<PlainRun> {
 
 fn run_at(course: Course, place: Place) -> PlainRun? {
   steps = try course.rows.get(place.row)
-  (step, skip) = (steps[place.run], skip_before(steps, place.run))
+  (step, skip) = (steps[place.stretch], skip_before(steps, place.stretch))
   PlainRun { row: place.row + 1, bead: step.bead, length: step.length, skip }
 }
 
@@ -108,6 +108,6 @@ test "any moves agree with a plain count of the runs that are done" (
 test "a stored place that the chart doesn't have is read as the next one that it does" {
   course = course_of(at_rest(Example.brooch.piece().design))
   expect course.rows.sum(steps => steps.size) == 585
-  expect course.settled(Place { row: 1, run: 5 }) == Place { row: 2 }
-  expect course.moved(Place { row: 1 << 56, run: 1 << 56 }, :back) == Place { row: 36 }
+  expect course.settled(Place { row: 1, stretch: 5 }) == Place { row: 2 }
+  expect course.moved(Place { row: 1 << 56, stretch: 1 << 56 }, :back) == Place { row: 36 }
 }

@@ -75,7 +75,7 @@ pub fn Places.make_move(edit self, piece: Piece, course: Course, move: Move) {
 // Switching partway along a row would mark its other end as done.
 pub fn Places.can_switch(self, design: Design) -> Bool {
   work = @work(design) else return true
-  work.place.run == 0 and not work.is_finished()
+  work.place.stretch == 0 and not work.is_finished()
 }
 
 pub fn Places.switch(edit self, design: Design, direction: Direction) {
@@ -83,7 +83,7 @@ pub fn Places.switch(edit self, design: Design, direction: Direction) {
   claim if @can_switch(design) { @direction(design) == direction }
 
   // Whole rows are the same beads from either end, so this changes none that are marked done.
-  claim @place(design).run == 0 or identical(self, old self)
+  claim @place(design).stretch == 0 or identical(self, old self)
 
   if not @can_switch(design) { return }
   @on_loom.retain(key => key != design.key())

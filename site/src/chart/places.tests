@@ -43,7 +43,9 @@ test "each design keeps its own place and direction, and is listed once, last wo
       }
       :switch(direction) => {
         places.switch(design, direction)
-        if at[index].run == 0 and at[index].row < course.rows.size { directions[index] = direction }
+        if at[index].stretch == 0 and at[index].row < course.rows.size {
+          directions[index] = direction
+        }
       }
       :forget => {
         places.forget(design)

@@ -4,7 +4,7 @@ import page
 import widgets/dialog
 import ../beading
 import ../chart/beads { letter }
-import ../chart/course { Course, Direction, Place, Step, skip_before }
+import ../chart/course { Course, Direction, Place, Stretch, skip_before }
 import ../chart/drawing { ink_on }
 import ../rules/enamel { hex_code }
 import ../rules/typing { whole_number }
@@ -53,7 +53,7 @@ view Guide(course: Course, place: Place) {
       }
     </div>
     <CloseUp course={course} place={place}/>
-    <Runs steps={course.rows.get(place.row) else []} current={place.run}/>
+    <Runs steps={course.rows.get(place.row) else []} current={place.stretch}/>
     <Tallies course={course} place={place}/>
     <RowControls row_count={course.rows.size}/>
     <div class="segmented" role="group" aria-label="Direction">
@@ -79,8 +79,8 @@ view Guide(course: Course, place: Place) {
   </footer>
 }
 
-view CurrentRun(course: Course, place: Place, steps: [Step]) {
-  (step, skip) = (steps[place.run], skip_before(steps, place.run))
+view CurrentRun(course: Course, place: Place, steps: [Stretch]) {
+  (step, skip) = (steps[place.stretch], skip_before(steps, place.stretch))
   color = studio.current.enamel.color(studio.layout.lattice, step.bead)
   is_leftward = course.direction.is_leftward(place.row)
 
@@ -100,7 +100,7 @@ view CurrentRun(course: Course, place: Place, steps: [Step]) {
   </div>
 }
 
-view Runs(steps: [Step], current: Int) {
+view Runs(steps: [Stretch], current: Int) {
   // Only the list is scrolled, so that no button moves from under her finger.
   task keep_current_in_sight {
     restart on steps, current
