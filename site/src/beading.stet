@@ -26,7 +26,7 @@ pub live direction = @stored.value.direction(studio.layout)
 pub live can_switch = @stored.value.can_switch(studio.layout)
 
 pub live current: Course? = if firing.finished_picture is some(picture) {
-  Course.of(picture, @direction)
+  Course.of(picture, studio.current.enamel, @direction)
 } else {
   none
 }

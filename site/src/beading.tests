@@ -1,5 +1,7 @@
+import json
 import test_tabs { css, open_blank_tab }
-import ./helpers { bead_along, enter, open_beading, position }
+import ./helpers { bead_along, enter, open_beading, open_recolored, position, settle }
+import ./rules/examples { Example }
 
 with test_tabs
 
@@ -114,4 +116,27 @@ test "a later move from another tab stands, even while storage is still full" {
   tab.reload()
   bead_along(tab)
   expect position(tab).ends_with("; 496 done, 531 left")
+}
+
+test "two tabs with different colors agree on the beads that are done" {
+  (apart, merged) = (open_beading("Brooch"), open_recolored("Brooch", [4], "#10265c"))
+  bead_along(merged)
+  for _ in 0..3 { apart.click("Next") }
+  expect position(merged).ends_with("; rest of 18E; 17E; 21 done, 1,006 left")
+  merged.click("Next")
+  expect [apart, merged].all(tab => position(tab).ends_with("; 1D; 38 done, 989 left"))
+  apart.click("Back")
+  expect position(merged).ends_with("; rest of 18E; 1E; 37 done, 990 left")
+}
+
+test "a place that was stored before letters were shared has the same beads done" {
+  piece = json.encode(Example.brooch.piece()).replace("#1f7fa8", "#10265c")
+  work = "\{\"piece\":{piece},\"place\":\{\"row\":1,\"run\":4},\"row_count\":37}"
+  tab = open_blank_tab()
+  tab.store(:local, "beading", "\{\"works\":[{work}]}")
+  tab.visit("/")
+  tab.click("Carry on")
+  settle(tab)
+  expect position(tab) == "Row 2 of 37; Right to left; 1D; 38 done, 989 left"
+  expect tab.texts(css(".runs .done")) == ["1D", "18E"]
 }

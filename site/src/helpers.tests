@@ -133,14 +133,17 @@ pub fn open_beading(example: Str) -> BrowserTab {
   tab
 }
 
-// The row, its direction, any gap, the current run, and the beads that are done and left.
+// The row, its direction, any gap or run that's begun, the current run, and the beads that are done
+// and left.
 pub fn position(tab: BrowserTab) -> Text {
-  tab.texts(css(".now h3, .now .way, .now .skip, .now .swatch, .tallies b")).join("; ")
+  tab.texts(css(".now h3, .now .way, .now .skip, .now .rest, .now .swatch, .tallies b")).join("; ")
 }
 
 // Gives each of these counts of grains the color.
 pub fn recolor(tab: BrowserTab, counts: [Int], code: Str) {
-  for grains in counts { tab.type("Color for {grains.with_noun("grain", "grains")}", code) }
+  for grains in counts {
+    tab.type("Color for {grains.with_noun("grain", "grains")}", code)
+  }
 }
 
 pub fn open_recolored(example: Str, counts: [Int], code: Str) -> BrowserTab {

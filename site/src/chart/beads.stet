@@ -167,6 +167,20 @@ pub fn Chart.merged(self, enamel: Enamel) -> Chart {
   Chart { lattice: @lattice, rows, totals }
 }
 
+// The bead for each cell's grains.
+pub spec fn lettered(cells: [Int?], enamel: Enamel, lattice: Lattice) -> [Int?] {
+  cells.map(cell => bead_for(cell, enamel, lattice))
+}
+
+spec fn bead_for(cell: Int?, enamel: Enamel, lattice: Lattice) -> Int? {
+  enamel.first_alike(lattice, try cell)
+}
+
+// How many of this bead there are in runs that are by grains.
+pub spec fn count_lettered(runs: [Run], enamel: Enamel, lattice: Lattice, bead: Int) -> Int {
+  runs.sum(run => if bead_for(run.bead, enamel, lattice) == bead { run.length } else { 0 })
+}
+
 fn merged_runs(runs: [Run], enamel: Enamel, lattice: Lattice) -> List<Run> {
   var merged = List<Run>()
   for run in runs {

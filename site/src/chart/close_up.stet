@@ -1,5 +1,5 @@
 // The part of a chart that's round her place, to be shown enlarged.
-import ./course { Course, Place }
+import ./course { Course, Place, rest_of_run, step_at }
 
 const rows_above = 2
 const rows_below = 1
@@ -20,13 +20,14 @@ pub data Patch { across: Int, row: Int, spots: List<Spot> }
 pub fn Patch.round(course: Course, place: Place) -> Patch {
   focus = if place.row < course.rows.size { place } else { course.moved(place, :back) }
   middle = middle_of(course, focus)
+  run_end = step_at(course.rows[focus.row], focus.stretch).end
   var spots = List<Spot>()
   for row in max(focus.row - rows_above, 0)..min(focus.row + rows_below + 1, course.rows.size) {
     for at, stretch in course.rows[row] {
       for spot in stretch.start..stretch.end() {
         across = course.chart.rows[row].indent + 2 * spot + 1
         if (across - middle).abs() > reach { continue }
-        standing = standing_of(place, row, at)
+        standing = standing_of(place, run_end, row, at)
         spots.push(Spot { across, row, bead: stretch.bead, standing })
       }
     }
@@ -38,7 +39,7 @@ pub fn Patch.round(course: Course, place: Place) -> Patch {
 // In half beads from the chart's left side.
 fn middle_of(course: Course, place: Place) -> Int {
   (stretch, indent) = (course.rows[place.row][place.stretch], course.chart.rows[place.row].indent)
-  lead = min(stretch.length, room / 2)
+  lead = min(rest_of_run(course.rows[place.row], place.stretch), room / 2)
   indent
     + if course.direction.is_leftward(place.row) {
       2 * stretch.end() - lead
@@ -47,7 +48,7 @@ fn middle_of(course: Course, place: Place) -> Int {
     }
 }
 
-fn standing_of(place: Place, row: Int, at: Int) -> Standing {
+fn standing_of(place: Place, run_end: Int, row: Int, at: Int) -> Standing {
   if place.has_done(row, at) { return :done }
-  if row == place.row and at == place.stretch { :current } else { :waiting }
+  if row == place.row and at < run_end { :current } else { :waiting }
 }

@@ -1,20 +1,27 @@
+import ../rules/enamel { Enamel }
 import ../rules/lattice { Lattice, Point }
 import ../rules/picture { Picture }
-import ./course { Direction, course_of, lopsided }
+import ./beads { plain_letter }
+import ./course { Direction, all_different, course_of, lopsided, some_shared }
 
-// Every bead of the picture, as its place across in half beads, its row and its grains.
-fn beads_of(picture: Picture) -> List<(Int, Int, Int)> {
+// Every bead of the picture, as its place across in half beads, its row and its letter.
+fn beads_of(picture: Picture, enamel: Enamel) -> List<(Int, Int, Int)> {
   points = List.filled_by(picture.grains.size, cell => picture.grid.point_of(cell))
   points.filter_map(point => {
     shift = if picture.grid.lattice is :hexagonal { point.y } else { 0 }
-    (2 * point.x + shift, point.y, try picture.at(point))
+    (
+      2 * point.x + shift,
+      point.y,
+      plain_letter(enamel, picture.grid.lattice, try picture.at(point)),
+    )
   })
 }
 
 test "at every step it shows the picture round the next bead, with just the earlier ones done" {
   picture = lopsided(each(Lattice.all), each(:square, :triangle, :rosette), each(false, true))
-  course = course_of(picture, each(Direction.all))
-  all = beads_of(picture)
+  enamel = each(all_different, some_shared)
+  course = course_of(picture, each(Direction.all), enamel)
+  all = beads_of(picture, enamel)
   top = all[0].1
   is_leftward = course.direction is :turning
   in_order =
@@ -22,9 +29,9 @@ test "at every step it shows the picture round the next bead, with just the earl
   var place = Place {}, done = 0
   while done < all.size {
     (next_x, next_y, _) = in_order[done]
-    length = course.rows[place.row][place.stretch].length
+    length = step_at(course.rows[place.row], place.stretch).length
     patch = Patch.round(course, place)
-    marked = patch.spots.filter(spot => spot.standing is :current).map(spot => spot.across)
+    marked = patch.spots.filter(spot => spot.standing is :current).map(spot => spot.across).sorted()
     first = if is_leftward and (next_y - top) % 2 == 1 {
       marked[marked.size - 1]
     } else {

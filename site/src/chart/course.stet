@@ -1,8 +1,10 @@
 // The order in which a chart's beads are threaded, and the moves that she can make along it.
 // Rows and stretches are counted from 0 here, so the chart's even rows have odd indexes.
 import json { Json }
+import ../rules/enamel { Enamel }
+import ../rules/lattice { Lattice }
 import ../rules/picture { Picture }
-import ./beads { Chart, Run, count_in, threaded }
+import ./beads { Chart, Run, count_lettered, lettered, threaded }
 
 pub table Direction | label: Str {
   turning           | "Turn at each row"
@@ -17,7 +19,12 @@ pub data Stretch { bead: Int, start: Int, length: Int } where length > 0
 
 pub fn Stretch.end(self) -> Int { @start + @length }
 
-// The stretch that's to be threaded next. Every stretch before it is done.
+// A whole run, which is a row's stretches from `first` up to `end`. It has several where different
+// counts of grains have one color.
+pub data Step { bead: Int, length: Int, first: Int, end: Int }
+
+// The stretch that's to be threaded next. Every stretch before it is done. It doesn't count runs,
+// since those change with the colors.
 pub data Place { row: Size = 0, stretch: Size = 0 }
 
 pub Place is Json { stretch as "run" }
@@ -79,32 +86,39 @@ spec fn is_in_order(stretches: [Stretch], is_leftward: Bool) -> Bool {
   }
 }
 
-pub fn Course.of(picture: Picture, direction: Direction) -> Course? {
+pub fn Course.of(picture: Picture, enamel: Enamel, direction: Direction) -> Course? {
   require picture.grains.size == picture.grid.size()
   claim (result is none) == not picture.is_at_rest
   claim if result is some(course) {
-    course.chart == Chart.by_grains(picture) and course.direction == direction
+    course.chart == Chart.of(picture, enamel) and course.direction == direction
   }
 
   chart = try Chart.by_grains(picture)
   rows = List.filled_by(chart.rows.size, row => {
-    stretches = stretches_of(chart.rows[row].runs)
+    stretches = stretches_of(chart.rows[row].runs, enamel, chart.lattice)
     if direction.is_leftward(row) { stretches.reversed() } else { stretches }
   })
 
-  Course { chart, direction, rows }
+  Course { chart: chart.merged(enamel), direction, rows }
 }
 
-// From left to right.
-fn stretches_of(runs: [Run]) -> List<Stretch> {
-  claim gives_just_the_beads(result, threaded(runs)) and is_in_order(result, false)
-  claim every bead: Int { beads_in(result, bead) == count_in(runs, bead) }
+// From left to right. The runs are by grains.
+fn stretches_of(runs: [Run], enamel: Enamel, lattice: Lattice) -> List<Stretch> {
+  claim gives_just_the_beads(result, lettered(threaded(runs), enamel, lattice))
+  claim is_in_order(result, false)
+  claim every bead: Int {
+    beads_in(result, bead) == count_lettered(runs, enamel, lattice, bead)
+  }
 
   var stretches = List<Stretch>(), start = 0
   for at, run in runs {
     invariant start == threaded(runs[..at]).size
 
-    if run.bead is some(bead) { stretches.push(Stretch { bead, start, length: run.length }) }
+    if run.bead is some(grains) {
+      bead = enamel.first_alike(lattice, grains)
+      stretches.push(Stretch { bead, start, length: run.length })
+    }
+
     start += run.length
   }
 
@@ -116,6 +130,49 @@ pub fn skip_before(stretches: [Stretch], at: Int) -> Int {
   if at == 0 { return 0 }
   (earlier, stretch) = (stretches[at - 1], stretches[at])
   max(stretch.start - earlier.end(), earlier.start - stretch.end())
+}
+
+// No gap or other letter comes between these two of a row's stretches.
+spec fn in_one_run(stretches: [Stretch], one: Int, other: Int) -> Bool {
+  require 0 <= one < stretches.size and 0 <= other < stretches.size
+
+  every at in min(one, other)..max(one, other) {
+    (earlier, later) = (stretches[at], stretches[at + 1])
+    earlier.bead == later.bead
+      and max(earlier.start, later.start)
+        <= min(earlier.start + earlier.length, later.start + later.length)
+  }
+}
+
+// The run that one of a row's stretches is in.
+pub fn step_at(stretches: [Stretch], at: Int) -> Step {
+  var first = at, end = at + 1
+  while first > 0 and continues_run(stretches, first) { first -= 1 }
+  while end < stretches.size and continues_run(stretches, end) { end += 1 }
+
+  length = stretches[first..end].sum(stretch => stretch.length)
+  Step { bead: stretches[at].bead, length, first, end }
+}
+
+fn continues_run(stretches: [Stretch], at: Int) -> Bool {
+  stretches[at].bead == stretches[at - 1].bead and skip_before(stretches, at) <= 0
+}
+
+// All of a row's runs, in working order.
+pub fn steps_of(stretches: [Stretch]) -> List<Step> {
+  var steps = List<Step>(), at = 0
+  while at < stretches.size {
+    step = step_at(stretches, at)
+    steps.push(step)
+    at = step.end
+  }
+
+  steps
+}
+
+// How many beads there are from this stretch to the end of its run.
+pub fn rest_of_run(stretches: [Stretch], at: Int) -> Int {
+  stretches[at..step_at(stretches, at).end].sum(stretch => stretch.length)
 }
 
 spec fn Course.has_stretch(self, place: Place) -> Bool {
@@ -145,8 +202,10 @@ pub fn Course.moved(self, from: Place, move: Move) -> Place {
   claim every row in 0..@rows.size {
     every at in 0..@rows[row].size {
       result.has_done(row, at) == match move {
-        :next => from.has_done(row, at) or (row == current.row and at == current.stretch)
-        :back => from.has_done(row, at) and not (row == result.row and at == result.stretch)
+        :next => from.has_done(row, at)
+          or (row == current.row and in_one_run(@rows[row], current.stretch, at))
+        :back => from.has_done(row, at)
+          and not (row == result.row and in_one_run(@rows[row], result.stretch, at))
         :next_row => row <= current.row
         :to_row(chosen) => row < chosen
       }
@@ -162,11 +221,21 @@ pub fn Course.moved(self, from: Place, move: Move) -> Place {
 
   place = @settled(from)
   match move {
-    :next => @settled(Place { row: place.row, stretch: place.stretch + 1 })
-    :back => @before(place)
+    :next => @end_of_run(place)
+    :back => @start_of_run(@before(place))
     :next_row => @settled(Place { row: place.row + 1 })
     :to_row(row) => @settled(Place { row })
   }
+}
+
+fn Course.start_of_run(self, place: Place) -> Place {
+  stretches = @rows.get(place.row) else return place
+  Place { row: place.row, stretch: step_at(stretches, place.stretch).first }
+}
+
+fn Course.end_of_run(self, place: Place) -> Place {
+  stretches = @rows.get(place.row) else return place
+  @settled(Place { row: place.row, stretch: step_at(stretches, place.stretch).end })
 }
 
 fn Course.before(self, place: Place) -> Place {

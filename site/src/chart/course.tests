@@ -1,16 +1,25 @@
 import ../rules/design { Design, Heap }
+import ../rules/enamel { Palette }
 import ../rules/examples { Example }
 import ../rules/kiln { Kiln }
 import ../rules/lattice { Lattice, Point }
 import ../rules/outline { Outline }
+import ./beads { Blue, enamel_of, plain_letter }
 
 pub fn at_rest(design: Design) -> Picture {
   var oven = Kiln(design, :wedge)
   oven.fire(100_000_000)
 }
 
-pub fn course_of(picture: Picture, direction: Direction = :turning) -> Course {
-  Course.of(picture, direction) else panic("it's at rest")
+pub const all_different = Palette.lapis.enamel()
+pub const some_shared = enamel_of([0, 1, 0, 0, 2, 2])
+
+pub fn course_of(
+  picture: Picture,
+  direction: Direction = :turning,
+  enamel: Enamel = all_different,
+) -> Course {
+  Course.of(picture, enamel, direction) else panic("it's at rest")
 }
 
 // A lopsided medallion, which may have a gap in one row and no beads at all in another.
@@ -30,7 +39,7 @@ pub fn lopsided(lattice: Lattice, outline: Outline, has_holes: Bool) -> Picture 
 // A run as the ticket describes it, read straight from the picture. `row` counts from 1.
 data PlainRun { row: Int, bead: Int, length: Int, skip: Int }
 
-fn plain_runs(picture: Picture, direction: Direction) -> List<PlainRun> {
+fn plain_runs(picture: Picture, enamel: Enamel, direction: Direction) -> List<PlainRun> {
   reach = picture.grid.reach
   var runs = List<PlainRun>(), row = 0
   for y in -reach..=reach {
@@ -39,11 +48,12 @@ fn plain_runs(picture: Picture, direction: Direction) -> List<PlainRun> {
     if direction is :turning and row % 2 == 0 { cells.reverse() }
     var gap = 0
     for cell in cells {
-      bead = cell else {
+      grains = cell else {
         gap += 1
         continue
       }
 
+      bead = plain_letter(enamel, picture.grid.lattice, grains)
       is_first = runs.last()?.row != row
       if not is_first and gap == 0 and runs.last()?.bead == bead {
         runs[runs.size - 1].length += 1
@@ -59,16 +69,20 @@ fn plain_runs(picture: Picture, direction: Direction) -> List<PlainRun> {
 }
 
 fn run_at(course: Course, place: Place) -> PlainRun? {
-  steps = try course.rows.get(place.row)
-  (step, skip) = (steps[place.stretch], skip_before(steps, place.stretch))
+  stretches = try course.rows.get(place.row)
+  (step, skip) = (step_at(stretches, place.stretch), skip_before(stretches, place.stretch))
   PlainRun { row: place.row + 1, bead: step.bead, length: step.length, skip }
 }
 
 test "Next gives every run of the picture once, in working order, and Back retraces them" {
   picture = lopsided(each(Lattice.all), each(Outline.all), each(false, true))
-  course = course_of(picture, each(Direction.all))
+  enamel = each(all_different, some_shared, enamel_of([0; 6]))
+  course = course_of(picture, each(Direction.all), enamel)
+  runs = plain_runs(picture, enamel, course.direction)
+  expect course.rows.flat_map(row => steps_of(row)).map(step => (step.bead, step.length))
+    == runs.map(run => (run.bead, run.length))
   var place = Place {}
-  for run in plain_runs(picture, course.direction) {
+  for run in runs {
     expect run_at(course, place) == run
     next = course.moved(place, :next)
     expect course.moved(next, :back) == place
@@ -83,10 +97,11 @@ test "any moves agree with a plain count of the runs that are done" (
   lattice: Lattice,
   outline: Outline,
   direction: Direction,
+  blues: [Blue; 6]?,
   moves: List<Move>,
 ) {
-  picture = lopsided(lattice, outline, true)
-  (course, runs) = (course_of(picture, direction), plain_runs(picture, direction))
+  (picture, enamel) = (lopsided(lattice, outline, true), blues.map(enamel_of) else all_different)
+  (course, runs) = (course_of(picture, direction, enamel), plain_runs(picture, enamel, direction))
   var place = Place {}, done = 0
   for move in moves {
     place = course.moved(place, move)
@@ -103,6 +118,31 @@ test "any moves agree with a plain count of the runs that are done" (
       expect course.tally(place, bead) == Tally { done: threaded, left: total - threaded }
     }
   }
+}
+
+test "at every place, other colors leave the same beads done, and she goes on from the next" {
+  picture = lopsided(each(Lattice.all), each(:square, :rosette), true)
+  (direction, enamel) = (each(Direction.all), each(some_shared, enamel_of([0; 6])))
+  (before, after) = (course_of(picture, direction), course_of(picture, direction, enamel))
+
+  // How many beads are done at each end of each run, in the new colors.
+  var ends: List<Int> = [0]
+  for run in plain_runs(picture, enamel, direction) { ends.push(ends[ends.size - 1] + run.length) }
+
+  var place = Place {}, done = 0
+  for run in plain_runs(picture, all_different, direction) {
+    next = ends.first_where(end => end > done) else panic("a run is left")
+    expect after.settled(place) == place and beads_done(after, place) == done
+    expect rest_of_run(after.rows[place.row], place.stretch) == next - done
+    expect beads_done(after, after.moved(place, :next)) == next
+    expect beads_done(after, after.moved(place, :back))
+      == (ends.last_where(end => end < done) else 0)
+    (place, done) = (before.moved(place, :next), done + run.length)
+  }
+}
+
+fn beads_done(course: Course, place: Place) -> Int {
+  course.chart.in_use().sum(bead => course.tally(place, bead).done)
 }
 
 test "a stored place that the chart doesn't have is read as the next one that it does" {

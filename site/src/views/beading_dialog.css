@@ -37,8 +37,9 @@ footer button { height: 54px; font-size: 1.25rem }
 .way { display: flex; align-items: center; gap: 4px }
 .run { display: grid; align-items: center; justify-items: end; gap: 2px 8px }
 .run .skip { font-size: 20px; font-weight: 600; line-height: 1.1; text-align: end }
+.rest { font-weight: 600; line-height: 1.1; text-align: end }
 .run small { grid-column: 1 / 3; font-size: 13px; color: var(--muted-foreground) }
-.skip { color: var(--gold) }
+.skip, .rest { color: var(--gold) }
 
 .guide > .runs { flex: 1 1 0; display: flex; flex-wrap: wrap; align-content: start; align-items: center; gap: 7px; min-height: 76px; margin: 0; padding: 7px; overflow-y: auto; border-radius: 6px; background: var(--well); list-style: none }
 .runs li { margin: 0; border-radius: 6px }

@@ -4,7 +4,9 @@ import page
 import widgets/dialog
 import ../beading
 import ../chart/beads { letter }
-import ../chart/course { Course, Direction, Place, Stretch, skip_before }
+import ../chart/course {
+  Course, Direction, Place, Stretch, rest_of_run, skip_before, step_at, steps_of,
+}
 import ../chart/drawing { ink_on }
 import ../rules/enamel { hex_code }
 import ../rules/typing { whole_number }
@@ -46,14 +48,14 @@ fn press_key(event: KeyEvent) {
 view Guide(course: Course, place: Place) {
   <div class="guide" id="guide" tabindex="-1">
     <div class="now" role="status">
-      if course.rows.get(place.row) is some(steps) {
-        <CurrentRun course={course} place={place} steps={steps}/>
+      if course.rows.get(place.row) is some(stretches) {
+        <CurrentRun course={course} place={place} stretches={stretches}/>
       } else {
         <h3 class="finished">"Finished"</h3>
       }
     </div>
     <CloseUp course={course} place={place}/>
-    <Runs steps={course.rows.get(place.row) else []} current={place.stretch}/>
+    <Runs stretches={course.rows.get(place.row) else []} current={place.stretch}/>
     <Tallies course={course} place={place}/>
     <RowControls row_count={course.rows.size}/>
     <div class="segmented" role="group" aria-label="Direction">
@@ -79,8 +81,10 @@ view Guide(course: Course, place: Place) {
   </footer>
 }
 
-view CurrentRun(course: Course, place: Place, steps: [Stretch]) {
-  (step, skip) = (steps[place.stretch], skip_before(steps, place.stretch))
+// A change of colors can leave her partway through a run, and then she's given the rest of it.
+view CurrentRun(course: Course, place: Place, stretches: [Stretch]) {
+  (step, skip) = (step_at(stretches, place.stretch), skip_before(stretches, place.stretch))
+  count = rest_of_run(stretches, place.stretch)
   color = studio.current.enamel.color(studio.layout.lattice, step.bead)
   is_leftward = course.direction.is_leftward(place.row)
 
@@ -93,17 +97,18 @@ view CurrentRun(course: Course, place: Place, steps: [Stretch]) {
   </div>
   <div class="run">
     if skip > 0 { <p class="skip">"skip {skip}"</p> }
-    <p class="large"><Swatch bead={step.bead}>"{step.length}{letter(step.bead)}"</Swatch></p>
-    <small>
-      "{step.length.with_noun("bead", "beads")} of {letter(step.bead)}, {hex_code(color)}"
-    </small>
+    if count < step.length {
+      <p class="rest">"rest of {step.length}{letter(step.bead)}"</p>
+    }
+    <p class="large"><Swatch bead={step.bead}>"{count}{letter(step.bead)}"</Swatch></p>
+    <small>"{count.with_noun("bead", "beads")} of {letter(step.bead)}, {hex_code(color)}"</small>
   </div>
 }
 
-view Runs(steps: [Stretch], current: Int) {
+view Runs(stretches: [Stretch], current: Int) {
   // Only the list is scrolled, so that no button moves from under her finger.
   task keep_current_in_sight {
-    restart on steps, current
+    restart on stretches, current
 
     await next_draw()
     (list, first) = (page.rect("#runs") else return, page.rect("#runs li") else return)
@@ -112,12 +117,13 @@ view Runs(steps: [Stretch], current: Int) {
   }
 
   <ol class="runs" id="runs" aria-label="This row's runs">
-    for run, step in steps key run {
-      skip = skip_before(steps, run)
+    for run, step in steps_of(stretches) key run {
+      skip = skip_before(stretches, step.first)
+      is_current = step.first <= current < step.end
       if skip > 0 {
-        <li class="skip" class.done={run < current}>"skip {skip}"</li>
+        <li class="skip" class.done={step.first < current}>"skip {skip}"</li>
       }
-      <li class.done={run < current} aria-current={if run == current { "step" } else { "false" }}>
+      <li class.done={step.end <= current} aria-current={if is_current { "step" } else { "false" }}>
         <Swatch bead={step.bead}>"{step.length}{letter(step.bead)}"</Swatch>
       </li>
     }

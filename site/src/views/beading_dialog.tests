@@ -1,5 +1,5 @@
 import test_tabs { BrowserTab, css, open_blank_tab, open_tab, role, wait }
-import ../helpers { bead_along, enter, open_beading, position, settle }
+import ../helpers { bead_along, enter, open_beading, open_recolored, position, recolor, settle }
 
 with test_tabs
 
@@ -118,6 +118,62 @@ test "the close-up marks the current run, under the dimmed row above" {
   expect letters.all(box => marker.x < box.x < marker.x + marker.width and box.overlaps(marker))
   expect marker.width < 16.2 * (letters[1].x - letters[0].x)
   expect tab.bounding_boxes(css(".close-up .done text"))[0].y < marker.y
+}
+
+test "neighboring beads of one color are one step" {
+  set_time_limit(300s)
+  tab = open_recolored("Brooch", [4], "#10265c")
+  bead_along(tab)
+  for _ in 0..2 { tab.click("Next") }
+  expect position(tab) == "Row 2 of 37; Right to left; 18E; 20 done, 1,007 left"
+  expect runs(tab) == "1D 18E 1D"
+  expect close_up(tab, "current") == "E".repeat(17)  // Its last bead is past the close-up's side.
+  tab.click("Next")
+  expect position(tab) == "Row 2 of 37; Right to left; 1D; 38 done, 989 left"
+  expect letters_left(tab) == "A 6 B 78 C 18 D 311 E 576"
+  for _ in 3..488 { tab.press("right") }
+  expect position(tab) == "Row 37 of 37; Left to right; 19D; 1,008 done, 19 left"
+  tab.press("right")
+  expect position(tab) == "Finished; 1,027 done, 0 left"
+}
+
+test "a gap still ends a step when every bead is alike" {
+  tab = open_recolored("Rose window", [0, 1, 2, 3, 4, 5], "#10265c")
+  bead_along(tab)
+  expect letters_left(tab) == "A 25,801"
+  enter(tab, "Go to row", "32")
+  tab.click("Next")
+  expect runs(tab) == "6A skip 9 70A skip 9 6A" and tab.texts(css(".runs .done")) == ["6A"]
+  expect position(tab) == "Row 32 of 209; Right to left; skip 9; 70A; 1,610 done, 24,191 left"
+}
+
+test "a change of colors keeps the beads that are done, even partway through a run" {
+  at_16f = "Row 2 of 37; Right to left; 16F; 21 done, 1,006 left"
+  tab = open_beading("Brooch")
+  for button in ["Next", "Next", "Next", "Close"] { tab.click(button) }
+  recolor(tab, [4], "#10265c")
+  bead_along(tab)
+  expect position(tab) == "Row 2 of 37; Right to left; rest of 18E; 17E; 21 done, 1,006 left"
+  expect runs(tab) == "1D 18E 1D" and tab.texts(css(".runs .done")) == ["1D"]
+  expect tab.texts(css(".runs [aria-current=step]")) == ["18E"]
+  expect tab.is_visible("17 beads of E, #10265c") and close_up(tab, "done").ends_with("DDE")
+  expect close_up(tab, "current") == "E".repeat(17)
+  expect letters_left(tab) == "A 6 B 78 C 18 D 311 E 593"
+  for button in ["Close", "Undo"] { tab.click(button) }
+  bead_along(tab)
+  expect position(tab) == at_16f
+
+  for button in ["Close", "Redo"] { tab.click(button) }
+  bead_along(tab)
+  (move, merged, apart) = each(
+    ("Next", "1D; 38 done, 989 left", "1D; 38 done, 989 left"),
+    ("Back", "18E; 20 done, 1,007 left", "1E; 20 done, 1,007 left"),
+  )
+  tab.click(move)
+  expect position(tab) == "Row 2 of 37; Right to left; {merged}"
+  for button in ["Close", "Undo"] { tab.click(button) }
+  bead_along(tab)
+  expect position(tab) == "Row 2 of 37; Right to left; {apart}"
 }
 
 fn is_within(tab: BrowserTab, inner: Str, outer: Str) -> Bool {
