@@ -17,12 +17,14 @@ pub data Spot { across: Int, row: Int, bead: Int, standing: Standing }
 pub data Patch { across: Int, row: Int, spots: List<Spot> }
 
 // The current run is in the middle, or its beginning is if it's long. At the end, the last run is.
-pub fn Patch.round(course: Course, place: Place) -> Patch {
+// A tall window has `more_rows` both above and below those that a phone shows.
+pub fn Patch.round(course: Course, place: Place, more_rows: Int) -> Patch {
   focus = if place.row < course.rows.size { place } else { course.moved(place, :back) }
   middle = middle_of(course, focus)
   run_end = step_at(course.rows[focus.row], focus.stretch).end
   var spots = List<Spot>()
-  for row in max(focus.row - rows_above, 0)..min(focus.row + rows_below + 1, course.rows.size) {
+  (top, bottom) = (focus.row - rows_above - more_rows, focus.row + rows_below + more_rows)
+  for row in max(top, 0)..min(bottom + 1, course.rows.size) {
     for at, stretch in course.rows[row] {
       for spot in stretch.start..stretch.end() {
         across = course.chart.rows[row].indent + 2 * spot + 1

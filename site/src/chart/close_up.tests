@@ -21,7 +21,7 @@ test "at every step it shows the picture round the next bead, with just the earl
   picture = lopsided(each(Lattice.all), each(:square, :triangle, :rosette), each(false, true))
   enamel = each(all_different, some_shared)
   course = course_of(picture, each(Direction.all), enamel)
-  all = beads_of(picture, enamel)
+  (all, more_rows) = (beads_of(picture, enamel), each(0, 3))
   top = all[0].1
   is_leftward = course.direction is :turning
   in_order =
@@ -30,7 +30,7 @@ test "at every step it shows the picture round the next bead, with just the earl
   while done < all.size {
     (next_x, next_y, _) = in_order[done]
     length = step_at(course.rows[place.row], place.stretch).length
-    patch = Patch.round(course, place)
+    patch = Patch.round(course, place, more_rows)
     marked = patch.spots.filter(spot => spot.standing is :current).map(spot => spot.across).sorted()
     first = if is_leftward and (next_y - top) % 2 == 1 {
       marked[marked.size - 1]
@@ -51,7 +51,10 @@ test "at every step it shows the picture round the next bead, with just the earl
       }
 
       spot = Spot { across: x - next_x + first, row: y - top, bead, standing }
-      if (spot.across - patch.across).abs() <= 26 and -2 <= y - next_y <= 1 { expected.push(spot) }
+      if (spot.across - patch.across).abs() <= 26
+          and -2 - more_rows <= y - next_y <= 1 + more_rows {
+        expected.push(spot)
+      }
     }
 
     expect patch.spots.sorted_by(spot => (spot.row, spot.across))
@@ -59,6 +62,6 @@ test "at every step it shows the picture round the next bead, with just the earl
     (place, done) = (course.moved(place, :next), done + length)
   }
 
-  last = Patch.round(course, place).spots
+  last = Patch.round(course, place, more_rows).spots
   expect not last.is_empty() and last.all(spot => spot.standing is :done)
 }

@@ -46,6 +46,12 @@ footer button { height: 54px; font-size: 1.25rem }
 .runs .done { opacity: 0.5 }
 .runs [aria-current=step] { outline: 3px solid #fff; outline-offset: 1px }
 
+/* On a desktop, the close-up has whatever room the list of runs doesn't need. */
+@media (width >= 620px) and (height >= 500px) {
+  .guide > .enlarged { flex: 1 0 auto }
+  .guide > .runs { flex: 0 1 auto; max-height: 24dvh }
+}
+
 .tallies dl { display: flex; flex-wrap: wrap; gap: 4px 6px; margin: 4px 0 0 }
 .tallies dl div { display: grid; justify-items: center; min-width: 44px }
 .tallies dd { margin: 0 }

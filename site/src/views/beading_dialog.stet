@@ -54,7 +54,7 @@ view Guide(course: Course, place: Place) {
         <h3 class="finished">"Finished"</h3>
       }
     </div>
-    <CloseUp course={course} place={place}/>
+    <CloseUp class="enlarged" course={course} place={place}/>
     <Runs stretches={course.rows.get(place.row) else []} current={place.stretch}/>
     <Tallies course={course} place={place}/>
     <RowControls row_count={course.rows.size}/>

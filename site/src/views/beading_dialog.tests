@@ -213,3 +213,47 @@ test "on a phone the current run and the letters round it are large, and Next an
     expect is_within(tab, css(".runs [aria-current=step]"), css(".runs"))
   }
 }
+
+// How many of the close-up's rows have a letter that's wholly in sight.
+fn rows_showing(tab: BrowserTab) -> Int {
+  wait(100ms)
+  frame = tab.bounding_box(css(".close-up"))
+  letters = tab.bounding_boxes(css(".close-up text"))
+    .filter(box => box.overlaps(frame) and frame.y <= box.y <= frame.y + frame.height - box.height)
+
+  Set.of(letters.map(box => box.y.round().to_int_clamped())).size
+}
+
+test "on a desktop the close-up has the room that the runs don't need, and a phone's has four rows" {
+  set_time_limit(120s)
+  tab = open_blank_tab()
+  tab.resize(1440, 900)
+  tab.visit("/")
+  tab.click(each("Brooch", "Pendant"))
+  bead_along(tab)
+  enter(tab, "Go to row", "12")
+  expect rows_showing(tab) >= 12 and is_within(tab, css(".marker"), css(".close-up"))
+  for at in 1..=tab.count(css(".runs li")) {
+    expect is_within(tab, css(".runs li:nth-child({at})"), css(".runs"))
+  }
+
+  expect [".close-up", ".runs", ".jump"].all(it => is_within(tab, css(it), css(".guide")))
+  expect ["Next", "Back"].all(button => is_within(tab, button, css("dialog")))
+  for (width, height) in [(390, 844), (932, 430)] {
+    tab.resize(width, height)
+    expect rows_showing(tab) == 4 and tab.bounding_box(css(".close-up")).height <= 121.0
+  }
+}
+
+test "on a desktop a long row leaves the close-up eight rows, and its current run in sight" {
+  set_time_limit(120s)
+  tab = open_blank_tab()
+  tab.resize(1440, 900)
+  tab.visit("/")
+  bead_along(tab)
+  enter(tab, "Go to row", "105")
+  for button in ["Back", "Next"] {
+    tab.click(button)
+    expect rows_showing(tab) >= 8 and is_within(tab, css(".runs [aria-current=step]"), css(".runs"))
+  }
+}

@@ -1,4 +1,5 @@
-.close-up { display: block; flex: none; width: 100%; height: clamp(118px, 19dvh, min(31vw, 150px)); border-radius: 6px; background: #fff }
+.close-up { display: grid; align-content: center; overflow: clip; border-radius: 6px; background: #fff }
+svg { display: block; width: 100%; height: clamp(118px, 19dvh, min(31vw, 150px)); overflow: visible }
 .bead { stroke: #777; stroke-width: 0.8 }
 text { font: 600 16px sans-serif; text-anchor: middle }
 

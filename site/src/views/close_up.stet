@@ -1,4 +1,5 @@
 // Draws the chart round her place. A narrow window cuts off its sides, so the letters stay large.
+import page
 import ../chart/beads { letter }
 import ../chart/close_up { Patch, Spot }
 import ../chart/course { Course, Place }
@@ -7,35 +8,49 @@ import ../studio
 
 const half_bead = 14
 
+// The SVG is as tall as a phone's four rows. Any more spill over it, into the box that it's in.
+const core_height = 118
+
 live row_height = if studio.layout.lattice is :square { 2 * half_bead } else { 25 }
 live corner_radius = if studio.layout.lattice is :square { 0 } else { half_bead }
 
-pub view CloseUp(course: Course, place: Place) {
-  live patch = Patch.round(course, place)
+pub view CloseUp(course: Course, place: Place, ...div) {
+  var more_rows = 0
+  live patch = Patch.round(course, place, @more_rows)
   live marked = @patch.spots.filter(spot => spot.standing is :current).map(spot => spot.across)
 
-  <svg
-    class="close-up"
-    viewBox="-350 -73 700 118"
-    preserveAspectRatio="xMidYMid slice"
-    role="img"
-    aria-label="The chart round the current run"
-  >
-    // The beads slide as one, since laying out every letter again would slow each press.
-    <g transform="translate({-@patch.across * half_bead} {-@patch.row * @row_height})">
-      for spot in @patch.spots key (spot.row, spot.across) { <Bead spot={spot}/> }
-      if @marked.min() is some(left) and @marked.max() is some(right) {
-        <rect
-          class="marker"
-          x={(left - 1) * half_bead}
-          y={@patch.row * @row_height - half_bead}
-          width={(right - left + 2) * half_bead}
-          height={2 * half_bead}
-          rx={@corner_radius}
-        />
-      }
-    </g>
-  </svg>
+  task fill_the_box {
+    await page.watch_rect(".close-up", found => {
+      (box, core) = (found else return, page.rect(".close-up svg") else return)
+      if core.height == 0.0 { return }
+      spare = (box.height - core.height).round() / 2.0 * F64(core_height) / core.height
+      @more_rows = (spare / F64(@row_height)).ceil().to_int_clamped()
+    })
+  }
+
+  <div class="close-up" ...>
+    <svg
+      viewBox="-350 -73 700 {core_height}"
+      preserveAspectRatio="xMidYMid slice"
+      role="img"
+      aria-label="The chart round the current run"
+    >
+      // The beads slide as one, since laying out every letter again would slow each press.
+      <g transform="translate({-@patch.across * half_bead} {-@patch.row * @row_height})">
+        for spot in @patch.spots key (spot.row, spot.across) { <Bead spot={spot}/> }
+        if @marked.min() is some(left) and @marked.max() is some(right) {
+          <rect
+            class="marker"
+            x={(left - 1) * half_bead}
+            y={@patch.row * @row_height - half_bead}
+            width={(right - left + 2) * half_bead}
+            height={2 * half_bead}
+            rx={@corner_radius}
+          />
+        }
+      </g>
+    </svg>
+  </div>
 }
 
 view Bead(spot: Spot) {
