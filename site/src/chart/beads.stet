@@ -17,7 +17,25 @@ pub data Chart { lattice: Lattice, rows: List<Row>, totals: List<Int> }
 
 // There's no chart of sand that's still toppling.
 pub fn Chart.of(picture: Picture, enamel: Enamel) -> Chart? {
-  (try Chart.by_grains(picture)).merged(enamel)
+  claim (result is none) == not picture.is_at_rest
+  claim if result is some(chart) {
+    chart.lattice == picture.grid.lattice
+      and (every row in chart.rows { row.indent >= 0 and are_whole(row.runs) })
+      and any corner: (Int, Int) { depicts_in(enamel, chart.rows, picture, corner) }
+  }
+
+  // Each letter's total is the number of its beads on the chart, and no cell is left out of them.
+  claim if result is some(chart) and picture.grains.size == picture.grid.size() {
+    every bead, total in chart.totals { chart.rows.sum(row => count_in(row.runs, bead)) == total }
+  }
+
+  claim if result is some(chart) and has_only_leftovers(picture) {
+    chart.totals.sum() == picture.is_inside.count(it => it)
+  }
+
+  chart = try Chart.by_grains(picture)
+  proof every_cell_is_counted(picture, picture.grains.size)
+  chart.merged(enamel)
 }
 
 // The chart as it would be if every count of grains had a color of its own.
@@ -66,6 +84,31 @@ spec fn depicts(rows: [Row], picture: Picture, corner: (Int, Int)) -> Bool {
         == if rows.get(y - top) is some(row) { row.bead_at(across - left) } else { none }
     }
   }
+}
+
+// The same, where each cell has the bead for its color.
+spec fn depicts_in(enamel: Enamel, rows: [Row], picture: Picture, corner: (Int, Int)) -> Bool {
+  (left, top) = corner
+  every y: Int {
+    every across: Int {
+      bead_for(cell_at(picture, across, y), enamel, picture.grid.lattice)
+        == if rows.get(y - top) is some(row) { row.bead_at(across - left) } else { none }
+    }
+  }
+}
+
+// Every cell of the medallion holds a count that has a color, as it does once the sand is at rest.
+spec fn has_only_leftovers(picture: Picture) -> Bool {
+  every cell in 0..picture.grains.size {
+    if picture.is_inside[cell] {
+      0 <= picture.grains[cell] < picture.grid.lattice.neighbor_count
+    }
+  }
+}
+
+// No run could be joined to the one before it.
+spec fn are_whole(runs: [Run]) -> Bool {
+  every at in 1..runs.size { runs[at - 1].bead != runs[at].bead }
 }
 
 // The grains on the cell whose middle is this many half cells to the right of the picture's.
@@ -151,6 +194,13 @@ fn runs_of(cells: [Int?]) -> List<Run> {
 }
 
 fn add_run(edit runs: List<Run>, run: Run) {
+  claim threaded(runs) == threaded(old runs) + range_list(0, run.length).map(_ => run.bead)
+  claim every bead: Int {
+    count_in(runs, bead) == count_in(old runs, bead) + count_in([run], bead)
+  }
+
+  claim if are_whole(old runs) { are_whole(runs) }
+
   if runs.last() is some(last) and last.bead == run.bead {
     runs[runs.size - 1].length += run.length
   } else {
@@ -160,11 +210,43 @@ fn add_run(edit runs: List<Run>, run: Run) {
 
 // Gives counts of grains that have the same color one letter, and joins their runs.
 pub fn Chart.merged(self, enamel: Enamel) -> Chart {
+  claim result.lattice == @lattice and result.rows.size == @rows.size
+  claim every at, row in result.rows {
+    row.indent == @rows[at].indent
+      and are_whole(row.runs)
+      and threaded(row.runs) == lettered(threaded(@rows[at].runs), enamel, @lattice)
+      and every bead: Int {
+        count_in(row.runs, bead) == count_lettered(@rows[at].runs, enamel, @lattice, bead)
+      }
+  }
+
+  claim result.totals.size == @totals.size and result.totals.sum() == @totals.sum()
+  claim if adds_up(self) { adds_up(result) }
+
   rows = @rows.map(row => Row { ..row, runs: merged_runs(row.runs, enamel, @lattice) })
   var totals = List.filled(@totals.size, 0)
-  for grains, total in @totals { totals[enamel.first_alike(@lattice, grains)] += total }
+  for grains, total in @totals {
+    invariant totals.size == @totals.size and totals.sum() == @totals[..grains].sum()
+    invariant every bead in 0..totals.size {
+      totals[bead] == shared_total(@totals[..grains], enamel, @lattice, bead)
+    }
+
+    totals[enamel.first_alike(@lattice, grains)] += total
+  }
+
+  prove every bead in 0..totals.size {
+    not adds_up(self) or rows.sum(row => count_in(row.runs, bead)) == totals[bead]
+  } by {
+    if adds_up(self) { merged_rows_add_up(@rows, rows, enamel, @lattice, bead) }
+  }
 
   Chart { lattice: @lattice, rows, totals }
+}
+
+spec fn adds_up(chart: Chart) -> Bool {
+  chart.totals.size == chart.lattice.neighbor_count and every bead, total in chart.totals {
+    chart.rows.sum(row => count_in(row.runs, bead)) == total
+  }
 }
 
 // The bead for each cell's grains.
@@ -173,7 +255,8 @@ pub spec fn lettered(cells: [Int?], enamel: Enamel, lattice: Lattice) -> [Int?] 
 }
 
 spec fn bead_for(cell: Int?, enamel: Enamel, lattice: Lattice) -> Int? {
-  enamel.first_alike(lattice, try cell)
+  grains = try cell
+  if 0 <= grains < lattice.neighbor_count { enamel.first_alike(lattice, grains) } else { none }
 }
 
 // How many of this bead there are in runs that are by grains.
@@ -182,8 +265,19 @@ pub spec fn count_lettered(runs: [Run], enamel: Enamel, lattice: Lattice, bead: 
 }
 
 fn merged_runs(runs: [Run], enamel: Enamel, lattice: Lattice) -> List<Run> {
+  claim threaded(result) == lettered(threaded(runs), enamel, lattice) and are_whole(result)
+  claim every bead: Int {
+    count_in(result, bead) == count_lettered(runs, enamel, lattice, bead)
+  }
+
   var merged = List<Run>()
-  for run in runs {
+  for at, run in runs {
+    invariant threaded(merged) == lettered(threaded(runs[..at]), enamel, lattice)
+      and are_whole(merged)
+    invariant every bead: Int {
+      count_in(merged, bead) == count_lettered(runs[..at], enamel, lattice, bead)
+    }
+
     bead = run.bead.map(grains => enamel.first_alike(lattice, grains))
     add_run(edit merged, Run { bead, length: run.length })
   }
@@ -208,6 +302,10 @@ pub fn letter(bead: Int) -> Text { "{Char(u8(bead) + 'A')}" }
 
 // The beads that its key lists, in the order of their letters.
 pub fn Chart.in_use(self) -> List<Int> {
+  claim every bead: Int {
+    result.count(it => it == bead) == if (@totals.get(bead) else 0) > 0 { 1 } else { 0 }
+  }
+
   List.filled_by(@totals.size, bead => bead).filter(bead => @totals[bead] > 0)
 }
 

@@ -146,6 +146,14 @@ spec fn in_one_run(stretches: [Stretch], one: Int, other: Int) -> Bool {
 
 // The run that one of a row's stretches is in.
 pub fn step_at(stretches: [Stretch], at: Int) -> Step {
+  require 0 <= at < stretches.size
+  claim 0 <= result.first <= at < result.end <= stretches.size
+  claim every other in 0..stretches.size {
+    (result.first <= other < result.end) == in_one_run(stretches, at, other)
+  }
+
+  claim every other in result.first..result.end { stretches[other].bead == result.bead }
+
   var first = at, end = at + 1
   while first > 0 and continues_run(stretches, first) { first -= 1 }
   while end < stretches.size and continues_run(stretches, end) { end += 1 }

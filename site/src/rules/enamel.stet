@@ -44,11 +44,22 @@ pub fn Enamel.color(self, lattice: Lattice, grains: Int) -> Color { @colors[slot
 
 // The fewest grains that have just the same color as this many.
 pub fn Enamel.first_alike(self, lattice: Lattice, grains: Int) -> Int {
+  require 0 <= grains < lattice.neighbor_count
+  claim 0 <= result <= grains and @color(lattice, result) == @color(lattice, grains)
+  claim every fewer in 0..result { @color(lattice, fewer) != @color(lattice, grains) }
+
   for fewer in 0..grains {
     if @color(lattice, fewer) == @color(lattice, grains) { return fewer }
   }
 
   grains
+}
+
+// Two beads have the same letter just when they have the same color.
+pub proof fn letters_match_colors(enamel: Enamel, lattice: Lattice, one: Int, other: Int) {
+  require 0 <= one < lattice.neighbor_count and 0 <= other < lattice.neighbor_count
+  claim (enamel.first_alike(lattice, one) == enamel.first_alike(lattice, other))
+    == (enamel.color(lattice, one).rgba == enamel.color(lattice, other).rgba)
 }
 
 pub fn Enamel.set(edit self, lattice: Lattice, grains: Int, color: Color) {

@@ -91,3 +91,56 @@ proof fn top_rows_add_up(picture: Picture, rows: [Row], first: Int, bead: Int, e
 
   if end > 0 { top_rows_add_up(picture, rows, first, bead, end - 1) }
 }
+
+// What this bead has of some totals that are by grains.
+spec fn shared_total(totals: [Int], enamel: Enamel, lattice: Lattice, bead: Int) -> Int {
+  range_list(0, totals.size).sum(grains => share(totals[grains], grains, enamel, lattice, bead))
+}
+
+spec fn share(count: Int, grains: Int, enamel: Enamel, lattice: Lattice, bead: Int) -> Int {
+  if bead_for(grains, enamel, lattice) == bead { count } else { 0 }
+}
+
+proof fn merged_runs_add_up(runs: [Run], enamel: Enamel, lattice: Lattice, bead: Int) {
+  claim count_lettered(runs, enamel, lattice, bead) == range_list(0, lattice.neighbor_count)
+    .sum(grains => share(count_in(runs, grains), grains, enamel, lattice, bead))
+
+  if runs.size > 0 {
+    merged_runs_add_up(runs[..runs.size - 1], enamel, lattice, bead)
+  }
+}
+
+proof fn merged_rows_add_up(
+  rows: [Row],
+  merged: [Row],
+  enamel: Enamel,
+  lattice: Lattice,
+  bead: Int,
+) {
+  require merged.size == rows.size
+  require every i in 0..rows.size {
+    count_in(merged[i].runs, bead) == count_lettered(rows[i].runs, enamel, lattice, bead)
+  }
+
+  claim merged.sum(row => count_in(row.runs, bead)) == range_list(0, lattice.neighbor_count).sum(
+    grains => share(rows.sum(row => count_in(row.runs, grains)), grains, enamel, lattice, bead)
+  )
+
+  if rows.size > 0 {
+    merged_runs_add_up(rows[rows.size - 1].runs, enamel, lattice, bead)
+    merged_rows_add_up(rows[..rows.size - 1], merged[..rows.size - 1], enamel, lattice, bead)
+  }
+}
+
+proof fn every_cell_is_counted(picture: Picture, end: Int) {
+  require 0 <= end <= picture.grains.size
+
+  claim if has_only_leftovers(picture) {
+    range_list(0, picture.grid.lattice.neighbor_count).sum(
+      grains => range_list(0, end)
+        .count(cell => picture.is_inside[cell] and picture.grains[cell] == grains)
+    ) == picture.is_inside[..end].count(it => it)
+  }
+
+  if end > 0 { every_cell_is_counted(picture, end - 1) }
+}
