@@ -4,7 +4,7 @@ import json { Json }
 import ../rules/enamel { Enamel }
 import ../rules/lattice { Lattice }
 import ../rules/picture { Picture }
-import ./beads { Chart, Run, count_lettered, lettered, threaded }
+import ./beads { Chart, Run, count_in, count_lettered, lettered, threaded }
 
 pub table Direction | label: Str {
   turning           | "Turn at each row"
@@ -93,19 +93,89 @@ pub fn Course.of(picture: Picture, enamel: Enamel, direction: Direction) -> Cour
     course.chart == Chart.of(picture, enamel) and course.direction == direction
   }
 
-  chart = try Chart.by_grains(picture)
-  rows = List.filled_by(chart.rows.size, row => {
-    stretches = stretches_of(chart.rows[row].runs, enamel, chart.lattice)
+  claim if result is some(course) and Chart.by_grains(picture) is some(by_grains) {
+    follows(course, by_grains)
+  }
+
+  plain = try Chart.by_grains(picture)
+  chart = plain.merged(enamel)
+  rows = List.filled_by(plain.rows.size, row => {
+    stretches = stretches_of(plain.rows[row].runs, enamel, plain.lattice)
     if direction.is_leftward(row) { stretches.reversed() } else { stretches }
   })
 
-  Course { chart: chart.merged(enamel), direction, rows }
+  prove every row in 0..rows.size {
+    has_spans(rows[row], spans_of(plain.rows[row].runs), direction.is_leftward(row))
+  }
+
+  prove every bead in 0..chart.totals.size {
+    rows.sum(stretches => beads_in(stretches, bead)) == chart.totals[bead]
+  } by {
+    prove every row in 0..rows.size {
+      beads_in(rows[row], bead) == count_in(chart.rows[row].runs, bead)
+    }
+
+    prove rows.sum(stretches => beads_in(stretches, bead))
+      == chart.rows.sum(row => count_in(row.runs, bead))
+  }
+
+  course = Course { chart, direction, rows }
+  prove follows(course, plain)
+  prove identical(Chart.by_grains(picture), some(plain))
+  course
+}
+
+// Its stretches are just where this chart's runs of beads are.
+spec fn follows(course: Course, chart: Chart) -> Bool {
+  course.rows.size == chart.rows.size and every row, stretches in course.rows {
+    course.chart.rows[row].indent == chart.rows[row].indent
+      and has_spans(stretches, spans_of(chart.rows[row].runs), course.direction.is_leftward(row))
+  }
+}
+
+spec fn has_spans(stretches: [Stretch], spans: [(Int, Int)], is_leftward: Bool) -> Bool {
+  stretches.size == spans.size and every at, stretch in stretches {
+    (stretch.start, stretch.length) == spans[if is_leftward { spans.size - 1 - at } else { at }]
+  }
+}
+
+// The start and the length of each run that isn't a gap.
+spec fn spans_of(runs: [Run]) -> [(Int, Int)] {
+  last = runs.last() else return []
+  earlier = runs[..runs.size - 1]
+  if last.bead is none {
+    spans_of(earlier)
+  } else {
+    spans_of(earlier) + [(threaded(earlier).size, last.length)]
+  }
+}
+
+// Whatever the colors, each stretch is the same beads. So a place has the same beads done.
+pub proof fn colors_move_no_stretch(
+  picture: Picture,
+  one: Enamel,
+  other: Enamel,
+  direction: Direction,
+) {
+  require picture.grains.size == picture.grid.size()
+  claim if Course.of(picture, one, direction) is some(before)
+      and Course.of(picture, other, direction) is some(after) {
+    before.rows.size == after.rows.size and every row, stretches in before.rows {
+      before.chart.rows[row].indent == after.chart.rows[row].indent
+        and stretches.size == after.rows[row].size
+        and every at, stretch in stretches {
+          stretch.start == after.rows[row][at].start
+            and stretch.length == after.rows[row][at].length
+        }
+    }
+  }
 }
 
 // From left to right. The runs are by grains.
 fn stretches_of(runs: [Run], enamel: Enamel, lattice: Lattice) -> List<Stretch> {
   claim gives_just_the_beads(result, lettered(threaded(runs), enamel, lattice))
   claim is_in_order(result, false)
+  claim has_spans(result, spans_of(runs), false)
   claim every bead: Int {
     beads_in(result, bead) == count_lettered(runs, enamel, lattice, bead)
   }
