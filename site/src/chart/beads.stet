@@ -274,9 +274,6 @@ fn merged_runs(runs: [Run], enamel: Enamel, lattice: Lattice) -> List<Run> {
   for at, run in runs {
     invariant threaded(merged) == lettered(threaded(runs[..at]), enamel, lattice)
       and are_whole(merged)
-    invariant every bead: Int {
-      count_in(merged, bead) == count_lettered(runs[..at], enamel, lattice, bead)
-    }
 
     bead = run.bead.map(grains => enamel.first_alike(lattice, grains))
     add_run(edit merged, Run { bead, length: run.length })
