@@ -54,7 +54,7 @@ that too.
 A is for 0 grains, B for 1, and so on. But counts that have exactly the same color share the first
 of their letters, even if no cell holds that count. On the square grid only its four colors count.
 Neighboring beads of one letter are one run, and the key has one line and one total for each letter
-that has any beads. That holds alike on the page, in the saved chart and rows, and in **Bead along**,
+that has any beads. That holds alike on the page, in the saved chart and rows, and in Bead along,
 and it follows the colors as they are now. The Enamel panel still counts cells by their grains.
 
 ## Beading along
@@ -72,8 +72,8 @@ it waits for the sand to rest. A gap ends a run, and is shown as "skip 9" before
 - From your first move the piece is listed under **Beading**, last worked first, in the colors and
   finish of your last move. **Carry on** opens it as **Bring it back** would, at your place.
   **Forget it** asks first, and nothing else takes it off the list.
-- On a desktop the list of runs takes just the room that it needs, and the enlarged chart has the
-  rest. A phone shows four rows of it.
+- In a window of at least 620 by 500, the list of runs takes the room that it needs, up to about a
+  quarter of the height, and the enlarged chart has the rest. A phone shows four rows of the chart.
 
 Where the tickets left room, these were decided:
 
@@ -134,30 +134,39 @@ the cells are then toppled in that order is only tested, and so is the verdict's
 
 **The bead chart is the finished picture.** It's proved that there's no chart of sand that's still
 toppling, that its rows, indents and runs put each cell's bead in that cell's place and no bead
-anywhere else, and that each total is the number of cells of that kind. It's also proved that the
-drawing spaces a row's beads as its runs say, gaps included. Placing the rows on the sheet, and
-writing them as SVG or as words, are only tested: every bead is read back from both, for every
-outline on both grids.
+anywhere else, and that no run could be joined to the next. It's also proved that the drawing spaces
+a row's beads as its runs say, gaps included. Placing the rows on the sheet, and writing them as SVG
+or as words, are only tested: every bead is read back from both, for every outline on both grids.
+
+**Two beads have the same letter just when they have the same color, and each letter's total is the
+number of its beads.** It's proved that each cell's bead is that of the fewest grains with its
+color, that each total is the number of those beads in the chart's rows, and that the totals add up
+to the medallion's cells. It's proved that the key's list has each letter with beads once, and no
+other. That the page asks with the current colors, and writing out the letters and the key, are only
+tested.
 
 **The steps give every bead of the finished medallion exactly once, in its place.** It's proved that
-each row's steps cover just that row's beads in the chart, with their letters, and follow one
-another in the row's direction without overlapping. It's proved that Next marks just the current
-step, that Back unmarks just the last one before it, that Next row and Go to row leave whole rows
-done, and that her place is always a step or the end. For each letter, it's proved that the beads
-done are those of the marked steps, and that done plus left is the chart's total. That the picture
-has just its grid's cells is checked on every call. That a step is a whole run, the size of a skip,
-the close-up and all that the page shows are only tested, against runs read straight from a picture
-and the ticket's cases.
+each row's stretches cover just that row's beads in the chart, with their letters, and follow one
+another in the row's direction without overlapping. A stretch is the beads side by side that have
+one count of grains, and a step is a whole run of stretches with one letter. It's proved that Next
+marks just what's left of the current run, that Back unmarks just what's done of the last run that
+was begun, that Next row and Go to row leave whole rows done, and that her place is always a stretch
+or the end. For each letter, it's proved that the beads done are those of the marked stretches, and
+that done plus left is the chart's total. That the picture has just its grid's cells is checked on
+every call. The list of a row's runs, the counts shown for a run and a skip, the close-up and all
+that the page shows are only tested, against runs read straight from a picture and the tickets'
+cases.
 
 **The beads marked done change only when she moves her place or forgets it, and are never shown on
 another design.** It's proved that a place is only found for a design with the same grid, outline,
 size, depth and heaps, and that moving, switching or forgetting in one design changes nothing of
 another's. It's proved that a move leaves one entry for the design, as the latest, with that move's
-piece, and that a switch moves no place and is refused partway along a row. The rest is only tested:
+piece, and that a switch moves no place and is refused partway along a row. Her place counts
+stretches, and it's proved that those are the same beads in any colors. The rest is only tested:
 that reordered heaps find the same place, that the page asks about the design on show, that it asks
-before forgetting, that a move leaves the piece alone, and the storing, including the merge with
-another tab's places after a failed save. Two tabs that move within a few milliseconds could lose
-one of the moves.
+before forgetting, that a move leaves the piece alone, and the storing, including places from before
+letters were shared and the merge with another tab's after a failed save. Two tabs that move within
+a few milliseconds could lose one of the moves.
 
 **Her own piece stays on show or set aside** until she edits it, undoes her edits to it or discards
 it. It's proved that an example or a surprise marks her piece to be set aside, and that any change

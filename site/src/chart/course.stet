@@ -86,6 +86,7 @@ spec fn is_in_order(stretches: [Stretch], is_leftward: Bool) -> Bool {
   }
 }
 
+// The stretches are laid out by grains, so that the colors decide only their letters.
 pub fn Course.of(picture: Picture, enamel: Enamel, direction: Direction) -> Course? {
   require picture.grains.size == picture.grid.size()
   claim (result is none) == not picture.is_at_rest
@@ -276,7 +277,8 @@ pub fn Course.moved(self, from: Place, move: Move) -> Place {
   spec current = @settled(from)
   claim @has_stretch(result) or result == Place { row: @rows.size }
 
-  // Next marks just the current run, and Back unmarks just the one that it goes to.
+  // Next marks just the current run, and Back unmarks just the one that it goes to. Either may be
+  // partly done already.
   claim every row in 0..@rows.size {
     every at in 0..@rows[row].size {
       result.has_done(row, at) == match move {
