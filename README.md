@@ -90,99 +90,86 @@ Where the tickets left room, these were decided:
 
 ## The rules, and how they're kept
 
-The proofs are about calls that return, and nearly all are of the code in `rules/` and `chart/`.
-What the page draws from their answers is only tested.
+The proofs cover the calculations, nearly all of which are in `rules/` and `chart/`. They don't rule
+out an error that stops one. For every rule below, the page's own part is only tested: that it asks
+about the design and colors on show, and that it draws, writes and stores the answers correctly.
 
-**The sand is poured where the design says.** It's proved that the tray has the design's grid, that
-a cell is inside just when the outline covers it, and that each cell starts with the background, if
-it's inside, plus each heap that has a copy on it, once. Which cells an outline covers, and where a
-turn or a flip puts a copy, are only tested. That the grid has room for every heap, and a border
-round the outline, is checked on every call. A test tries that border on every outline at every
-size.
+**The sand is poured where the design says.** It's proved that the cells of the medallion are just
+those that the outline covers, that each starts with the background, and that each copy of a heap is
+poured once. Which cells an outline covers, and where a mirror, ring or kaleidoscope puts its
+copies, are only tested. That the grid has room for the outline and every heap is checked on every
+call.
 
-**Grains poured equal grains remaining plus grains lost.** This is proved of every picture that's
-computed, including those of sand that's still toppling. Poured is the background plus the heaps,
-and the other two are counted from the cells inside and outside the rim. It's also proved that no
-cell's count ever goes below zero.
+**Grains poured equal grains remaining plus grains lost.** This is proved of every picture, even
+while the sand is toppling. Poured is the background plus the heaps, and the other two are counted
+from the cells inside and outside the rim. It's also proved that no count goes below zero.
 
-**The sand always comes to rest, in the same picture whatever order the cells topple in.**
-`rules/toppling.stet` states the rule, one toppling at a time. It's proved that a cell's neighbors
-are just the cells that touch it, that no order can go on for ever, and that any two orders that
-come to rest give the same picture. The page topples a cell many times at once. It's proved that
-each round of that gets nearer to rest, and that when it calls the sand at rest, no cell can topple
-and every cell holds what any of those orders would leave. Nothing proves how long that takes.
+**The sand always comes to rest, in the same picture whatever order the cells topple in.** This is
+proved of the plain rule in `rules/toppling.stet`, where one cell at a time gives a grain to each
+cell that touches it. The page uses a faster method, which is proved to come to rest in that same
+picture. Nothing proves how long that takes.
 
 **A wedge is used only when the heaps and outline truly share its symmetry.** It's proved that the
-page folds along just those turns and flips of the grid that keep every cell's sand and the outline.
-It's also proved that those turns and flips are all different, keep the middle in its place, and
-keep touching cells touching. That a fold merges each cell with just its images is only tested. But
-each cell is checked against the one that stands for it, every time, and the page would stop with
-an error if they differed. The proof above covers any wedge that passes that check.
+page uses just those turns and flips of the grid that leave the sand and the outline as they were.
+Cutting out the wedge is only tested, but it's checked on every call, and a bad one would stop with
+an error. Any wedge that passes is proved to give the same picture as the whole grid.
 
-**Changing a heap, or anything else in the design, regrows it.** What's called at rest, charted or
-saved is of the design as it now stands. That's proved in two halves. The worker labels each picture
-with the design that it's truly of, and `rules/progress.stet` calls a picture finished only if it's
-at rest and has the label of the design that it's asked about. No proof sees the copying between the
-two, though it's proved that the page records what arrives unchanged. That the page asks about the
-current design, starts the worker on it, and shows and saves the answer is only tested. Until then,
-the canvas and the figures may still be the earlier design's, under "Toppling…".
+**Changing a heap, or anything else in the design, regrows it.** It's proved that a picture counts
+as finished only if it's at rest and was grown from the design in question. Starting the new growth,
+and copying its pictures from the background worker to the page, are only tested. While the page
+says "Toppling…", the canvas and the figures may still be the earlier design's.
 
-**Toppling again is a real second try.** It's proved that it folds along no symmetry, that it
-shuffles at each round from a seed that's drawn at random, and that its verdict counts the cells
-that differ from the wedge's picture of the same design. No other code can make a verdict. That
-the cells are then toppled in that order is only tested, and so is the verdict's wording.
+**Toppling again is a real second try.** It's proved that it uses no wedge, that it shuffles at each
+round from a random seed, and that its verdict counts the cells that differ from the first picture.
+That the cells topple in the shuffled order is only tested.
 
-**The bead chart is the finished picture.** It's proved that there's no chart of sand that's still
-toppling, that its rows, indents and runs put each cell's bead in that cell's place and no bead
-anywhere else, and that no run could be joined to the next. It's also proved that the drawing spaces
-a row's beads as its runs say, gaps included. Placing the rows on the sheet, and writing them as SVG
-or as words, are only tested: every bead is read back from both, for every outline on both grids.
+**The bead chart is the finished picture.** It's proved that there's no chart until the sand rests,
+that its rows put each cell's bead in that cell's place and no bead anywhere else, and that
+neighboring beads of one letter are one run. In the drawing, only the spacing of the beads along a
+row is proved. Tests read every bead back from the SVG and the written rows, for every outline on
+both grids.
 
 **Two beads have the same letter just when they have the same color, and each letter's total is the
-number of its beads.** It's proved that each cell's bead is that of the fewest grains with its
-color, that each total is the number of those beads in the chart's rows, and that the totals add up
-to the medallion's cells. It's proved that the key's list has each letter with beads once, and no
-other. That the page asks with the current colors, and writing out the letters and the key, are only
-tested.
+number of its beads.** Both are proved. It's also proved that a color gets the first of its letters,
+that the totals add up to the whole medallion, and that the key lists just the letters that have
+beads, once each.
 
-**The steps give every bead of the finished medallion exactly once, in its place.** It's proved that
-each row's stretches cover just that row's beads in the chart, with their letters, and follow one
-another in the row's direction without overlapping. A stretch is the beads side by side that have
-one count of grains, and a step is a whole run of stretches with one letter. It's proved that Next
-marks just what's left of the current run, that Back unmarks just what's done of the last run that
-was begun, that Next row and Go to row leave whole rows done, and that her place is always a stretch
-or the end. For each letter, it's proved that the beads done are those of the marked stretches, and
-that done plus left is the chart's total. That the picture has just its grid's cells is checked on
-every call. The list of a row's runs, the counts shown for a run and a skip, the close-up and all
-that the page shows are only tested, against runs read straight from a picture and the tickets'
-cases.
+**Bead along gives every bead exactly once, in its place.** It's proved that it goes through just
+the chart's beads, with their letters, in each row's direction. It's proved that Next marks just the
+rest of the current run, that Back unmarks just the last run that you began, and that Next row and
+Go to row leave whole rows done. For each letter, the beads done and left are proved to add up to
+the chart's total. The number shown on a run or a skip, the list of a row's runs and the enlarged
+chart are only tested.
 
-**The beads marked done change only when she moves her place or forgets it, and are never shown on
-another design.** It's proved that a place is only found for a design with the same grid, outline,
-size, depth and heaps, and that moving, switching or forgetting in one design changes nothing of
-another's. It's proved that a move leaves one entry for the design, as the latest, with that move's
-piece, and that a switch moves no place and is refused partway along a row. Her place counts
-stretches, and it's proved that those are the same beads in any colors. The rest is only tested:
-that reordered heaps find the same place, that the page asks about the design on show, that it asks
-before forgetting, that a move leaves the piece alone, and the storing, including places from before
-letters were shared and the merge with another tab's after a failed save. Two tabs that move within
-a few milliseconds could lose one of the moves.
+**The beads marked done change only when you move your place or forget it, and are never shown on
+another design.** It's proved that a place is found only for the same grid, outline, size, depth and
+heaps, and that nothing you do in one design changes your place or direction in another. It's proved
+that changing colors or direction leaves the same beads done, and that a move lists the design once,
+as the last worked. Only tested are that reordered heaps find the same place, that places from
+earlier versions still open, that the page asks before forgetting, and that a place that couldn't be
+saved is merged with another tab's.
 
-**Her own piece stays on show or set aside** until she edits it, undoes her edits to it or discards
-it. It's proved that an example or a surprise marks her piece to be set aside, and that any change
-marks the saved piece too, unless that's on show, is the one being edited, is an example, or is a
-link's piece or a surprise that this tab saved. It's proved that the list gains what's marked, with
-nothing twice, and that a change takes off it only the piece that's edited or put on show. Keeping
-track of where a piece came from and what kind of step was taken is only tested. So are telling
-which pieces are her own, and storing the list before the save. A browser has no lock on its
-storage, so two tabs that save within a few milliseconds could still lose a piece.
+**Your own piece stays on show or set aside** until you edit it, undo your edits to it or discard
+it. Only the choice of what to set aside is proved:
+
+- Choosing an example or a surprise sets your piece aside.
+- Any change that replaces the saved piece sets that aside too, unless it's the one that you're
+  editing, an example, or a surprise or link's piece that this tab saved.
+- The list has nothing twice, and a change takes off it only the piece that's edited or put on show.
+
+Knowing which pieces are yours, which one is saved and what kind of change you made is only tested,
+and **this rule has known bugs**, which are in [REVIEWS.md](REVIEWS.md). A piece can be lost after
+storage has been full, or if you bring back a surprise or link's piece that another open tab saved.
 
 **Of several examples and surprises in a row, only the first can set anything aside.** It's proved
-that going from one to the next marks nothing, so long as no other tab has saved or opened in
-between and the first could be saved. That the page then leaves the list alone is only tested.
+that going from one to the next chooses nothing to set aside, so long as the first could be saved
+and no other tab has saved or opened in between.
 
 **Colors are solid.** It's proved that no piece can hold a see-through color. That reading one keeps
 its red, green and blue is only tested.
+
+A browser has no lock on its storage, so two tabs that save within a few milliseconds could lose a
+piece, or a move in Bead along.
 
 The rest is only tested:
 
