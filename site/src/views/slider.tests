@@ -1,0 +1,56 @@
+import test_tabs { BrowserTab, css, open_blank_tab }
+import ../helpers { enter, grain_counts }
+
+with test_tabs
+
+fn open_phone() -> BrowserTab {
+  tab = open_blank_tab()
+  tab.add_touch_screen()
+  tab.resize(390, 800)
+  tab.visit("/")
+  tab.click("Brooch")
+  enter(tab, "Grains", "1000")
+  tab
+}
+
+fn settings(tab: BrowserTab) -> List<Text> {
+  ["Size", "Background depth", "Grains"].map(field => tab.value(field))
+}
+
+// Where the page's top is in the window.
+fn page_top(tab: BrowserTab) -> F64 { tab.bounding_box(css(".studio")).y }
+
+test "a swipe that starts on a slider scrolls the page, and leaves her piece and Redo" {
+  slider = each("Size", "Background depth", "Heap size")
+  tab = open_phone()
+  enter(tab, "Grains", "1100")
+  tab.click("Undo")
+  box = tab.bounding_box(slider)
+  tab.finger_down(slider, 0.85 * box.width, box.height / 2.0)
+  top = page_top(tab)
+  tab.finger_move(slider, 0.85 * box.width, box.height / 2.0 - 200.0)
+  tab.finger_up()
+  expect page_top(tab) < top - 100.0
+  expect settings(tab) == ["18", "3", "1000"] and tab.is_enabled("Redo")
+  expect grain_counts(tab)[0] == "4,081"
+  tab.reload()
+  expect settings(tab) == ["18", "3", "1000"]
+}
+
+test "a tap or a sideways drag sets a slider, as one step to undo" {
+  tab = open_phone()
+  tab.tap("Size")
+  expect settings(tab) == ["63", "3", "12250"]
+  tab.click("Undo")
+  expect settings(tab) == ["18", "3", "1000"]
+
+  box = tab.bounding_box("Size")
+  tab.finger_down("Size", 0.13 * box.width, box.height / 2.0)
+  tab.finger_move("Size", box.width / 2.0, box.height / 2.0)
+  expect tab.is_visible("63 cells to the rim")
+  tab.finger_move("Size", 0.0, box.height / 2.0)
+  tab.finger_up()
+  expect tab.is_visible("5 cells to the rim")
+  tab.click("Undo")
+  expect settings(tab) == ["18", "3", "1000"]
+}
