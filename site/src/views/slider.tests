@@ -1,4 +1,4 @@
-import test_tabs { BrowserTab, css, open_blank_tab }
+import test_tabs { BrowserTab, css, open_blank_tab, wait }
 import ../helpers { enter, grain_counts }
 
 with test_tabs
@@ -53,4 +53,45 @@ test "a tap or a sideways drag sets a slider, as one step to undo" {
   expect tab.is_visible("5 cells to the rim")
   tab.click("Undo")
   expect settings(tab) == ["18", "3", "1000"]
+}
+
+// What a scroll has to leave alone: the design as the panel gives it, what's saved, Undo and Redo.
+fn state(tab: BrowserTab) -> (List<Text>, List<Text?>, Bool, Bool) {
+  stored = tab.stored_keys(:local).map(key => tab.stored(:local, key))
+  (tab.texts(css(".panel.left")), stored, tab.is_enabled("Undo"), tab.is_enabled("Redo"))
+}
+
+// The controls are found on the page, so one that's added later is tried too.
+test "no scroll changes her piece, whichever control it starts on" {
+  set_time_limit(180s)
+  tab = open_phone()
+  for button in ["Jade", "Undo"] { tab.click(button) }
+  (before, page) = (state(tab), css(".studio"))
+  top = page_top(tab)
+  controls = tab.bounding_boxes(css(".panel :is(input, select, button)"))
+  expect controls.size > 30
+  for i, box in controls {
+    (x, y) = (box.x + box.width * [0.15, 0.85][i % 2], box.y - top + box.height / 2.0)
+    tab.finger_down(page, x, y)
+    expect (i, state(tab)) == (i, before)
+
+    // A finger seldom goes straight.
+    start = page_top(tab)
+    tab.finger_move(page, x - 6.0, y)
+    tab.finger_move(page, x - 15.0, y + if start < -100.0 { 150.0 } else { -150.0 })
+    tab.finger_up()
+    expect (i, state(tab)) == (i, before) and page_top(tab) != start
+  }
+}
+
+test "nor does the wheel, over a field that has the focus" {
+  tab = open_phone()
+  for field in ["Background depth", "Size", "Heap size", "Grains", "Across", "Down-right"] {
+    tab.focus(field)
+    (before, start) = (state(tab), page_top(tab))
+    tab.scroll_by(field, 0.0, 30.0)
+    wait(1s)
+    tab.press("tab")
+    expect (field, state(tab)) == (field, before) and page_top(tab) != start
+  }
 }
