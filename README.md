@@ -11,6 +11,8 @@ It's written in Stet, whose pages are experimental. It has only been tried in Ch
 - Start from an example under the medallion, or press **Surprise me**.
 - Choose the grid, outline, background depth and size. Changing the size scales the heaps too, unless
   you untick that, so a large design can be shrunk to one that's practical to bead.
+- A tap or a sideways drag sets a slider, as one step to undo. A swipe that scrolls the page changes
+  nothing, wherever it starts, and a drag that's interrupted is put back.
 - Click the medallion to pour a heap, or to take up the one on that cell, and drag its pin to move
   it. A heap can be poured once, mirrored, in a ring or as a kaleidoscope. There can be 8, of up to
   1,000,000 grains each. Grains that are poured outside the rim count as poured and as lost.

@@ -55,6 +55,31 @@ test "a tap or a sideways drag sets a slider, as one step to undo" {
   expect settings(tab) == ["18", "3", "1000"]
 }
 
+// Chromium's slider goes by the finger's first few pixels, and its scrolling by the next.
+test "a swipe that the slider takes for a drag changes nothing, and the slider works afterwards" {
+  path = each([(-12.0, 0.0), (-12.0, -96.0)], [(-56.0, -56.0), (-96.0, -96.0)])
+  tab = open_phone()
+  box = tab.bounding_box("Size")
+  (x, y) = (0.85 * box.width, box.height / 2.0)
+  tab.finger_down("Size", x, y)
+  top = page_top(tab)
+  for (across, down) in path { tab.finger_move("Size", x + across, y + down) }
+  tab.finger_up()
+  expect page_top(tab) < top and settings(tab) == ["18", "3", "1000"]
+  tab.press_in("Size", "right")
+  expect tab.is_visible("19 cells to the rim")
+}
+
+test "a drag that's interrupted is put back" {
+  tab = open_phone()
+  box = tab.bounding_box("Size")
+  tab.finger_down("Size", 0.13 * box.width, box.height / 2.0)
+  tab.finger_move("Size", box.width / 2.0, box.height / 2.0)
+  expect tab.is_visible("63 cells to the rim")
+  tab.cancel_touch()
+  expect settings(tab) == ["18", "3", "1000"]
+}
+
 // What a scroll has to leave alone: the design as the panel gives it, what's saved, Undo and Redo.
 fn state(tab: BrowserTab) -> (List<Text>, List<Text?>, Bool, Bool) {
   stored = tab.stored_keys(:local).map(key => tab.stored(:local, key))
@@ -72,13 +97,14 @@ test "no scroll changes her piece, whichever control it starts on" {
   expect controls.size > 30
   for i, box in controls {
     (x, y) = (box.x + box.width * [0.15, 0.85][i % 2], box.y - top + box.height / 2.0)
+    tab.scroll_by(css(".stage > header"), 0.0, page_top(tab) + y - 550.0)
     tab.finger_down(page, x, y)
     expect (i, state(tab)) == (i, before)
 
-    // A finger seldom goes straight.
+    // It goes whichever way the page can scroll, and not quite straight.
     start = page_top(tab)
     tab.finger_move(page, x - 6.0, y)
-    tab.finger_move(page, x - 15.0, y + if start < -100.0 { 150.0 } else { -150.0 })
+    tab.finger_move(page, x - 15.0, y + if start < -400.0 { 35.0 } else { -100.0 })
     tab.finger_up()
     expect (i, state(tab)) == (i, before) and page_top(tab) != start
   }
