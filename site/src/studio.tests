@@ -132,6 +132,50 @@ test "trying palettes on an example doesn't erase the one that she has set aside
   expect grains_aside(tab) == [900]
 }
 
+test "a piece that her edits reproduce is still set aside when she edits on after a reload" {
+  var tab = open_own_brooch("1000")
+  tab.click("Brooch")
+  enter(tab, "Grains", "1000")
+  if each(false, true) {
+    tab.reload()
+  } else {
+    tab.close()
+    tab = open_tab("/")
+  }
+
+  enter(tab, "Grains", "1100")
+  expect tab.value("Grains") == "1100" and grains_aside(tab) == [1000]
+}
+
+test "so is one that she reproduces by trying palettes" {
+  tab = open_tab("/")
+  for button in ["Brooch", "Jade", "Brooch", "Jade"] { tab.click(button) }
+  tab.reload()
+  tab.click("Ember")
+  expect grains_aside(tab) == [900]
+  tab.click("Bring it back")
+  expect is_chosen(tab, "Jade")
+}
+
+test "so is one that Undo and Redo pass through" {
+  (tab, other) = (open_own_brooch("1000"), open_tab("/"))
+  enter(tab, "Grains", "1100")
+  other.click("Moth")
+  other.close()
+  enter(tab, "Grains", "1200")
+  for button in ["Undo", "Undo", "Redo", "Redo"] { tab.click(button) }
+  tab.reload()
+  expect tab.value("Grains") == "1200" and grains_aside(tab) == [1000]
+}
+
+test "editing a piece that she has brought back leaves no copy, even after a reload" {
+  tab = open_own_brooch("1000")
+  for button in ["Moth", each("Bring it back", "Undo")] { tab.click(button) }
+  tab.reload()
+  enter(tab, "Grains", "1100")
+  expect grains_aside(tab) == [] and not tab.is_visible("Set aside")
+}
+
 test "her piece is kept whatever is done to another, though that often comes to match it" {
   set_time_limit(180s)
   (is_linked, seed) = (each(false, true), each(1, 2))
