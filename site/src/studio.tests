@@ -200,6 +200,32 @@ test "her piece is kept whatever is done to another, though that often comes to 
   }
 }
 
+// She never asks for the Brooch of 1200, so nothing here may take it off the list.
+test "a set-aside piece stays listed, however her work in any tab comes to it and goes on" {
+  set_time_limit(180s)
+  var rng = random.new(each(1, 2, 3, 4))
+  tabs = [open_own_brooch("1200"), open_tab("/")]
+
+  // This leaves it among the first tab's edits to undo.
+  enter(tabs[0], "Grains", "1300")
+  for button in ["Pendant", "Brooch"] { tabs[1].click(button) }
+  tabs[1].reload()
+  choices = ["1200", "1200", "1300", "Undo", "Undo", "Redo", "Brooch", "reload", "link"]
+  for turn in 0..30 {
+    (tab, step) = (tabs[rng.below(2)], choices[rng.below(choices.size)])
+    match step {
+      "1200" | "1300" => enter(tab, "Grains", step)
+      "reload" => tab.reload()
+      "link" => if times_stored(tab, "piece", "1200") == 1 and tab.value("Grains") == "1200" {
+        tab.visit(copy_link_from(tab))
+      }
+      else => if tab.is_enabled(step) { tab.click(step) }
+    }
+
+    expect (turn, step, times_stored(tab, "set aside", "1200")) == (turn, step, 1)
+  }
+}
+
 fn times_stored(tab: BrowserTab, key: Str, grains: Str) -> Int {
   (tab.stored(:local, key) else "").split_text("\"grains\":{grains},\"repeat\":\"once\"")
       .list().size
