@@ -37,12 +37,12 @@ gallery's are.
 - Every piece is your own except an unchanged example, an unchanged link's piece, and an unchanged
   surprise that was made since the page loaded. A surprise or a link's piece becomes yours once you
   bring it back, or a tab opens with it as the saved piece. A link to a piece that you already have
-  saved or set aside opens it as yours.
+  saved or set aside opens that very piece, as yours.
 - If a change to a link's piece, or in another tab, takes the place of a different saved piece, that
   one is set aside too. Bringing one back sets the saved piece aside in turn, and starts Undo afresh.
   An unchanged example is never set aside.
-- If your edits happen to reproduce a piece that you're keeping, that one is still there when you
-  edit on.
+- If your edits, Undo or Redo only pass through a piece that you're keeping, that one is still set
+  aside when you go on, even after a reload. Editing a piece that you've brought back leaves no copy.
 - With no room to set your piece aside, it stays the saved one, and the page says that the change
   couldn't be saved.
 

@@ -6,7 +6,7 @@ import storage
 import widgets/toasts
 import ./rules/examples { Example }
 import ./rules/piece { Piece }
-import ./rules/shelf { Change, Showing }
+import ./rules/shelf { Change, Origin, Showing }
 
 const parameter = "medallion"
 
@@ -26,7 +26,8 @@ pub live aside = shelf.with_added([], @shelved.value)
 // to a piece that she's keeping opens it as hers.
 pub fn opening() -> Showing {
   piece = linked_piece() else @saved.value
-  Showing { piece, origin: if is_kept(piece) { :storage } else { :link } }
+  origin: Origin = if is_kept(piece) { :storage } else { :link }
+  Showing { piece, origin, is_twin: piece == @saved.value and @aside.has(piece) }
 }
 
 pub fn is_kept(piece: Piece) -> Bool { @saved.value == piece or @aside.has(piece) }

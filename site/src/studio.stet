@@ -40,12 +40,15 @@ pub fn finish() {
     return
   }
 
-  if keeping.is_kept(@current) { @showing.origin = :twin }
   @history.record(before)
   save(:editing, before)
 }
 
-fn save(move: Move, from: Showing) { keeping.save(Change { move, from, to: @showing }) }
+// What she's keeping may have changed since a step was recorded, so Undo and Redo ask afresh.
+fn save(move: Move, from: Showing) {
+  @showing.is_twin = (move is :editing or @showing.is_twin) and keeping.is_kept(@current)
+  keeping.save(Change { move, from, to: @showing })
+}
 
 // Makes a change that's a step by itself.
 pub fn change(next: Piece) {

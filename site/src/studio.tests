@@ -176,6 +176,17 @@ test "editing a piece that she has brought back leaves no copy, even after a rel
   expect grains_aside(tab) == [] and not tab.is_visible("Set aside")
 }
 
+test "a link to a set-aside piece opens that very piece, unless her work has just reproduced it" {
+  is_reproduced = each(false, true)
+  tab = open_own_brooch("1000")
+  link = copy_link_from(tab)
+  tab.click("Brooch")
+  if is_reproduced { enter(tab, "Grains", "1000") }
+  tab.visit(link)
+  enter(tab, "Grains", "1100")
+  expect grains_aside(tab).has(1000) == is_reproduced
+}
+
 test "her piece is kept whatever is done to another, though that often comes to match it" {
   set_time_limit(180s)
   (is_linked, seed) = (each(false, true), each(1, 2))
@@ -210,15 +221,12 @@ test "a set-aside piece stays listed, however her work in any tab comes to it an
   enter(tabs[0], "Grains", "1300")
   for button in ["Pendant", "Brooch"] { tabs[1].click(button) }
   tabs[1].reload()
-  choices = ["1200", "1200", "1300", "Undo", "Undo", "Redo", "Brooch", "reload", "link"]
+  choices = ["1200", "1200", "1300", "Undo", "Undo", "Redo", "Brooch", "reload", "reload"]
   for turn in 0..30 {
     (tab, step) = (tabs[rng.below(2)], choices[rng.below(choices.size)])
     match step {
       "1200" | "1300" => enter(tab, "Grains", step)
       "reload" => tab.reload()
-      "link" => if times_stored(tab, "piece", "1200") == 1 and tab.value("Grains") == "1200" {
-        tab.visit(copy_link_from(tab))
-      }
       else => if tab.is_enabled(step) { tab.click(step) }
     }
 

@@ -3,11 +3,12 @@
 import ./examples { is_example }
 import ./piece { Piece }
 
-// How a piece came to be on show. The gallery has the examples and the surprises. A twin was
-// edited until it matched a piece that she was already keeping, which it mustn't use up.
-pub type Origin = storage | link | gallery | edited | twin
+// How a piece came to be on show. The gallery has the examples and the surprises.
+pub type Origin = storage | link | gallery | edited
 
-pub data Showing { piece: Piece, origin: Origin }
+// Her work has brought a twin to match a piece that she was already keeping, which it mustn't use
+// up. In storage, a twin is a saved piece that's also set aside.
+pub data Showing { piece: Piece, origin: Origin, is_twin: Bool = false }
 
 pub fn Showing.is_own(self) -> Bool { @origin is not :link | :gallery and not is_example(@piece) }
 
@@ -58,11 +59,11 @@ pub fn Change.releases(self, piece: Piece) -> Bool {
   }
 
   claim if result {
-    (if piece == @to.piece { @to.origin } else { @from.origin }) is not :twin or is_example(piece)
+    not (if piece == @to.piece { @to.is_twin } else { @from.is_twin }) or is_example(piece)
   }
 
-  if piece == @to.piece { return @to.origin is :storage | :edited or is_example(piece) }
-  @move is :editing and piece == @from.piece and @from.origin is not :twin
+  if piece == @to.piece { return (@to.is_own() and not @to.is_twin) or is_example(piece) }
+  @move is :editing and piece == @from.piece and not @from.is_twin
 }
 
 // The list, oldest first, once these pieces have been set aside in turn.
