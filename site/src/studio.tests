@@ -62,6 +62,37 @@ test "a surprise that another tab has opened with is kept when the first tab mov
   expect tab.stored(:local, "set aside") == "[{surprise}]"
 }
 
+// The first tab saves a piece that isn't hers yet, and the second has the Brooch on show.
+fn open_two_with_a_look(is_linked: Bool) -> (BrowserTab, BrowserTab) {
+  tab = open_tab("/")
+  tab.click("Brooch")
+  other = open_tab("/")
+  if is_linked {
+    tab.visit(copy_link_from(open_own_brooch("1300", browser: "friend")))
+    for button in ["Smooth", "Undo"] { tab.click(button) }
+  } else {
+    tab.click("Surprise me")
+  }
+
+  (tab, other)
+}
+
+test "a surprise or a link's piece that's brought back in another tab is kept by the first" {
+  (tab, other) = open_two_with_a_look(each(false, true))
+  piece = tab.stored(:local, "piece") else ""
+  for button in ["Moth", "Bring it back"] { other.click(button) }
+  other.close()
+  tab.click("Lotus")
+  tab.reload()
+  expect is_chosen(tab, "Lotus") and tab.stored(:local, "set aside") == "[{piece}]"
+}
+
+test "with no second tab, surprises set nothing aside" {
+  tab = open_tab("/")
+  for look in ["Brooch", "Surprise me", "Surprise me", "Lotus"] { tab.click(look) }
+  expect grains_aside(tab) == []
+}
+
 test "a color or a finish makes it hers, Undo takes it off the list, and Redo puts it back" {
   choice = each("Jade", "Smooth")
   tab = open_tab("/")
