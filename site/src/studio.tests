@@ -87,6 +87,53 @@ test "a surprise or a link's piece that's brought back in another tab is kept by
   expect is_chosen(tab, "Lotus") and tab.stored(:local, "set aside") == "[{piece}]"
 }
 
+// Gives the tab another browser's storage without telling it, as if it had slept through the
+// changes.
+fn copy_storage(from: BrowserTab, to: BrowserTab) {
+  for key in from.stored_keys(:local) + to.stored_keys(:local) {
+    to.store(:local, key, from.stored(:local, key), is_heard: false)
+  }
+}
+
+test "however a piece becomes hers in one tab, it's set aside when another moves on from it" {
+  set_time_limit(180s)
+  var rng = random.new(each(0..24))
+  (tab, near) = open_two_with_a_look(rng.below(2) == 0)
+  piece = tab.stored(:local, "piece") else ""
+  is_asleep = rng.below(2) == 0
+  other = if is_asleep { open_tab("/", browser: "copy") } else { near }
+  if is_asleep { copy_storage(tab, other) }
+
+  claiming = ["reload", "full,reload,free", "Moth,Bring it back"][rng.below(3)]
+  afterwards = ["reload", "Moth", "Moth,reload", "Moth,Undo", "Cloisonné,Undo"][rng.below(5)]
+  for step in "{claiming},{afterwards}".split(',') {
+    match step {
+      "reload" => other.reload()
+      "full" | "free" => other.set_storage_full(step == "full")
+      else => other.click(step)
+    }
+  }
+
+  if is_asleep { copy_storage(other, tab) }
+  leaving = ["Lotus", "Surprise me", "Cloisonné,Undo,Lotus", "Lotus,Undo,Redo"][rng.below(4)]
+  for button in leaving.split(',') { tab.click(button) }
+  expect tab.stored(:local, "set aside") == "[{piece}]"
+}
+
+test "a surprise that's hers is set aside like any other, though another tab has edited it" {
+  (tab, other) = open_two_with_a_look(false)
+  for button in ["Moth", "Bring it back", "Cloisonné"] { other.click(button) }
+  tab.click("Lotus")
+  expect listed(tab).size == 2
+}
+
+test "a surprise that another tab only sets aside and discards isn't hers" {
+  (tab, other) = open_two_with_a_look(false)
+  for button in ["Moth", "Discard it"] { other.click(button) }
+  tab.click("Lotus")
+  expect grains_aside(tab) == []
+}
+
 test "with no second tab, surprises set nothing aside" {
   tab = open_tab("/")
   for look in ["Brooch", "Surprise me", "Surprise me", "Lotus"] { tab.click(look) }
