@@ -35,9 +35,9 @@ latest first. It scrolls past three, and says so. Each likeness is small and smo
 gallery's are.
 
 - Every piece is your own except an unchanged example, an unchanged link's piece, and an unchanged
-  surprise that was made since the page loaded. A surprise or a link's piece becomes yours once you
-  bring it back, or a tab opens with it as the saved piece. A link to a piece that you already have
-  saved or set aside opens that very piece, as yours.
+  surprise that was made since the page loaded. A surprise or a link's piece becomes yours, in every
+  tab, once you bring it back, or a tab opens with it as the saved piece. A link to a piece that you
+  already have saved or set aside opens that very piece, as yours.
 - If a change to a link's piece, or in another tab, takes the place of a different saved piece, that
   one is set aside too. Bringing one back sets the saved piece aside in turn, and starts Undo afresh.
   An unchanged example is never set aside.

@@ -4,7 +4,7 @@ import ./keeping
 import ./rules/design { Design, Radius }
 import ./rules/editing
 import ./rules/piece { Piece }
-import ./rules/shelf { Change, Move, Showing }
+import ./rules/shelf { Move, Showing }
 
 var showing = keeping.opening()
 var history = History<Showing>.new()
@@ -47,7 +47,7 @@ pub fn finish() {
 // What she's keeping may have changed since a step was recorded, so Undo and Redo ask afresh.
 fn save(move: Move, from: Showing) {
   @showing.is_twin = (move is :editing or @showing.is_twin) and keeping.is_kept(@current)
-  keeping.save(Change { move, from, to: @showing })
+  keeping.save(move, from, @showing)
 }
 
 // Makes a change that's a step by itself.
