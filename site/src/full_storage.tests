@@ -1,6 +1,9 @@
 // What happens to her pieces when a save fails, and afterwards.
-import test_tabs { open_tab }
-import ./helpers { enter, in_listed, listed, open_own_brooch }
+import json
+import random
+import test_tabs { BrowserTab, open_tab, wait }
+import ./helpers { Steps, enter, in_listed, listed, open_own_brooch }
+import ./rules/piece { Piece }
 
 with test_tabs
 
@@ -46,4 +49,64 @@ test "a tab saves again once room has been made in another" {
   tab.click("Moth")
   tab.reload()
   expect listed(tab) == [pendant, brooch]
+}
+
+fn size_on_show(tab: BrowserTab) -> Int { tab.value("Size").to_int() else panic("no size") }
+
+fn sizes_listed(tab: BrowserTab) -> List<Int> {
+  listed(tab).map(text => text.cut_text("size ").1?.cut(',').0.to_int() else panic("no size"))
+}
+
+// The saved piece's size comes first.
+fn sizes_stored(tab: BrowserTab) -> List<Int> {
+  saved = json.decode<Piece>(tab.stored(:local, "piece") else "")
+  aside = json.decode<List<Piece>>(tab.stored(:local, "set aside") else "[]")
+  ([saved].list() + aside).map(piece => Int(piece.design.radius))
+}
+
+// Each piece here is known by its size, and no size is chosen twice. Hers are those above 24.
+test "whatever two tabs do as storage fills and empties, her pieces go only when she says" {
+  set_time_limit(300s)
+  var rng = random.new(each(0..6))
+  first = open_tab("/")
+  first.click("Brooch")
+  tabs = [first, open_tab("/")]
+  choices = [
+    "Size", "Size", "Size", "Brooch", "Pendant", "Undo", "Undo", "Redo", "Bring it back",
+    "Discard it", "reload",
+  ]
+
+  // The pieces that she has made or brought back, and hasn't since edited or discarded.
+  var owed = Set<Int>()
+  var steps = [Steps {}, Steps {}], at = 0, is_full = false
+  for turn in 0..50 {
+    if rng.below(3) == 0 { at = 1 - at }
+    if rng.below(4) == 0 { is_full = not is_full }
+    (tab, step) = (tabs[at], choices[rng.below(choices.size)])
+    (size, rows, stored_before) = (size_on_show(tab), sizes_listed(tab), sizes_stored(tab))
+    tab.set_storage_full(is_full)
+    if step == "reload" {
+      tab.reload()
+    } else if step is "Bring it back" | "Discard it" {
+      if rows.is_empty() { continue }
+      row = rng.below(rows.size)
+      tab.click(in_listed(row + 1, step))
+      _ = if step == "Discard it" { owed.swap_remove(rows[row]) } else { owed.add(rows[row]) }
+      wait(1s)
+    } else if tab.is_enabled(step) {
+      if step == "Size" { tab.type(step, "{25 + turn}") } else { tab.click(step) }
+      if step == "Size" { tab.press("tab") }
+      if size_on_show(tab) != size and steps[at].follow(step) {
+        _ = owed.swap_remove(size)
+        if size_on_show(tab) > 24 { _ = owed.add(size_on_show(tab)) }
+      }
+
+      if not is_full {
+        expect sizes_stored(tab)[0] == size_on_show(tab) and not tab.is_visible(warning)
+      }
+    }
+
+    stored = sizes_stored(tab)
+    expect stored_before.filter(piece => owed.has(piece) and not stored.has(piece)) == []
+  }
 }

@@ -152,3 +152,18 @@ pub fn open_recolored(example: Str, counts: [Int], code: Str) -> BrowserTab {
   recolor(tab, counts, code)
   tab
 }
+
+// For each step that a tab can undo or redo, whether it was an edit.
+pub data Steps { done: List<Bool> = [], undone: List<Bool> = [] }
+
+// Says whether the step edits the piece on show, or undoes an edit to it.
+pub fn Steps.follow(edit self, step: Str) -> Bool {
+  is_edit = match step {
+    "Undo" => @done.pop() else panic("there's nothing to undo")
+    "Redo" => @undone.pop() else panic("there's nothing to redo")
+    else => step is "Grains" | "Size"
+  }
+
+  if step == "Undo" { @undone.push(is_edit) } else { @done.push(is_edit) }
+  is_edit
+}

@@ -1,7 +1,7 @@
 import json
 import random
 import test_tabs { BrowserTab, open_tab }
-import ./helpers { copy_link_from, enter, grain_counts, listed, open_own_brooch }
+import ./helpers { Steps, copy_link_from, enter, grain_counts, listed, open_own_brooch }
 import ./rules/examples { Example }
 
 with test_tabs
@@ -316,21 +316,6 @@ fn times_stored(tab: BrowserTab, key: Str, grains: Str) -> Int {
   (tab.stored(:local, key) else "").split_text("\"grains\":{grains},\"repeat\":\"once\"")
       .list().size
     - 1
-}
-
-// For each step that a tab can undo or redo, whether it was an edit.
-data Steps { done: List<Bool> = [], undone: List<Bool> = [] }
-
-// Says whether the step edits the piece on show, or undoes an edit to it.
-fn Steps.follow(edit self, step: Str) -> Bool {
-  is_edit = match step {
-    "Undo" => @done.pop() else panic("there's nothing to undo")
-    "Redo" => @undone.pop() else panic("there's nothing to redo")
-    else => step == "Grains"
-  }
-
-  if step == "Undo" { @undone.push(is_edit) } else { @done.push(is_edit) }
-  is_edit
 }
 
 // Each piece here is known by the grains of its first heap. Both examples have 900.
