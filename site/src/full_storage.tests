@@ -1,7 +1,7 @@
 // What happens to her pieces when a save fails, and afterwards.
 import json
 import random
-import test_tabs { BrowserTab, open_tab, wait }
+import test_tabs { BrowserTab, open_tab }
 import ./helpers { Steps, enter, in_listed, listed, open_own_brooch }
 import ./rules/piece { Piece }
 
@@ -64,7 +64,7 @@ fn sizes_stored(tab: BrowserTab) -> List<Int> {
   ([saved].list() + aside).map(piece => Int(piece.design.radius))
 }
 
-// Each piece here is known by its size, and no size is chosen twice. Hers are those above 24.
+// Each piece here is known by its size, and no size is chosen twice. Hers are 25 to 74.
 test "whatever two tabs do as storage fills and empties, her pieces go only when she says" {
   set_time_limit(300s)
   var rng = random.new(each(0..6))
@@ -78,7 +78,7 @@ test "whatever two tabs do as storage fills and empties, her pieces go only when
 
   // The pieces that she has made or brought back, and hasn't since edited or discarded.
   var owed = Set<Int>()
-  var steps = [Steps {}, Steps {}], at = 0, is_full = false
+  var steps = [Steps { done: [false] }, Steps {}], at = 0, is_full = false
   for turn in 0..50 {
     if rng.below(3) == 0 { at = 1 - at }
     if rng.below(4) == 0 { is_full = not is_full }
@@ -90,15 +90,14 @@ test "whatever two tabs do as storage fills and empties, her pieces go only when
     } else if step is "Bring it back" | "Discard it" {
       if rows.is_empty() { continue }
       row = rng.below(rows.size)
-      tab.click(in_listed(row + 1, step))
+      tab.press_in(in_listed(row + 1, step), "enter")
       _ = if step == "Discard it" { owed.swap_remove(rows[row]) } else { owed.add(rows[row]) }
-      wait(1s)
     } else if tab.is_enabled(step) {
       if step == "Size" { tab.type(step, "{25 + turn}") } else { tab.click(step) }
       if step == "Size" { tab.press("tab") }
       if size_on_show(tab) != size and steps[at].follow(step) {
         _ = owed.swap_remove(size)
-        if size_on_show(tab) > 24 { _ = owed.add(size_on_show(tab)) }
+        if 25 <= size_on_show(tab) < 75 { _ = owed.add(size_on_show(tab)) }
       }
 
       if not is_full {

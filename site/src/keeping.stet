@@ -1,83 +1,126 @@
 // Keeps the latest piece in the browser, and passes pieces on in links.
 import browser
 import crc
+import json
 import router
 import storage
 import widgets/toasts
 import ./rules/examples { Example }
 import ./rules/piece { Piece }
 import ./rules/shelf { Change, Move, Origin, Showing }
+import ./rules/stored { Stored }
 
 const parameter = "medallion"
+const saved_key = "piece"
+const aside_key = "set aside"
 
 // This has the saved piece's checksum for as long as that's only a look, such as a surprise. To
 // make the piece hers a tab removes it, which needs no room.
 const look_key = "look"
 
-live saved = storage.slot("piece", Example.rose_window.piece())
-live shelved = storage.slot("set aside", List<Piece>())
+// These only write, and show the warning while either's last write has failed. A slot that has
+// failed no longer reads what other tabs store.
+live saved = storage.slot(saved_key, Example.rose_window.piece())
+live shelved = storage.slot(aside_key, List<Piece>())
 live other_tabs = storage.watch("", on.outside_change: catch_up())
 
-// What this tab last knew to be saved.
-var last_saved = Showing { piece: @saved.value, origin: :storage }
+var last_read = read_storage()
+
+// What would be stored if all of this tab's writes had worked.
+var wanted = read_storage()
+
+// What this tab opened with as the saved piece, or has since saved or tried to.
+var last_saved = Showing { piece: @wanted.saved, origin: :storage }
 
 // Pieces that have become hers, though this tab may have first shown them as looks.
 var adopted = Set<Piece>()
 
 // Two stored pieces are read as the same one if they differ only in transparency.
-pub live aside = shelf.with_added([], @shelved.value)
+pub live aside = shelf.with_added([], @wanted.aside)
 
-// A link's piece is only looked at. It doesn't replace the saved one until it's changed. But a link
-// to a piece that she's keeping opens it as hers.
-pub fn opening() -> Showing {
-  piece = linked_piece() else @saved.value
-  origin: Origin = if is_kept(piece) { :storage } else { :link }
-  Showing { piece, origin, is_twin: piece == @saved.value and @aside.has(piece) }
-}
-
-pub fn is_kept(piece: Piece) -> Bool { @saved.value == piece or @aside.has(piece) }
-
-task adopt_opened {
-  if opening().piece == @saved.value { _ = Storage.set(:local, look_key, none) }
+fn read_storage() -> Stored {
+  piece =
+    json.try_decode<Piece>(Storage.get(:local, saved_key) else "") else Example.rose_window.piece()
+  Stored {
+    saved: piece,
+    is_hers: Storage.get(:local, look_key) != checksum(piece),
+    aside: json.try_decode<List<Piece>>(Storage.get(:local, aside_key) else "") else [],
+  }
 }
 
 fn checksum(piece: Piece) -> Text { "{crc.crc32(0, piece.code())}" }
 
+// A link's piece is only looked at. It doesn't replace the saved one until it's changed. But a link
+// to a piece that she's keeping opens it as hers.
+pub fn opening() -> Showing {
+  piece = linked_piece() else @wanted.saved
+  origin: Origin = if @wanted.has(piece) { :storage } else { :link }
+  Showing { piece, origin, is_twin: piece == @wanted.saved and @wanted.aside.has(piece) }
+}
+
+task adopt_opened {
+  if opening().piece == @wanted.saved { _ = Storage.set(:local, look_key, none) }
+}
+
+// A tab that's asleep hears nothing, so this also comes before every change.
 fn catch_up() {
-  @saved.read_again()
-  is_hers = Storage.get(:local, look_key) != checksum(@saved.value)
-  is_news = @saved.value != @last_saved.piece or not @last_saved.is_own()
-  if is_hers and is_news { _ = @adopted.add(@saved.value) }
+  newest = read_storage()
+  is_news = newest.saved != @last_saved.piece or not @last_saved.is_own()
+  if newest.is_hers and is_news { _ = @adopted.add(newest.saved) }
+  @wanted = newest.with_unsaved(@last_read, @wanted)
+  @last_read = newest
 }
 
 fn as_it_stands(showing: Showing) -> Showing {
   if @adopted.has(showing.piece) { Showing { ..showing, origin: :storage } } else { showing }
 }
 
-// Any of these writes can fail, so a piece is stored in its new place before it leaves the old.
-pub fn save(move: Move, from: Showing, to: Showing) {
+// Saves a step, and says whether it has come to a twin. What she's keeping may have changed since a
+// step was recorded, so that's worked out afresh for Undo and Redo.
+pub fn save(move: Move, from: Showing, to: Showing) -> Bool {
   catch_up()
+  is_twin = (move is :editing or to.is_twin) and @wanted.has(to.piece)
 
   // It may have become hers while this tab slept, and Undo will be all that holds it.
-  if move is :editing and @aside.has(from.piece) { _ = @adopted.add(from.piece) }
-  change = Change { move, from: as_it_stands(from), to: as_it_stands(to) }
-  displaced = change.displaced(@saved.value, as_it_stands(@last_saved))
-  @shelved.change(it => it = shelf.with_added(it, displaced))
+  if move is :editing and @wanted.aside.has(from.piece) { _ = @adopted.add(from.piece) }
+  store(move, from, Showing { ..to, is_twin })
+  is_twin
+}
 
-  // With no room to set a piece aside, it's this change that goes unsaved. The slot says so.
-  if @shelved.has_failed and not displaced.is_empty() { return }
-  @saved.set(change.to.piece)
-  @last_saved = change.to
-  if not @saved.has_failed {
-    _ = Storage.set(:local, look_key, if change.to.is_own() { none } else { checksum(to.piece) })
-    @shelved.change(it => it.retain(piece => not change.releases(piece)))
+fn store(move: Move, from: Showing, to: Showing) {
+  change = Change { move, from: as_it_stands(from), to: as_it_stands(to) }
+  @wanted = @wanted.after(change, as_it_stands(@last_saved))
+  @last_saved = to
+  write()
+  @last_read = read_storage()
+}
+
+// Any of these writes can fail, so a piece is stored in its new place before it leaves the old.
+fn write() {
+  added = @wanted.aside.filter(piece => not @last_read.aside.has(piece))
+  @shelved.set(@last_read.aside + copy added)
+
+  // With no room to set a piece aside, it's this change that goes unsaved.
+  if @shelved.has_failed { return }
+  @saved.set(@wanted.saved)
+  if @saved.has_failed {
+    // The piece that's still saved mustn't be left listed too, or it would open as a twin.
+    @shelved.set(@last_read.aside + added.filter(piece => piece != @last_read.saved))
+  } else {
+    _ = Storage.set(:local, look_key, if @wanted.is_hers { none } else { checksum(@wanted.saved) })
+    @shelved.set(@wanted.aside)
   }
 
   // Otherwise a reload would go back to the link's piece.
   if router.query(parameter) is not none { router.replace("./") }
 }
 
-pub fn discard(piece: Piece) { @shelved.change(it => it.retain(other => other != piece)) }
+pub fn discard(piece: Piece) {
+  catch_up()
+  @wanted.aside.retain(other => other != piece)
+  @shelved.set(@last_read.aside.filter(other => other != piece))
+  @last_read = read_storage()
+}
 
 fn linked_piece() -> Piece? { Piece.from_code(try router.query(parameter)) }
 

@@ -44,11 +44,7 @@ pub fn finish() {
   save(:editing, before)
 }
 
-// What she's keeping may have changed since a step was recorded, so Undo and Redo ask afresh.
-fn save(move: Move, from: Showing) {
-  @showing.is_twin = (move is :editing or @showing.is_twin) and keeping.is_kept(@current)
-  keeping.save(move, from, @showing)
-}
+fn save(move: Move, from: Showing) { @showing.is_twin = keeping.save(move, from, @showing) }
 
 // Makes a change that's a step by itself.
 pub fn change(next: Piece) {

@@ -46,7 +46,7 @@ pub fn Change.displaced(self, saved: Piece, last_saved: Showing) -> List<Piece> 
   var pieces = List<Piece>()
   if not (is_example(saved) or is_passed_over or @releases(saved)) { pieces.push(saved) }
 
-  // Bringing a piece back clears Undo, which is all that holds a piece that couldn't be saved.
+  // Bringing a piece back clears Undo, so it leaves one that's on show without being the saved one.
   is_left = @move is :browsing or (@move is :bringing_back and @from.piece != last_saved.piece)
   if is_left and @from.is_own() { pieces.push(@from.piece) }
   pieces
