@@ -51,6 +51,59 @@ test "a tab saves again once room has been made in another" {
   expect listed(tab) == [pendant, brooch]
 }
 
+// The Brooch of 1000 is set aside, and the Brooch of 1100 is saved.
+fn open_with_two() -> BrowserTab {
+  tab = open_own_brooch("1000")
+  tab.click("Brooch")
+  enter(tab, "Grains", "1100")
+  tab
+}
+
+fn make_unsaved_pendant(tab: BrowserTab) {
+  tab.click("Pendant")
+  enter(tab, "Grains", "555")
+  expect tab.is_visible(warning) and listed(tab) == [brooch, brooch]
+}
+
+test "a discard saves the change that there was no room for" {
+  (row, kept) = each((2, "1100"), (1, "1000"))
+  tab = open_with_two()
+  tab.set_storage_full(true)
+  make_unsaved_pendant(tab)
+  tab.set_storage_full(false)
+  tab.click(in_listed(row, "Discard it"))
+  expect not tab.is_visible(warning)
+  tab.reload()
+  expect tab.value("Grains") == "555" and listed(tab) == [brooch]
+  tab.click("Bring it back")
+  expect tab.value("Grains") == kept
+}
+
+// Fills Chromium's 5 MB with another key, but for less room than a piece takes.
+fn fill_storage(tab: BrowserTab) {
+  used = tab.stored_keys(:local).sum(key => key.size + (tab.stored(:local, key) else "").size)
+  tab.store(:local, "filler", "x".repeat(5 * 1024 * 1024 - used - 180))
+}
+
+// With real limits, the discard makes room to set the Brooch aside, but not for a Pendant this
+// large.
+test "the warning stays if a discard makes too little room" {
+  tab = open_with_two()
+  is_real = each(false, true)
+  if is_real { fill_storage(tab) } else { tab.set_storage_full(true) }
+  make_unsaved_pendant(tab)
+  for _ in 0..5 { tab.click("Add a heap") }
+  tab.click(in_listed(2, "Discard it"))
+  expect tab.is_visible(warning) and listed(tab) == [brooch]
+  tab.set_storage_full(false)
+  tab.reload()
+  expect tab.value("Grains") == "1100"
+  enter(tab, "Grains", "1200")
+
+  // The other kind of full storage refuses the discard too.
+  expect listed(tab).size == if is_real { 0 } else { 1 }
+}
+
 fn size_on_show(tab: BrowserTab) -> Int { tab.value("Size").to_int() else panic("no size") }
 
 fn sizes_listed(tab: BrowserTab) -> List<Int> {
