@@ -118,7 +118,7 @@ fn sizes_stored(tab: BrowserTab) -> List<Int> {
 }
 
 // Each piece here is known by its size, and no size is chosen twice. Hers are 25 to 74.
-test "whatever two tabs do as storage fills and empties, her pieces go only when she says" {
+test "whatever two tabs do as storage fills and empties, no piece goes unless she says so or is warned" {
   set_time_limit(300s)
   var rng = random.new(each(0..6))
   first = open_tab("/")
@@ -132,19 +132,23 @@ test "whatever two tabs do as storage fills and empties, her pieces go only when
   // The pieces that she has made or brought back, and hasn't since edited or discarded.
   var owed = Set<Int>()
   var steps = [Steps { done: [false] }, Steps {}], at = 0, is_full = false
+  var is_unsaved = [false, false]
   for turn in 0..50 {
     if rng.below(3) == 0 { at = 1 - at }
     if rng.below(4) == 0 { is_full = not is_full }
     (tab, step) = (tabs[at], choices[rng.below(choices.size)])
     (size, rows, stored_before) = (size_on_show(tab), sizes_listed(tab), sizes_stored(tab))
     tab.set_storage_full(is_full)
+    var is_tried = false
     if step == "reload" {
       tab.reload()
+      is_unsaved[at] = false
     } else if step is "Bring it back" | "Discard it" {
       if rows.is_empty() { continue }
       row = rng.below(rows.size)
       tab.press_in(in_listed(row + 1, step), "enter")
       _ = if step == "Discard it" { owed.swap_remove(rows[row]) } else { owed.add(rows[row]) }
+      is_tried = step == "Bring it back" or is_unsaved[at]
     } else if tab.is_enabled(step) {
       if step == "Size" { tab.type(step, "{25 + turn}") } else { tab.click(step) }
       if step == "Size" { tab.press("tab") }
@@ -153,12 +157,20 @@ test "whatever two tabs do as storage fills and empties, her pieces go only when
         if 25 <= size_on_show(tab) < 75 { _ = owed.add(size_on_show(tab)) }
       }
 
-      if not is_full {
-        expect sizes_stored(tab)[0] == size_on_show(tab) and not tab.is_visible(warning)
-      }
+      is_tried = true
     }
 
     stored = sizes_stored(tab)
     expect stored_before.filter(piece => owed.has(piece) and not stored.has(piece)) == []
+    if is_tried { is_unsaved[at] = stored[0] != size_on_show(tab) }
+    if is_tried and not is_full { expect not is_unsaved[at] and not tab.is_visible(warning) }
+
+    // In either tab, no warning means that all is as it looks.
+    for i, each_tab in tabs {
+      if each_tab.is_visible(warning) { continue }
+      expect not is_unsaved[i]
+      expect sizes_listed(each_tab)
+        == stored[1..].reversed().filter(piece => piece != size_on_show(each_tab))
+    }
   }
 }
