@@ -44,7 +44,8 @@ gallery's are.
 - If your edits, Undo or Redo only pass through a piece that you're keeping, that one is still set
   aside when you go on, even after a reload. Editing a piece that you've brought back leaves no copy.
 - With no room to set your piece aside, it stays the saved one, and the page says that the change
-  couldn't be saved.
+  couldn't be saved. Your next change or discard in that tab tries again, and sets aside whatever
+  another tab has saved meanwhile. The warning goes by itself only once the change is saved.
 
 Most designs settle in a second or so. The largest, with no symmetry, took about a minute. The page
 can be used meanwhile, but the sand waits while its tab is hidden. Toppling a large design again

@@ -31,6 +31,7 @@ var wanted = read_storage()
 
 // What this tab opened with as the saved piece, or has since saved or tried to.
 var last_saved = Showing { piece: @wanted.saved, origin: :storage }
+var is_unsaved = false
 
 // Pieces that have become hers, though this tab may have first shown them as looks.
 var adopted = Set<Piece>()
@@ -91,6 +92,7 @@ fn store(move: Move, from: Showing, to: Showing) {
   change = Change { move, from: as_it_stands(from), to: as_it_stands(to) }
   @wanted = @wanted.after(change, as_it_stands(@last_saved))
   @last_saved = to
+  @is_unsaved = true
   write()
   @last_read = read_storage()
 }
@@ -103,7 +105,8 @@ fn write() {
   // With no room to set a piece aside, it's this change that goes unsaved.
   if @shelved.has_failed { return }
   @saved.set(@wanted.saved)
-  if @saved.has_failed {
+  @is_unsaved = @saved.has_failed
+  if @is_unsaved {
     // The piece that's still saved mustn't be left listed too, or it would open as a twin.
     @shelved.set(@last_read.aside + added.filter(piece => piece != @last_read.saved))
   } else {
@@ -118,8 +121,14 @@ fn write() {
 pub fn discard(piece: Piece) {
   catch_up()
   @wanted.aside.retain(other => other != piece)
-  @shelved.set(@last_read.aside.filter(other => other != piece))
+
+  // Until a change is saved, the rest of the stored list has to stay as it is.
+  list = if @is_unsaved { @last_read.aside } else { @wanted.aside }
+  @shelved.set(list.filter(other => other != piece))
   @last_read = read_storage()
+
+  // That may have made room. An edit that changes nothing saves what's on show.
+  if @is_unsaved { store(:editing, @last_saved, @last_saved) }
 }
 
 fn linked_piece() -> Piece? { Piece.from_code(try router.query(parameter)) }
