@@ -79,6 +79,20 @@ test "a discard saves the change that there was no room for" {
   expect tab.value("Grains") == kept
 }
 
+test "a discard that saves her change sets aside what another tab has saved meanwhile" {
+  (tab, other) = (open_with_two(), open_tab("/"))
+  tab.set_storage_full(true)
+  tab.click("Jade")
+  tab.set_storage_full(false)
+  other.click("Pendant")
+  enter(other, "Grains", "777")
+  expect tab.is_visible(warning)
+  tab.click(in_listed(2, "Discard it"))
+  expect not tab.is_visible(warning)
+  tab.reload()
+  expect tab.attribute("Jade", "aria-pressed") == "true" and listed(tab) == [pendant, brooch]
+}
+
 // Fills Chromium's 5 MB with another key, but for less room than a piece takes.
 fn fill_storage(tab: BrowserTab) {
   used = tab.stored_keys(:local).sum(key => key.size + (tab.stored(:local, key) else "").size)

@@ -94,7 +94,7 @@ fn store(move: Move, from: Showing, to: Showing) {
   @last_saved = to
   @is_unsaved = true
   write()
-  @last_read = read_storage()
+  @last_read = if @is_unsaved or @shelved.has_failed { read_storage() } else { @wanted }
 }
 
 // Any of these writes can fail, so a piece is stored in its new place before it leaves the old.

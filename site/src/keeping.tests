@@ -54,6 +54,24 @@ test "a save that can't be read gives the first example" {
   expect tab.attribute("Rose window", "aria-pressed") == "true"
 }
 
+test "what couldn't be read is kept under another key when she saves over it" {
+  tab = open_blank_tab()
+  for key in ["piece", "set aside"] { tab.store(:local, key, "damaged") }
+  tab.visit("/")
+  for button in ["Jade", "Brooch"] { tab.click(button) }
+  expect ["piece.unread", "set aside.unread"].all(key => tab.stored(:local, key) == "damaged")
+}
+
+test "a tab that slept through another's save sets that piece aside, and saves its own" {
+  tab = open_tab("/")
+  tab.click("Brooch")
+  brooch = tab.stored(:local, "piece") else ""
+  theirs = brooch.replace(":900,", ":1200,")
+  tab.store(:local, "piece", theirs, is_heard: false)
+  tab.click("Brooch")
+  expect tab.stored(:local, "piece") == brooch and tab.stored(:local, "set aside") == "[{theirs}]"
+}
+
 test "two tabs each keep their own piece, and the latest change is the one that's saved" {
   (one, other) = (open_tab("/"), open_tab("/"))
   one.type("Size", "12")
