@@ -22,7 +22,8 @@ It's written in Stet, whose pages are experimental. It has only been tried in Ch
   from -200 to 200. Anything else changes nothing, and a message names the field and its limits.
 - Pick a palette, or a color for each leftover count, and a smooth, cloisonné or beaded finish.
   Colors are solid: any transparency in a link or in storage is ignored.
-- **Bead chart** saves a lettered chart as SVG, or its rows as text. **Save picture** gives a PNG.
+- **Bead chart** saves a lettered chart as SVG, or its rows as text. **Save picture** gives a PNG,
+  of the piece that's on show when the sand rests.
 - **Show the computed cells** lights the wedge, and **Topple again in a random order** redoes the
   whole grid without it and compares the two.
 
@@ -30,9 +31,9 @@ The page opens with the piece that was changed last, in any tab. **Copy link** p
 an address, and opening one saves nothing until you change it.
 
 Choosing an example or a surprise **sets aside** the piece on show, if it's your own, until you
-bring it back or discard it. Undo returns to it, and Redo sets it aside again. The list has the
-latest first. It scrolls past three, and says so. Each likeness is small and smooth, as the
-gallery's are.
+bring it back or discard it. Undo returns to it, and Redo sets it aside again. Undoing back past a
+piece undoes your edits to it, so it isn't kept. The list has the latest first. It scrolls past
+three, and says so. Each likeness is small and smooth, as the gallery's are.
 
 - Every piece is your own except an unchanged example, an unchanged link's piece, and an unchanged
   surprise that was made since the page loaded. A surprise or a link's piece becomes yours, in every
@@ -45,7 +46,20 @@ gallery's are.
   aside when you go on, even after a reload. Editing a piece that you've brought back leaves no copy.
 - With no room to set your piece aside, it stays the saved one, and the page says that the change
   couldn't be saved. Your next change or discard in that tab tries again, and sets aside whatever
-  another tab has saved meanwhile. The warning goes by itself only once the change is saved.
+  another tab has saved meanwhile. The warning goes by itself only once the change is saved. If you
+  dismiss it, it needn't come back.
+
+A piece can still be lost in these ways:
+
+- A change that couldn't be saved is only in its tab, and so is any piece that you've made and set
+  aside there since. Reloading or closing that tab loses them. After making room from another tab,
+  make a change or discard a piece in this one.
+- A browser has no lock on its storage, so two tabs that save at the same instant may lose one save,
+  of a piece or of a move in Bead along.
+- Pieces are kept only in the browser. Clearing the site's data erases them, and a browser that's
+  killed can lose its last minute of saves.
+- A tab that has been open since an earlier version of the page keeps pieces by that version's
+  rules, until you reload it.
 
 Most designs settle in a second or so. The largest, with no symmetry, took about a minute. The page
 can be used meanwhile, but the sand waits while its tab is hidden. Toppling a large design again
@@ -73,7 +87,8 @@ it waits for the sand to rest. A gap ends a run, and is shown as "skip 9" before
   share them. They're no part of the piece, its link or Undo. If storage is full you can go on, and
   the page says that your place couldn't be saved.
 - From your first move the piece is listed under **Beading**, last worked first, in the colors and
-  finish of your last move. **Carry on** opens it as **Bring it back** would, at your place.
+  finish of your last move. **Carry on** opens it in those, at your place, as **Bring it back**
+  would. So if you've recolored it since, the recolored piece is set aside.
   **Forget it** asks first, and nothing else takes it off the list.
 - In a window of at least 620 by 500, the list of runs takes the room that it needs, up to about a
   quarter of the height, and the enlarged chart has the rest. A phone shows four rows of the chart.
@@ -153,26 +168,31 @@ earlier versions still open, that the page asks before forgetting, and that a pl
 saved is merged with another tab's.
 
 **Your own piece stays on show or set aside** until you edit it, undo your edits to it or discard
-it. Only the choice of what to set aside is proved:
+it, within the limits that are given above. What has to be stored is proved:
 
 - Choosing an example or a surprise sets your piece aside.
 - Any change that replaces the saved piece sets that aside too, unless it's the one that you're
   editing, an example, or a surprise or link's piece that this tab saved.
-- The list has nothing twice, and a change takes off it only the piece that's edited or put on show.
+- The list has nothing twice, and a change takes off it only the piece that's edited or put on show,
+  and never one of yours that your work is only passing through.
+- When a tab that couldn't save catches up with another, it drops no piece that the other has newly
+  saved or set aside, and none of yours that it has yet to store itself.
 
-Knowing which pieces are yours, which one is saved and what kind of change you made is only tested,
-and **this rule has known bugs**, which are in [REVIEWS.md](REVIEWS.md). A piece can be lost after
-storage has been full, or if you bring back a surprise or link's piece that another open tab saved.
+Only tested are knowing which pieces are yours, which you're passing through and what kind of change
+you made, and reading and writing the browser's storage. Those tests include random sessions in two
+tabs, with reloads and with storage that fills and empties.
+
+**Only you can take the warning away while a change is unsaved.** This is only tested.
+
+**Scrolling never changes your piece.** This is only tested, with an emulated finger on every
+control in the panels, and with the wheel over the sliders and number fields.
 
 **Of several examples and surprises in a row, only the first can set anything aside.** It's proved
 that going from one to the next chooses nothing to set aside, so long as the first could be saved
-and no other tab has saved or opened in between.
+and marked as not yours, and no other tab has saved or opened in between.
 
 **Colors are solid.** It's proved that no piece can hold a see-through color. That reading one keeps
 its red, green and blue is only tested.
-
-A browser has no lock on its storage, so two tabs that save within a few milliseconds could lose a
-piece, or a move in Bead along.
 
 The rest is only tested:
 
@@ -194,7 +214,7 @@ It needs Node 22.15 or later, and Chromium for the tests.
 
 | In site/src | |
 |-|-|
-| rules/ | A `design` is poured on a `tray`, folded into a `wedge`, toppled as a `pile` and read as a `picture`. `kiln` runs those as Wasm, and `progress` says when it has finished |
+| rules/ | A `design` is poured on a `tray`, folded into a `wedge`, toppled as a `pile` and read as a `picture`. `kiln` runs those as Wasm, and `progress` says when it has finished. `shelf` says what a change sets aside, and `stored` what the browser then has to hold |
 | chart/ | The bead chart's rows and its layout, the `course` that she beads along, and her `places` |
 | paint/ | The canvas |
 | views/ | The panels, the stage and the dialogs |
