@@ -93,6 +93,20 @@ test "a discard that saves her change sets aside what another tab has saved mean
   expect tab.attribute("Jade", "aria-pressed") == "true" and listed(tab) == [pendant, brooch]
 }
 
+test "a piece that one tab can't discard and another can't bring back stays on show there" {
+  (tab, other) = (open_with_two(), open_tab("/"))
+  tab.set_storage_full(true)
+  other.click("Discard it")
+  tab.click("Bring it back")
+  tab.set_storage_full(false)
+  other.click("Moth")
+  expect tab.value("Grains") == "1000" and tab.is_visible(warning)
+  tab.click("Lotus")
+  tab.reload()
+  tab.click(in_listed(1, "Bring it back"))
+  expect tab.value("Grains") == "1000"
+}
+
 // Fills Chromium's 5 MB with another key, but for less room than a piece takes.
 fn fill_storage(tab: BrowserTab) {
   used = tab.stored_keys(:local).sum(key => key.size + (tab.stored(:local, key) else "").size)
@@ -134,7 +148,7 @@ fn sizes_stored(tab: BrowserTab) -> List<Int> {
 // Each piece here is known by its size, and no size is chosen twice. Hers are 25 to 74.
 test "whatever two tabs do as storage fills and empties, no piece goes unless she says so or is warned" {
   set_time_limit(300s)
-  var rng = random.new(each(0..6))
+  var rng = random.new(each(0, 1, 2, 3, 4, 5, 37, 60))
   first = open_tab("/")
   first.click("Brooch")
   tabs = [first, open_tab("/")]
@@ -143,7 +157,7 @@ test "whatever two tabs do as storage fills and empties, no piece goes unless sh
     "Discard it", "reload",
   ]
 
-  // The pieces that she has made or brought back, and hasn't since edited or discarded.
+  // The pieces that she has made or put back in storage, and hasn't since edited or discarded.
   var owed = Set<Int>()
   var steps = [Steps { done: [false] }, Steps {}], at = 0, is_full = false
   var is_unsaved = [false, false]
@@ -161,14 +175,14 @@ test "whatever two tabs do as storage fills and empties, no piece goes unless sh
       if rows.is_empty() { continue }
       row = rng.below(rows.size)
       tab.press_in(in_listed(row + 1, step), "enter")
-      _ = if step == "Discard it" { owed.swap_remove(rows[row]) } else { owed.add(rows[row]) }
+      if step == "Discard it" { _ = owed.swap_remove(rows[row]) }
       is_tried = step == "Bring it back" or is_unsaved[at]
     } else if tab.is_enabled(step) {
       if step == "Size" { tab.type(step, "{25 + turn}") } else { tab.click(step) }
       if step == "Size" { tab.press("tab") }
       if size_on_show(tab) != size and steps[at].follow(step) {
         _ = owed.swap_remove(size)
-        if 25 <= size_on_show(tab) < 75 { _ = owed.add(size_on_show(tab)) }
+        if step == "Size" { _ = owed.add(size_on_show(tab)) }
       }
 
       is_tried = true
@@ -177,6 +191,7 @@ test "whatever two tabs do as storage fills and empties, no piece goes unless sh
     stored = sizes_stored(tab)
     expect stored_before.filter(piece => owed.has(piece) and not stored.has(piece)) == []
     if is_tried { is_unsaved[at] = stored[0] != size_on_show(tab) }
+    if stored[0] != stored_before[0] and 25 <= stored[0] < 75 { _ = owed.add(stored[0]) }
     if is_tried and not is_full { expect not is_unsaved[at] and not tab.is_visible(warning) }
 
     // In either tab, no warning means that all is as it looks.

@@ -62,7 +62,10 @@ pub fn Change.releases(self, piece: Piece) -> Bool {
     not (if piece == @to.piece { @to.is_twin } else { @from.is_twin }) or is_example(piece)
   }
 
-  if piece == @to.piece { return (@to.is_own() and not @to.is_twin) or is_example(piece) }
+  if piece == @to.piece {
+    return (@to.is_own() and not @to.is_twin) or is_example(piece)
+  }
+
   @move is :editing and piece == @from.piece and not @from.is_twin
 }
 

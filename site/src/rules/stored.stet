@@ -1,5 +1,5 @@
-// What the browser holds for all of her tabs. A tab whose writes fail goes on as if they had worked,
-// so it has to fit what it wants stored to whatever the others store meanwhile.
+// What the browser holds for all of her tabs. A tab whose writes fail goes on as if they had
+// worked, so it has to fit what it wants stored to whatever the others store meanwhile.
 import ./examples { is_example }
 import ./piece { Piece }
 import ./shelf { Change, Showing, with_added }
@@ -31,7 +31,8 @@ pub fn Stored.after(self, change: Change, last_saved: Showing) -> Stored {
 }
 
 // This is the newest that's stored. The tab last read `earlier`, and wanted `mine` in its place. If
-// another tab has saved since, it's as if this tab's piece had been saved first, and then set aside.
+// another tab has saved since, it's as if this tab's piece had been saved first, and then set
+// aside.
 pub fn Stored.with_unsaved(self, earlier: Stored, mine: Stored) -> Stored {
   // Nothing is lost that another tab has saved, made hers or set aside since.
   claim if @saved != earlier.saved or @is_hers != earlier.is_hers { result.saved == @saved }
@@ -45,7 +46,8 @@ pub fn Stored.with_unsaved(self, earlier: Stored, mine: Stored) -> Stored {
 
   // A piece that either tab has taken off the list stays off, unless it's this tab's on show.
   claim every piece in earlier.aside {
-    (@aside.has(piece) and mine.aside.has(piece)) or piece == mine.saved
+    (@aside.has(piece) and mine.aside.has(piece))
+      or piece == mine.saved
       or not result.aside.has(piece)
   }
 
