@@ -1,5 +1,5 @@
 import test_tabs { becomes_true, css, open_tab, wait }
-import ./helpers { grain_counts, settle }
+import ./helpers/controls { grain_counts, settle }
 
 with test_tabs
 

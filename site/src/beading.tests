@@ -1,6 +1,7 @@
 import json
 import test_tabs { css, open_blank_tab }
-import ./helpers { bead_along, enter, open_beading, open_recolored, position, settle }
+import ./helpers/beading_along { bead_along, open_beading, position }
+import ./helpers/controls { enter, open_recolored, settle }
 import ./rules/examples { Example }
 
 with test_tabs

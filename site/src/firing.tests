@@ -1,5 +1,5 @@
 import test_tabs { BrowserTab, css, open_tab, wait }
-import ./helpers { settle }
+import ./helpers/controls { settle }
 
 with test_tabs
 

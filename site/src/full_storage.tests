@@ -2,7 +2,8 @@
 import json
 import random
 import test_tabs { BrowserTab, open_tab }
-import ./helpers { Steps, enter, in_listed, listed, open_own_brooch }
+import ./helpers/controls { enter }
+import ./helpers/pieces { Steps, in_listed, listed, open_own_brooch }
 import ./rules/piece { Piece }
 
 with test_tabs

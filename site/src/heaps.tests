@@ -1,5 +1,5 @@
 import test_tabs { BrowserTab, css, open_blank_tab, open_tab, wait }
-import ./helpers { enter, grain_counts, open_bare_square, settle }
+import ./helpers/controls { enter, grain_counts, open_bare_square, settle }
 
 with test_tabs
 

@@ -2,8 +2,8 @@ import codec
 import json
 import random
 import test_tabs { BrowserTab, becomes_true, css, open_blank_tab, open_tab }
-import ./helpers { copy_link_from, grain_counts, in_listed, listed, settle }
-import ./rules/examples { Example }
+import ./helpers/controls { grain_counts, settle }
+import ./helpers/pieces { copy_link_from, in_listed, listed }
 
 with test_tabs
 

@@ -1,6 +1,7 @@
 import test_tabs { BrowserTab, becomes_true }
-import ./helpers { enter, lopsided_hexagon, lopsided_square, open_lopsided }
-import ./png { Image }
+import ./helpers/canvas { lopsided_hexagon, lopsided_square, open_lopsided }
+import ./helpers/controls { enter }
+import ./helpers/png { Image }
 
 with test_tabs
 

@@ -1,7 +1,8 @@
 import json
 import random
 import test_tabs { BrowserTab, open_tab }
-import ./helpers { Steps, copy_link_from, enter, grain_counts, listed, open_own_brooch }
+import ./helpers/controls { enter, grain_counts }
+import ./helpers/pieces { Steps, copy_link_from, listed, open_own_brooch }
 import ./rules/examples { Example }
 
 with test_tabs

@@ -1,4 +1,4 @@
-import colors
+import ../helpers/charts { Blue, enamel_of, plain_letter }
 import ../rules/design { Design, Heap }
 import ../rules/enamel { Palette }
 import ../rules/kiln { Kiln }
@@ -50,25 +50,6 @@ test "a row with no beads keeps its place" {
   }
 
   expect words_for(split).has("Row 6, indent 0: 5B 1C 5B")
-}
-
-// Three colors that only just differ, so that six counts of grains have to share some.
-pub type Blue = Int where 0 <= it <= 2
-
-// `blues` has a color for each count of grains on the hexagonal grid.
-pub fn enamel_of(blues: [Blue; 6]) -> Enamel {
-  var enamel = Palette.lapis.enamel()
-  for grains, blue in blues {
-    enamel.set(:hexagonal, grains, colors.rgb(16, 38, u8(92 + blue)))
-  }
-
-  enamel
-}
-
-// A cell's letter as the ticket describes it.
-pub fn plain_letter(enamel: Enamel, lattice: Lattice, grains: Int) -> Int {
-  shades = List.filled_by(lattice.neighbor_count, count => hex_code(enamel.color(lattice, count)))
-  shades.find(shades[grains]) else panic("it has its own color")
 }
 
 test "whichever colors are shared, each bead has its color's first letter, in whole runs" (

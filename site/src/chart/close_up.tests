@@ -1,8 +1,8 @@
+import ../helpers/charts { all_different, course_of, lopsided, plain_letter, some_shared }
 import ../rules/enamel { Enamel }
-import ../rules/lattice { Lattice, Point }
+import ../rules/lattice { Lattice }
 import ../rules/picture { Picture }
-import ./beads { plain_letter }
-import ./course { Direction, all_different, course_of, lopsided, some_shared }
+import ./course { Direction }
 
 // Every bead of the picture, as its place across in half beads, its row and its letter.
 fn beads_of(picture: Picture, enamel: Enamel) -> List<(Int, Int, Int)> {

@@ -1,40 +1,9 @@
-import ../rules/design { Design, Heap }
-import ../rules/enamel { Palette }
+import ../helpers/charts {
+  Blue, all_different, at_rest, course_of, enamel_of, lopsided, plain_letter, some_shared,
+}
 import ../rules/examples { Example }
-import ../rules/kiln { Kiln }
-import ../rules/lattice { Lattice, Point }
+import ../rules/lattice { Point }
 import ../rules/outline { Outline }
-import ./beads { Blue, enamel_of, plain_letter }
-
-pub fn at_rest(design: Design) -> Picture {
-  var oven = Kiln(design, :wedge)
-  oven.fire(100_000_000)
-}
-
-pub const all_different = Palette.lapis.enamel()
-pub const some_shared = enamel_of([0, 1, 0, 0, 2, 2])
-
-pub fn course_of(
-  picture: Picture,
-  direction: Direction = :turning,
-  enamel: Enamel = all_different,
-) -> Course {
-  Course.of(picture, enamel, direction) else panic("it's at rest")
-}
-
-// A lopsided medallion, which may have a gap in one row and no beads at all in another.
-pub fn lopsided(lattice: Lattice, outline: Outline, has_holes: Bool) -> Picture {
-  heaps: List<Heap> = [Heap { x: 2, y: -1, grains: 130 }]
-  var picture = at_rest(Design { lattice, outline, radius: 7, depth: 1, heaps })
-  for cell in 0..picture.grains.size {
-    point = picture.grid.point_of(cell)
-    if has_holes and (point.y == -2 or (point.y == 1 and point.x is 0 | 1)) {
-      picture.is_inside[cell] = false
-    }
-  }
-
-  picture
-}
 
 // A run as the ticket describes it, read straight from the picture. `row` counts from 1.
 data PlainRun { row: Int, bead: Int, length: Int, skip: Int }

@@ -1,3 +1,4 @@
+import ../helpers/saved_chart { Bead, between, colored, lettered, number }
 import ../rules/design { Design, Heap }
 import ../rules/enamel { Palette }
 import ../rules/examples { Example }
@@ -5,7 +6,6 @@ import ../rules/kiln { Kiln }
 import ../rules/lattice { Lattice }
 import ../rules/outline { Outline }
 import ../rules/picture { Picture }
-import ./reading { Bead, between, colored, lettered, number }
 
 // In reading order, and measured from the first.
 fn lined_up(beads: [Bead]) -> List<Bead> {

@@ -1,7 +1,7 @@
+import ../helpers/charts { at_rest, course_of }
 import ../rules/design { Heap }
 import ../rules/enamel { Palette }
 import ../rules/examples { Example }
-import ./course { at_rest, course_of }
 
 const first_heap = Heap { x: 1, y: 0, grains: 40 }
 const second_heap = Heap { x: 1, y: 0, grains: 40, repeat: :ring }

@@ -1,8 +1,8 @@
 import test_tabs { BrowserTab, css }
-import ../helpers {
-  color_of, lapis, lopsided_hexagon, lopsided_square, open_bare_square, open_lopsided, pixel_for,
-  settle,
+import ../helpers/canvas {
+  color_of, lapis, lopsided_hexagon, lopsided_square, open_lopsided, pixel_for,
 }
+import ../helpers/controls { open_bare_square, settle }
 import ../rules/lattice { Lattice, Point, Position }
 import ../rules/outline { Outline }
 

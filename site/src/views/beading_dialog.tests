@@ -1,5 +1,6 @@
 import test_tabs { BrowserTab, css, open_blank_tab, open_tab, role, wait }
-import ../helpers { bead_along, enter, open_beading, open_recolored, position, recolor, settle }
+import ../helpers/beading_along { bead_along, open_beading, position }
+import ../helpers/controls { enter, open_recolored, recolor, settle }
 
 with test_tabs
 

@@ -1,11 +1,10 @@
 import json
 import test_tabs { BrowserTab, css, open_blank_tab, open_tab }
-import ../helpers {
-  bead_along, copy_link_from, enter, grain_counts, listed, open_beading, open_own_brooch,
-  palettes_in, position, settle,
-}
 import ../chart/course { Place }
 import ../chart/places { Work }
+import ../helpers/beading_along { bead_along, open_beading, position }
+import ../helpers/controls { enter, grain_counts, settle }
+import ../helpers/pieces { copy_link_from, listed, open_own_brooch, palettes_in }
 import ../rules/editing
 import ../rules/examples { Example }
 

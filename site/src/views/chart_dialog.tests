@@ -1,9 +1,8 @@
 import test_tabs { BrowserTab, css, open_tab, wait }
-import ../chart/reading { Bead, between, colored, lettered }
-import ../helpers {
-  copy_link_from, lopsided_hexagon, lopsided_square, open_lopsided, open_own_brooch, open_recolored,
-  recolor, settle,
-}
+import ../helpers/canvas { lopsided_hexagon, lopsided_square, open_lopsided }
+import ../helpers/controls { open_recolored, recolor, settle }
+import ../helpers/pieces { copy_link_from, open_own_brooch }
+import ../helpers/saved_chart { Bead, between, colored, lettered }
 
 with test_tabs
 

@@ -1,5 +1,6 @@
 import test_tabs { css, open_tab }
-import ../helpers { color_of, enter, open_bare_square, settle }
+import ../helpers/canvas { color_of }
+import ../helpers/controls { enter, open_bare_square, settle }
 
 with test_tabs
 

@@ -1,5 +1,5 @@
 import test_tabs { css, open_tab }
-import ../helpers { grain_counts }
+import ../helpers/controls { grain_counts }
 
 with test_tabs
 

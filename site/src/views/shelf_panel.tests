@@ -1,6 +1,7 @@
 import json
 import test_tabs { BrowserTab, css, open_blank_tab, wait }
-import ../helpers { enter, grain_counts, in_listed, listed, open_own_brooch, palettes_in }
+import ../helpers/controls { enter, grain_counts }
+import ../helpers/pieces { in_listed, listed, open_own_brooch, palettes_in }
 import ../rules/editing
 import ../rules/examples { Example }
 import ../rules/piece { Piece }

@@ -1,5 +1,5 @@
 import test_tabs { BrowserTab, css, open_blank_tab, wait }
-import ../helpers { enter, grain_counts }
+import ../helpers/controls { enter, grain_counts }
 
 with test_tabs
 

@@ -1,5 +1,6 @@
-import test_tabs { BrowserTab, css }
-import ../helpers { enter, grain_counts, open_bare_square, pixel_for, point_to }
+import test_tabs { BrowserTab, css, wait }
+import ../helpers/canvas { pixel_for, point_to }
+import ../helpers/controls { enter, grain_counts, open_bare_square }
 
 with test_tabs
 
@@ -32,7 +33,7 @@ test "a click pours a heap on that cell, and its pin stands there" {
 test "a click still finds its cell when the medallion is zoomed" {
   tab = open_bare_square()
   tab.click("Zoom in")
-  test_tabs.wait(1s)
+  wait(1s)
   click_at(tab, -2.0, 1.0)
   expect heap_place(tab) == ("-2", "1")
 }
@@ -64,7 +65,7 @@ test "a click anywhere in a heap's cell takes that heap up, and pours nothing" {
   click_at(tab, 0.0, 0.0)
   for (right, down) in [(0.4, 0.0), (0.0, -0.4), (-0.3, 0.3), (0.0, 0.0)] {
     tab.click("Heap 2")
-    test_tabs.wait(1s)
+    wait(1s)
     click_at(tab, x + right, y + down)
     expect tab.count(css(".pin")) == 2 and tab.value("Across") == "2"
   }

@@ -1,5 +1,6 @@
 import test_tabs { BrowserTab, css, open_tab, wait }
-import ../helpers { color_of, enter, grain_counts, open_bare_square, settle }
+import ../helpers/canvas { color_of }
+import ../helpers/controls { enter, grain_counts, open_bare_square, settle }
 
 with test_tabs
 

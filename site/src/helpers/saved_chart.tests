@@ -1,5 +1,5 @@
 // Reads the beads back from a saved chart, in the Lapis palette.
-import ../helpers { lapis }
+import ./canvas { lapis }
 
 pub data Bead { y: Int, x: Int, grains: Int }
 

@@ -1,0 +1,55 @@
+// Points to the cells of a medallion of size 5, and reads their colors back.
+import test_tabs { BrowserTab, css }
+import ./controls { enter, open_bare_square, settle }
+
+// Where a place on a medallion of size 5 is, in pixels from the canvas's corner. With its rim, the
+// canvas is 13.845 cells wide.
+pub fn pixel_for(tab: BrowserTab, x: F64, y: F64) -> (F64, F64) {
+  side = tab.bounding_box(css("#medallion")).width
+  (side * (0.5 + x / 13.845), side * (0.5 + y / 13.845))
+}
+
+pub fn point_to(tab: BrowserTab, x: F64, y: F64) {
+  (left, top) = pixel_for(tab, x, y)
+  tab.point_at(css(".plate"), left, top)
+}
+
+// The first palette, from the fullest cells to the emptiest.
+pub const lapis = ["10265c", "1f7fa8", "e8c36a", "faf3df", "b5332e", "14141f"]
+
+pub fn color_of(tab: BrowserTab, x: F64, y: F64) -> Text {
+  (left, top) = pixel_for(tab, x, y)
+  color = tab.color_at(css("#medallion"), left, top)
+  "{color.r.hex(2)}{color.g.hex(2)}{color.b.hex(2)}"
+}
+
+// A lopsided medallion on each lattice, in which a swapped or mirrored cell would show.
+pub const lopsided_square: List<Text> = [
+  "11111302031", "11113231323", "11132132312", "11203332332", "11221223220", "11203332332",
+  "11132132312", "11113231323", "11111302031", "11111122211", "11111111111",
+]
+
+pub const lopsided_hexagon: List<Text> = [
+  "143413", "1555512", "55515551", "215555121", "1315551311", "11251152111", "1112321111",
+  "111111111", "11111111", "1111111", "111111",
+]
+
+pub fn open_lopsided(is_hexagonal: Bool) -> BrowserTab {
+  tab = open_bare_square()
+  if is_hexagonal {
+    for control in ["Hexagonal grid", "Hexagon"] { tab.click(control) }
+  }
+
+  tab.type("Background depth", "1")
+  tab.click("Add a heap")
+  tab.click("Once")
+  entries = if is_hexagonal {
+    [("Grains", "120"), ("Across", "1"), ("Down-right", "-3")]
+  } else {
+    [("Grains", "90"), ("Across", "2"), ("Down", "-1")]
+  }
+
+  for (field, text) in entries { enter(tab, field, text) }
+  settle(tab)
+  tab
+}

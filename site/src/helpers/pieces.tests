@@ -1,0 +1,56 @@
+// Makes pieces of her own, and reads the lists and the storage that keep them.
+import test_tabs { BrowserTab, becomes_true, css, open_tab }
+import ../rules/enamel { Palette }
+import ./controls { enter }
+
+// The Brooch, made her own with another number of grains.
+pub fn open_own_brooch(grains: Str, browser: Str = "tab") -> BrowserTab {
+  tab = open_tab("/", browser: browser)
+  tab.click("Brooch")
+  enter(tab, "Grains", grains)
+  tab
+}
+
+pub fn copy_link_from(tab: BrowserTab) -> Text {
+  tab.click("Copy link")
+  expect tab.is_visible("A link to this medallion has been copied.")
+  (_, query) = (tab.copied() else "").cut('?')
+  "/?{query else ""}"
+}
+
+// The descriptions of the pieces that are set aside.
+pub fn listed(tab: BrowserTab) -> List<Text> { tab.texts(css(".shelf li p")) }
+
+// A button of one of those pieces, counting from 1.
+pub fn in_listed(row: Int, button: Str) -> Text {
+  css(".shelf li:nth-child({row}) button", text: button)
+}
+
+// The palettes whose commonest color is in a row's likeness.
+pub fn palettes_in(tab: BrowserTab, list: Str, row: Int) -> List<Palette> {
+  canvas = css("{list} li:nth-child({row}) canvas")
+  expect becomes_true(30s, () => tab.count(canvas) == 1)
+  seen = List.filled_by(36, i => tab.color_at(canvas, F64(12 + 5 * (i % 6)), F64(14 + 2 * (i / 6))))
+  [Palette.garnet, Palette.jade, Palette.lapis].filter(palette => {
+    color = palette.enamel().colors[0]
+    seen.any(
+      it => (it.r - color.red()).abs() + (it.g - color.green()).abs() + (it.b - color.blue()).abs()
+        < 6
+    )
+  })
+}
+
+// For each step that a tab can undo or redo, whether it was an edit.
+pub data Steps { done: List<Bool> = [], undone: List<Bool> = [] }
+
+// Says whether the step edits the piece on show, or undoes an edit to it.
+pub fn Steps.follow(edit self, step: Str) -> Bool {
+  is_edit = match step {
+    "Undo" => @done.pop() else panic("there's nothing to undo")
+    "Redo" => @undone.pop() else panic("there's nothing to redo")
+    else => step is "Grains" | "Size"
+  }
+
+  if step == "Undo" { @undone.push(is_edit) } else { @done.push(is_edit) }
+  is_edit
+}
