@@ -1,7 +1,8 @@
 import json
 import test_tabs { css, open_blank_tab }
 import ./helpers/beading_along { bead_along, open_beading, position }
-import ./helpers/controls { enter, open_recolored, settle }
+import ./helpers/controls { enter, open_blank_phone, open_recolored, settle }
+import ./helpers/pieces { is_warned }
 import ./rules/examples { Example }
 
 with test_tabs
@@ -63,14 +64,12 @@ test "with storage full she can go on, and is told that her place isn't saved" {
 }
 
 test "on a phone, no other message covers Next, Back or the one about her place" {
-  tab = open_blank_tab()
-  tab.add_touch_screen()
-  tab.resize(390, 664)
+  tab = open_blank_phone(390, 664)
   tab.visit("/?medallion=damaged")
   tab.set_storage_full(true)
   tab.click("Brooch")
   bead_along(tab)
-  expect tab.is_visible("Your changes couldn't be saved on this device.")
+  expect is_warned(tab)
   expect tab.is_visible("That link is damaged, so its medallion couldn't be opened.")
   for button in ["Next", "Next", "Back"] { tab.tap(button) }
   expect position(tab).ends_with("; 19 done, 1,008 left")

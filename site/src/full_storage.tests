@@ -2,32 +2,30 @@
 import json
 import random
 import test_tabs { BrowserTab, open_tab }
-import ./helpers/controls { enter }
-import ./helpers/pieces { Steps, in_listed, listed, open_own_brooch }
+import ./helpers/controls { enter, is_chosen }
+import ./helpers/pieces {
+  Steps, a_brooch, a_pendant, button_in, is_warned, listed, open_own_brooch,
+}
 import ./rules/piece { Piece }
 
 with test_tabs
-
-const warning = "Your changes couldn't be saved on this device."
-const brooch = "Hexagon, size 18, 1 heap"
-const pendant = "Quatrefoil, size 24, 1 heap"
 
 test "a tab that once couldn't save sets another tab's piece aside" {
   (tab, other) = (open_own_brooch("1000"), open_tab("/"))
   tab.set_storage_full(true)
   tab.click("Add a heap")
-  expect tab.is_visible(warning)
+  expect is_warned(tab)
   tab.set_storage_full(false)
   other.click("Pendant")
   enter(other, "Grains", "777")
   other.close()
   enter(tab, "Grains", "50")
   tab.reload()
-  expect listed(tab) == [pendant, brooch] and tab.value("Grains") == "1000"
+  expect listed(tab) == [a_pendant, a_brooch] and tab.value("Grains") == "1000"
   tab.click("Heap 2")
   expect tab.value("Grains") == "50"
   for grains in ["1000", "777"] {
-    tab.click(in_listed(2, "Bring it back"))
+    tab.click(button_in(:set_aside, 2, "Bring it back"))
     expect tab.value("Grains") == grains
   }
 }
@@ -43,13 +41,13 @@ test "a tab saves again once room has been made in another" {
   tab.set_storage_full(true)
   tab.click("Pendant")
   tab.set_storage_full(false)
-  for row in [2, 1] { other.click(in_listed(row, "Discard it")) }
-  expect listed(tab) == [brooch] and tab.is_visible(warning)
+  for row in [2, 1] { other.click(button_in(:set_aside, row, "Discard it")) }
+  expect listed(tab) == [a_brooch] and is_warned(tab)
   enter(tab, "Grains", "557")
-  expect not tab.is_visible(warning)
+  expect not is_warned(tab)
   tab.click("Moth")
   tab.reload()
-  expect listed(tab) == [pendant, brooch]
+  expect listed(tab) == [a_pendant, a_brooch]
 }
 
 // The Brooch of 1000 is set aside, and the Brooch of 1100 is saved.
@@ -63,7 +61,7 @@ fn open_with_two() -> BrowserTab {
 fn make_unsaved_pendant(tab: BrowserTab) {
   tab.click("Pendant")
   enter(tab, "Grains", "555")
-  expect tab.is_visible(warning) and listed(tab) == [brooch, brooch]
+  expect is_warned(tab) and listed(tab) == [a_brooch, a_brooch]
 }
 
 test "a discard saves the change that there was no room for" {
@@ -72,10 +70,10 @@ test "a discard saves the change that there was no room for" {
   tab.set_storage_full(true)
   make_unsaved_pendant(tab)
   tab.set_storage_full(false)
-  tab.click(in_listed(row, "Discard it"))
-  expect not tab.is_visible(warning)
+  tab.click(button_in(:set_aside, row, "Discard it"))
+  expect not is_warned(tab)
   tab.reload()
-  expect tab.value("Grains") == "555" and listed(tab) == [brooch]
+  expect tab.value("Grains") == "555" and listed(tab) == [a_brooch]
   tab.click("Bring it back")
   expect tab.value("Grains") == kept
 }
@@ -87,11 +85,11 @@ test "a discard that saves her change sets aside what another tab has saved mean
   tab.set_storage_full(false)
   other.click("Pendant")
   enter(other, "Grains", "777")
-  expect tab.is_visible(warning)
-  tab.click(in_listed(2, "Discard it"))
-  expect not tab.is_visible(warning)
+  expect is_warned(tab)
+  tab.click(button_in(:set_aside, 2, "Discard it"))
+  expect not is_warned(tab)
   tab.reload()
-  expect tab.attribute("Jade", "aria-pressed") == "true" and listed(tab) == [pendant, brooch]
+  expect is_chosen(tab, "Jade") and listed(tab) == [a_pendant, a_brooch]
 }
 
 test "a piece that one tab can't discard and another can't bring back stays on show there" {
@@ -101,10 +99,10 @@ test "a piece that one tab can't discard and another can't bring back stays on s
   tab.click("Bring it back")
   tab.set_storage_full(false)
   other.click("Moth")
-  expect tab.value("Grains") == "1000" and tab.is_visible(warning)
+  expect tab.value("Grains") == "1000" and is_warned(tab)
   tab.click("Lotus")
   tab.reload()
-  tab.click(in_listed(1, "Bring it back"))
+  tab.click(button_in(:set_aside, 1, "Bring it back"))
   expect tab.value("Grains") == "1000"
 }
 
@@ -122,8 +120,8 @@ test "the warning stays if a discard makes too little room" {
   if is_real { fill_storage(tab) } else { tab.set_storage_full(true) }
   make_unsaved_pendant(tab)
   for _ in 0..5 { tab.click("Add a heap") }
-  tab.click(in_listed(2, "Discard it"))
-  expect tab.is_visible(warning) and listed(tab) == [brooch]
+  tab.click(button_in(:set_aside, 2, "Discard it"))
+  expect is_warned(tab) and listed(tab) == [a_brooch]
   tab.set_storage_full(false)
   tab.reload()
   expect tab.value("Grains") == "1100"
@@ -175,7 +173,7 @@ test "whatever two tabs do as storage fills and empties, no piece goes unless sh
     } else if step is "Bring it back" | "Discard it" {
       if rows.is_empty() { continue }
       row = rng.below(rows.size)
-      tab.press_in(in_listed(row + 1, step), "enter")
+      tab.press_in(button_in(:set_aside, row + 1, step), "enter")
       if step == "Discard it" { _ = owed.swap_remove(rows[row]) }
       is_tried = step == "Bring it back" or is_unsaved[at]
     } else if tab.is_enabled(step) {
@@ -193,11 +191,11 @@ test "whatever two tabs do as storage fills and empties, no piece goes unless sh
     expect stored_before.filter(piece => owed.has(piece) and not stored.has(piece)) == []
     if is_tried { is_unsaved[at] = stored[0] != size_on_show(tab) }
     if stored[0] != stored_before[0] and 25 <= stored[0] < 75 { _ = owed.add(stored[0]) }
-    if is_tried and not is_full { expect not is_unsaved[at] and not tab.is_visible(warning) }
+    if is_tried and not is_full { expect not is_unsaved[at] and not is_warned(tab) }
 
     // In either tab, no warning means that all is as it looks.
     for i, each_tab in tabs {
-      if each_tab.is_visible(warning) { continue }
+      if is_warned(each_tab) { continue }
       expect not is_unsaved[i]
       expect sizes_listed(each_tab)
         == stored[1..].reversed().filter(piece => piece != size_on_show(each_tab))

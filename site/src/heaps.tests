@@ -1,5 +1,7 @@
-import test_tabs { BrowserTab, css, open_blank_tab, open_tab, wait }
-import ./helpers/controls { enter, grain_counts, open_bare_square, settle }
+import test_tabs { BrowserTab, css, open_tab, wait }
+import ./helpers/controls {
+  enter, grain_counts, is_chosen, open_bare_square, open_touch_screen, settle,
+}
 
 with test_tabs
 
@@ -118,7 +120,7 @@ test "every field gives its name and its limits, and nothing else, for every kin
       retype(tab, field, mistake)
       tab.press(key)
       expect tab.is_visible("{field}: {limits}") and tab.count("Dismiss") == 1
-      expect tab.value(field) == before and tab.attribute(example, "aria-pressed") == "true"
+      expect tab.value(field) == before and is_chosen(tab, example)
       tab.click("Dismiss")
       wait(1s)
     }
@@ -160,8 +162,7 @@ type Pointing = click | drag | tap | finger_drag
 test "a typed number is kept, whatever is pressed next and however" {
   set_time_limit(180s)
   how = Pointing.all[each(0..Pointing.all.size)]
-  tab = open_blank_tab()
-  tab.add_touch_screen()
+  tab = open_touch_screen()
   tab.visit("/")
   tab.type("Size", "30")
   for i, target in ["Pin of heap 2", "Pin of heap 1", css(".plate"), "Heap 2", "Add a heap"] {

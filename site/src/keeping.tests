@@ -1,9 +1,10 @@
 import codec
 import json
 import random
-import test_tabs { BrowserTab, becomes_true, css, open_blank_tab, open_tab }
-import ./helpers/controls { grain_counts, settle }
-import ./helpers/pieces { copy_link_from, in_listed, listed }
+import test_tabs { BrowserTab, css, open_blank_tab, open_tab }
+import ./helpers/canvas { save_picture }
+import ./helpers/controls { grain_counts, is_chosen, settle }
+import ./helpers/pieces { button_in, copy_link_from, is_warned, listed }
 
 with test_tabs
 
@@ -21,7 +22,7 @@ test "a reload brings back the design and its colors, and also what was undone" 
   tab.click("Undo")
   tab.reload()
   expect grain_counts(tab) == ["11,086", "10,510", "576"]
-  expect tab.attribute("Jade", "aria-pressed") == "true"
+  expect is_chosen(tab, "Jade")
 }
 
 test "looking at a link leaves one's own piece alone" {
@@ -29,7 +30,7 @@ test "looking at a link leaves one's own piece alone" {
   tab = open_tab("/")
   tab.type("Size", "30")
   tab.visit(link)
-  expect tab.attribute("Brooch", "aria-pressed") == "true"
+  expect is_chosen(tab, "Brooch")
   tab.visit("/")
   expect tab.value("Size") == "30"
 }
@@ -38,7 +39,7 @@ test "changes to a link's piece outlast a reload" {
   tab = open_tab(link_to_brooch())
   tab.type("Size", "12")
   tab.reload()
-  expect tab.value("Size") == "12" and tab.attribute("Beads", "aria-pressed") == "true"
+  expect tab.value("Size") == "12" and is_chosen(tab, "Beads")
 }
 
 test "a damaged link says so" {
@@ -51,7 +52,7 @@ test "a save that can't be read gives the first example" {
   tab = open_blank_tab()
   tab.store(:local, "piece", `{"design":{"radius":-3}}`)
   tab.visit("/")
-  expect tab.attribute("Rose window", "aria-pressed") == "true"
+  expect is_chosen(tab, "Rose window")
 }
 
 test "what couldn't be read is kept under another key when she saves over it" {
@@ -80,7 +81,7 @@ test "two tabs each keep their own piece, and the latest change is the one that'
   one.click("Jade")
   expect other.value("Size") == "18"
   other.reload()
-  expect other.value("Size") == "12" and other.attribute("Jade", "aria-pressed") == "true"
+  expect other.value("Size") == "12" and is_chosen(other, "Jade")
 }
 
 test "a change to a link's piece doesn't cost her her own" {
@@ -121,12 +122,12 @@ test "a piece that's brought back changes places with the one on show, until tha
 
   expect listed(tab) == ["Hexagon, size 12, 1 heap", "Rosette, size 30, 1 heap"]
   for size in ["30", "12", "13", "30"] {
-    tab.click(in_listed(2, "Bring it back"))
+    tab.click(button_in(:set_aside, 2, "Bring it back"))
     tab.reload()
     expect tab.value("Size") == size
   }
 
-  tab.double_click(in_listed(2, "Discard it"))
+  tab.double_click(button_in(:set_aside, 2, "Discard it"))
   expect listed(tab) == ["Hexagon, size 13, 1 heap"]
   tab.click("Discard it")
   tab.reload()
@@ -140,7 +141,7 @@ test "a piece that there's no room to set aside isn't replaced" {
   tab.visit(link)
   tab.set_storage_full(true)
   tab.click("Jade")
-  expect tab.is_visible("Your changes couldn't be saved on this device.")
+  expect is_warned(tab)
   tab.set_storage_full(false)
   tab.click("Ember")
   tab.click("Bring it back")
@@ -199,8 +200,7 @@ data Renderings { pixels: List<(Int, Int, Int, Int)>, fills: List<Text?>, files:
 fn renderings(tab: BrowserTab) -> Renderings {
   settle(tab)
   pixels = List.filled_by(20, i => tab.color_at(css("#medallion"), F64(100 + 20 * i), 250.0))
-  tab.click("Save picture")
-  expect becomes_true(30s, () => not tab.downloads().is_empty())
+  _ = save_picture(tab)
   tab.click("Bead chart")
   tab.click("Save chart")
   Renderings {
@@ -230,8 +230,8 @@ test "stored pieces with see-through colors open solid, and are listed once" {
   tab.store(:local, "piece", faint)
   tab.store(:local, "set aside", "[{faint},{solid}]".replace(":900,", ":1200,"))
   tab.visit("/")
-  expect tab.attribute("Brooch", "aria-pressed") == "true" and listed(tab).size == 1
+  expect is_chosen(tab, "Brooch") and listed(tab).size == 1
   tab.click("Bring it back")
-  expect tab.value("Grains") == "1200" and tab.attribute("Lapis", "aria-pressed") == "true"
+  expect tab.value("Grains") == "1200" and is_chosen(tab, "Lapis")
   expect listed(tab) == []
 }

@@ -1,8 +1,8 @@
 import json
 import random
 import test_tabs { BrowserTab, open_tab }
-import ./helpers/controls { enter, grain_counts }
-import ./helpers/pieces { Steps, copy_link_from, listed, open_own_brooch }
+import ./helpers/controls { enter, grain_counts, is_chosen }
+import ./helpers/pieces { Steps, copy_link_from, is_warned, listed, open_own_brooch }
 import ./rules/examples { Example }
 
 with test_tabs
@@ -11,10 +11,6 @@ with test_tabs
 fn grains_aside(tab: BrowserTab) -> List<Int> {
   pieces = json.decode<List<Piece>>(tab.stored(:local, "set aside") else "[]")
   pieces.map(piece => Int(piece.design.heaps[0].grains))
-}
-
-fn is_chosen(tab: BrowserTab, button: Str) -> Bool {
-  tab.attribute(button, "aria-pressed") == "true"
 }
 
 test "her own piece outlasts a look at an example or a surprise, and a reload" {
@@ -189,7 +185,7 @@ test "with no room to set her piece aside, it stays the saved one" {
     for button in ["Surprise me", "Undo", "Undo", "Redo", "Jade"] { tab.click(button) }
   }
 
-  expect tab.is_visible("Your changes couldn't be saved on this device.")
+  expect is_warned(tab)
   tab.reload()
   expect grain_counts(tab) == ["4,281", "4,059", "222"]
 }

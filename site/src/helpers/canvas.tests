@@ -1,12 +1,17 @@
 // Points to the cells of a medallion of size 5, and reads their colors back.
-import test_tabs { BrowserTab, css }
+import test_tabs { BrowserTab, becomes_true, css }
 import ./controls { enter, open_bare_square, settle }
 
-// Where a place on a medallion of size 5 is, in pixels from the canvas's corner. With its rim, the
-// canvas is 13.845 cells wide.
+// This includes the rim, and the margin round it.
+const cells_across = 13.845
+
+// Turns cells from the medallion's middle into pixels from the corner of a picture this wide.
+pub fn pixel_in(side: F64, x: F64, y: F64) -> (F64, F64) {
+  (side * (0.5 + x / cells_across), side * (0.5 + y / cells_across))
+}
+
 pub fn pixel_for(tab: BrowserTab, x: F64, y: F64) -> (F64, F64) {
-  side = tab.bounding_box(css("#medallion")).width
-  (side * (0.5 + x / 13.845), side * (0.5 + y / 13.845))
+  pixel_in(tab.bounding_box(css("#medallion")).width, x, y)
 }
 
 pub fn point_to(tab: BrowserTab, x: F64, y: F64) {
@@ -21,6 +26,17 @@ pub fn color_of(tab: BrowserTab, x: F64, y: F64) -> Text {
   (left, top) = pixel_for(tab, x, y)
   color = tab.color_at(css("#medallion"), left, top)
   "{color.r.hex(2)}{color.g.hex(2)}{color.b.hex(2)}"
+}
+
+// The grains in each row of a square or a hexagon. `grains_at` is given the middle of each cell,
+// and a cell that it can't read is "?".
+pub fn read_rows(is_hexagonal: Bool, grains_at: fn(F64, F64) -> Int?) -> List<Text> {
+  List.filled_by(11, row => {
+    length = if is_hexagonal { 11 - (row - 5).abs() } else { 11 }
+    y = F64(row - 5) * if is_hexagonal { 0.866 } else { 1.0 }
+    cells = List.filled_by(length, column => grains_at(F64(column) - F64(length - 1) / 2.0, y))
+    cells.map(cell => if cell is some(grains) { "{grains}" } else { "?" }).join("")
+  })
 }
 
 // A lopsided medallion on each lattice, in which a swapped or mirrored cell would show.
@@ -52,4 +68,12 @@ pub fn open_lopsided(is_hexagonal: Bool) -> BrowserTab {
   for (field, text) in entries { enter(tab, field, text) }
   settle(tab)
   tab
+}
+
+// Presses Save picture, and waits for the file.
+pub fn save_picture(tab: BrowserTab) -> List<u8> {
+  earlier = tab.downloads().size
+  tab.click("Save picture")
+  expect becomes_true(30s, () => tab.downloads().size > earlier)
+  tab.downloads()[earlier].body
 }

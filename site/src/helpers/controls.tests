@@ -1,6 +1,6 @@
 // Works the controls, for all the page tests. The figures that those expect come from a separate,
 // plain program that topples the whole grid.
-import test_tabs { BrowserTab, becomes_true, css, open_tab, wait }
+import test_tabs { BrowserTab, becomes_true, css, open_blank_tab, open_tab, wait }
 
 pub fn settle(tab: BrowserTab) {
   expect becomes_true(30s, () => tab.count(css(".stage[aria-busy=false]")) == 1)
@@ -23,6 +23,23 @@ pub fn open_bare_square() -> BrowserTab {
   }
 
   tab
+}
+
+// It shows nothing until it visits the page.
+pub fn open_touch_screen() -> BrowserTab {
+  tab = open_blank_tab()
+  tab.add_touch_screen()
+  tab
+}
+
+pub fn open_blank_phone(width: Int, height: Int) -> BrowserTab {
+  tab = open_touch_screen()
+  tab.resize(width, height)
+  tab
+}
+
+pub fn is_chosen(tab: BrowserTab, button: Str) -> Bool {
+  tab.attribute(button, "aria-pressed") == "true"
 }
 
 pub fn enter(tab: BrowserTab, field: Str, text: Str) {

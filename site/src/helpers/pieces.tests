@@ -18,17 +18,30 @@ pub fn copy_link_from(tab: BrowserTab) -> Text {
   "/?{query else ""}"
 }
 
+pub fn is_warned(tab: BrowserTab) -> Bool {
+  tab.is_visible("Your changes couldn't be saved on this device.")
+}
+
+// The page's two lists of pieces, whose rows are counted from 1.
+pub table Panel | selector: Str {
+  set_aside     | ".shelf"
+  beading       | ".beading"
+}
+
+// How the lists describe these two examples, whatever their grains and colors.
+pub const a_brooch = "Hexagon, size 18, 1 heap"
+pub const a_pendant = "Quatrefoil, size 24, 1 heap"
+
 // The descriptions of the pieces that are set aside.
 pub fn listed(tab: BrowserTab) -> List<Text> { tab.texts(css(".shelf li p")) }
 
-// A button of one of those pieces, counting from 1.
-pub fn in_listed(row: Int, button: Str) -> Text {
-  css(".shelf li:nth-child({row}) button", text: button)
+pub fn button_in(panel: Panel, row: Int, label: Str) -> Text {
+  css("{panel.selector} li:nth-child({row}) button", text: label)
 }
 
 // The palettes whose commonest color is in a row's likeness.
-pub fn palettes_in(tab: BrowserTab, list: Str, row: Int) -> List<Palette> {
-  canvas = css("{list} li:nth-child({row}) canvas")
+pub fn palettes_in(tab: BrowserTab, panel: Panel, row: Int) -> List<Palette> {
+  canvas = css("{panel.selector} li:nth-child({row}) canvas")
   expect becomes_true(30s, () => tab.count(canvas) == 1)
   seen = List.filled_by(36, i => tab.color_at(canvas, F64(12 + 5 * (i % 6)), F64(14 + 2 * (i / 6))))
   [Palette.garnet, Palette.jade, Palette.lapis].filter(palette => {

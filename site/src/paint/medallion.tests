@@ -1,6 +1,6 @@
 import test_tabs { BrowserTab, css }
 import ../helpers/canvas {
-  color_of, lapis, lopsided_hexagon, lopsided_square, open_lopsided, pixel_for,
+  color_of, lapis, lopsided_hexagon, lopsided_square, open_lopsided, pixel_for, read_rows,
 }
 import ../helpers/controls { open_bare_square, settle }
 import ../rules/lattice { Lattice, Point, Position }
@@ -9,27 +9,19 @@ import ../rules/outline { Outline }
 with test_tabs
 
 // Reads each cell's grains from its color, at a spot that's `drop` below its middle.
-fn read_rows(tab: BrowserTab, is_hexagonal: Bool, drop: F64) -> List<Text> {
-  (fullest, row_height) = if is_hexagonal { (5, 0.866) } else { (3, 1.0) }
-  List.filled_by(11, row => {
-    length = if is_hexagonal { 11 - (row - 5).abs() } else { 11 }
-    cells = List.filled_by(length, column => {
-      color = color_of(tab, F64(column) - F64(length - 1) / 2.0, F64(row - 5) * row_height + drop)
-      if lapis.find(color) is some(index) { "{fullest - index}" } else { "?" }
-    })
-
-    cells.join("")
-  })
+fn painted_rows(tab: BrowserTab, is_hexagonal: Bool, drop: F64) -> List<Text> {
+  fullest = if is_hexagonal { 5 } else { 3 }
+  read_rows(is_hexagonal, (x, y) => fullest - (try lapis.find(color_of(tab, x, y + drop))))
 }
 
 test "every square is painted in its place and its color" {
   set_time_limit(120s)
-  expect read_rows(open_lopsided(false), false, 0.4) == lopsided_square
+  expect painted_rows(open_lopsided(false), false, 0.4) == lopsided_square
 }
 
 test "every hexagon is painted in its place and its color, out to its tip" {
   set_time_limit(120s)
-  expect read_rows(open_lopsided(true), true, 0.5) == lopsided_hexagon
+  expect painted_rows(open_lopsided(true), true, 0.5) == lopsided_hexagon
 }
 
 test "a wire runs between different cells, and not between equal ones" {

@@ -1,6 +1,6 @@
 import test_tabs { BrowserTab, css, open_blank_tab, open_tab, role, wait }
 import ../helpers/beading_along { bead_along, open_beading, position }
-import ../helpers/controls { enter, open_recolored, recolor, settle }
+import ../helpers/controls { enter, is_chosen, open_recolored, open_touch_screen, recolor, settle }
 
 with test_tabs
 
@@ -47,7 +47,7 @@ test "the direction can be switched only between rows, and outlasts a reload" {
   tab.reload()
   bead_along(tab)
   expect position(tab) == "Row 2 of 37; Left to right; 1E; 23 done, 1,004 left"
-  expect tab.attribute("Always left to right", "aria-pressed") == "true"
+  expect is_chosen(tab, "Always left to right")
 }
 
 test "a gap is skipped, and only a row's number is gone to" {
@@ -185,8 +185,7 @@ fn is_within(tab: BrowserTab, inner: Str, outer: Str) -> Bool {
 
 test "on a phone the current run and the letters round it are large, and Next and Back in reach" {
   set_time_limit(120s)
-  tab = open_blank_tab()
-  tab.add_touch_screen()
+  tab = open_touch_screen()
   tab.visit("/")
   bead_along(tab)
   enter(tab, "Go to row", "32")

@@ -3,22 +3,17 @@ import test_tabs { BrowserTab, css, open_blank_tab, open_tab }
 import ../chart/course { Place }
 import ../chart/places { Work }
 import ../helpers/beading_along { bead_along, open_beading, position }
-import ../helpers/controls { enter, grain_counts, settle }
-import ../helpers/pieces { copy_link_from, listed, open_own_brooch, palettes_in }
+import ../helpers/controls { enter, grain_counts, is_chosen, open_blank_phone, settle }
+import ../helpers/pieces {
+  a_brooch, a_pendant, button_in, copy_link_from, listed, open_own_brooch, palettes_in,
+}
 import ../rules/editing
 import ../rules/examples { Example }
 
 with test_tabs
 
-const brooch = "Hexagon, size 18, 1 heap"
-const pendant = "Quatrefoil, size 24, 1 heap"
-
 // Each entry's description and place.
 fn entries(tab: BrowserTab) -> List<Text> { tab.texts(css(".beading li p")) }
-
-fn in_entry(row: Int, button: Str) -> Text {
-  css(".beading li:nth-child({row}) button", text: button)
-}
 
 fn position_after(tab: BrowserTab, button: Str) -> Text {
   for control in ["Close", button] { tab.click(control) }
@@ -43,20 +38,20 @@ test "her place belongs to the design, and its entry keeps the colors of her las
   for button in ["Close", "Redo"] { tab.click(button) }
 
   tab.reload()
-  expect entries(tab) == [brooch, "Row 12 of 37"] and palettes_in(tab, ".beading", 1) == [:lapis]
+  expect entries(tab) == [a_brooch, "Row 12 of 37"] and palettes_in(tab, :beading, 1) == [:lapis]
   tab.click("Carry on")
   settle(tab)
   expect position(tab) == at_3d and tab.is_visible("3 beads of D, #e8c36a")
   tab.click("Close")
-  expect tab.attribute("Brooch", "aria-pressed") == "true" and listed(tab) == [brooch]
-  expect palettes_in(tab, ".shelf", 1) == [:jade]
+  expect is_chosen(tab, "Brooch") and listed(tab) == [a_brooch]
+  expect palettes_in(tab, :set_aside, 1) == [:jade]
   tab.click("Bring it back")
   expect tab.value("Grains") == "1200"
 
   enter(tab, "Grains", "900")
   bead_along(tab)
   for button in ["Next row", "Close"] { tab.click(button) }
-  expect entries(tab) == [brooch, "Row 13 of 37"] and palettes_in(tab, ".beading", 1) == [:jade]
+  expect entries(tab) == [a_brooch, "Row 13 of 37"] and palettes_in(tab, :beading, 1) == [:jade]
 }
 
 test "entries are listed last worked first, and one is forgotten only if she agrees" {
@@ -68,13 +63,13 @@ test "entries are listed last worked first, and one is forgotten only if she agr
   expect position(tab).ends_with("; 18 done, 1,543 left")
   for button in ["Close", "Moth"] { tab.click(button) }
   tab.reload()
-  expect listed(tab) == [] and entries(tab) == [pendant, "Row 3 of 49", brooch, "Row 12 of 37"]
+  expect listed(tab) == [] and entries(tab) == [a_pendant, "Row 3 of 49", a_brooch, "Row 12 of 37"]
 
-  for button in [in_entry(1, "Forget it"), "Cancel"] { tab.click(button) }
-  expect entries(tab) == [pendant, "Row 3 of 49", brooch, "Row 12 of 37"]
-  for button in [in_entry(1, "Forget it"), "Forget my place"] { tab.click(button) }
+  for button in [button_in(:beading, 1, "Forget it"), "Cancel"] { tab.click(button) }
+  expect entries(tab) == [a_pendant, "Row 3 of 49", a_brooch, "Row 12 of 37"]
+  for button in [button_in(:beading, 1, "Forget it"), "Forget my place"] { tab.click(button) }
   tab.reload()
-  expect entries(tab) == [brooch, "Row 12 of 37"] and tab.value("Size") == "80"
+  expect entries(tab) == [a_brooch, "Row 12 of 37"] and tab.value("Size") == "80"
   tab.click("Pendant")
   bead_along(tab)
   expect position(tab).starts_with("Row 1 of 49;")
@@ -101,7 +96,7 @@ test "beading a link's piece doesn't change what's saved, and her place isn't in
   settle(tab)
   expect position(tab) == at_row_2
   tab.click("Close")
-  expect grain_counts(tab)[0] == "5,122" and listed(tab) == [brooch]
+  expect grain_counts(tab)[0] == "5,122" and listed(tab) == [a_brooch]
   expect copy_link_from(tab) == link
   friend.visit(link)
   bead_along(friend)
@@ -117,7 +112,7 @@ test "only a move lists a piece, and it stays listed whatever is discarded" {
   bead_along(tab)
   enter(tab, "Go to row", "37")
   for button in ["Next row", "Close", "Pendant", "Discard it"] { tab.click(button) }
-  expect tab.is_visible("Beading") and entries(tab) == [brooch, "Finished"]
+  expect tab.is_visible("Beading") and entries(tab) == [a_brooch, "Finished"]
   tab.click("Carry on")
   settle(tab)
   expect position(tab) == "Finished; 1,027 done, 0 left"
@@ -137,12 +132,7 @@ test "a place that can't be erased says so" {
 
 test "the list shows three rows, says that there are more, and leaves the tray where it was" {
   set_time_limit(120s)
-  tab = open_blank_tab()
-  if each(false, true) {
-    tab.add_touch_screen()
-    tab.resize(390, 800)
-  }
-
+  tab = if each(false, true) { open_blank_phone(390, 800) } else { open_blank_tab() }
   piece = Example.brooch.piece()
   tab.store(:local, "piece", json.encode(piece))
   tab.visit("/")
@@ -158,7 +148,7 @@ test "the list shows three rows, says that there are more, and leaves the tray w
   expect tab.bounding_boxes(css(".beading li")).count(row => row.y < list.y + list.height) == 3
   expect tab.bounding_box(css(".tray")) == tray
   expect not tab.overflows_horizontally(css("html, .panel, .beading ul"))
-  tab.click(in_entry(5, "Carry on"))
+  tab.click(button_in(:beading, 5, "Carry on"))
   settle(tab)
   expect position(tab).starts_with("Row 1 of 43;")
 }

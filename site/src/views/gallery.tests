@@ -1,5 +1,5 @@
 import test_tabs { css, open_tab }
-import ../helpers/controls { grain_counts }
+import ../helpers/controls { grain_counts, is_chosen }
 
 with test_tabs
 
@@ -9,7 +9,7 @@ test "an example replaces the medallion, and undo brings that back" {
   tab.click("Brooch")
   expect grain_counts(tab) == ["3,981", "3,981", "0"]
   expect tab.texts(css(".gallery [aria-pressed=true]")) == ["Brooch"]
-  expect tab.attribute("Beads", "aria-pressed") == "true"
+  expect is_chosen(tab, "Beads")
   expect tab.count(css(".gallery canvas")) == 8
 
   tab.click("Undo")

@@ -1,12 +1,10 @@
-import test_tabs { BrowserTab, css, open_blank_tab, wait }
-import ../helpers/controls { enter, grain_counts }
+import test_tabs { BrowserTab, css, wait }
+import ../helpers/controls { enter, grain_counts, open_blank_phone }
 
 with test_tabs
 
 fn open_phone() -> BrowserTab {
-  tab = open_blank_tab()
-  tab.add_touch_screen()
-  tab.resize(390, 800)
+  tab = open_blank_phone(390, 800)
   tab.visit("/")
   tab.click("Brooch")
   enter(tab, "Grains", "1000")
