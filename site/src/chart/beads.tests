@@ -1,21 +1,19 @@
-import ../helpers/charts { Blue, enamel_of, plain_letter }
+import ../helpers/charts { Blue, all_different, at_rest, chart_of, enamel_of, plain_letter }
 import ../rules/design { Design, Heap }
-import ../rules/enamel { Palette }
 import ../rules/kiln { Kiln }
 import ../rules/outline { Outline }
 
-fn fired(lattice: Lattice, outline: Outline, heap: Heap, visits: Int = 1_000_000) -> Picture {
-  var oven = Kiln(Design { lattice, outline, radius: 5, depth: 1, heaps: [heap] }, :wedge)
-  oven.fire(visits)
+fn small(lattice: Lattice, outline: Outline, heap: Heap) -> Design {
+  Design { lattice, outline, radius: 5, depth: 1, heaps: [heap] }
 }
 
 fn words_for(picture: Picture) -> List<Text> {
-  chart = Chart.of(picture, Palette.lapis.enamel()) else panic("it's at rest")
-  chart.in_words(Palette.lapis.enamel()).lines().map(line => "{line}")
+  chart = chart_of(picture)
+  chart.in_words(all_different).lines().map(line => "{line}")
 }
 
 test "a hexagonal chart steps in by half a bead" {
-  lines = words_for(fired(:hexagonal, :hexagon, Heap { x: 1, y: -3, grains: 120 }))
+  lines = words_for(at_rest(small(:hexagonal, :hexagon, Heap { x: 1, y: -3, grains: 120 })))
   expect lines[1] == "91 beads in 11 rows, for brick stitch"
   expect lines[3..5] == ["B  #b5332e  58 beads", "C  #faf3df  7 beads"]
   expect lines[11..13] == ["Row 1, indent 2.5: 1B 1E 1D 1E 1B 1D", "Row 2, indent 2: 1B 4F 1B 1C"]
@@ -24,19 +22,19 @@ test "a hexagonal chart steps in by half a bead" {
 }
 
 test "a gap in a row is skipped" {
-  var holed = fired(:square, :square, Heap { x: 0, y: 0, grains: 1 })
+  var holed = at_rest(small(:square, :square, Heap { x: 0, y: 0, grains: 1 }))
   holed.is_inside[holed.grid.cell_at(Point { x: 2, y: 0 }) else panic("off the grid")] = false
   expect words_for(holed).has("Row 6, indent 0: 5B 1C 1B (skip 1) 3B")
 }
 
 test "there's no chart until the sand rests" {
-  picture = fired(:square, :square, Heap { x: 0, y: 0, grains: 500 }, visits: 1)
-  expect Chart.of(picture, Palette.lapis.enamel()) is none
+  var oven = Kiln(small(:square, :square, Heap { x: 0, y: 0, grains: 500 }), :wedge)
+  expect Chart.of(oven.fire(1), all_different) is none
 }
 
 test "the rows have just the beads that the totals ask for" (lattice: Lattice, outline: Outline) {
-  picture = fired(lattice, outline, Heap { x: 1, y: 1, grains: 70 })
-  chart = Chart.of(picture, Palette.lapis.enamel()) else panic("it's at rest")
+  picture = at_rest(small(lattice, outline, Heap { x: 1, y: 1, grains: 70 }))
+  chart = chart_of(picture)
   runs = chart.rows.flat_map(row => row.runs)
   for bead, total in chart.totals {
     expect runs.filter(run => run.bead == bead).sum(run => run.length) == total
@@ -44,7 +42,7 @@ test "the rows have just the beads that the totals ask for" (lattice: Lattice, o
 }
 
 test "a row with no beads keeps its place" {
-  var split = fired(:square, :square, Heap { x: 0, y: 0, grains: 1 })
+  var split = at_rest(small(:square, :square, Heap { x: 0, y: 0, grains: 1 }))
   for x in -5..=5 {
     split.is_inside[split.grid.cell_at(Point { x, y: -1 }) else panic("off the grid")] = false
   }
@@ -57,8 +55,9 @@ test "whichever colors are shared, each bead has its color's first letter, in wh
   outline: Outline,
   blues: [Blue; 6],
 ) {
-  (picture, enamel) = (fired(lattice, outline, Heap { x: 1, y: 1, grains: 70 }), enamel_of(blues))
-  chart = Chart.of(picture, enamel) else panic("it's at rest")
+  picture = at_rest(small(lattice, outline, Heap { x: 1, y: 1, grains: 70 }))
+  enamel = enamel_of(blues)
+  chart = chart_of(picture, enamel)
   expected = List
     .filled_by(picture.grains.size, cell => picture.at(picture.grid.point_of(cell)))
     .filter_map(cell => plain_letter(enamel, lattice, try cell))

@@ -5,7 +5,8 @@ import ../rules/examples { Example }
 import ../rules/lattice { Point }
 import ../rules/outline { Outline }
 
-// A run as the ticket describes it, read straight from the picture. `row` counts from 1.
+// A plain model of a run, read straight from the picture: neighboring beads of one letter, and the
+// gap before them. `row` counts from 1.
 data PlainRun { row: Int, bead: Int, length: Int, skip: Int }
 
 fn plain_runs(picture: Picture, enamel: Enamel, direction: Direction) -> List<PlainRun> {

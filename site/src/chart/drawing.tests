@@ -1,8 +1,7 @@
+import ../helpers/charts { all_different, at_rest, chart_of }
 import ../helpers/saved_chart { Bead, between, colored, lettered, number }
 import ../rules/design { Design, Heap }
-import ../rules/enamel { Palette }
 import ../rules/examples { Example }
-import ../rules/kiln { Kiln }
 import ../rules/lattice { Lattice }
 import ../rules/outline { Outline }
 import ../rules/picture { Picture }
@@ -55,11 +54,10 @@ fn threaded_from(words: Str, lattice: Lattice) -> List<Bead> {
 
 // Returns the chart, once its drawing and its words have each been read back.
 fn checked_chart(design: Design) -> Chart {
-  var oven = Kiln(design, :wedge)
-  picture = oven.fire(1_000_000_000)
-  chart = Chart.of(picture, Palette.lapis.enamel()) else panic("it's at rest")
-  sheet = Sheet.of(chart, Palette.lapis.enamel())
-  (svg, words) = (sheet.svg_file(), chart.in_words(Palette.lapis.enamel()))
+  picture = at_rest(design)
+  chart = chart_of(picture)
+  sheet = Sheet.of(chart, all_different)
+  (svg, words) = (sheet.svg_file(), chart.in_words(all_different))
 
   below_key = 130 * sheet.width / 620
   letters = lettered(svg).filter(bead => bead.y > below_key)
@@ -75,7 +73,7 @@ fn checked_chart(design: Design) -> Chart {
   for grains in 0..design.lattice.neighbor_count {
     count = expected.count(bead => bead.grains == grains)
     total = count.with_noun("bead", "beads")
-    color = hex_code(Palette.lapis.enamel().color(design.lattice, grains))
+    color = hex_code(all_different.color(design.lattice, grains))
     if count > 0 {
       expect svg.contains(">{total}, {color}<") and words.contains("  {color}  {total}\n")
     } else {

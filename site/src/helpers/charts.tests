@@ -1,5 +1,6 @@
 // Pictures and colors for the chart's tests, which need no page.
 import colors
+import ../chart/beads { Chart }
 import ../chart/course { Course, Direction }
 import ../rules/design { Design, Heap }
 import ../rules/enamel { Enamel, Palette, hex_code }
@@ -10,7 +11,10 @@ import ../rules/picture { Picture }
 
 pub fn at_rest(design: Design) -> Picture {
   var oven = Kiln(design, :wedge)
-  oven.fire(100_000_000)
+  loop {
+    picture = oven.fire(100_000_000)
+    if picture.is_at_rest { return picture }
+  }
 }
 
 // A lopsided medallion, which may have a gap in one row and no beads at all in another.
@@ -43,10 +47,14 @@ pub fn enamel_of(blues: [Blue; 6]) -> Enamel {
 pub const all_different = Palette.lapis.enamel()
 pub const some_shared = enamel_of([0, 1, 0, 0, 2, 2])
 
-// A cell's letter as the ticket describes it.
+// A plain model of a cell's letter, which is that of the fewest grains with just the same color.
 pub fn plain_letter(enamel: Enamel, lattice: Lattice, grains: Int) -> Int {
   shades = List.filled_by(lattice.neighbor_count, count => hex_code(enamel.color(lattice, count)))
   shades.find(shades[grains]) else panic("it has its own color")
+}
+
+pub fn chart_of(picture: Picture, enamel: Enamel = all_different) -> Chart {
+  Chart.of(picture, enamel) else panic("it's at rest")
 }
 
 pub fn course_of(
