@@ -1,12 +1,10 @@
 // What happens to her pieces when a save fails, and afterwards.
-import json
 import random
 import test_tabs { BrowserTab, open_tab }
 import ./helpers/controls { enter, is_chosen }
 import ./helpers/pieces {
-  Steps, a_brooch, a_pendant, button_in, is_warned, listed, open_own_brooch,
+  Steps, a_brooch, a_pendant, button_in, is_warned, listed, open_own_brooch, pieces_stored, size_of,
 }
-import ./rules/piece { Piece }
 
 with test_tabs
 
@@ -137,13 +135,6 @@ fn sizes_listed(tab: BrowserTab) -> List<Int> {
   listed(tab).map(text => text.cut_text("size ").1?.cut(',').0.to_int() else panic("no size"))
 }
 
-// The saved piece's size comes first.
-fn sizes_stored(tab: BrowserTab) -> List<Int> {
-  saved = json.decode<Piece>(tab.stored(:local, "piece") else "")
-  aside = json.decode<List<Piece>>(tab.stored(:local, "set aside") else "[]")
-  ([saved].list() + aside).map(piece => Int(piece.design.radius))
-}
-
 // Each piece here is known by its size, and no size is chosen twice. Hers are 25 to 74.
 test "whatever two tabs do as storage fills and empties, no piece goes unless she says so or is warned" {
   set_time_limit(300s)
@@ -164,7 +155,8 @@ test "whatever two tabs do as storage fills and empties, no piece goes unless sh
     if rng.below(3) == 0 { at = 1 - at }
     if rng.below(4) == 0 { is_full = not is_full }
     (tab, step) = (tabs[at], choices[rng.below(choices.size)])
-    (size, rows, stored_before) = (size_on_show(tab), sizes_listed(tab), sizes_stored(tab))
+    (size, rows) = (size_on_show(tab), sizes_listed(tab))
+    stored_before = pieces_stored(tab).map(size_of)
     tab.set_storage_full(is_full)
     var is_tried = false
     if step == "reload" {
@@ -187,7 +179,7 @@ test "whatever two tabs do as storage fills and empties, no piece goes unless sh
       is_tried = true
     }
 
-    stored = sizes_stored(tab)
+    stored = pieces_stored(tab).map(size_of)
     expect stored_before.filter(piece => owed.has(piece) and not stored.has(piece)) == []
     if is_tried { is_unsaved[at] = stored[0] != size_on_show(tab) }
     if stored[0] != stored_before[0] and 25 <= stored[0] < 75 { _ = owed.add(stored[0]) }

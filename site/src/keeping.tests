@@ -4,7 +4,9 @@ import random
 import test_tabs { BrowserTab, css, open_blank_tab, open_tab }
 import ./helpers/canvas { save_picture }
 import ./helpers/controls { grain_counts, is_chosen, settle }
-import ./helpers/pieces { button_in, copy_link_from, is_warned, listed }
+import ./helpers/pieces {
+  button_in, copy_link_from, is_warned, listed, pieces_aside, pieces_stored, saved_piece, size_of,
+}
 
 with test_tabs
 
@@ -48,6 +50,23 @@ test "a damaged link says so" {
   expect tab.value("Size") == "90"
 }
 
+// Browsers already hold these, so this test spells them out.
+test "pieces are stored in the same form as ever" {
+  tab = open_tab("/")
+  for button in ["Brooch", "Jade"] { tab.click(button) }
+  expect tab.stored(:local, "set aside") == "[]" and tab.stored(:local, "look") is none
+
+  tab.click("Pendant")
+  heaps = `"heaps":[{"x":0,"y":0,"grains":900,"repeat":"once"}]},`
+  jade = `"enamel":{"colors":["#0f3d2e","#3f9469","#e9e4c4","#d9a441","#c4452d","#101a14"]},`
+  brooch = `{"design":{"lattice":"hexagonal","outline":"hexagon","radius":18,"depth":3,`
+  pendant = `{"design":{"lattice":"square","outline":"quatrefoil","radius":24,"depth":2,`
+  expect tab.stored_keys(:local).sorted() == ["look", "piece", "set aside"]
+  expect tab.stored(:local, "piece") == pendant + heaps + jade + `"finish":"cloisonne"}`
+  expect tab.stored(:local, "set aside") == "[" + brooch + heaps + jade + `"finish":"beads"}]`
+  expect tab.stored(:local, "look") == "1559693629"
+}
+
 test "a save that can't be read gives the first example" {
   tab = open_blank_tab()
   tab.store(:local, "piece", `{"design":{"radius":-3}}`)
@@ -66,11 +85,12 @@ test "what couldn't be read is kept under another key when she saves over it" {
 test "a tab that slept through another's save sets that piece aside, and saves its own" {
   tab = open_tab("/")
   tab.click("Brooch")
-  brooch = tab.stored(:local, "piece") else ""
-  theirs = brooch.replace(":900,", ":1200,")
-  tab.store(:local, "piece", theirs, is_heard: false)
+  brooch = saved_piece(tab)
+  var theirs = copy brooch
+  theirs.design.heaps[0].grains = 1200
+  tab.store(:local, "piece", json.encode(theirs), is_heard: false)
   tab.click("Brooch")
-  expect tab.stored(:local, "piece") == brooch and tab.stored(:local, "set aside") == "[{theirs}]"
+  expect saved_piece(tab) == brooch and pieces_aside(tab) == [theirs]
 }
 
 test "two tabs each keep their own piece, and the latest change is the one that's saved" {
@@ -148,11 +168,6 @@ test "a piece that there's no room to set aside isn't replaced" {
   expect tab.value("Size") == "30"
 }
 
-fn is_stored(tab: BrowserTab, size: Str) -> Bool {
-  tab.stored_keys(:local)
-    .any(key => (tab.stored(:local, key) else "").contains("\"radius\":{size},"))
-}
-
 test "an Undo after a piece is brought back doesn't erase it" {
   link = link_to_brooch()
   tab = open_tab("/")
@@ -161,7 +176,7 @@ test "an Undo after a piece is brought back doesn't erase it" {
   tab.type("Size", "12")
   tab.click("Bring it back")
   tab.press("ctrl+z")
-  expect is_stored(tab, "30") and is_stored(tab, "12")
+  expect pieces_stored(tab).map(size_of) == [30, 12]
 }
 
 // Each piece here is known by its size, and no size is chosen twice.
@@ -184,7 +199,9 @@ test "whatever two tabs do, a saved piece only goes when someone changes that ve
       if not is_example { _ = owed.add(tab.value("Size")) }
     }
 
-    for piece in owed { expect is_stored(tab, piece) }
+    for piece in owed {
+      expect pieces_stored(tab).any(it => "{size_of(it)}" == piece)
+    }
   }
 }
 

@@ -1,17 +1,12 @@
-import json
 import random
 import test_tabs { BrowserTab, open_tab }
 import ./helpers/controls { enter, grain_counts, is_chosen }
-import ./helpers/pieces { Steps, copy_link_from, is_warned, listed, open_own_brooch }
+import ./helpers/pieces {
+  Steps, copy_link_from, grains_of, is_warned, listed, open_own_brooch, pieces_aside, saved_piece,
+}
 import ./rules/examples { Example }
 
 with test_tabs
-
-// The grains in the first heap of each piece that's stored as set aside, oldest first.
-fn grains_aside(tab: BrowserTab) -> List<Int> {
-  pieces = json.decode<List<Piece>>(tab.stored(:local, "set aside") else "[]")
-  pieces.map(piece => Int(piece.design.heaps[0].grains))
-}
 
 test "her own piece outlasts a look at an example or a surprise, and a reload" {
   tab = open_tab("/")
@@ -33,11 +28,11 @@ test "only the first of many looks sets anything aside, and an example is never 
   }
 
   tab.reload()
-  expect is_chosen(tab, "Pendant") and grains_aside(tab) == [1200]
+  expect is_chosen(tab, "Pendant") and pieces_aside(tab).map(grains_of) == [1200]
   expect listed(tab) == ["Hexagon, size 18, 1 heap"]
   tab.click("Bring it back")
   expect grain_counts(tab) == ["4,281", "4,059", "222"]
-  expect grains_aside(tab) == [] and not tab.is_visible("Set aside")
+  expect pieces_aside(tab).map(grains_of) == [] and not tab.is_visible("Set aside")
 }
 
 test "a surprise is only hers once the page has opened with it" {
@@ -45,18 +40,18 @@ test "a surprise is only hers once the page has opened with it" {
   for example in Example.all { tab.click(example.label) }
   for _ in 0..5 { tab.click("Surprise me") }
   tab.reload()
-  expect grains_aside(tab) == []
-  surprise = tab.stored(:local, "piece") else ""
+  expect pieces_aside(tab).map(grains_of) == []
+  surprise = saved_piece(tab)
   tab.click("Moth")
-  expect tab.stored(:local, "set aside") == "[{surprise}]"
+  expect pieces_aside(tab) == [surprise]
 }
 
 test "a surprise that another tab has opened with is kept when the first tab moves on" {
   tab = open_tab("/")
   for look in ["Brooch", "Surprise me"] { tab.click(look) }
-  surprise = open_tab("/").stored(:local, "piece") else ""
+  surprise = saved_piece(open_tab("/"))
   for look in ["Surprise me", "Pendant"] { tab.click(look) }
-  expect tab.stored(:local, "set aside") == "[{surprise}]"
+  expect pieces_aside(tab) == [surprise]
 }
 
 // The first tab saves a piece that isn't hers yet, and the second has the Brooch on show.
@@ -76,12 +71,12 @@ fn open_two_with_a_look(is_linked: Bool) -> (BrowserTab, BrowserTab) {
 
 test "a surprise or a link's piece that's brought back in another tab is kept by the first" {
   (tab, other) = open_two_with_a_look(each(false, true))
-  piece = tab.stored(:local, "piece") else ""
+  piece = saved_piece(tab)
   for button in ["Moth", "Bring it back"] { other.click(button) }
   other.close()
   tab.click("Lotus")
   tab.reload()
-  expect is_chosen(tab, "Lotus") and tab.stored(:local, "set aside") == "[{piece}]"
+  expect is_chosen(tab, "Lotus") and pieces_aside(tab) == [piece]
 }
 
 // Gives the tab another browser's storage without telling it, as if it had slept through the
@@ -96,7 +91,7 @@ test "however a piece becomes hers in one tab, it's set aside when another moves
   set_time_limit(180s)
   var rng = random.new(each(0..24))
   (tab, near) = open_two_with_a_look(rng.below(2) == 0)
-  piece = tab.stored(:local, "piece") else ""
+  piece = saved_piece(tab)
   is_asleep = rng.below(2) == 0
   other = if is_asleep { open_tab("/", browser: "copy") } else { near }
   if is_asleep { copy_storage(tab, other) }
@@ -114,7 +109,7 @@ test "however a piece becomes hers in one tab, it's set aside when another moves
   if is_asleep { copy_storage(other, tab) }
   leaving = ["Lotus", "Surprise me", "Cloisonné,Undo,Lotus", "Lotus,Undo,Redo"][rng.below(4)]
   for button in leaving.split(',') { tab.click(button) }
-  expect tab.stored(:local, "set aside") == "[{piece}]"
+  expect pieces_aside(tab) == [piece]
 }
 
 test "a surprise that's hers is set aside like any other, though another tab has edited it" {
@@ -128,25 +123,27 @@ test "a surprise that another tab only sets aside and discards isn't hers" {
   (tab, other) = open_two_with_a_look(false)
   for button in ["Moth", "Discard it"] { other.click(button) }
   tab.click("Lotus")
-  expect grains_aside(tab) == []
+  expect pieces_aside(tab).map(grains_of) == []
 }
 
 test "with no second tab, surprises set nothing aside" {
   tab = open_tab("/")
   for look in ["Brooch", "Surprise me", "Surprise me", "Lotus"] { tab.click(look) }
-  expect grains_aside(tab) == []
+  expect pieces_aside(tab).map(grains_of) == []
 }
 
 test "a color or a finish makes it hers, Undo takes it off the list, and Redo puts it back" {
   choice = each("Jade", "Smooth")
   tab = open_tab("/")
   for button in ["Brooch", choice, "Moth"] { tab.click(button) }
-  expect grains_aside(tab) == [900]
+  expect pieces_aside(tab).map(grains_of) == [900]
   tab.click("Undo")
-  expect tab.value("Size") == "18" and is_chosen(tab, choice) and grains_aside(tab) == []
+  expect tab.value("Size") == "18"
+    and is_chosen(tab, choice)
+    and pieces_aside(tab).map(grains_of) == []
   tab.click("Redo")
   tab.reload()
-  expect is_chosen(tab, "Moth") and grains_aside(tab) == [900]
+  expect is_chosen(tab, "Moth") and pieces_aside(tab).map(grains_of) == [900]
   tab.click("Bring it back")
   expect tab.value("Size") == "18" and is_chosen(tab, choice)
 }
@@ -157,7 +154,7 @@ test "a link's piece or a surprise isn't hers once her change to it is undone" {
   tab.visit(link)
   if each(false, true) { tab.click("Surprise me") }
   for button in ["Smooth", "Undo", "Pendant", "Undo", "Redo"] { tab.click(button) }
-  expect grains_aside(tab) == [1200]
+  expect pieces_aside(tab).map(grains_of) == [1200]
 }
 
 test "a link to her own piece doesn't make it any less hers" {
@@ -166,15 +163,15 @@ test "a link to her own piece doesn't make it any less hers" {
   if each(false, true) { tab.click("Brooch") }
   tab.visit(link)
   for button in ["Smooth", "Undo", "Pendant"] { tab.click(button) }
-  expect grains_aside(tab) == [1200]
+  expect pieces_aside(tab).map(grains_of) == [1200]
 }
 
 test "bringing a piece back sets a surprise aside in its place" {
   tab = open_own_brooch("1200")
   tab.click("Surprise me")
-  surprise = tab.stored(:local, "piece") else ""
+  surprise = saved_piece(tab)
   tab.click("Bring it back")
-  expect tab.stored(:local, "set aside") == "[{surprise}]"
+  expect pieces_aside(tab) == [surprise]
 }
 
 test "with no room to set her piece aside, it stays the saved one" {
@@ -198,13 +195,13 @@ test "once there's room, bringing a piece back sets aside one that couldn't be s
   tab.set_storage_full(false)
   tab.click("Bring it back")
   tab.reload()
-  expect tab.value("Grains") == "1200" and grains_aside(tab) == [2000]
+  expect tab.value("Grains") == "1200" and pieces_aside(tab).map(grains_of) == [2000]
 }
 
 test "trying palettes on an example doesn't erase the one that she has set aside in Jade" {
   tab = open_tab("/")
   for button in ["Brooch", "Jade", "Brooch", "Jade", "Garnet"] { tab.click(button) }
-  expect grains_aside(tab) == [900]
+  expect pieces_aside(tab).map(grains_of) == [900]
 }
 
 test "a piece that her edits reproduce is still set aside when she edits on after a reload" {
@@ -219,7 +216,7 @@ test "a piece that her edits reproduce is still set aside when she edits on afte
   }
 
   enter(tab, "Grains", "1100")
-  expect tab.value("Grains") == "1100" and grains_aside(tab) == [1000]
+  expect tab.value("Grains") == "1100" and pieces_aside(tab).map(grains_of) == [1000]
 }
 
 test "so is one that she reproduces by trying palettes" {
@@ -227,7 +224,7 @@ test "so is one that she reproduces by trying palettes" {
   for button in ["Brooch", "Jade", "Brooch", "Jade"] { tab.click(button) }
   tab.reload()
   tab.click("Ember")
-  expect grains_aside(tab) == [900]
+  expect pieces_aside(tab).map(grains_of) == [900]
   tab.click("Bring it back")
   expect is_chosen(tab, "Jade")
 }
@@ -240,7 +237,7 @@ test "so is one that Undo and Redo pass through" {
   enter(tab, "Grains", "1200")
   for button in ["Undo", "Undo", "Redo", "Redo"] { tab.click(button) }
   tab.reload()
-  expect tab.value("Grains") == "1200" and grains_aside(tab) == [1000]
+  expect tab.value("Grains") == "1200" and pieces_aside(tab).map(grains_of) == [1000]
 }
 
 test "editing a piece that she has brought back leaves no copy, even after a reload" {
@@ -248,7 +245,7 @@ test "editing a piece that she has brought back leaves no copy, even after a rel
   for button in ["Moth", each("Bring it back", "Undo")] { tab.click(button) }
   tab.reload()
   enter(tab, "Grains", "1100")
-  expect grains_aside(tab) == [] and not tab.is_visible("Set aside")
+  expect pieces_aside(tab).map(grains_of) == [] and not tab.is_visible("Set aside")
 }
 
 test "a link to a set-aside piece opens that very piece, unless her work has just reproduced it" {
@@ -259,7 +256,7 @@ test "a link to a set-aside piece opens that very piece, unless her work has jus
   if is_reproduced { enter(tab, "Grains", "1000") }
   tab.visit(link)
   enter(tab, "Grains", "1100")
-  expect grains_aside(tab).has(1000) == is_reproduced
+  expect pieces_aside(tab).map(grains_of).has(1000) == is_reproduced
 }
 
 test "her piece is kept whatever is done to another, though that often comes to match it" {
@@ -282,7 +279,8 @@ test "her piece is kept whatever is done to another, though that often comes to 
       tab.click(step)
     }
 
-    expect times_stored(tab, "piece", "1200") == 1 or times_stored(tab, "set aside", "1200") == 1
+    expect grains_of(saved_piece(tab)) == 1200
+      or pieces_aside(tab).count(it => grains_of(it) == 1200) == 1
   }
 }
 
@@ -305,14 +303,9 @@ test "a set-aside piece stays listed, however her work in any tab comes to it an
       else => if tab.is_enabled(step) { tab.click(step) }
     }
 
-    expect (turn, step, times_stored(tab, "set aside", "1200")) == (turn, step, 1)
+    times_listed = pieces_aside(tab).count(it => grains_of(it) == 1200)
+    expect (turn, step, times_listed) == (turn, step, 1)
   }
-}
-
-fn times_stored(tab: BrowserTab, key: Str, grains: Str) -> Int {
-  (tab.stored(:local, key) else "").split_text("\"grains\":{grains},\"repeat\":\"once\"")
-      .list().size
-    - 1
 }
 
 // Each piece here is known by the grains of its first heap. Both examples have 900.
@@ -331,7 +324,7 @@ test "whatever two tabs do, her piece is kept until she edits it, and browsing p
     if rng.below(5) == 0 { (at, was_looking) = (1 - at, false) }
     (tab, step) = (tabs[at], choices[rng.below(choices.size)])
     (grains, size) = (tab.value("Grains"), tab.value("Size"))
-    list_before = tab.stored(:local, "set aside")
+    list_before = pieces_aside(tab)
     if step.starts_with("/") {
       tab.visit(step)
       if step == "/" { _ = owed.add(tab.value("Grains")) }
@@ -346,11 +339,11 @@ test "whatever two tabs do, her piece is kept until she edits it, and browsing p
 
     _ = owed.swap_remove("900")
     for piece in owed {
-      times_listed = times_stored(tab, "set aside", piece)
-      expect times_listed == 1 or (times_listed == 0 and times_stored(tab, "piece", piece) == 1)
+      times_listed = pieces_aside(tab).count(it => "{grains_of(it)}" == piece)
+      expect times_listed == 1 or (times_listed == 0 and "{grains_of(saved_piece(tab))}" == piece)
     }
 
-    if was_looking and looks.has(step) { expect tab.stored(:local, "set aside") == list_before }
+    if was_looking and looks.has(step) { expect pieces_aside(tab) == list_before }
     was_looking = looks.has(step)
   }
 }

@@ -1,6 +1,8 @@
 // Makes pieces of her own, and reads the lists and the storage that keep them.
+import json
 import test_tabs { BrowserTab, becomes_true, css, open_tab }
 import ../rules/enamel { Palette }
+import ../rules/piece { Piece }
 import ./controls { enter }
 
 // The Brooch, made her own with another number of grains.
@@ -52,6 +54,26 @@ pub fn palettes_in(tab: BrowserTab, panel: Panel, row: Int) -> List<Palette> {
     )
   })
 }
+
+// These three read the browser's storage, whatever the tab shows.
+pub fn saved_piece(tab: BrowserTab) -> Piece {
+  json.decode<Piece>(tab.stored(:local, "piece") else "")
+}
+
+// Oldest first.
+pub fn pieces_aside(tab: BrowserTab) -> List<Piece> {
+  json.decode<List<Piece>>(tab.stored(:local, "set aside") else "[]")
+}
+
+// The saved piece comes first.
+pub fn pieces_stored(tab: BrowserTab) -> List<Piece> {
+  [saved_piece(tab)].list() + pieces_aside(tab)
+}
+
+// A test tells its pieces apart by the grains of their first heaps, or by their sizes.
+pub fn grains_of(piece: Piece) -> Int { piece.design.heaps[0].grains }
+
+pub fn size_of(piece: Piece) -> Int { piece.design.radius }
 
 // For each step that a tab can undo or redo, whether it was an edit.
 pub data Steps { done: List<Bool> = [], undone: List<Bool> = [] }

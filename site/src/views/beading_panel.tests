@@ -6,6 +6,7 @@ import ../helpers/beading_along { bead_along, open_beading, position }
 import ../helpers/controls { enter, grain_counts, is_chosen, open_blank_phone, settle }
 import ../helpers/pieces {
   a_brooch, a_pendant, button_in, copy_link_from, listed, open_own_brooch, palettes_in,
+  pieces_aside,
 }
 import ../rules/editing
 import ../rules/examples { Example }
@@ -119,7 +120,7 @@ test "only a move lists a piece, and it stays listed whatever is discarded" {
 
   // It's on show now, so carrying on again has nothing to set aside.
   for button in ["Close", "Carry on", "Close"] { tab.click(button) }
-  expect tab.value("Grains") == "1200" and tab.stored(:local, "set aside") == "[]"
+  expect tab.value("Grains") == "1200" and pieces_aside(tab) == []
 }
 
 test "a place that can't be erased says so" {
