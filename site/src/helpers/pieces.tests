@@ -2,6 +2,7 @@
 import json
 import test_tabs { BrowserTab, becomes_true, css, open_tab }
 import ../rules/enamel { Palette }
+import ../rules/examples { Example }
 import ../rules/piece { Piece }
 import ./controls { enter }
 
@@ -18,6 +19,19 @@ pub fn copy_link_from(tab: BrowserTab) -> Text {
   expect tab.is_visible("A link to this medallion has been copied.")
   (_, query) = (tab.copied() else "").cut('?')
   "/?{query else ""}"
+}
+
+pub fn link_to_brooch() -> Text {
+  tab = open_tab("/", browser: "friend")
+  tab.click("Brooch")
+  copy_link_from(tab)
+}
+
+// The Brooch as JSON, with two colors that the page itself would never write.
+pub fn see_through_brooch() -> Text {
+  json.encode(Example.brooch.piece())
+    .replace("#10265c", "#10265c00")
+    .replace("#1f7fa8", "#1f7fa880")
 }
 
 pub fn is_warned(tab: BrowserTab) -> Bool {

@@ -108,7 +108,7 @@ test "no scroll changes her piece, whichever control it starts on" {
   }
 }
 
-test "nor does the wheel, over a field that has the focus" {
+test "the wheel doesn't change her piece, even over a field that has the focus" {
   tab = open_phone()
   for field in ["Background depth", "Size", "Heap size", "Grains", "Across", "Down-right"] {
     tab.focus(field)

@@ -1,12 +1,104 @@
-// What happens to her pieces when a save fails, and afterwards.
+// What happens to her pieces when a save fails, and afterwards: in one tab, in two, and at random.
 import random
 import test_tabs { BrowserTab, open_tab }
-import ./helpers/controls { enter, is_chosen }
-import ./helpers/pieces {
-  Steps, a_brooch, a_pendant, button_in, is_warned, listed, open_own_brooch, pieces_stored, size_of,
+import ../helpers/controls { enter, grain_counts, is_chosen }
+import ../helpers/pieces {
+  Steps, a_brooch, a_pendant, button_in, grains_of, is_warned, link_to_brooch, listed,
+  open_own_brooch, pieces_aside, pieces_stored, size_of,
 }
 
 with test_tabs
+
+test "with no room to set her piece aside, it stays the saved one" {
+  tab = open_own_brooch("1200")
+  tab.set_storage_full(true)
+  tab.click("Moth")
+  if each(false, true) {
+    for button in ["Surprise me", "Undo", "Undo", "Redo", "Jade"] { tab.click(button) }
+  }
+
+  expect is_warned(tab)
+  tab.reload()
+  expect grain_counts(tab) == ["4,281", "4,059", "222"]
+}
+
+test "a change to a link's piece doesn't replace one that there's no room to set aside" {
+  link = link_to_brooch()
+  tab = open_tab("/")
+  tab.type("Size", "30")
+  tab.visit(link)
+  tab.set_storage_full(true)
+  tab.click("Jade")
+  expect is_warned(tab)
+  tab.set_storage_full(false)
+  tab.click("Ember")
+  tab.click("Bring it back")
+  expect tab.value("Size") == "30"
+}
+
+test "once there's room, bringing a piece back sets aside one that couldn't be saved" {
+  tab = open_own_brooch("1200")
+  tab.set_storage_full(true)
+  tab.click("Pendant")
+  enter(tab, "Grains", "2000")
+  tab.set_storage_full(false)
+  tab.click("Bring it back")
+  tab.reload()
+  expect tab.value("Grains") == "1200" and pieces_aside(tab).map(grains_of) == [2000]
+}
+
+// The Brooch of 1000 is set aside, and the Brooch of 1100 is saved.
+fn open_with_two() -> BrowserTab {
+  tab = open_own_brooch("1000")
+  tab.click("Brooch")
+  enter(tab, "Grains", "1100")
+  tab
+}
+
+fn make_unsaved_pendant(tab: BrowserTab) {
+  tab.click("Pendant")
+  enter(tab, "Grains", "555")
+  expect is_warned(tab) and listed(tab) == [a_brooch, a_brooch]
+}
+
+test "a discard saves the change that there was no room for" {
+  (row, kept) = each((2, "1100"), (1, "1000"))
+  tab = open_with_two()
+  tab.set_storage_full(true)
+  make_unsaved_pendant(tab)
+  tab.set_storage_full(false)
+  tab.click(button_in(:set_aside, row, "Discard it"))
+  expect not is_warned(tab)
+  tab.reload()
+  expect tab.value("Grains") == "555" and listed(tab) == [a_brooch]
+  tab.click("Bring it back")
+  expect tab.value("Grains") == kept
+}
+
+// Fills Chromium's 5 MB with another key, but for less room than a piece takes.
+fn fill_storage(tab: BrowserTab) {
+  used = tab.stored_keys(:local).sum(key => key.size + (tab.stored(:local, key) else "").size)
+  tab.store(:local, "filler", "x".repeat(5 * 1024 * 1024 - used - 180))
+}
+
+// With real limits, the discard makes room to set the Brooch aside, but not for a Pendant this
+// large.
+test "the warning stays if a discard makes too little room" {
+  tab = open_with_two()
+  is_real = each(false, true)
+  if is_real { fill_storage(tab) } else { tab.set_storage_full(true) }
+  make_unsaved_pendant(tab)
+  for _ in 0..5 { tab.click("Add a heap") }
+  tab.click(button_in(:set_aside, 2, "Discard it"))
+  expect is_warned(tab) and listed(tab) == [a_brooch]
+  tab.set_storage_full(false)
+  tab.reload()
+  expect tab.value("Grains") == "1100"
+  enter(tab, "Grains", "1200")
+
+  // The other kind of full storage refuses the discard too.
+  expect listed(tab).size == if is_real { 0 } else { 1 }
+}
 
 test "a tab that once couldn't save sets another tab's piece aside" {
   (tab, other) = (open_own_brooch("1000"), open_tab("/"))
@@ -48,34 +140,6 @@ test "a tab saves again once room has been made in another" {
   expect listed(tab) == [a_pendant, a_brooch]
 }
 
-// The Brooch of 1000 is set aside, and the Brooch of 1100 is saved.
-fn open_with_two() -> BrowserTab {
-  tab = open_own_brooch("1000")
-  tab.click("Brooch")
-  enter(tab, "Grains", "1100")
-  tab
-}
-
-fn make_unsaved_pendant(tab: BrowserTab) {
-  tab.click("Pendant")
-  enter(tab, "Grains", "555")
-  expect is_warned(tab) and listed(tab) == [a_brooch, a_brooch]
-}
-
-test "a discard saves the change that there was no room for" {
-  (row, kept) = each((2, "1100"), (1, "1000"))
-  tab = open_with_two()
-  tab.set_storage_full(true)
-  make_unsaved_pendant(tab)
-  tab.set_storage_full(false)
-  tab.click(button_in(:set_aside, row, "Discard it"))
-  expect not is_warned(tab)
-  tab.reload()
-  expect tab.value("Grains") == "555" and listed(tab) == [a_brooch]
-  tab.click("Bring it back")
-  expect tab.value("Grains") == kept
-}
-
 test "a discard that saves her change sets aside what another tab has saved meanwhile" {
   (tab, other) = (open_with_two(), open_tab("/"))
   tab.set_storage_full(true)
@@ -104,31 +168,6 @@ test "a piece that one tab can't discard and another can't bring back stays on s
   expect tab.value("Grains") == "1000"
 }
 
-// Fills Chromium's 5 MB with another key, but for less room than a piece takes.
-fn fill_storage(tab: BrowserTab) {
-  used = tab.stored_keys(:local).sum(key => key.size + (tab.stored(:local, key) else "").size)
-  tab.store(:local, "filler", "x".repeat(5 * 1024 * 1024 - used - 180))
-}
-
-// With real limits, the discard makes room to set the Brooch aside, but not for a Pendant this
-// large.
-test "the warning stays if a discard makes too little room" {
-  tab = open_with_two()
-  is_real = each(false, true)
-  if is_real { fill_storage(tab) } else { tab.set_storage_full(true) }
-  make_unsaved_pendant(tab)
-  for _ in 0..5 { tab.click("Add a heap") }
-  tab.click(button_in(:set_aside, 2, "Discard it"))
-  expect is_warned(tab) and listed(tab) == [a_brooch]
-  tab.set_storage_full(false)
-  tab.reload()
-  expect tab.value("Grains") == "1100"
-  enter(tab, "Grains", "1200")
-
-  // The other kind of full storage refuses the discard too.
-  expect listed(tab).size == if is_real { 0 } else { 1 }
-}
-
 fn size_on_show(tab: BrowserTab) -> Int { tab.value("Size").to_int() else panic("no size") }
 
 fn sizes_listed(tab: BrowserTab) -> List<Int> {
@@ -138,6 +177,10 @@ fn sizes_listed(tab: BrowserTab) -> List<Int> {
 // Each piece here is known by its size, and no size is chosen twice. Hers are 25 to 74.
 test "whatever two tabs do as storage fills and empties, no piece goes unless she says so or is warned" {
   set_time_limit(300s)
+
+  // In sessions 37 and 60, she edits or discards a piece in a tab that can't save, and goes back to
+  // it in the other without any write reaching storage. They were the only two of 130 that then
+  // lost it from storage, which is why `owed` counts a piece again only once it's back there.
   var rng = random.new(each(0, 1, 2, 3, 4, 5, 37, 60))
   first = open_tab("/")
   first.click("Brooch")
