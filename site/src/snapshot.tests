@@ -1,4 +1,4 @@
-import test_tabs
+import test_tabs { becomes_true, open_tab, wait }
 import ./helpers/canvas {
   lopsided_hexagon, lopsided_square, open_lopsided, pixel_in, read_rows, save_picture,
 }
@@ -47,4 +47,21 @@ test "a picture that's asked for just after a change is of the new design, with 
   mirrored = lopsided_square.map(row => row.bytes.reversed().utf8_lossy())
   expect rows_in(image, false, ["faf3df", "e8c36a", "1f7fa8", "10265c"]) == mirrored
   expect [color_in(image, 0.5, -5.0), color_in(image, 1.5, -5.0)] == ["c49a48ff", "e8c36aff"]
+}
+
+test "a picture that's asked for while the sand topples is of the piece on show when it rests" {
+  set_time_limit(180s)
+  tab = open_tab("/")
+  tab.click("Lotus")
+  enter(tab, "Grains", "900000")
+  tab.click("Save picture")
+  wait(100ms)
+  expect tab.is_visible("Toppling…") and tab.downloads().is_empty()
+  tab.click("Brooch")
+  expect becomes_true(30s, () => not tab.downloads().is_empty())
+  wait(2s)
+
+  files = tab.downloads()
+  expect files.map(file => file.name) == ["medallion.png"]
+  expect files[0].body == save_picture(tab)
 }

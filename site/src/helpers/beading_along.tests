@@ -20,3 +20,10 @@ pub fn open_beading(example: Str) -> BrowserTab {
 pub fn position(tab: BrowserTab) -> Text {
   tab.texts(css(".now h3, .now .way, .now .skip, .now .rest, .now .swatch, .tallies b")).join("; ")
 }
+
+// The current row's runs and skips.
+pub fn runs(tab: BrowserTab) -> Text { tab.texts(css(".runs li")).join(" ") }
+
+pub fn letters_left(tab: BrowserTab) -> Text {
+  tab.texts(css(".tallies dt, .tallies dd")).join(" ")
+}

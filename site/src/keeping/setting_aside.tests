@@ -2,8 +2,8 @@
 import test_tabs { open_tab }
 import ../helpers/controls { enter, grain_counts, is_chosen }
 import ../helpers/pieces {
-  button_in, grains_of, link_to_brooch, listed, open_own_brooch, pieces_aside, pieces_stored,
-  saved_piece, size_of,
+  a_brooch, a_pendant, button_in, grains_of, link_to_brooch, listed, open_own_brooch, pieces_aside,
+  pieces_stored, saved_piece, size_of,
 }
 import ../rules/examples { Example }
 
@@ -67,6 +67,29 @@ test "a color or a finish makes it hers, Undo takes it off the list, and Redo pu
   expect is_chosen(tab, "Moth") and pieces_aside(tab).map(grains_of) == [900]
   tab.click("Bring it back")
   expect tab.value("Size") == "18" and is_chosen(tab, choice)
+}
+
+test "Undo takes each of two pieces off the list in turn, and Redo puts both back" {
+  tab = open_own_brooch("1000")
+  tab.click("Pendant")
+  enter(tab, "Grains", "777")
+  tab.click("Moth")
+  expect listed(tab) == [a_pendant, a_brooch]
+
+  undone: List<(Text, Text, List<Text>)> = [
+    ("24", "777", [a_brooch]),
+    ("24", "900", [a_brooch]),
+    ("18", "1000", []),
+  ]
+  for expected in undone {
+    tab.click("Undo")
+    expect (tab.value("Size"), tab.value("Grains"), listed(tab)) == expected
+  }
+
+  for _ in 0..3 { tab.click("Redo") }
+  expect is_chosen(tab, "Moth") and listed(tab) == [a_pendant, a_brooch]
+  tab.reload()
+  expect is_chosen(tab, "Moth") and listed(tab) == [a_pendant, a_brooch]
 }
 
 test "bringing a piece back sets a surprise aside in its place" {

@@ -1,12 +1,8 @@
 import test_tabs { BrowserTab, css, open_blank_tab, open_tab, role, wait }
-import ../helpers/beading_along { bead_along, open_beading, position }
+import ../helpers/beading_along { bead_along, letters_left, open_beading, position, runs }
 import ../helpers/controls { enter, is_chosen, open_recolored, open_touch_screen, recolor, settle }
 
 with test_tabs
-
-fn runs(tab: BrowserTab) -> Text { tab.texts(css(".runs li")).join(" ") }
-
-fn letters_left(tab: BrowserTab) -> Text { tab.texts(css(".tallies dt, .tallies dd")).join(" ") }
 
 test "the Brooch can be followed from its first run to its last, and no further" {
   set_time_limit(300s)
@@ -48,6 +44,30 @@ test "the direction can be switched only between rows, and outlasts a reload" {
   bead_along(tab)
   expect position(tab) == "Row 2 of 37; Left to right; 1E; 23 done, 1,004 left"
   expect is_chosen(tab, "Always left to right")
+}
+
+test "after a switch, Back goes through the row above in the new direction" {
+  tab = open_tab("/")
+  tab.click("Brooch")
+  enter(tab, "Across", "3")
+  bead_along(tab)
+  enter(tab, "Go to row", "3")
+  for button in ["Always left to right", "Back"] { tab.click(button) }
+  expect position(tab) == "Row 2 of 37; Left to right; 15F; 24 done, 1,003 left"
+  expect runs(tab) == "4D 1E 15F" and tab.is_disabled("Turn at each row")
+}
+
+test "the direction can't be switched at Finished, and outlasts forgetting her place" {
+  tab = open_beading("Brooch")
+  tab.click("Always left to right")
+  enter(tab, "Go to row", "37")
+  tab.click("Next row")
+  expect position(tab) == "Finished; 1,027 done, 0 left" and tab.is_disabled("Turn at each row")
+  for button in ["Close", "Forget it", "Forget my place"] { tab.click(button) }
+  tab.reload()
+  bead_along(tab)
+  tab.click("Next")
+  expect position(tab) == "Row 2 of 37; Left to right; 1D; 19 done, 1,008 left"
 }
 
 test "a gap is skipped, and only a row's number is gone to" {

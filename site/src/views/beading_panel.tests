@@ -2,10 +2,10 @@ import json
 import test_tabs { BrowserTab, css, open_blank_tab, open_tab }
 import ../chart/course { Place }
 import ../chart/places { Work }
-import ../helpers/beading_along { bead_along, open_beading, position }
-import ../helpers/controls { enter, grain_counts, is_chosen, open_blank_phone, settle }
+import ../helpers/beading_along { bead_along, letters_left, open_beading, position }
+import ../helpers/controls { enter, grain_counts, is_chosen, open_blank_phone, recolor, settle }
 import ../helpers/pieces {
-  a_brooch, a_pendant, button_in, copy_link_from, listed, open_own_brooch, palettes_in,
+  a_brooch, a_pendant, button_in, copy_link_from, is_warned, listed, open_own_brooch, palettes_in,
   pieces_aside,
 }
 import ../rules/editing
@@ -53,6 +53,39 @@ test "her place belongs to the design, and its entry keeps the colors of her las
   bead_along(tab)
   for button in ["Next row", "Close"] { tab.click(button) }
   expect entries(tab) == [a_brooch, "Row 13 of 37"] and palettes_in(tab, :beading, 1) == [:jade]
+}
+
+test "Carry on opens the colors of her last move, and sets a recolored piece aside" {
+  at_row_14 = "Row 14 of 37; Right to left; 1D; 325 done, 702 left"
+  tab = open_beading("Brooch")
+  enter(tab, "Go to row", "14")
+  tab.click("Close")
+  recolor(tab, [0], "#10265c")
+  tab.click("Carry on")
+  settle(tab)
+  expect position(tab) == at_row_14 and letters_left(tab) == "A 6 B 52 C 14 D 233 E 72 F 325"
+  tab.click("Close")
+  expect listed(tab) == [a_brooch] and tab.is_disabled("Undo")
+
+  tab.click("Bring it back")
+  bead_along(tab)
+  expect position(tab) == at_row_14 and letters_left(tab) == "A 331 B 52 C 14 D 233 E 72"
+}
+
+test "with storage full, Carry on opens her place with a warning, and the saved piece stays" {
+  tab = open_beading("Pendant")
+  enter(tab, "Go to row", "3")
+  for button in ["Close", "Brooch"] { tab.click(button) }
+  enter(tab, "Grains", "1000")
+  tab.set_storage_full(true)
+  tab.click("Carry on")
+  settle(tab)
+  expect position(tab).starts_with("Row 3 of 49;")
+  expect position(tab).ends_with("; 18 done, 1,543 left") and is_warned(tab)
+
+  tab.reload()
+  expect tab.value("Size") == "18" and tab.value("Grains") == "1000"
+  expect listed(tab) == [] and entries(tab) == [a_pendant, "Row 3 of 49"]
 }
 
 test "entries are listed last worked first, and one is forgotten only if she agrees" {

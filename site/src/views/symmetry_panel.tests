@@ -26,6 +26,31 @@ test "the wedge widens as the heaps lose their symmetry" {
   expect folds(tab) == "no symmetry, so all 121 cells are toppled."
 }
 
+fn chart_summary(tab: BrowserTab) -> Text {
+  tab.click("Bead chart")
+  tab.texts(css("dialog footer p"))[0].cut('.').0
+}
+
+test "a triangle keeps half of the Brooch's symmetry, and loses grains over its rim" {
+  tab = open_tab("/")
+  for button in ["Brooch", "Triangle"] { tab.click(button) }
+  expect grain_counts(tab) == ["2,388", "1,728", "660"]
+  expect tab.is_visible(
+    "The heaps, outline and grid share 3-fold rotation and 3 mirror lines, so a wedge of 91 cells topples for all 496."
+  )
+  expect chart_summary(tab) == "496 beads in 31 rows, for brick stitch"
+}
+
+test "with no heap, a deep background topples by itself, in the wedge that its outline allows" {
+  tab = open_tab("/")
+  for button in ["Pendant", "Remove this heap", "Hexagon"] { tab.click(button) }
+  tab.type("Background depth", "4")
+  expect grain_counts(tab) == ["5,940", "3,222", "2,718"]
+  expect folds(tab)
+    == "2-fold rotation and 2 mirror lines, so a wedge of 394 cells topples for all 1,485."
+  expect chart_summary(tab) == "1,485 beads in 41 rows, for loom or square stitch"
+}
+
 test "showing the computed cells dims the others" {
   tab = open_bare_square()
   tab.click("Show the computed cells")
