@@ -1,6 +1,6 @@
 // The medallion that's being worked on, and its earlier versions.
 import extra/undo { History }
-import ./keeping
+import ./keeping/keeping
 import ./rules/design { Design, Radius }
 import ./rules/editing
 import ./rules/piece { Piece }

@@ -1,6 +1,6 @@
 // The title, the rule in a line, and the buttons that act on the whole piece.
 import icons { Icon }
-import ../keeping
+import ../keeping/links
 import ../snapshot
 import ../studio
 
@@ -16,7 +16,7 @@ pub view Masthead(on.help, on.chart) {
       <Tool label="Redo" disabled={not studio.can_redo} on.click={studio.step_forward()}>
         <Icon name={icons.redo_2}/>
       </Tool>
-      <button class="ghost" aria-label="Copy link" on.click={keeping.copy_link(studio.current)}>
+      <button class="ghost" aria-label="Copy link" on.click={links.copy_link(studio.current)}>
         <Icon name={icons.link}/><span>"Copy link"</span>
       </button>
       <button

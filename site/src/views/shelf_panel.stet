@@ -1,5 +1,5 @@
 // Lists the pieces that were set aside, latest first.
-import ../keeping
+import ../keeping/keeping
 import ../studio
 import ./piece_list { PieceList, PieceRow }
 
