@@ -28,7 +28,7 @@ pub live can_redo = @history.can_redo()
 // Makes a change that's part of a gesture, which goes on until `finish`.
 pub fn adjust(next: Piece) {
   if @before_gesture is none { @before_gesture = @showing }
-  @showing = Showing { piece: next, origin: :edited }
+  @showing = Showing { piece: next }
 }
 
 pub fn adjust_design(next: Design) { adjust(Piece { ..@current, design: next }) }
@@ -61,7 +61,7 @@ pub fn browse(piece: Piece) {
   before = @showing
   if piece != before.piece {
     @history.record(before)
-    @showing = Showing { piece, origin: :gallery }
+    @showing = Showing { piece, is_look: true }
   }
 
   save(:browsing, before)
@@ -72,7 +72,7 @@ pub fn browse(piece: Piece) {
 pub fn bring_back(piece: Piece) {
   finish()
   before = @showing
-  @showing = Showing { piece, origin: :storage }
+  @showing = Showing { piece }
   @history.clear()
   save(:bringing_back, before)
 }
@@ -96,9 +96,9 @@ pub fn step_forward() {
   if @history.redo(edit @showing) { save(move_to(@showing), before) }
 }
 
-// The kind of step that put this on show.
+// The kind of step that put this on show. No step leads to a link's look, which a tab opens with.
 fn move_to(later: Showing) -> Move {
-  if later.origin is :gallery { :browsing } else { :editing }
+  if later.is_look { :browsing } else { :editing }
 }
 
 // Puts back what an interrupted gesture had changed.

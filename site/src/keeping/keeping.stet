@@ -1,7 +1,7 @@
 // Keeps the latest piece in the browser, and the ones that are set aside.
 import storage
 import ../rules/piece { Piece }
-import ../rules/shelf { Change, Move, Origin, Showing }
+import ../rules/shelf { Change, Move, Showing }
 import ./links
 import ./slots { read_storage }
 
@@ -13,7 +13,7 @@ var last_read = read_storage()
 var wanted = read_storage()
 
 // What this tab opened with as the saved piece, or has since saved or tried to.
-var last_saved = Showing { piece: @wanted.saved, origin: :storage }
+var last_saved = Showing { piece: @wanted.saved }
 var is_unsaved = false
 
 // Pieces that have become hers, though this tab may have first shown them as looks.
@@ -26,8 +26,8 @@ pub live aside = shelf.with_added([], @wanted.aside)
 // to a piece that she's keeping opens it as hers.
 pub fn opening() -> Showing {
   piece = links.linked_piece() else @wanted.saved
-  origin: Origin = if @wanted.has(piece) { :storage } else { :link }
-  Showing { piece, origin, is_twin: piece == @wanted.saved and @wanted.aside.has(piece) }
+  is_look = not @wanted.has(piece)
+  Showing { piece, is_look, is_twin: piece == @wanted.saved and @wanted.aside.has(piece) }
 }
 
 task adopt_opened {
@@ -37,14 +37,14 @@ task adopt_opened {
 // A tab that's asleep hears nothing, so this also comes before every change.
 fn catch_up() {
   newest = read_storage()
-  is_news = newest.saved != @last_saved.piece or not @last_saved.is_own()
-  if newest.is_hers and is_news { _ = @adopted.add(newest.saved) }
+  is_news = newest.saved != @last_saved.piece or not @last_saved.is_hers()
+  if not newest.is_look and is_news { _ = @adopted.add(newest.saved) }
   @wanted = newest.with_unsaved(@last_read, @wanted)
   @last_read = newest
 }
 
 fn as_it_stands(showing: Showing) -> Showing {
-  if @adopted.has(showing.piece) { Showing { ..showing, origin: :storage } } else { showing }
+  Showing { ..showing, is_look: showing.is_look and not @adopted.has(showing.piece) }
 }
 
 // Saves a step, and says whether it has come to a twin. What she's keeping may have changed since a

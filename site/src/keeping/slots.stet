@@ -9,8 +9,8 @@ import ../rules/stored { Stored }
 const saved_key = "piece"
 const aside_key = "set aside"
 
-// This has the saved piece's checksum for as long as that's only a look, such as a surprise. To
-// make the piece hers a tab removes it, which needs no room.
+// `is_look` is written as the saved piece's checksum, so that it isn't taken to be about another
+// piece. To make the piece hers a tab removes it, which needs no room.
 const look_key = "look"
 
 // These only write, and show the warning while either's last write has failed. A slot that has
@@ -23,7 +23,7 @@ pub fn read_storage() -> Stored {
     json.try_decode<Piece>(Storage.get(:local, saved_key) else "") else Example.rose_window.piece()
   Stored {
     saved: piece,
-    is_hers: Storage.get(:local, look_key) != checksum(piece),
+    is_look: Storage.get(:local, look_key) == checksum(piece),
     aside: json.try_decode<List<Piece>>(Storage.get(:local, aside_key) else "") else [],
   }
 }
@@ -49,7 +49,7 @@ pub fn write(wanted: Stored, last_read: Stored) -> Written {
     return :additions
   }
 
-  _ = Storage.set(:local, look_key, if wanted.is_hers { none } else { checksum(wanted.saved) })
+  _ = Storage.set(:local, look_key, if wanted.is_look { checksum(wanted.saved) } else { none })
   @aside.set(wanted.aside)
   if @aside.has_failed { :saved_piece } else { :everything }
 }

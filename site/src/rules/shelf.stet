@@ -3,14 +3,20 @@
 import ./examples { is_example }
 import ./piece { Piece }
 
-// How a piece came to be on show. The gallery has the examples and the surprises.
-pub type Origin = storage | link | gallery | edited
+// A piece on show, as Undo keeps it.
+pub data Showing {
+  piece: Piece,
 
-// Her work has brought a twin to match a piece that she was already keeping, which it mustn't use
-// up. In storage, a twin is a saved piece that's also set aside.
-pub data Showing { piece: Piece, origin: Origin, is_twin: Bool = false }
+  // A look came from the gallery or from a link, and she hasn't changed it. It needn't be kept.
+  is_look: Bool = false,
 
-pub fn Showing.is_own(self) -> Bool { @origin is not :link | :gallery and not is_example(@piece) }
+  // Her work has brought a twin to match a piece that she was already keeping, which it mustn't use
+  // up. In storage, a twin is a saved piece that's also set aside.
+  is_twin: Bool = false,
+}
+
+// An example is never hers, however she came to it.
+pub fn Showing.is_hers(self) -> Bool { not @is_look and not is_example(@piece) }
 
 // Undoing or redoing a step is the same kind of move as that step was.
 pub type Move = editing | browsing | bringing_back
@@ -25,7 +31,7 @@ pub fn Change.displaced(self, saved: Piece, last_saved: Showing) -> List<Piece> 
   }
 
   // Looking at something else sets her own piece aside.
-  claim if @move is :browsing and @from.is_own() and @from.piece != @to.piece {
+  claim if @move is :browsing and @from.is_hers() and @from.piece != @to.piece {
     result.last() == @from.piece
   }
 
@@ -34,21 +40,21 @@ pub fn Change.displaced(self, saved: Piece, last_saved: Showing) -> List<Piece> 
     or saved == @to.piece
     or (@move is :editing and saved == @from.piece)
     or is_example(saved)
-    or (saved == last_saved.piece and last_saved.origin is :link | :gallery)
+    or (saved == last_saved.piece and last_saved.is_look)
 
-  // Going on from one example or surprise to the next sets nothing aside.
-  claim if @move is :browsing and @from.origin is :gallery and last_saved == @from {
+  // Going on from one look to the next sets nothing aside.
+  claim if @move is :browsing and @from.is_look and last_saved == @from {
     saved != @from.piece or result.is_empty()
   }
 
   is_passed_over =
-    @move is not :bringing_back and saved == last_saved.piece and not last_saved.is_own()
+    @move is not :bringing_back and saved == last_saved.piece and not last_saved.is_hers()
   var pieces = List<Piece>()
   if not (is_example(saved) or is_passed_over or @releases(saved)) { pieces.push(saved) }
 
   // Bringing a piece back clears Undo, so it leaves one that's on show without being the saved one.
   is_left = @move is :browsing or (@move is :bringing_back and @from.piece != last_saved.piece)
-  if is_left and @from.is_own() { pieces.push(@from.piece) }
+  if is_left and @from.is_hers() { pieces.push(@from.piece) }
   pieces
 }
 
@@ -63,7 +69,7 @@ pub fn Change.releases(self, piece: Piece) -> Bool {
   }
 
   if piece == @to.piece {
-    return (@to.is_own() and not @to.is_twin) or is_example(piece)
+    return (@to.is_hers() and not @to.is_twin) or is_example(piece)
   }
 
   @move is :editing and piece == @from.piece and not @from.is_twin

@@ -4,8 +4,8 @@ import ./examples { is_example }
 import ./piece { Piece }
 import ./shelf { Change, Showing, with_added }
 
-// The saved piece isn't hers while it's only a look, such as a surprise.
-pub data Stored { saved: Piece, is_hers: Bool, aside: List<Piece> }
+// `is_look` is about the saved piece. It's how one tab learns that another has made a look hers.
+pub data Stored { saved: Piece, is_look: Bool, aside: List<Piece> }
 
 pub fn Stored.has(self, piece: Piece) -> Bool { @saved == piece or @aside.has(piece) }
 
@@ -19,13 +19,13 @@ pub fn Stored.after(self, change: Change, last_saved: Showing) -> Stored {
       or result.has(piece)
       or (change.move is :editing and piece == change.from.piece and not change.from.is_twin)
       or (piece == @saved and is_example(piece))
-      or (piece == @saved and piece == last_saved.piece and not last_saved.is_own())
+      or (piece == @saved and piece == last_saved.piece and not last_saved.is_hers())
   }
 
   aside = with_added(@aside, change.displaced(@saved, last_saved))
   Stored {
     saved: change.to.piece,
-    is_hers: change.to.is_own(),
+    is_look: not change.to.is_hers(),
     aside: aside.filter(piece => not change.releases(piece)),
   }
 }
@@ -35,14 +35,14 @@ pub fn Stored.after(self, change: Change, last_saved: Showing) -> Stored {
 // aside.
 pub fn Stored.with_unsaved(self, earlier: Stored, mine: Stored) -> Stored {
   // Nothing is lost that another tab has saved, made hers or set aside since.
-  claim if @saved != earlier.saved or @is_hers != earlier.is_hers { result.saved == @saved }
+  claim if @saved != earlier.saved or @is_look != earlier.is_look { result.saved == @saved }
   claim every piece in @aside {
     result.aside.has(piece) or (earlier.aside.has(piece) and not mine.aside.has(piece))
   }
 
   // Nor is a piece of hers that this tab has yet to store.
   claim every piece in mine.aside { earlier.aside.has(piece) or result.aside.has(piece) }
-  claim not mine.is_hers or mine.saved == earlier.saved or result.has(mine.saved)
+  claim mine.is_look or mine.saved == earlier.saved or result.has(mine.saved)
 
   // A piece that either tab has taken off the list stays off, unless it's this tab's on show.
   claim every piece in earlier.aside {
@@ -54,10 +54,10 @@ pub fn Stored.with_unsaved(self, earlier: Stored, mine: Stored) -> Stored {
   if self == earlier { return mine }
   kept = @aside.filter(piece => mine.aside.has(piece) or not earlier.aside.has(piece))
   var added = mine.aside.filter(piece => not earlier.aside.has(piece))
-  if (@saved, @is_hers) == (earlier.saved, earlier.is_hers) {
+  if (@saved, @is_look) == (earlier.saved, earlier.is_look) {
     return Stored { ..mine, aside: with_added(kept, added) }
   }
 
-  if mine.is_hers and mine.saved != earlier.saved { added.push(mine.saved) }
+  if not mine.is_look and mine.saved != earlier.saved { added.push(mine.saved) }
   Stored { ..self, aside: with_added(kept, added) }
 }
