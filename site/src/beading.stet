@@ -13,8 +13,8 @@ const key = "beading"
 live stored = storage.slot(key, Places(), shows_notice: false)
 live other_tabs = storage.watch(key, on.outside_change: catch_up())
 
-// What was in storage under the moves that couldn't be saved.
-var last_saved = Places()
+// What storage held when this tab last read it. Any moves that couldn't be saved began from this.
+var last_read = Places()
 
 // Last worked first.
 pub live works = @stored.value.works.reversed()
@@ -70,6 +70,6 @@ pub action ask_to_forget(work: Work) {
 // merges the two, so it comes before every change.
 fn catch_up() {
   newest = json.try_decode<Places>(Storage.get(:local, key) else "") else Places()
-  if @is_unsaved { @stored.set(newest.with_unsaved(@last_saved, @stored.value)) }
-  @last_saved = newest
+  if @is_unsaved { @stored.set(newest.with_unsaved(@last_read, @stored.value)) }
+  @last_read = newest
 }

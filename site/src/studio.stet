@@ -4,7 +4,7 @@ import ./keeping/keeping
 import ./rules/design { Design, Radius }
 import ./rules/editing
 import ./rules/piece { Piece }
-import ./rules/shelf { Move, Showing }
+import ./rules/shelf { Change, ChangeKind, Showing }
 
 var showing = keeping.opening()
 var history = History<Showing>.new()
@@ -41,10 +41,13 @@ pub fn finish() {
   }
 
   @history.record(before)
-  save(:editing, before)
+  save_step(:editing, before)
 }
 
-fn save(move: Move, from: Showing) { @showing.is_twin = keeping.save(move, from, @showing) }
+// Saves the step that led to what's now on show.
+fn save_step(kind: ChangeKind, from: Showing) {
+  @showing = keeping.save(Change { kind, from, to: @showing })
+}
 
 // Makes a change that's a step by itself.
 pub fn change(next: Piece) {
@@ -64,7 +67,7 @@ pub fn browse(piece: Piece) {
     @showing = Showing { piece, is_look: true }
   }
 
-  save(:browsing, before)
+  save_step(:browsing, before)
 }
 
 // This opens the piece, and the saved one is set aside in its place. It isn't a step to undo, since
@@ -74,7 +77,7 @@ pub fn bring_back(piece: Piece) {
   before = @showing
   @showing = Showing { piece }
   @history.clear()
-  save(:bringing_back, before)
+  save_step(:bringing_back, before)
 }
 
 pub fn resize_with_heaps(radius: Radius) {
@@ -87,17 +90,17 @@ pub fn resize_with_heaps(radius: Radius) {
 pub fn step_back() {
   finish()
   before = @showing
-  if @history.undo(edit @showing) { save(move_to(before), before) }
+  if @history.undo(edit @showing) { save_step(kind_of_step_to(before), before) }
 }
 
 pub fn step_forward() {
   finish()
   before = @showing
-  if @history.redo(edit @showing) { save(move_to(@showing), before) }
+  if @history.redo(edit @showing) { save_step(kind_of_step_to(@showing), before) }
 }
 
 // The kind of step that put this on show. No step leads to a link's look, which a tab opens with.
-fn move_to(later: Showing) -> Move {
+fn kind_of_step_to(later: Showing) -> ChangeKind {
   if later.is_look { :browsing } else { :editing }
 }
 

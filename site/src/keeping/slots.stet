@@ -18,7 +18,7 @@ const look_key = "look"
 live saved = storage.slot(saved_key, Example.rose_window.piece())
 live aside = storage.slot(aside_key, List<Piece>())
 
-pub fn read_storage() -> Stored {
+pub fn read_all() -> Stored {
   piece =
     json.try_decode<Piece>(Storage.get(:local, saved_key) else "") else Example.rose_window.piece()
   Stored {
@@ -37,7 +37,7 @@ pub type Written = nothing | additions | saved_piece | everything
 
 // Storage can refuse any part of this, so a piece is stored in its new place before it leaves the
 // old. First come the additions to the list, then the saved piece, and last the removals.
-pub fn write(wanted: Stored, last_read: Stored) -> Written {
+pub fn write_all(wanted: Stored, last_read: Stored) -> Written {
   added = wanted.aside.filter(piece => not last_read.aside.has(piece))
   @aside.set(last_read.aside + copy added)
   if @aside.has_failed { return :nothing }

@@ -18,10 +18,11 @@ pub data Showing {
 // An example is never hers, however she came to it.
 pub fn Showing.is_hers(self) -> Bool { not @is_look and not is_example(@piece) }
 
-// Undoing or redoing a step is the same kind of move as that step was.
-pub type Move = editing | browsing | bringing_back
+// Undoing or redoing a step is the same kind of change as that step was. A retry stays on the piece
+// that couldn't be saved.
+pub type ChangeKind = editing | browsing | bringing_back | retrying
 
-pub data Change { move: Move, from: Showing, to: Showing }
+pub data Change { kind: ChangeKind, from: Showing, to: Showing }
 
 // The pieces that have to be set aside before the change replaces `saved`. `last_saved` is what
 // this tab last knew to be saved, which is another piece if some other tab has saved since.
@@ -31,29 +32,29 @@ pub fn Change.displaced(self, saved: Piece, last_saved: Showing) -> List<Piece> 
   }
 
   // Looking at something else sets her own piece aside.
-  claim if @move is :browsing and @from.is_hers() and @from.piece != @to.piece {
+  claim if @kind is :browsing and @from.is_hers() and @from.piece != @to.piece {
     result.last() == @from.piece
   }
 
   // Unless it's the very piece that she's editing, what's saved is only dropped if it isn't hers.
   claim result.has(saved)
     or saved == @to.piece
-    or (@move is :editing and saved == @from.piece)
+    or (@kind is :editing and saved == @from.piece)
     or is_example(saved)
     or (saved == last_saved.piece and last_saved.is_look)
 
   // Going on from one look to the next sets nothing aside.
-  claim if @move is :browsing and @from.is_look and last_saved == @from {
+  claim if @kind is :browsing and @from.is_look and last_saved == @from {
     saved != @from.piece or result.is_empty()
   }
 
   is_passed_over =
-    @move is not :bringing_back and saved == last_saved.piece and not last_saved.is_hers()
+    @kind is not :bringing_back and saved == last_saved.piece and not last_saved.is_hers()
   var pieces = List<Piece>()
-  if not (is_example(saved) or is_passed_over or @releases(saved)) { pieces.push(saved) }
+  if not (is_example(saved) or is_passed_over or @releases(saved)) { pieces.push(copy saved) }
 
   // Bringing a piece back clears Undo, so it leaves one that's on show without being the saved one.
-  is_left = @move is :browsing or (@move is :bringing_back and @from.piece != last_saved.piece)
+  is_left = @kind is :browsing or (@kind is :bringing_back and @from.piece != last_saved.piece)
   if is_left and @from.is_hers() { pieces.push(@from.piece) }
   pieces
 }
@@ -61,7 +62,7 @@ pub fn Change.displaced(self, saved: Piece, last_saved: Showing) -> List<Piece> 
 // Whether the piece leaves the list once the change is saved.
 pub fn Change.releases(self, piece: Piece) -> Bool {
   claim if result {
-    piece == @to.piece or (@move is :editing and piece == @from.piece)
+    piece == @to.piece or (@kind is :editing and piece == @from.piece)
   }
 
   claim if result {
@@ -72,7 +73,7 @@ pub fn Change.releases(self, piece: Piece) -> Bool {
     return (@to.is_hers() and not @to.is_twin) or is_example(piece)
   }
 
-  @move is :editing and piece == @from.piece and not @from.is_twin
+  @kind is :editing and piece == @from.piece and not @from.is_twin
 }
 
 // The list, oldest first, once these pieces have been set aside in turn.

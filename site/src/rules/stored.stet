@@ -17,7 +17,7 @@ pub fn Stored.after(self, change: Change, last_saved: Showing) -> Stored {
   claim every piece: Piece {
     not @has(piece)
       or result.has(piece)
-      or (change.move is :editing and piece == change.from.piece and not change.from.is_twin)
+      or (change.kind is :editing and piece == change.from.piece and not change.from.is_twin)
       or (piece == @saved and is_example(piece))
       or (piece == @saved and piece == last_saved.piece and not last_saved.is_hers())
   }
@@ -33,7 +33,7 @@ pub fn Stored.after(self, change: Change, last_saved: Showing) -> Stored {
 // This is the newest that's stored. The tab last read `earlier`, and wanted `mine` in its place. If
 // another tab has saved since, it's as if this tab's piece had been saved first, and then set
 // aside.
-pub fn Stored.with_unsaved(self, earlier: Stored, mine: Stored) -> Stored {
+pub fn Stored.with_unsaved(self, earlier: Stored, take mine: Stored) -> Stored {
   // Nothing is lost that another tab has saved, made hers or set aside since.
   claim if @saved != earlier.saved or @is_look != earlier.is_look { result.saved == @saved }
   claim every piece in @aside {
