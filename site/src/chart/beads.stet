@@ -1,5 +1,5 @@
-// A finished picture as rows of beads, and those rows in words.
-import ../rules/enamel { Enamel, hex_code }
+// A finished picture as rows of beads.
+import ../rules/enamel { Enamel }
 import ../rules/lattice { Lattice, Point }
 import ../rules/picture { Picture, count_holding }
 
@@ -287,16 +287,6 @@ pub fn Chart.width(self) -> F64 {
   @rows.map(row => F64(row.indent) / 2.0 + F64(row.runs.sum(run => run.length))).max() else 0.0
 }
 
-pub fn Chart.stitch(self) -> Str {
-  if @lattice is :square { "loom or square stitch" } else { "brick stitch" }
-}
-
-pub fn Chart.summary(self) -> Text {
-  "{@totals.sum().with_commas()} beads in {@rows.size} rows, for {@stitch()}"
-}
-
-pub fn letter(bead: Int) -> Text { "{Char(u8(bead) + 'A')}" }
-
 // The beads that its key lists, in the order of their letters.
 pub fn Chart.in_use(self) -> List<Int> {
   claim every bead: Int {
@@ -304,31 +294,4 @@ pub fn Chart.in_use(self) -> List<Int> {
   }
 
   List.filled_by(@totals.size, bead => bead).filter(bead => @totals[bead] > 0)
-}
-
-pub fn Chart.in_words(self, enamel: Enamel) -> Text {
-  var lines: List<Text> = ["Medallion of toppling sand", @summary(), ""]
-  for bead in @in_use() {
-    color = hex_code(enamel.color(@lattice, bead))
-    lines.push("{letter(bead)}  {color}  {@totals[bead].with_noun("bead", "beads")}")
-  }
-
-  lines.push(
-    "\nRead each row from left to right. Its indent is in beads, from the chart's left side.\n"
-  )
-  for i, row in @rows {
-    lines.push(
-      "Row {i + 1}, indent {row.indent_in_words()}: {row.runs.map(run_in_words).join(" ")}"
-    )
-  }
-
-  lines.join("\n") + "\n"
-}
-
-fn Row.indent_in_words(self) -> Text {
-  if @indent % 2 == 0 { "{@indent / 2}" } else { "{@indent / 2}.5" }
-}
-
-fn run_in_words(run: Run) -> Text {
-  if run.bead is some(bead) { "{run.length}{letter(bead)}" } else { "(skip {run.length})" }
 }

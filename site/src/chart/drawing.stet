@@ -2,7 +2,8 @@
 import colors { Color }
 import markup
 import ../rules/enamel { Enamel, hex_code, is_light }
-import ./beads { Chart, Row, letter, threaded }
+import ./beads { Chart, Row, threaded }
+import ./words { letter_name, summary }
 
 // The page's preview and the saved file are both drawn from this.
 pub data Sheet { width: Int, height: Int, shapes: List<Shape> = [], labels: List<Label> = [] }
@@ -48,12 +49,12 @@ fn Sheet.scaled(self, length: Int) -> Int { length * @width / least_width }
 
 fn Sheet.add_heading(edit self, chart: Chart, enamel: Enamel) {
   @add_caption("Medallion of toppling sand", 30, 40, size: 20)
-  @add_caption(chart.summary(), 30, 59)
+  @add_caption(summary(chart), 30, 59)
   for i, bead in chart.in_use() {
     (x, y) = (40 + 190 * (i % 3), 86 + 26 * (i / 3))
     (color, total) = (enamel.color(chart.lattice, bead), chart.totals[bead])
     @shapes.push(Shape { path: disc(@scaled(x), @scaled(y), @scaled(10)), color })
-    @add_caption(letter(bead), x, y + 4, anchor: :middle, color: ink_on(color))
+    @add_caption(letter_name(bead), x, y + 4, anchor: :middle, color: ink_on(color))
     @add_caption("{total.with_noun("bead", "beads")}, {hex_code(color)}", x + 16, y + 4)
   }
 }
@@ -86,7 +87,7 @@ fn Sheet.add_beads(edit self, chart: Chart, enamel: Enamel, row: Row, left: Int,
 
     places = middles.map(x => "{x}").join(" ")
     @labels.push(Label {
-      text: letter(bead).repeat(middles.size),
+      text: letter_name(bead).repeat(middles.size),
       x: places,
       y: y + 4,
       color: ink_on(color),

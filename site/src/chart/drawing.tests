@@ -5,6 +5,7 @@ import ../rules/examples { Example }
 import ../rules/lattice { Lattice }
 import ../rules/outline { Outline }
 import ../rules/picture { Picture }
+import ./words { in_words }
 
 // In reading order, and measured from the first.
 fn lined_up(beads: [Bead]) -> List<Bead> {
@@ -57,7 +58,7 @@ fn checked_chart(design: Design) -> Chart {
   picture = at_rest(design)
   chart = chart_of(picture)
   sheet = Sheet.of(chart, all_different)
-  (svg, words) = (sheet.svg_file(), chart.in_words(all_different))
+  (svg, words) = (sheet.svg_file(), in_words(chart, all_different))
 
   below_key = 130 * sheet.width / 620
   letters = lettered(svg).filter(bead => bead.y > below_key)

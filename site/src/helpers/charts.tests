@@ -17,6 +17,10 @@ pub fn at_rest(design: Design) -> Picture {
   }
 }
 
+pub fn small_design(lattice: Lattice, outline: Outline, heap: Heap) -> Design {
+  Design { lattice, outline, radius: 5, depth: 1, heaps: [heap] }
+}
+
 // A lopsided medallion, which may have a gap in one row and no beads at all in another.
 pub fn lopsided(lattice: Lattice, outline: Outline, has_holes: Bool) -> Picture {
   heaps: List<Heap> = [Heap { x: 2, y: -1, grains: 130 }]

@@ -3,11 +3,11 @@ import icons { Icon }
 import page
 import widgets/dialog
 import ../beading
-import ../chart/beads { letter }
 import ../chart/course {
   Course, Direction, Place, Stretch, rest_of_run, skip_before, step_at, steps_of,
 }
 import ../chart/drawing { ink_on }
+import ../chart/words { letter_name }
 import ../rules/enamel { hex_code }
 import ../rules/typing { whole_number }
 import ../studio
@@ -98,10 +98,12 @@ view CurrentRun(course: Course, place: Place, stretches: [Stretch]) {
   <div class="run">
     if skip > 0 { <p class="skip">"skip {skip}"</p> }
     if count < step.length {
-      <p class="rest">"rest of {step.length}{letter(step.bead)}"</p>
+      <p class="rest">"rest of {step.length}{letter_name(step.bead)}"</p>
     }
-    <p class="large"><Swatch bead={step.bead}>"{count}{letter(step.bead)}"</Swatch></p>
-    <small>"{count.with_noun("bead", "beads")} of {letter(step.bead)}, {hex_code(color)}"</small>
+    <p class="large"><Swatch bead={step.bead}>"{count}{letter_name(step.bead)}"</Swatch></p>
+    <small>
+      "{count.with_noun("bead", "beads")} of {letter_name(step.bead)}, {hex_code(color)}"
+    </small>
   </div>
 }
 
@@ -124,7 +126,7 @@ view Runs(stretches: [Stretch], current: Int) {
         <li class="skip" class.done={step.first < current}>"skip {skip}"</li>
       }
       <li class.done={step.end <= current} aria-current={if is_current { "step" } else { "false" }}>
-        <Swatch bead={step.bead}>"{step.length}{letter(step.bead)}"</Swatch>
+        <Swatch bead={step.bead}>"{step.length}{letter_name(step.bead)}"</Swatch>
       </li>
     }
   </ol>
@@ -143,7 +145,7 @@ view Tallies(course: Course, place: Place) {
     <dl aria-label="Beads left of each letter">
       for bead in course.chart.in_use() {
         <div>
-          <dt><Swatch bead={bead}>{letter(bead)}</Swatch></dt>
+          <dt><Swatch bead={bead}>{letter_name(bead)}</Swatch></dt>
           <dd>{@tallies[bead].left.with_commas()}</dd>
         </div>
       }

@@ -4,6 +4,7 @@ import extra/zoomable { Zoomable }
 import widgets/dialog
 import ../chart/beads { Chart }
 import ../chart/drawing { Sheet }
+import ../chart/words { in_words, summary }
 import ../firing
 import ../studio
 
@@ -44,10 +45,10 @@ view ChartFiles(chart: Chart) {
   </div>
   <footer>
     <p>
-      "{chart.summary()}. With 2 mm beads it's about {@centimeters} cm wide."
+      "{summary(chart)}. With 2 mm beads it's about {@centimeters} cm wide."
       if chart.totals.sum() > many_beads { " For a quicker piece, lower its Size." }
     </p>
-    <button on.click={save("bead-rows.txt", "text/plain", chart.in_words(studio.current.enamel))}>
+    <button on.click={save("bead-rows.txt", "text/plain", in_words(chart, studio.current.enamel))}>
       "Save rows as text"
     </button>
     <button class="primary" on.click={save("bead-chart.svg", "image/svg+xml", @sheet.svg_file())}>

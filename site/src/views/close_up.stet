@@ -1,9 +1,9 @@
 // Draws the chart round her place. A narrow window cuts off its sides, so the letters stay large.
 import page
-import ../chart/beads { letter }
 import ../chart/close_up { Patch, Spot }
 import ../chart/course { Course, Place }
 import ../chart/drawing { ink_on }
+import ../chart/words { letter_name }
 import ../studio
 
 const half_bead = 14
@@ -67,6 +67,6 @@ view Bead(spot: Spot) {
       rx={@corner_radius}
       fill="{color}"
     />
-    <text x={x} y={y + 6} fill="{ink_on(color)}">{letter(spot.bead)}</text>
+    <text x={x} y={y + 6} fill="{ink_on(color)}">{letter_name(spot.bead)}</text>
   </g>
 }
