@@ -5,14 +5,14 @@ import ../rules/picture { Picture, count_holding }
 
 part lemmas/beads
 
-// Some beads in a row that are alike. A bead is known by the fewest grains that have its color, and
-// none is a gap.
-pub data Run { bead: Int?, length: Int } where length > 0
+// Neighboring beads of one letter, or a gap if it has none. A letter is held as a number, with 0
+// for A, so each count of grains has a letter of its own with the same number.
+pub data Run { letter: Int?, length: Int } where length > 0
 
 // `indent` is from the chart's left side to the row's first bead, in half beads.
 pub data Row { indent: Int, runs: List<Run> }
 
-// `totals` has how many there are of each bead.
+// `totals` has how many beads there are of each letter.
 pub data Chart { lattice: Lattice, rows: List<Row>, totals: List<Int> }
 
 // There's no chart of sand that's still toppling.
@@ -26,7 +26,9 @@ pub fn Chart.of(picture: Picture, enamel: Enamel) -> Chart? {
 
   // Each letter's total is the number of its beads on the chart, and no cell is left out of them.
   claim if result is some(chart) and picture.grains.size == picture.grid.size() {
-    every bead, total in chart.totals { chart.rows.sum(row => count_in(row.runs, bead)) == total }
+    every letter, total in chart.totals {
+      chart.rows.sum(row => count_in(row.runs, letter)) == total
+    }
   }
 
   claim if result is some(chart) and has_only_leftovers(picture) {
@@ -38,7 +40,8 @@ pub fn Chart.of(picture: Picture, enamel: Enamel) -> Chart? {
   chart.merged(enamel)
 }
 
-// The chart as it would be if every count of grains had a color of its own.
+// The chart as it would be if every count of grains had a color of its own. Only in this chart
+// can a letter be read as a count of grains.
 pub fn Chart.by_grains(picture: Picture) -> Chart? {
   claim (result is none) == not picture.is_at_rest
   claim if result is some(chart) {
@@ -50,7 +53,9 @@ pub fn Chart.by_grains(picture: Picture) -> Chart? {
 
   // The totals are counted from the picture, and the rows come to the same.
   claim if result is some(chart) and picture.grains.size == picture.grid.size() {
-    every bead, total in chart.totals { chart.rows.sum(row => count_in(row.runs, bead)) == total }
+    every grains, total in chart.totals {
+      chart.rows.sum(row => count_in(row.runs, grains)) == total
+    }
   }
 
   if not picture.is_at_rest { return none }
@@ -64,11 +69,11 @@ pub fn Chart.by_grains(picture: Picture) -> Chart? {
 
   lattice = picture.grid.lattice
   totals = List.filled_by(lattice.neighbor_count, grains => picture.cells_holding(grains))
-  prove every bead in 0..totals.size {
+  prove every grains in 0..totals.size {
     picture.grains.size != picture.grid.size()
-      or rows.sum(row => count_in(row.runs, bead)) == totals[bead]
+      or rows.sum(row => count_in(row.runs, grains)) == totals[grains]
   } by {
-    if picture.grains.size == picture.grid.size() { rows_add_up(picture, all, rows, first, bead) }
+    if picture.grains.size == picture.grid.size() { rows_add_up(picture, all, rows, first, grains) }
   }
 
   Chart { lattice, rows, totals }
@@ -81,18 +86,18 @@ spec fn depicts(rows: [Row], picture: Picture, corner: (Int, Int)) -> Bool {
   every y: Int {
     every across: Int {
       cell_at(picture, across, y)
-        == if rows.get(y - top) is some(row) { row.bead_at(across - left) } else { none }
+        == if rows.get(y - top) is some(row) { row.letter_at(across - left) } else { none }
     }
   }
 }
 
-// The same, where each cell has the bead for its color.
+// The same, where each cell has the letter for its color.
 spec fn depicts_in(enamel: Enamel, rows: [Row], picture: Picture, corner: (Int, Int)) -> Bool {
   (left, top) = corner
   every y: Int {
     every across: Int {
-      bead_for(cell_at(picture, across, y), enamel, picture.grid.lattice)
-        == if rows.get(y - top) is some(row) { row.bead_at(across - left) } else { none }
+      letter_for(cell_at(picture, across, y), enamel, picture.grid.lattice)
+        == if rows.get(y - top) is some(row) { row.letter_at(across - left) } else { none }
     }
   }
 }
@@ -108,7 +113,7 @@ spec fn has_only_leftovers(picture: Picture) -> Bool {
 
 // No run could be joined to the one before it.
 spec fn are_whole(runs: [Run]) -> Bool {
-  every at in 1..runs.size { runs[at - 1].bead != runs[at].bead }
+  every at in 1..runs.size { runs[at - 1].letter != runs[at].letter }
 }
 
 // The grains on the cell whose middle is this many half cells to the right of the picture's.
@@ -120,37 +125,37 @@ spec fn cell_at(picture: Picture, across: Int, y: Int) -> Int? {
   if picture.is_inside.get(cell) == true { picture.grains[cell] } else { none }
 }
 
-// The bead that's threaded this many half beads from the chart's left side.
-spec fn Row.bead_at(self, across: Int) -> Int? {
+// The letter that's threaded this many half beads from the chart's left side.
+spec fn Row.letter_at(self, across: Int) -> Int? {
   if (across - @indent) % 2 != 0 { return none }
   threaded(@runs).get((across - @indent) / 2) else none
 }
 
 spec fn has_totals_of(picture: Picture, totals: [Int]) -> Bool {
   totals.size == picture.grid.lattice.neighbor_count
-    and every bead in 0..totals.size { totals[bead] == count_holding(picture, bead) }
+    and every grains in 0..totals.size { totals[grains] == count_holding(picture, grains) }
 }
 
-pub spec fn count_in(runs: [Run], bead: Int) -> Int {
-  runs.sum(run => if run.bead == bead { run.length } else { 0 })
+pub spec fn count_in(runs: [Run], letter: Int) -> Int {
+  runs.sum(run => if run.letter == letter { run.length } else { 0 })
 }
 
-// How many of this bead there are in the picture's row, which is counted from its top.
-spec fn count_along(picture: Picture, row: Int, bead: Int) -> Int {
+// How many cells hold these grains in the picture's row, which is counted from its top.
+spec fn count_along(picture: Picture, row: Int, grains: Int) -> Int {
   width = 2 * picture.grid.reach + 1
-  range_list(row * width, row * width + width).count(cell => holds(picture, cell, bead))
+  range_list(row * width, row * width + width).count(cell => holds(picture, cell, grains))
 }
 
-spec fn holds(picture: Picture, cell: Int, bead: Int) -> Bool {
-  picture.is_inside.get(cell) == true and picture.grains[cell] == bead
+spec fn holds(picture: Picture, cell: Int, grains: Int) -> Bool {
+  picture.is_inside.get(cell) == true and picture.grains[cell] == grains
 }
 
-// Here the indent is from the picture's middle.
+// This row is by grains, and its indent is from the picture's middle.
 fn row_at(picture: Picture, y: Int) -> Row {
-  claim every across: Int { result.bead_at(across) == cell_at(picture, across, y) }
+  claim every across: Int { result.letter_at(across) == cell_at(picture, across, y) }
   claim if y.abs() <= picture.grid.reach {
-    every bead: Int {
-      count_in(result.runs, bead) == count_along(picture, y + picture.grid.reach, bead)
+    every grains: Int {
+      count_in(result.runs, grains) == count_along(picture, y + picture.grid.reach, grains)
     }
   }
 
@@ -161,12 +166,13 @@ fn row_at(picture: Picture, y: Int) -> Row {
   shift = if picture.grid.lattice is :hexagonal { y } else { 0 }
   row = Row { indent: 2 * (first - reach) + shift, runs: runs_of(cells[first..last + 1]) }
   proof row_keeps_every_bead(picture, y, cells, row, first, last + 1)
-  prove every bead: Int {
+  prove every grains: Int {
     y.abs() > reach
-      or cells[first..last + 1].count(cell => cell == bead) == count_along(picture, y + reach, bead)
+      or cells[first..last + 1].count(cell => cell == grains)
+        == count_along(picture, y + reach, grains)
   } by {
     if y.abs() <= reach {
-      row_adds_up(picture, y + reach, cells, first, last + 1, bead, cells.size)
+      row_adds_up(picture, y + reach, cells, first, last + 1, grains, cells.size)
     }
   }
 
@@ -180,28 +186,30 @@ fn Row.measured_from(self, left: Int) -> Row {
 // What someone threads who follows the runs.
 pub spec fn threaded(runs: [Run]) -> [Int?] {
   last = runs.last() else return []
-  threaded(runs[..runs.size - 1]) + range_list(0, last.length).map(_ => last.bead)
+  threaded(runs[..runs.size - 1]) + range_list(0, last.length).map(_ => last.letter)
 }
 
 fn runs_of(cells: [Int?]) -> List<Run> {
   claim threaded(result) == cells
-  claim every bead: Int { count_in(result, bead) == cells.count(cell => cell == bead) }
+  claim every letter: Int {
+    count_in(result, letter) == cells.count(cell => cell == letter)
+  }
 
   var runs = List<Run>()
-  for bead in cells { add_run(edit runs, Run { bead, length: 1 }) }
+  for letter in cells { add_run(edit runs, Run { letter, length: 1 }) }
 
   runs
 }
 
 fn add_run(edit runs: List<Run>, run: Run) {
-  claim threaded(runs) == threaded(old runs) + range_list(0, run.length).map(_ => run.bead)
-  claim every bead: Int {
-    count_in(runs, bead) == count_in(old runs, bead) + count_in([run], bead)
+  claim threaded(runs) == threaded(old runs) + range_list(0, run.length).map(_ => run.letter)
+  claim every letter: Int {
+    count_in(runs, letter) == count_in(old runs, letter) + count_in([run], letter)
   }
 
   claim if are_whole(old runs) { are_whole(runs) }
 
-  if runs.last() is some(last) and last.bead == run.bead {
+  if runs.last() is some(last) and last.letter == run.letter {
     runs[runs.size - 1].length += run.length
   } else {
     runs.push(run)
@@ -215,8 +223,8 @@ pub fn Chart.merged(self, enamel: Enamel) -> Chart {
     row.indent == @rows[at].indent
       and are_whole(row.runs)
       and threaded(row.runs) == lettered(threaded(@rows[at].runs), enamel, @lattice)
-      and every bead: Int {
-        count_in(row.runs, bead) == count_lettered(@rows[at].runs, enamel, @lattice, bead)
+      and every letter: Int {
+        count_in(row.runs, letter) == count_lettered(@rows[at].runs, enamel, @lattice, letter)
       }
   }
 
@@ -227,47 +235,48 @@ pub fn Chart.merged(self, enamel: Enamel) -> Chart {
   var totals = List.filled(@totals.size, 0)
   for grains, total in @totals {
     invariant totals.size == @totals.size and totals.sum() == @totals[..grains].sum()
-    invariant every bead in 0..totals.size {
-      totals[bead] == shared_total(@totals[..grains], enamel, @lattice, bead)
+    invariant every letter in 0..totals.size {
+      totals[letter] == shared_total(@totals[..grains], enamel, @lattice, letter)
     }
 
     totals[enamel.first_alike(@lattice, grains)] += total
   }
 
-  prove every bead in 0..totals.size {
-    not adds_up(self) or rows.sum(row => count_in(row.runs, bead)) == totals[bead]
+  prove every letter in 0..totals.size {
+    not adds_up(self) or rows.sum(row => count_in(row.runs, letter)) == totals[letter]
   } by {
-    if adds_up(self) { merged_rows_add_up(@rows, rows, enamel, @lattice, bead) }
+    if adds_up(self) { merged_rows_add_up(@rows, rows, enamel, @lattice, letter) }
   }
 
   Chart { lattice: @lattice, rows, totals }
 }
 
 spec fn adds_up(chart: Chart) -> Bool {
-  chart.totals.size == chart.lattice.neighbor_count and every bead, total in chart.totals {
-    chart.rows.sum(row => count_in(row.runs, bead)) == total
+  chart.totals.size == chart.lattice.neighbor_count and every letter, total in chart.totals {
+    chart.rows.sum(row => count_in(row.runs, letter)) == total
   }
 }
 
-// The bead for each cell's grains.
+// The letter for each cell's grains.
 pub spec fn lettered(cells: [Int?], enamel: Enamel, lattice: Lattice) -> [Int?] {
-  cells.map(cell => bead_for(cell, enamel, lattice))
+  cells.map(cell => letter_for(cell, enamel, lattice))
 }
 
-spec fn bead_for(cell: Int?, enamel: Enamel, lattice: Lattice) -> Int? {
+spec fn letter_for(cell: Int?, enamel: Enamel, lattice: Lattice) -> Int? {
   grains = try cell
   if 0 <= grains < lattice.neighbor_count { enamel.first_alike(lattice, grains) } else { none }
 }
 
-// How many of this bead there are in runs that are by grains.
-pub spec fn count_lettered(runs: [Run], enamel: Enamel, lattice: Lattice, bead: Int) -> Int {
-  runs.sum(run => if bead_for(run.bead, enamel, lattice) == bead { run.length } else { 0 })
+// How many beads get this letter, in runs that are by grains.
+pub spec fn count_lettered(runs: [Run], enamel: Enamel, lattice: Lattice, letter: Int) -> Int {
+  runs.sum(run => if letter_for(run.letter, enamel, lattice) == letter { run.length } else { 0 })
 }
 
+// The runs that it's given are by grains.
 fn merged_runs(runs: [Run], enamel: Enamel, lattice: Lattice) -> List<Run> {
   claim threaded(result) == lettered(threaded(runs), enamel, lattice) and are_whole(result)
-  claim every bead: Int {
-    count_in(result, bead) == count_lettered(runs, enamel, lattice, bead)
+  claim every letter: Int {
+    count_in(result, letter) == count_lettered(runs, enamel, lattice, letter)
   }
 
   var merged = List<Run>()
@@ -275,8 +284,8 @@ fn merged_runs(runs: [Run], enamel: Enamel, lattice: Lattice) -> List<Run> {
     invariant threaded(merged) == lettered(threaded(runs[..at]), enamel, lattice)
       and are_whole(merged)
 
-    bead = run.bead.map(grains => enamel.first_alike(lattice, grains))
-    add_run(edit merged, Run { bead, length: run.length })
+    letter = run.letter.map(grains => enamel.first_alike(lattice, grains))
+    add_run(edit merged, Run { letter, length: run.length })
   }
 
   merged
@@ -287,11 +296,11 @@ pub fn Chart.width(self) -> F64 {
   @rows.map(row => F64(row.indent) / 2.0 + F64(row.runs.sum(run => run.length))).max() else 0.0
 }
 
-// The beads that its key lists, in the order of their letters.
-pub fn Chart.in_use(self) -> List<Int> {
-  claim every bead: Int {
-    result.count(it => it == bead) == if (@totals.get(bead) else 0) > 0 { 1 } else { 0 }
+// The letters that its key lists, in order.
+pub fn Chart.letters_in_use(self) -> List<Int> {
+  claim every letter: Int {
+    result.count(it => it == letter) == if (@totals.get(letter) else 0) > 0 { 1 } else { 0 }
   }
 
-  List.filled_by(@totals.size, bead => bead).filter(bead => @totals[bead] > 0)
+  List.filled_by(@totals.size, letter => letter).filter(letter => @totals[letter] > 0)
 }

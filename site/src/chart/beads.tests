@@ -14,8 +14,8 @@ test "the rows have just the beads that the totals ask for" (lattice: Lattice, o
   picture = at_rest(small_design(lattice, outline, Heap { x: 1, y: 1, grains: 70 }))
   chart = chart_of(picture)
   runs = chart.rows.flat_map(row => row.runs)
-  for bead, total in chart.totals {
-    expect runs.filter(run => run.bead == bead).sum(run => run.length) == total
+  for letter, total in chart.totals {
+    expect runs.filter(run => run.letter == letter).sum(run => run.length) == total
   }
 }
 
@@ -32,12 +32,12 @@ test "whichever colors are shared, each bead has its color's first letter, in wh
     .filter_map(cell => plain_letter(enamel, lattice, try cell))
 
   runs = chart.rows.flat_map(row => row.runs)
-  expect runs.flat_map(run => List.filled(run.length, run.bead)).filter_map(it => it) == expected
+  expect runs.flat_map(run => List.filled(run.length, run.letter)).filter_map(it => it) == expected
   for row in chart.rows {
-    for at in 1..row.runs.size { expect row.runs[at - 1].bead != row.runs[at].bead }
+    for at in 1..row.runs.size { expect row.runs[at - 1].letter != row.runs[at].letter }
   }
 
-  for bead, total in chart.totals { expect total == expected.count(other => other == bead) }
+  for letter, total in chart.totals { expect total == expected.count(other => other == letter) }
   expect chart.totals.sum() == picture.cell_count()
-  expect chart.in_use() == [0, 1, 2, 3, 4, 5].filter(bead => expected.has(bead))
+  expect chart.letters_in_use() == [0, 1, 2, 3, 4, 5].filter(letter => expected.has(letter))
 }

@@ -11,7 +11,7 @@ const room = 16
 pub type Standing = done | current | waiting
 
 // `across` is from the chart's left side to the bead's middle, in half beads.
-pub data Spot { across: Int, row: Int, bead: Int, standing: Standing }
+pub data Spot { across: Int, row: Int, letter: Int, standing: Standing }
 
 // `across` and `row` say where on the chart its middle is.
 pub data Patch { across: Int, row: Int, spots: List<Spot> }
@@ -30,7 +30,7 @@ pub fn Patch.round(course: Course, place: Place, more_rows: Int) -> Patch {
         across = course.chart.rows[row].indent + 2 * spot + 1
         if (across - middle).abs() > reach { continue }
         standing = standing_of(place, run_end, row, at)
-        spots.push(Spot { across, row, bead: stretch.bead, standing })
+        spots.push(Spot { across, row, letter: stretch.letter, standing })
       }
     }
   }

@@ -41,7 +41,7 @@ test "at every step it shows the picture round the next bead, with just the earl
     expect (first - patch.across).abs() == min(length, 8) - 1 and patch.row == next_y - top
 
     var expected = List<Spot>()
-    for at, (x, y, bead) in in_order {
+    for at, (x, y, letter) in in_order {
       standing: Standing = if at < done {
         :done
       } else if at < done + length {
@@ -50,7 +50,7 @@ test "at every step it shows the picture round the next bead, with just the earl
         :waiting
       }
 
-      spot = Spot { across: x - next_x + first, row: y - top, bead, standing }
+      spot = Spot { across: x - next_x + first, row: y - top, letter, standing }
       if (spot.across - patch.across).abs() <= 26
           and -2 - more_rows <= y - next_y <= 1 + more_rows {
         expected.push(spot)

@@ -15,13 +15,13 @@ pub fn Direction.is_leftward(self, row: Int) -> Bool { self is :turning and row 
 
 // Neighboring beads whose cells hold the same number of grains. `start` is how many places of its
 // row are to the left of it, gaps included.
-pub data Stretch { bead: Int, start: Int, length: Int } where length > 0
+pub data Stretch { letter: Int, start: Int, length: Int } where length > 0
 
 pub fn Stretch.end(self) -> Int { @start + @length }
 
 // A whole run, which is a row's stretches from `first` up to `end`. It has several where different
 // counts of grains have one color.
-pub data Step { bead: Int, length: Int, first: Int, end: Int }
+pub data Step { letter: Int, length: Int, first: Int, end: Int }
 
 // The stretch that's to be threaded next. Every stretch before it is done. It doesn't count runs,
 // since those change with the colors.
@@ -49,12 +49,12 @@ pub type Course {
     gives_just_the_beads(@rows[row], threaded(@chart.rows[row].runs))
       and is_in_order(@rows[row], @direction is :turning and (row + 1) % 2 == 0)
   }
-  claim every bead, total in @chart.totals {
-    @rows.sum(stretches => beads_in(stretches, bead)) == total
+  claim every letter, total in @chart.totals {
+    @rows.sum(stretches => beads_in(stretches, letter)) == total
   }
 
-spec fn beads_in(stretches: [Stretch], bead: Int) -> Int {
-  stretches.sum(stretch => if stretch.bead == bead { stretch.length } else { 0 })
+spec fn beads_in(stretches: [Stretch], letter: Int) -> Int {
+  stretches.sum(stretch => if stretch.letter == letter { stretch.length } else { 0 })
 }
 
 // Every bead of a stretch is on the chart at that spot, and every bead of the chart is in one.
@@ -62,7 +62,7 @@ spec fn gives_just_the_beads(stretches: [Stretch], spots: [Int?]) -> Bool {
   (every stretch in stretches {
     0 <= stretch.start <= spots.size - stretch.length
       and every spot in stretch.start..stretch.start + stretch.length {
-        spots[spot] == stretch.bead
+        spots[spot] == stretch.letter
       }
   })
     and every spot in 0..spots.size {
@@ -109,15 +109,15 @@ pub fn Course.of(picture: Picture, enamel: Enamel, direction: Direction) -> Cour
     has_spans(rows[row], spans_of(plain.rows[row].runs), direction.is_leftward(row))
   }
 
-  prove every bead in 0..chart.totals.size {
-    rows.sum(stretches => beads_in(stretches, bead)) == chart.totals[bead]
+  prove every letter in 0..chart.totals.size {
+    rows.sum(stretches => beads_in(stretches, letter)) == chart.totals[letter]
   } by {
     prove every row in 0..rows.size {
-      beads_in(rows[row], bead) == count_in(chart.rows[row].runs, bead)
+      beads_in(rows[row], letter) == count_in(chart.rows[row].runs, letter)
     }
 
-    prove rows.sum(stretches => beads_in(stretches, bead))
-      == chart.rows.sum(row => count_in(row.runs, bead))
+    prove rows.sum(stretches => beads_in(stretches, letter))
+      == chart.rows.sum(row => count_in(row.runs, letter))
   }
 
   course = Course { chart, direction, rows }
@@ -144,7 +144,7 @@ spec fn has_spans(stretches: [Stretch], spans: [(Int, Int)], is_leftward: Bool) 
 spec fn spans_of(runs: [Run]) -> [(Int, Int)] {
   last = runs.last() else return []
   earlier = runs[..runs.size - 1]
-  if last.bead is none {
+  if last.letter is none {
     spans_of(earlier)
   } else {
     spans_of(earlier) + [(threaded(earlier).size, last.length)]
@@ -177,17 +177,17 @@ fn stretches_of(runs: [Run], enamel: Enamel, lattice: Lattice) -> List<Stretch> 
   claim gives_just_the_beads(result, lettered(threaded(runs), enamel, lattice))
   claim is_in_order(result, false)
   claim has_spans(result, spans_of(runs), false)
-  claim every bead: Int {
-    beads_in(result, bead) == count_lettered(runs, enamel, lattice, bead)
+  claim every letter: Int {
+    beads_in(result, letter) == count_lettered(runs, enamel, lattice, letter)
   }
 
   var stretches = List<Stretch>(), start = 0
   for at, run in runs {
     invariant start == threaded(runs[..at]).size
 
-    if run.bead is some(grains) {
-      bead = enamel.first_alike(lattice, grains)
-      stretches.push(Stretch { bead, start, length: run.length })
+    if run.letter is some(grains) {
+      letter = enamel.first_alike(lattice, grains)
+      stretches.push(Stretch { letter, start, length: run.length })
     }
 
     start += run.length
@@ -209,7 +209,7 @@ spec fn in_one_run(stretches: [Stretch], one: Int, other: Int) -> Bool {
 
   every at in min(one, other)..max(one, other) {
     (earlier, later) = (stretches[at], stretches[at + 1])
-    earlier.bead == later.bead
+    earlier.letter == later.letter
       and max(earlier.start, later.start)
         <= min(earlier.start + earlier.length, later.start + later.length)
   }
@@ -223,18 +223,18 @@ pub fn step_at(stretches: [Stretch], at: Int) -> Step {
     (result.first <= other < result.end) == in_one_run(stretches, at, other)
   }
 
-  claim every other in result.first..result.end { stretches[other].bead == result.bead }
+  claim every other in result.first..result.end { stretches[other].letter == result.letter }
 
   var first = at, end = at + 1
   while first > 0 and continues_run(stretches, first) { first -= 1 }
   while end < stretches.size and continues_run(stretches, end) { end += 1 }
 
   length = stretches[first..end].sum(stretch => stretch.length)
-  Step { bead: stretches[at].bead, length, first, end }
+  Step { letter: stretches[at].letter, length, first, end }
 }
 
 fn continues_run(stretches: [Stretch], at: Int) -> Bool {
-  stretches[at].bead == stretches[at - 1].bead and skip_before(stretches, at) <= 0
+  stretches[at].letter == stretches[at - 1].letter and skip_before(stretches, at) <= 0
 }
 
 // All of a row's runs, in working order.
@@ -324,11 +324,11 @@ fn Course.before(self, place: Place) -> Place {
   Place { row, stretch: @rows[row].size - 1 }
 }
 
-// How many of this bead are done in a row's stretches, up to `end`.
-spec fn done_in(stretches: [Stretch], end: Int, row: Int, place: Place, bead: Int) -> Int {
+// How many beads of this letter are done in a row's stretches, up to `end`.
+spec fn done_in(stretches: [Stretch], end: Int, row: Int, place: Place, letter: Int) -> Int {
   require end <= stretches.size
 
-  range_list(0, end).sum(at => if place.has_done(row, at) and stretches[at].bead == bead {
+  range_list(0, end).sum(at => if place.has_done(row, at) and stretches[at].letter == letter {
     stretches[at].length
   } else {
     0
@@ -336,21 +336,21 @@ spec fn done_in(stretches: [Stretch], end: Int, row: Int, place: Place, bead: In
 }
 
 // Both are counted from the stretches, and neither is worked out from the other.
-pub fn Course.tally(self, place: Place, bead: Int) -> Tally {
-  claim if @chart.totals.get(bead) is some(total) { result.done + result.left == total }
-  claim result.done
-    == range_list(0, @rows.size).sum(row => done_in(@rows[row], @rows[row].size, row, place, bead))
+pub fn Course.tally(self, place: Place, letter: Int) -> Tally {
+  claim if @chart.totals.get(letter) is some(total) { result.done + result.left == total }
+  claim result.done == range_list(0, @rows.size)
+    .sum(row => done_in(@rows[row], @rows[row].size, row, place, letter))
 
   var done = 0, left = 0
   for row, stretches in @rows {
-    invariant done + left == @rows[..row].sum(earlier => beads_in(earlier, bead))
+    invariant done + left == @rows[..row].sum(earlier => beads_in(earlier, letter))
 
     spec (done_above, left_above) = (done, left)
     for at, stretch in stretches {
-      invariant done + left == done_above + left_above + beads_in(stretches[..at], bead)
-      invariant done == done_above + done_in(stretches, at, row, place, bead)
+      invariant done + left == done_above + left_above + beads_in(stretches[..at], letter)
+      invariant done == done_above + done_in(stretches, at, row, place, letter)
 
-      if stretch.bead != bead { continue }
+      if stretch.letter != letter { continue }
       if place.has_done(row, at) { done += stretch.length } else { left += stretch.length }
     }
   }

@@ -7,7 +7,7 @@ import ../rules/outline { Outline }
 
 // A plain model of a run, read straight from the picture: neighboring beads of one letter, and the
 // gap before them. `row` counts from 1.
-data PlainRun { row: Int, bead: Int, length: Int, skip: Int }
+data PlainRun { row: Int, letter: Int, length: Int, skip: Int }
 
 fn plain_runs(picture: Picture, enamel: Enamel, direction: Direction) -> List<PlainRun> {
   reach = picture.grid.reach
@@ -23,12 +23,12 @@ fn plain_runs(picture: Picture, enamel: Enamel, direction: Direction) -> List<Pl
         continue
       }
 
-      bead = plain_letter(enamel, picture.grid.lattice, grains)
+      letter = plain_letter(enamel, picture.grid.lattice, grains)
       is_first = runs.last()?.row != row
-      if not is_first and gap == 0 and runs.last()?.bead == bead {
+      if not is_first and gap == 0 and runs.last()?.letter == letter {
         runs[runs.size - 1].length += 1
       } else {
-        runs.push(PlainRun { row, bead, length: 1, skip: if is_first { 0 } else { gap } })
+        runs.push(PlainRun { row, letter, length: 1, skip: if is_first { 0 } else { gap } })
       }
 
       gap = 0
@@ -41,7 +41,7 @@ fn plain_runs(picture: Picture, enamel: Enamel, direction: Direction) -> List<Pl
 fn run_at(course: Course, place: Place) -> PlainRun? {
   stretches = try course.rows.get(place.row)
   (step, skip) = (step_at(stretches, place.stretch), skip_before(stretches, place.stretch))
-  PlainRun { row: place.row + 1, bead: step.bead, length: step.length, skip }
+  PlainRun { row: place.row + 1, letter: step.letter, length: step.length, skip }
 }
 
 test "Next gives every run of the picture once, in working order, and Back retraces them" {
@@ -49,8 +49,8 @@ test "Next gives every run of the picture once, in working order, and Back retra
   enamel = each(all_different, some_shared, enamel_of([0; 6]))
   course = course_of(picture, each(Direction.all), enamel)
   runs = plain_runs(picture, enamel, course.direction)
-  expect course.rows.flat_map(row => steps_of(row)).map(step => (step.bead, step.length))
-    == runs.map(run => (run.bead, run.length))
+  expect course.rows.flat_map(row => steps_of(row)).map(step => (step.letter, step.length))
+    == runs.map(run => (run.letter, run.length))
   var place = Place {}
   for run in runs {
     expect run_at(course, place) == run
@@ -83,9 +83,9 @@ test "any moves agree with a plain count of the runs that are done" (
     }
 
     expect run_at(course, place) == runs.get(done)
-    for bead, total in course.chart.totals {
-      threaded = runs[..done].filter(run => run.bead == bead).sum(run => run.length)
-      expect course.tally(place, bead) == Tally { done: threaded, left: total - threaded }
+    for letter, total in course.chart.totals {
+      threaded = runs[..done].filter(run => run.letter == letter).sum(run => run.length)
+      expect course.tally(place, letter) == Tally { done: threaded, left: total - threaded }
     }
   }
 }
@@ -112,7 +112,7 @@ test "at every place, other colors leave the same beads done, and she goes on fr
 }
 
 fn beads_done(course: Course, place: Place) -> Int {
-  course.chart.in_use().sum(bead => course.tally(place, bead).done)
+  course.chart.letters_in_use().sum(letter => course.tally(place, letter).done)
 }
 
 test "a stored place that the chart doesn't have is read as the next one that it does" {

@@ -50,11 +50,11 @@ fn Sheet.scaled(self, length: Int) -> Int { length * @width / least_width }
 fn Sheet.add_heading(edit self, chart: Chart, enamel: Enamel) {
   @add_caption("Medallion of toppling sand", 30, 40, size: 20)
   @add_caption(summary(chart), 30, 59)
-  for i, bead in chart.in_use() {
+  for i, letter in chart.letters_in_use() {
     (x, y) = (40 + 190 * (i % 3), 86 + 26 * (i / 3))
-    (color, total) = (enamel.color(chart.lattice, bead), chart.totals[bead])
+    (color, total) = (enamel.color(chart.lattice, letter), chart.totals[letter])
     @shapes.push(Shape { path: disc(@scaled(x), @scaled(y), @scaled(10)), color })
-    @add_caption(letter_name(bead), x, y + 4, anchor: :middle, color: ink_on(color))
+    @add_caption(letter_name(letter), x, y + 4, anchor: :middle, color: ink_on(color))
     @add_caption("{total.with_noun("bead", "beads")}, {hex_code(color)}", x + 16, y + 4)
   }
 }
@@ -73,10 +73,10 @@ fn Sheet.add_caption(
 
 // A large chart has 66,000 beads, so all those of one color in a row share a shape and a label.
 fn Sheet.add_beads(edit self, chart: Chart, enamel: Enamel, row: Row, left: Int, y: Int) {
-  for bead in 0..chart.totals.size {
-    middles = middles_of(row, bead, left)
+  for letter in 0..chart.totals.size {
+    middles = middles_of(row, letter, left)
     if middles.is_empty() { continue }
-    color = enamel.color(chart.lattice, bead)
+    color = enamel.color(chart.lattice, letter)
     paths = middles.map(x => if chart.lattice is :square {
       tile(x, y)
     } else {
@@ -87,7 +87,7 @@ fn Sheet.add_beads(edit self, chart: Chart, enamel: Enamel, row: Row, left: Int,
 
     places = middles.map(x => "{x}").join(" ")
     @labels.push(Label {
-      text: letter_name(bead).repeat(middles.size),
+      text: letter_name(letter).repeat(middles.size),
       x: places,
       y: y + 4,
       color: ink_on(color),
@@ -101,26 +101,33 @@ fn Sheet.add_row_number(edit self, number: Int, left: Int, right: Int, y: Int) {
 }
 
 // The middles of the places that have this bead. Every place is as wide as a bead, even a gap.
-spec fn places_of(places: [Int?], bead: Int, left: Int) -> [Int] {
+spec fn places_of(places: [Int?], letter: Int, left: Int) -> [Int] {
   last = places.last() else return []
-  earlier = places_of(places[..places.size - 1], bead, left)
-  if last == bead { earlier + [left + bead_width * places.size - bead_width / 2] } else { earlier }
+  earlier = places_of(places[..places.size - 1], letter, left)
+  if last == letter {
+    earlier + [left + bead_width * places.size - bead_width / 2]
+  } else {
+    earlier
+  }
 }
 
 // How far across the sheet each of these beads is.
-fn middles_of(row: Row, bead: Int, left: Int) -> List<Int> {
-  claim result == places_of(threaded(row.runs), bead, left)
+fn middles_of(row: Row, letter: Int, left: Int) -> List<Int> {
+  claim result == places_of(threaded(row.runs), letter, left)
 
   var middles = List<Int>(), x = left + bead_width / 2
   for at, run in row.runs {
-    invariant middles == places_of(threaded(row.runs[..at]), bead, left)
+    invariant middles == places_of(threaded(row.runs[..at]), letter, left)
     invariant x == left + bead_width / 2 + bead_width * threaded(row.runs[..at]).size
 
     for done in 0..run.length {
-      invariant middles
-        == places_of(threaded(row.runs[..at]) + range_list(0, done).map(_ => run.bead), bead, left)
+      invariant middles == places_of(
+        threaded(row.runs[..at]) + range_list(0, done).map(_ => run.letter),
+        letter,
+        left,
+      )
 
-      if run.bead == bead { middles.push(x) }
+      if run.letter == letter { middles.push(x) }
       x += bead_width
     }
   }

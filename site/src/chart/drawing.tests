@@ -1,5 +1,5 @@
 import ../helpers/charts { all_different, at_rest, chart_of }
-import ../helpers/saved_chart { Bead, between, colored, lettered, number }
+import ../helpers/saved_chart { DrawnBead, between, number, read_colors, read_letters }
 import ../rules/design { Design, Heap }
 import ../rules/examples { Example }
 import ../rules/lattice { Lattice }
@@ -8,9 +8,9 @@ import ../rules/picture { Picture }
 import ./words { in_words }
 
 // In reading order, and measured from the first.
-fn lined_up(beads: [Bead]) -> List<Bead> {
+fn lined_up(beads: [DrawnBead]) -> List<DrawnBead> {
   sorted = beads.sorted_by(bead => (bead.y, bead.x))
-  sorted.map(bead => Bead { ..bead, x: bead.x - sorted[0].x, y: bead.y - sorted[0].y })
+  sorted.map(bead => DrawnBead { ..bead, x: bead.x - sorted[0].x, y: bead.y - sorted[0].y })
 }
 
 // A bead is 20 wide, and rows of round ones nest.
@@ -18,16 +18,17 @@ fn row_height(lattice: Lattice) -> Int {
   if lattice is :square { 20 } else { 17 }
 }
 
-fn beads_in(picture: Picture) -> List<Bead> {
-  var found = List<Bead>()
+// The colors all differ here, so each count of grains keeps its own letter.
+fn beads_in(picture: Picture) -> List<DrawnBead> {
+  var found = List<DrawnBead>()
   for cell, is_inside in picture.is_inside {
     if not is_inside { continue }
     point = picture.grid.point_of(cell)
     x = (20.0 * picture.grid.lattice.position_of(point).x).round().to_int_clamped()
-    found.push(Bead {
+    found.push(DrawnBead {
       x,
       y: point.y * row_height(picture.grid.lattice),
-      grains: picture.grains[cell],
+      letter: picture.grains[cell],
     })
   }
 
@@ -35,8 +36,8 @@ fn beads_in(picture: Picture) -> List<Bead> {
 }
 
 // Follows the written rows, as someone with a needle would.
-fn threaded_from(words: Str, lattice: Lattice) -> List<Bead> {
-  var found = List<Bead>()
+fn threaded_from(words: Str, lattice: Lattice) -> List<DrawnBead> {
+  var found = List<DrawnBead>()
   for line in words.lines().filter(line => line.starts_with("Row ")) {
     y = number(between(line, "Row ", ",")) * row_height(lattice)
     indent = between(line, "indent ", ":").to_float() else panic("an indent is a number")
@@ -44,7 +45,7 @@ fn threaded_from(words: Str, lattice: Lattice) -> List<Bead> {
     for run in between(line, ": ", "\n").replace("(skip ", "").words() {
       (length, mark) = (number(run[..run.size - 1]), run[run.size - 1])
       for _ in 0..length {
-        if mark != ')' { found.push(Bead { x, y, grains: Int(mark - 'A') }) }
+        if mark != ')' { found.push(DrawnBead { x, y, letter: Int(mark - 'A') }) }
         x += 20
       }
     }
@@ -61,8 +62,8 @@ fn checked_chart(design: Design) -> Chart {
   (svg, words) = (sheet.svg_file(), in_words(chart, all_different))
 
   below_key = 130 * sheet.width / 620
-  letters = lettered(svg).filter(bead => bead.y > below_key)
-  shapes = colored(svg, design.lattice.neighbor_count - 1).filter(bead => bead.y > below_key)
+  letters = read_letters(svg).filter(bead => bead.y > below_key)
+  shapes = read_colors(svg, design.lattice.neighbor_count - 1).filter(bead => bead.y > below_key)
   expected = lined_up(beads_in(picture))
   expect lined_up(letters) == expected and lined_up(shapes) == expected
   expect lined_up(threaded_from(words, design.lattice)) == expected
@@ -71,10 +72,10 @@ fn checked_chart(design: Design) -> Chart {
   expect letters.map(bead => bead.x).sorted() == shapes.map(bead => bead.x + 10).sorted()
   expect letters.all(bead => 10 <= bead.x <= sheet.width - 10 and bead.y <= sheet.height - 10)
 
-  for grains in 0..design.lattice.neighbor_count {
-    count = expected.count(bead => bead.grains == grains)
+  for letter in 0..design.lattice.neighbor_count {
+    count = expected.count(bead => bead.letter == letter)
     total = count.with_noun("bead", "beads")
-    color = hex_code(all_different.color(design.lattice, grains))
+    color = hex_code(all_different.color(design.lattice, letter))
     if count > 0 {
       expect svg.contains(">{total}, {color}<") and words.contains("  {color}  {total}\n")
     } else {
@@ -95,7 +96,7 @@ fn checked_chart(design: Design) -> Chart {
 
 fn rows_with_gaps(chart: Chart) -> List<Int> {
   numbers = List.filled_by(chart.rows.size, i => i + 1)
-  numbers.filter(row => chart.rows[row - 1].runs.any(run => run.bead is none))
+  numbers.filter(row => chart.rows[row - 1].runs.any(run => run.letter is none))
 }
 
 test "every outline's chart has each bead where its cell is" {

@@ -2,7 +2,7 @@
 import ../rules/enamel { Enamel, hex_code }
 import ./beads { Chart, Row, Run }
 
-pub fn letter_name(bead: Int) -> Text { "{Char(u8(bead) + 'A')}" }
+pub fn letter_name(letter: Int) -> Text { "{Char(u8(letter) + 'A')}" }
 
 pub fn summary(chart: Chart) -> Text {
   "{chart.totals.sum().with_commas()} beads in {chart.rows.size} rows, for {stitch(chart)}"
@@ -14,9 +14,9 @@ fn stitch(chart: Chart) -> Str {
 
 pub fn in_words(chart: Chart, enamel: Enamel) -> Text {
   var lines: List<Text> = ["Medallion of toppling sand", summary(chart), ""]
-  for bead in chart.in_use() {
-    color = hex_code(enamel.color(chart.lattice, bead))
-    lines.push("{letter_name(bead)}  {color}  {chart.totals[bead].with_noun("bead", "beads")}")
+  for letter in chart.letters_in_use() {
+    color = hex_code(enamel.color(chart.lattice, letter))
+    lines.push("{letter_name(letter)}  {color}  {chart.totals[letter].with_noun("bead", "beads")}")
   }
 
   lines.push(
@@ -34,5 +34,9 @@ fn indent_in_words(row: Row) -> Text {
 }
 
 fn run_in_words(run: Run) -> Text {
-  if run.bead is some(bead) { "{run.length}{letter_name(bead)}" } else { "(skip {run.length})" }
+  if run.letter is some(letter) {
+    "{run.length}{letter_name(letter)}"
+  } else {
+    "(skip {run.length})"
+  }
 }

@@ -85,7 +85,7 @@ view Guide(course: Course, place: Place) {
 view CurrentRun(course: Course, place: Place, stretches: [Stretch]) {
   (step, skip) = (step_at(stretches, place.stretch), skip_before(stretches, place.stretch))
   count = rest_of_run(stretches, place.stretch)
-  color = studio.current.enamel.color(studio.layout.lattice, step.bead)
+  color = studio.current.enamel.color(studio.layout.lattice, step.letter)
   is_leftward = course.direction.is_leftward(place.row)
 
   <div>
@@ -98,11 +98,11 @@ view CurrentRun(course: Course, place: Place, stretches: [Stretch]) {
   <div class="run">
     if skip > 0 { <p class="skip">"skip {skip}"</p> }
     if count < step.length {
-      <p class="rest">"rest of {step.length}{letter_name(step.bead)}"</p>
+      <p class="rest">"rest of {step.length}{letter_name(step.letter)}"</p>
     }
-    <p class="large"><Swatch bead={step.bead}>"{count}{letter_name(step.bead)}"</Swatch></p>
+    <p class="large"><Swatch letter={step.letter}>"{count}{letter_name(step.letter)}"</Swatch></p>
     <small>
-      "{count.with_noun("bead", "beads")} of {letter_name(step.bead)}, {hex_code(color)}"
+      "{count.with_noun("bead", "beads")} of {letter_name(step.letter)}, {hex_code(color)}"
     </small>
   </div>
 }
@@ -126,14 +126,14 @@ view Runs(stretches: [Stretch], current: Int) {
         <li class="skip" class.done={step.first < current}>"skip {skip}"</li>
       }
       <li class.done={step.end <= current} aria-current={if is_current { "step" } else { "false" }}>
-        <Swatch bead={step.bead}>"{step.length}{letter_name(step.bead)}"</Swatch>
+        <Swatch letter={step.letter}>"{step.length}{letter_name(step.letter)}"</Swatch>
       </li>
     }
   </ol>
 }
 
 view Tallies(course: Course, place: Place) {
-  live tallies = List.filled_by(course.chart.totals.size, bead => course.tally(place, bead))
+  live tallies = List.filled_by(course.chart.totals.size, letter => course.tally(place, letter))
 
   (done, left) = (@tallies.sum(tally => tally.done), @tallies.sum(tally => tally.left))
 
@@ -143,10 +143,10 @@ view Tallies(course: Course, place: Place) {
       ", of which:"
     </p>
     <dl aria-label="Beads left of each letter">
-      for bead in course.chart.in_use() {
+      for letter in course.chart.letters_in_use() {
         <div>
-          <dt><Swatch bead={bead}>{letter_name(bead)}</Swatch></dt>
-          <dd>{@tallies[bead].left.with_commas()}</dd>
+          <dt><Swatch letter={letter}>{letter_name(letter)}</Swatch></dt>
+          <dd>{@tallies[letter].left.with_commas()}</dd>
         </div>
       }
     </dl>
@@ -189,8 +189,8 @@ view RowControls(row_count: Int) {
   </form>
 }
 
-view Swatch(bead: Int, children: view()) {
-  color = studio.current.enamel.color(studio.layout.lattice, bead)
+view Swatch(letter: Int, children: view()) {
+  color = studio.current.enamel.color(studio.layout.lattice, letter)
 
   <span class="swatch" style.background-color="{color}" style.color="{ink_on(color)}">
     children()

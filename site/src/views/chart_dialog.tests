@@ -2,15 +2,15 @@ import test_tabs { BrowserTab, css, open_tab, wait }
 import ../helpers/canvas { lopsided_hexagon, lopsided_square, open_lopsided }
 import ../helpers/controls { open_recolored, recolor, settle }
 import ../helpers/pieces { copy_link_from, open_own_brooch }
-import ../helpers/saved_chart { Bead, between, colored, lettered }
+import ../helpers/saved_chart { DrawnBead, between, read_colors, read_letters }
 
 with test_tabs
 
 // The rows below the key.
-fn rows_of(found: [Bead]) -> List<Text> {
+fn rows_of(found: [DrawnBead]) -> List<Text> {
   var rows = Map<Int, Text>()
   for bead in found.filter(bead => bead.y > 130).sorted_by(bead => (bead.y, bead.x)) {
-    rows.get_or_insert(bead.y, "").add("{bead.grains}")
+    rows.get_or_insert(bead.y, "").add("{bead.letter}")
   }
 
   rows.values()
@@ -24,11 +24,11 @@ test "the saved chart has every bead in its place, by letter and by color" {
   file = tab.downloads()[0]
   (expected, fullest) = if is_hexagonal { (lopsided_hexagon, 5) } else { (lopsided_square, 3) }
   expect file.name == "bead-chart.svg"
-  expect rows_of(lettered(file.text())) == expected
-  expect rows_of(colored(file.text(), fullest)) == expected
+  expect rows_of(read_letters(file.text())) == expected
+  expect rows_of(read_colors(file.text(), fullest)) == expected
 
   // Both outlines are the same on the left as on the right, and the sheet is 620 wide.
-  letters = lettered(file.text()).filter(bead => bead.y > 130)
+  letters = read_letters(file.text()).filter(bead => bead.y > 130)
   expect letters.all(bead => letters.any(other => other.y == bead.y and other.x == 620 - bead.x))
 }
 
@@ -131,8 +131,8 @@ test "two counts of one color share a letter, until their colors differ again" {
   expect saved.key == "A 504, B 78, C 18, D 331, E 96"
   expect saved.words.contains("\nA  #10265c  504 beads\n")
   expect saved.row(14) == "1D 8A 1D 1A 1E 3A 2D 3A 1E 1A 1D 8A 1D"
-  beads = lettered(saved.svg)
-  expect List.filled_by(6, i => beads.count(bead => bead.grains == i)) == [504, 78, 18, 331, 96, 0]
+  beads = read_letters(saved.svg)
+  expect List.filled_by(6, i => beads.count(bead => bead.letter == i)) == [504, 78, 18, 331, 96, 0]
   expect tab.texts(css(".pot small")) == ["6", "78", "18", "331", "96", "498"]
   tab.click("Undo")
   expect saved_from(tab).key == "A 6, B 78, C 18, D 331, E 96, F 498"

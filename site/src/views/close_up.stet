@@ -54,7 +54,7 @@ pub view CloseUp(course: Course, place: Place, ...div) {
 }
 
 view Bead(spot: Spot) {
-  color = studio.current.enamel.color(studio.layout.lattice, spot.bead)
+  color = studio.current.enamel.color(studio.layout.lattice, spot.letter)
   (x, y) = (spot.across * half_bead, spot.row * @row_height)
 
   <g class={spot.standing.name}>
@@ -67,6 +67,6 @@ view Bead(spot: Spot) {
       rx={@corner_radius}
       fill="{color}"
     />
-    <text x={x} y={y + 6} fill="{ink_on(color)}">{letter_name(spot.bead)}</text>
+    <text x={x} y={y + 6} fill="{ink_on(color)}">{letter_name(spot.letter)}</text>
   </g>
 }
