@@ -1,5 +1,5 @@
 // The part of a chart that's round her place, to be shown enlarged.
-import ./course { Course, Place, rest_of_run, step_at }
+import ./course { Course, Place, rest_of_run, run_at }
 
 const rows_above = 2
 const rows_below = 1
@@ -11,31 +11,31 @@ const room = 16
 pub type Standing = done | current | waiting
 
 // `across` is from the chart's left side to the bead's middle, in half beads.
-pub data Spot { across: Int, row: Int, letter: Int, standing: Standing }
+pub data Bead { across: Int, row: Int, letter: Int, standing: Standing }
 
 // `across` and `row` say where on the chart its middle is.
-pub data Patch { across: Int, row: Int, spots: List<Spot> }
+pub data Patch { across: Int, row: Int, beads: List<Bead> }
 
 // The current run is in the middle, or its beginning is if it's long. At the end, the last run is.
 // A tall window has `more_rows` both above and below those that a phone shows.
 pub fn Patch.round(course: Course, place: Place, more_rows: Int) -> Patch {
   focus = if place.row < course.rows.size { place } else { course.moved(place, :back) }
   middle = middle_of(course, focus)
-  run_end = step_at(course.rows[focus.row], focus.stretch).end
-  var spots = List<Spot>()
+  run_end = run_at(course.rows[focus.row], focus.stretch).end
+  var beads = List<Bead>()
   (top, bottom) = (focus.row - rows_above - more_rows, focus.row + rows_below + more_rows)
   for row in max(top, 0)..min(bottom + 1, course.rows.size) {
     for at, stretch in course.rows[row] {
-      for spot in stretch.start..stretch.end() {
-        across = course.chart.rows[row].indent + 2 * spot + 1
+      for column in stretch.start..stretch.end() {
+        across = course.chart.rows[row].indent + 2 * column + 1
         if (across - middle).abs() > reach { continue }
         standing = standing_of(place, run_end, row, at)
-        spots.push(Spot { across, row, letter: stretch.letter, standing })
+        beads.push(Bead { across, row, letter: stretch.letter, standing })
       }
     }
   }
 
-  Patch { across: middle, row: focus.row, spots }
+  Patch { across: middle, row: focus.row, beads }
 }
 
 // In half beads from the chart's left side.

@@ -4,7 +4,7 @@ import ../rules/lattice { Lattice }
 import ../rules/picture { Picture }
 import ./course { Direction }
 
-// Every bead of the picture, as its place across in half beads, its row and its letter.
+// Every bead of the picture, as how far across it is in half beads, its row and its letter.
 fn beads_of(picture: Picture, enamel: Enamel) -> List<(Int, Int, Int)> {
   points = List.filled_by(picture.grains.size, cell => picture.grid.point_of(cell))
   points.filter_map(point => {
@@ -17,7 +17,7 @@ fn beads_of(picture: Picture, enamel: Enamel) -> List<(Int, Int, Int)> {
   })
 }
 
-test "at every step it shows the picture round the next bead, with just the earlier ones done" {
+test "at every run it shows the picture round the next bead, with just the earlier ones done" {
   picture = lopsided(each(Lattice.all), each(:square, :triangle, :rosette), each(false, true))
   enamel = each(all_different, some_shared)
   course = course_of(picture, each(Direction.all), enamel)
@@ -29,9 +29,9 @@ test "at every step it shows the picture round the next bead, with just the earl
   var place = Place {}, done = 0
   while done < all.size {
     (next_x, next_y, _) = in_order[done]
-    length = step_at(course.rows[place.row], place.stretch).length
+    length = run_at(course.rows[place.row], place.stretch).length
     patch = Patch.round(course, place, more_rows)
-    marked = patch.spots.filter(spot => spot.standing is :current).map(spot => spot.across).sorted()
+    marked = patch.beads.filter(bead => bead.standing is :current).map(bead => bead.across).sorted()
     first = if is_leftward and (next_y - top) % 2 == 1 {
       marked[marked.size - 1]
     } else {
@@ -40,7 +40,7 @@ test "at every step it shows the picture round the next bead, with just the earl
 
     expect (first - patch.across).abs() == min(length, 8) - 1 and patch.row == next_y - top
 
-    var expected = List<Spot>()
+    var expected = List<Bead>()
     for at, (x, y, letter) in in_order {
       standing: Standing = if at < done {
         :done
@@ -50,18 +50,18 @@ test "at every step it shows the picture round the next bead, with just the earl
         :waiting
       }
 
-      spot = Spot { across: x - next_x + first, row: y - top, letter, standing }
-      if (spot.across - patch.across).abs() <= 26
+      bead = Bead { across: x - next_x + first, row: y - top, letter, standing }
+      if (bead.across - patch.across).abs() <= 26
           and -2 - more_rows <= y - next_y <= 1 + more_rows {
-        expected.push(spot)
+        expected.push(bead)
       }
     }
 
-    expect patch.spots.sorted_by(spot => (spot.row, spot.across))
-      == expected.sorted_by(spot => (spot.row, spot.across))
+    expect patch.beads.sorted_by(bead => (bead.row, bead.across))
+      == expected.sorted_by(bead => (bead.row, bead.across))
     (place, done) = (course.moved(place, :next), done + length)
   }
 
-  last = Patch.round(course, place, more_rows).spots
-  expect not last.is_empty() and last.all(spot => spot.standing is :done)
+  last = Patch.round(course, place, more_rows).beads
+  expect not last.is_empty() and last.all(bead => bead.standing is :done)
 }

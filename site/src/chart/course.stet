@@ -1,5 +1,6 @@
 // The order in which a chart's beads are threaded, and the moves that she can make along it.
-// Rows and stretches are counted from 0 here, so the chart's even rows have odd indexes.
+// Rows and stretches are counted from 0 here, so the chart's even rows have odd indexes. Columns
+// are counted from a row's leftmost bead, and a gap takes up columns too.
 import json { Json }
 import ../rules/enamel { Enamel }
 import ../rules/lattice { Lattice }
@@ -13,20 +14,21 @@ pub table Direction | label: Str {
 
 pub fn Direction.is_leftward(self, row: Int) -> Bool { self is :turning and row % 2 == 1 }
 
-// Neighboring beads whose cells hold the same number of grains. `start` is how many places of its
-// row are to the left of it, gaps included.
+// Neighboring beads whose cells hold the same number of grains. `start` is its leftmost column.
 pub data Stretch { letter: Int, start: Int, length: Int } where length > 0
 
 pub fn Stretch.end(self) -> Int { @start + @length }
 
-// A whole run, which is a row's stretches from `first` up to `end`. It has several where different
-// counts of grains have one color.
-pub data Step { letter: Int, length: Int, first: Int, end: Int }
+// One of the chart's runs as the course has it: a row's stretches from `first` up to `end`. It has
+// several where different counts of grains have one color.
+pub data CourseRun { letter: Int, length: Int, first: Int, end: Int }
 
 // The stretch that's to be threaded next. Every stretch before it is done. It doesn't count runs,
 // since those change with the colors.
 pub data Place { row: Size = 0, stretch: Size = 0 }
 
+// Places were first stored when every count of grains had its own letter, and so every stretch was
+// a run. The old name stays, so that those still open.
 pub Place is Json { stretch as "run" }
 
 pub fn Place.has_done(self, row: Int, at: Int) -> Bool {
@@ -57,17 +59,17 @@ spec fn beads_in(stretches: [Stretch], letter: Int) -> Int {
   stretches.sum(stretch => if stretch.letter == letter { stretch.length } else { 0 })
 }
 
-// Every bead of a stretch is on the chart at that spot, and every bead of the chart is in one.
-spec fn gives_just_the_beads(stretches: [Stretch], spots: [Int?]) -> Bool {
+// Every bead of a stretch is on the chart in that column, and every bead of the chart is in one.
+spec fn gives_just_the_beads(stretches: [Stretch], letters: [Int?]) -> Bool {
   (every stretch in stretches {
-    0 <= stretch.start <= spots.size - stretch.length
-      and every spot in stretch.start..stretch.start + stretch.length {
-        spots[spot] == stretch.letter
+    0 <= stretch.start <= letters.size - stretch.length
+      and every column in stretch.start..stretch.start + stretch.length {
+        letters[column] == stretch.letter
       }
   })
-    and every spot in 0..spots.size {
-      spots[spot] is none
-        or any stretch in stretches { stretch.start <= spot < stretch.start + stretch.length }
+    and every column in 0..letters.size {
+      letters[column] is none
+        or any stretch in stretches { stretch.start <= column < stretch.start + stretch.length }
     }
 }
 
@@ -196,7 +198,7 @@ fn stretches_of(runs: [Run], enamel: Enamel, lattice: Lattice) -> List<Stretch> 
   stretches
 }
 
-// How many empty places come just before one of a row's stretches, whichever way they run.
+// How many empty columns come just before one of a row's stretches, whichever way they run.
 pub fn skip_before(stretches: [Stretch], at: Int) -> Int {
   if at == 0 { return 0 }
   (earlier, stretch) = (stretches[at - 1], stretches[at])
@@ -216,7 +218,7 @@ spec fn in_one_run(stretches: [Stretch], one: Int, other: Int) -> Bool {
 }
 
 // The run that one of a row's stretches is in.
-pub fn step_at(stretches: [Stretch], at: Int) -> Step {
+pub fn run_at(stretches: [Stretch], at: Int) -> CourseRun {
   require 0 <= at < stretches.size
   claim 0 <= result.first <= at < result.end <= stretches.size
   claim every other in 0..stretches.size {
@@ -230,7 +232,7 @@ pub fn step_at(stretches: [Stretch], at: Int) -> Step {
   while end < stretches.size and continues_run(stretches, end) { end += 1 }
 
   length = stretches[first..end].sum(stretch => stretch.length)
-  Step { letter: stretches[at].letter, length, first, end }
+  CourseRun { letter: stretches[at].letter, length, first, end }
 }
 
 fn continues_run(stretches: [Stretch], at: Int) -> Bool {
@@ -238,20 +240,20 @@ fn continues_run(stretches: [Stretch], at: Int) -> Bool {
 }
 
 // All of a row's runs, in working order.
-pub fn steps_of(stretches: [Stretch]) -> List<Step> {
-  var steps = List<Step>(), at = 0
+pub fn runs_in(stretches: [Stretch]) -> List<CourseRun> {
+  var runs = List<CourseRun>(), at = 0
   while at < stretches.size {
-    step = step_at(stretches, at)
-    steps.push(step)
-    at = step.end
+    run = run_at(stretches, at)
+    runs.push(run)
+    at = run.end
   }
 
-  steps
+  runs
 }
 
 // How many beads there are from this stretch to the end of its run.
 pub fn rest_of_run(stretches: [Stretch], at: Int) -> Int {
-  stretches[at..step_at(stretches, at).end].sum(stretch => stretch.length)
+  stretches[at..run_at(stretches, at).end].sum(stretch => stretch.length)
 }
 
 spec fn Course.has_stretch(self, place: Place) -> Bool {
@@ -310,12 +312,12 @@ pub fn Course.moved(self, from: Place, move: Move) -> Place {
 
 fn Course.start_of_run(self, place: Place) -> Place {
   stretches = @rows.get(place.row) else return place
-  Place { row: place.row, stretch: step_at(stretches, place.stretch).first }
+  Place { row: place.row, stretch: run_at(stretches, place.stretch).first }
 }
 
 fn Course.end_of_run(self, place: Place) -> Place {
   stretches = @rows.get(place.row) else return place
-  @settled(Place { row: place.row, stretch: step_at(stretches, place.stretch).end })
+  @settled(Place { row: place.row, stretch: run_at(stretches, place.stretch).end })
 }
 
 fn Course.before(self, place: Place) -> Place {

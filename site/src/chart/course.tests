@@ -38,10 +38,10 @@ fn plain_runs(picture: Picture, enamel: Enamel, direction: Direction) -> List<Pl
   runs
 }
 
-fn run_at(course: Course, place: Place) -> PlainRun? {
+fn as_plain_run(course: Course, place: Place) -> PlainRun? {
   stretches = try course.rows.get(place.row)
-  (step, skip) = (step_at(stretches, place.stretch), skip_before(stretches, place.stretch))
-  PlainRun { row: place.row + 1, letter: step.letter, length: step.length, skip }
+  (run, skip) = (run_at(stretches, place.stretch), skip_before(stretches, place.stretch))
+  PlainRun { row: place.row + 1, letter: run.letter, length: run.length, skip }
 }
 
 test "Next gives every run of the picture once, in working order, and Back retraces them" {
@@ -49,11 +49,11 @@ test "Next gives every run of the picture once, in working order, and Back retra
   enamel = each(all_different, some_shared, enamel_of([0; 6]))
   course = course_of(picture, each(Direction.all), enamel)
   runs = plain_runs(picture, enamel, course.direction)
-  expect course.rows.flat_map(row => steps_of(row)).map(step => (step.letter, step.length))
+  expect course.rows.flat_map(row => runs_in(row)).map(run => (run.letter, run.length))
     == runs.map(run => (run.letter, run.length))
   var place = Place {}
   for run in runs {
-    expect run_at(course, place) == run
+    expect as_plain_run(course, place) == run
     next = course.moved(place, :next)
     expect course.moved(next, :back) == place
     place = next
@@ -82,7 +82,7 @@ test "any moves agree with a plain count of the runs that are done" (
       :to_row(index) => runs.count(run => run.row <= index)
     }
 
-    expect run_at(course, place) == runs.get(done)
+    expect as_plain_run(course, place) == runs.get(done)
     for letter, total in course.chart.totals {
       threaded = runs[..done].filter(run => run.letter == letter).sum(run => run.length)
       expect course.tally(place, letter) == Tally { done: threaded, left: total - threaded }
@@ -117,7 +117,7 @@ fn beads_done(course: Course, place: Place) -> Int {
 
 test "a stored place that the chart doesn't have is read as the next one that it does" {
   course = course_of(at_rest(Example.brooch.piece().design))
-  expect course.rows.sum(steps => steps.size) == 585
+  expect course.rows.sum(stretches => stretches.size) == 585
   expect course.settled(Place { row: 1, stretch: 5 }) == Place { row: 2 }
   expect course.moved(Place { row: 1 << 56, stretch: 1 << 56 }, :back) == Place { row: 36 }
 }

@@ -12,7 +12,7 @@ pub data Shape { path: Text, color: Color }
 
 pub type Anchor = start | middle | end
 
-// With several numbers in `x`, each character has its own place.
+// With several numbers in `x`, each character has its own.
 pub data Label {
   text: Text,
   x: Text,
@@ -85,10 +85,10 @@ fn Sheet.add_beads(edit self, chart: Chart, enamel: Enamel, row: Row, left: Int,
 
     @shapes.push(Shape { path: paths.join(""), color })
 
-    places = middles.map(x => "{x}").join(" ")
+    across = middles.map(x => "{x}").join(" ")
     @labels.push(Label {
       text: letter_name(letter).repeat(middles.size),
-      x: places,
+      x: across,
       y: y + 4,
       color: ink_on(color),
     })
@@ -100,28 +100,28 @@ fn Sheet.add_row_number(edit self, number: Int, left: Int, right: Int, y: Int) {
   @labels.push(Label { text: "{number}", x: "{right + 12}", y: y + 3, size: 9, anchor: :start })
 }
 
-// The middles of the places that have this bead. Every place is as wide as a bead, even a gap.
-spec fn places_of(places: [Int?], letter: Int, left: Int) -> [Int] {
-  last = places.last() else return []
-  earlier = places_of(places[..places.size - 1], letter, left)
+// The middles of the columns that have this letter. Every column is as wide as a bead, even a gap.
+spec fn column_middles(letters: [Int?], letter: Int, left: Int) -> [Int] {
+  last = letters.last() else return []
+  earlier = column_middles(letters[..letters.size - 1], letter, left)
   if last == letter {
-    earlier + [left + bead_width * places.size - bead_width / 2]
+    earlier + [left + bead_width * letters.size - bead_width / 2]
   } else {
     earlier
   }
 }
 
-// How far across the sheet each of these beads is.
+// How far across the sheet each bead of this letter is.
 fn middles_of(row: Row, letter: Int, left: Int) -> List<Int> {
-  claim result == places_of(threaded(row.runs), letter, left)
+  claim result == column_middles(threaded(row.runs), letter, left)
 
   var middles = List<Int>(), x = left + bead_width / 2
   for at, run in row.runs {
-    invariant middles == places_of(threaded(row.runs[..at]), letter, left)
+    invariant middles == column_middles(threaded(row.runs[..at]), letter, left)
     invariant x == left + bead_width / 2 + bead_width * threaded(row.runs[..at]).size
 
     for done in 0..run.length {
-      invariant middles == places_of(
+      invariant middles == column_middles(
         threaded(row.runs[..at]) + range_list(0, done).map(_ => run.letter),
         letter,
         left,

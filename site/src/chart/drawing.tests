@@ -111,7 +111,7 @@ test "every outline's chart has each bead where its cell is" {
   expect checked_chart(design).rows.size > 0
 }
 
-test "the beads after a gap keep their places" {
+test "the beads after a gap keep their columns" {
   heaps = [Heap { x: 2, y: -1, grains: 300 }]
   small =
     checked_chart(Design { lattice: :hexagonal, outline: :rosette, radius: 7, depth: 3, heaps })

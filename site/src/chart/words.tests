@@ -22,7 +22,7 @@ test "a gap in a row is skipped" {
   expect words_for(holed).has("Row 6, indent 0: 5B 1C 1B (skip 1) 3B")
 }
 
-test "a row with no beads keeps its place" {
+test "a row with no beads is still counted" {
   var split = at_rest(small_design(:square, :square, Heap { x: 0, y: 0, grains: 1 }))
   for x in -5..=5 {
     split.is_inside[split.grid.cell_at(Point { x, y: -1 }) else panic("off the grid")] = false

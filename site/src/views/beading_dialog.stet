@@ -4,7 +4,7 @@ import page
 import widgets/dialog
 import ../beading
 import ../chart/course {
-  Course, Direction, Place, Stretch, rest_of_run, skip_before, step_at, steps_of,
+  Course, Direction, Place, Stretch, rest_of_run, run_at, runs_in, skip_before,
 }
 import ../chart/drawing { ink_on }
 import ../chart/words { letter_name }
@@ -83,9 +83,9 @@ view Guide(course: Course, place: Place) {
 
 // A change of colors can leave her partway through a run, and then she's given the rest of it.
 view CurrentRun(course: Course, place: Place, stretches: [Stretch]) {
-  (step, skip) = (step_at(stretches, place.stretch), skip_before(stretches, place.stretch))
+  (run, skip) = (run_at(stretches, place.stretch), skip_before(stretches, place.stretch))
   count = rest_of_run(stretches, place.stretch)
-  color = studio.current.enamel.color(studio.layout.lattice, step.letter)
+  color = studio.current.enamel.color(studio.layout.lattice, run.letter)
   is_leftward = course.direction.is_leftward(place.row)
 
   <div>
@@ -97,12 +97,12 @@ view CurrentRun(course: Course, place: Place, stretches: [Stretch]) {
   </div>
   <div class="run">
     if skip > 0 { <p class="skip">"skip {skip}"</p> }
-    if count < step.length {
-      <p class="rest">"rest of {step.length}{letter_name(step.letter)}"</p>
+    if count < run.length {
+      <p class="rest">"rest of {run.length}{letter_name(run.letter)}"</p>
     }
-    <p class="large"><Swatch letter={step.letter}>"{count}{letter_name(step.letter)}"</Swatch></p>
+    <p class="large"><Swatch letter={run.letter}>"{count}{letter_name(run.letter)}"</Swatch></p>
     <small>
-      "{count.with_noun("bead", "beads")} of {letter_name(step.letter)}, {hex_code(color)}"
+      "{count.with_noun("bead", "beads")} of {letter_name(run.letter)}, {hex_code(color)}"
     </small>
   </div>
 }
@@ -119,14 +119,14 @@ view Runs(stretches: [Stretch], current: Int) {
   }
 
   <ol class="runs" id="runs" aria-label="This row's runs">
-    for run, step in steps_of(stretches) key run {
-      skip = skip_before(stretches, step.first)
-      is_current = step.first <= current < step.end
+    for i, run in runs_in(stretches) key i {
+      skip = skip_before(stretches, run.first)
+      is_current = run.first <= current < run.end
       if skip > 0 {
-        <li class="skip" class.done={step.first < current}>"skip {skip}"</li>
+        <li class="skip" class.done={run.first < current}>"skip {skip}"</li>
       }
-      <li class.done={step.end <= current} aria-current={if is_current { "step" } else { "false" }}>
-        <Swatch letter={step.letter}>"{step.length}{letter_name(step.letter)}"</Swatch>
+      <li class.done={run.end <= current} aria-current={if is_current { "step" } else { "false" }}>
+        <Swatch letter={run.letter}>"{run.length}{letter_name(run.letter)}"</Swatch>
       </li>
     }
   </ol>

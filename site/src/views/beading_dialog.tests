@@ -141,7 +141,7 @@ test "the close-up marks the current run, under the dimmed row above" {
   expect tab.bounding_boxes(css(".close-up .done text"))[0].y < marker.y
 }
 
-test "neighboring beads of one color are one step" {
+test "Next takes neighboring beads of one color as one run" {
   set_time_limit(300s)
   tab = open_recolored("Brooch", [4], "#10265c")
   bead_along(tab)
@@ -158,7 +158,7 @@ test "neighboring beads of one color are one step" {
   expect position(tab) == "Finished; 1,027 done, 0 left"
 }
 
-test "a gap still ends a step when every bead is alike" {
+test "a gap still ends her run when every bead is alike" {
   tab = open_recolored("Rose window", [0, 1, 2, 3, 4, 5], "#10265c")
   bead_along(tab)
   expect letters_left(tab) == "A 25,801"

@@ -1,6 +1,6 @@
 // Draws the chart round her place. A narrow window cuts off its sides, so the letters stay large.
 import page
-import ../chart/close_up { Patch, Spot }
+import ../chart/close_up { Bead, Patch }
 import ../chart/course { Course, Place }
 import ../chart/drawing { ink_on }
 import ../chart/words { letter_name }
@@ -17,7 +17,7 @@ live corner_radius = if studio.layout.lattice is :square { 0 } else { half_bead 
 pub view CloseUp(course: Course, place: Place, ...div) {
   var more_rows = 0
   live patch = Patch.round(course, place, @more_rows)
-  live marked = @patch.spots.filter(spot => spot.standing is :current).map(spot => spot.across)
+  live marked = @patch.beads.filter(bead => bead.standing is :current).map(bead => bead.across)
 
   task fill_the_box {
     await page.watch_rect(".close-up", found => {
@@ -37,7 +37,7 @@ pub view CloseUp(course: Course, place: Place, ...div) {
     >
       // The beads slide as one, since laying out every letter again would slow each press.
       <g transform="translate({-@patch.across * half_bead} {-@patch.row * @row_height})">
-        for spot in @patch.spots key (spot.row, spot.across) { <Bead spot={spot}/> }
+        for bead in @patch.beads key (bead.row, bead.across) { <EnlargedBead bead={bead}/> }
         if @marked.min() is some(left) and @marked.max() is some(right) {
           <rect
             class="marker"
@@ -53,11 +53,11 @@ pub view CloseUp(course: Course, place: Place, ...div) {
   </div>
 }
 
-view Bead(spot: Spot) {
-  color = studio.current.enamel.color(studio.layout.lattice, spot.letter)
-  (x, y) = (spot.across * half_bead, spot.row * @row_height)
+view EnlargedBead(bead: Bead) {
+  color = studio.current.enamel.color(studio.layout.lattice, bead.letter)
+  (x, y) = (bead.across * half_bead, bead.row * @row_height)
 
-  <g class={spot.standing.name}>
+  <g class={bead.standing.name}>
     <rect
       class="bead"
       x={x - half_bead}
@@ -67,6 +67,6 @@ view Bead(spot: Spot) {
       rx={@corner_radius}
       fill="{color}"
     />
-    <text x={x} y={y + 6} fill="{ink_on(color)}">{letter_name(spot.letter)}</text>
+    <text x={x} y={y + 6} fill="{ink_on(color)}">{letter_name(bead.letter)}</text>
   </g>
 }

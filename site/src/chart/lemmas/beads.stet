@@ -97,7 +97,7 @@ proof fn top_rows_add_up(picture: Picture, rows: [Row], first: Int, grains: Int,
   if end > 0 { top_rows_add_up(picture, rows, first, grains, end - 1) }
 }
 
-// What this bead has of some totals that are by grains.
+// What this letter has of some totals that are by grains.
 spec fn shared_total(totals: [Int], enamel: Enamel, lattice: Lattice, letter: Int) -> Int {
   range_list(0, totals.size).sum(grains => share(totals[grains], grains, enamel, lattice, letter))
 }
