@@ -21,9 +21,9 @@ pub live works = @stored.value.works.reversed()
 pub live is_unsaved = @stored.has_failed
 
 // These are about the design as it is now. It has no course until its sand is at rest.
-pub live place = @stored.value.place(studio.layout)
-pub live direction = @stored.value.direction(studio.layout)
-pub live can_switch = @stored.value.can_switch(studio.layout)
+pub live place = @stored.value.place(studio.design)
+pub live direction = @stored.value.direction(studio.design)
+pub live can_switch = @stored.value.can_switch(studio.design)
 
 pub live current: Course? = if firing.finished_picture is some(picture) {
   Course.of(picture, studio.current.enamel, @direction)
@@ -42,7 +42,7 @@ pub fn make_move(move: Move) {
 
 pub fn switch(choice: Direction) {
   if choice == @direction { return }
-  design = studio.layout
+  design = studio.design
   catch_up()
   @stored.change(it => it.switch(design, choice))
 }

@@ -16,45 +16,45 @@ pub var has_failed = false
 pub live growth = @progress.latest
 
 // These are about the design as it is now.
-live wanted = @progress.wanted(studio.layout)
-pub live is_finished = @progress.is_finished(studio.layout)
-pub live finished_picture = @progress.finished_picture(studio.layout)
-pub live verdict = @progress.verdict(studio.layout)
+live wanted = @progress.wanted(studio.design)
+pub live is_finished = @progress.is_finished(studio.design)
+pub live finished_picture = @progress.finished_picture(studio.design)
+pub live verdict = @progress.verdict(studio.design)
 
 tested claim if @is_finished or @finished_picture is not none {
-  @growth is some(shown) and shown.job.design == studio.layout and shown.picture.is_at_rest
+  @growth is some(shown) and shown.job.design == studio.design and shown.picture.is_at_rest
 }
 
 pub fn fire_the_long_way() {
   claim before Progress.retry(_, _, seed) { last Random.below returned Int(seed) }
 
-  @progress.retry(studio.layout, u32(Random.below(1 << 32)))
+  @progress.retry(studio.design, u32(Random.below(1 << 32)))
 }
 
 // One worker lasts as long as the page, since starting another at each change would slow a drag.
 task grow {
   var job = @wanted
-  var oven = await worker.keep(() => Kiln(job.design, job.method)) else {
+  var kiln = await worker.keep(() => Kiln(job.design, job.method)) else {
     @has_failed = true
     return
   }
 
   loop {
-    await fire_until_changed(edit oven, job)
+    await fire_until_changed(edit kiln, job)
     job = @wanted
     @progress.begin(job)
-    await oven.run((edit it) => it = Kiln(job.design, job.method))
+    await kiln.run((edit it) => it = Kiln(job.design, job.method))
   }
 }
 
-fn fire_until_changed(edit oven: worker.Kept<Kiln>, job: Job) {
+fn fire_until_changed(edit kiln: worker.Kept<Kiln>, job: Job) {
   // No proof sees into the worker, but what it sends is recorded unchanged.
   claim before Progress.record(_, recorded) { last worker.Kept<Kiln>.run<Growth> returned recorded }
 
   var visits = starting_visits()
-  folds = await oven.run(it => it.folding())
+  folds = await kiln.run(it => it.folding())
   loop {
-    latest = await oven.run((edit it) => it.grow(visits))
+    latest = await kiln.run((edit it) => it.grow(visits))
     @progress.record(latest)
     @folding = folds
     if latest.picture.is_at_rest { break }

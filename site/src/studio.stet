@@ -17,7 +17,7 @@ data Resizing { from: Design, to: Design }
 var resizing: Resizing? = none
 
 pub live current = @showing.piece
-pub live layout = @current.design
+pub live design = @current.design
 pub live is_adjusting = @before_gesture is not none
 
 pub live can_undo =
@@ -81,7 +81,7 @@ pub fn bring_back(piece: Piece) {
 }
 
 pub fn resize_with_heaps(radius: Radius) {
-  from = if @resizing is some(last) and last.to == @layout { last.from } else { @layout }
+  from = if @resizing is some(last) and last.to == @design { last.from } else { @design }
   to = editing.scaled(from, radius)
   adjust_design(to)
   @resizing = Resizing { from, to }

@@ -6,8 +6,8 @@ import ../rules/kiln { Kiln }
 import ../rules/outline { Outline }
 
 test "there's no chart until the sand rests" {
-  var oven = Kiln(small_design(:square, :square, Heap { x: 0, y: 0, grains: 500 }), :wedge)
-  expect Chart.of(oven.fire(1), all_different) is none
+  var kiln = Kiln(small_design(:square, :square, Heap { x: 0, y: 0, grains: 500 }), :wedge)
+  expect Chart.of(kiln.fire(1), all_different) is none
 }
 
 test "the rows have just the beads that the totals ask for" (lattice: Lattice, outline: Outline) {

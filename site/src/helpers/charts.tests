@@ -10,9 +10,9 @@ import ../rules/outline { Outline }
 import ../rules/picture { Picture }
 
 pub fn at_rest(design: Design) -> Picture {
-  var oven = Kiln(design, :wedge)
+  var kiln = Kiln(design, :wedge)
   loop {
-    picture = oven.fire(100_000_000)
+    picture = kiln.fire(100_000_000)
     if picture.is_at_rest { return picture }
   }
 }

@@ -1,7 +1,7 @@
 import ./examples { Example }
 
-test "a piece reads back from its code" (layout: Design, finish: Finish) {
-  made = Piece { ..Example.moth.piece(), design: layout, finish }
+test "a piece reads back from its code" (design: Design, finish: Finish) {
+  made = Piece { ..Example.moth.piece(), design, finish }
   expect Piece.from_code(made.code()) == made
 }
 

@@ -15,13 +15,13 @@ fn design_for(choice: Choice) -> Design {
 fn fire_to_rest(edit progress: Progress, design: Design) {
   job = progress.wanted(design)
   progress.begin(job)
-  var oven = Kiln(job.design, job.method)
-  progress.record(oven.grow(1_000_000))
+  var kiln = Kiln(job.design, job.method)
+  progress.record(kiln.grow(1_000_000))
 }
 
 test "a finished picture is the design's, however changes and firings overlap" (steps: Steps) {
   var progress = Progress(), design = design_for(:small)
-  var oven = Kiln(design, :wedge)
+  var kiln = Kiln(design, :wedge)
   for seed, step in steps {
     match step {
       :choose(choice) => design = design_for(choice)
@@ -29,10 +29,10 @@ test "a finished picture is the design's, however changes and firings overlap" (
       :begin => {
         job = progress.wanted(design)
         progress.begin(job)
-        oven = Kiln(job.design, job.method)
+        kiln = Kiln(job.design, job.method)
       }
-      :grow_a_little => progress.record(oven.grow(1))
-      :grow_to_rest => progress.record(oven.grow(1_000_000))
+      :grow_a_little => progress.record(kiln.grow(1))
+      :grow_to_rest => progress.record(kiln.grow(1_000_000))
     }
 
     if progress.finished_picture(design) is some(picture) {
@@ -50,8 +50,8 @@ test "a finished picture is the design's, however changes and firings overlap" (
 // Real firings never differ, so this spoils the first one.
 test "a retrial counts the cells that differ from the wedge's picture, each time" {
   design = design_for(:small)
-  var progress = Progress(), oven = Kiln(design, :wedge)
-  var spoiled = oven.grow(1_000_000)
+  var progress = Progress(), kiln = Kiln(design, :wedge)
+  var spoiled = kiln.grow(1_000_000)
   for cell in [100, 101, 102] { spoiled.picture.grains[cell] += 1 }
   progress.record(spoiled)
   expect progress.verdict(design) is none

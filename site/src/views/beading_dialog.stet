@@ -85,7 +85,7 @@ view Guide(course: Course, place: Place) {
 view CurrentRun(course: Course, place: Place, stretches: [Stretch]) {
   (run, skip) = (run_at(stretches, place.stretch), skip_before(stretches, place.stretch))
   count = rest_of_run(stretches, place.stretch)
-  color = studio.current.enamel.color(studio.layout.lattice, run.letter)
+  color = studio.current.enamel.color(studio.design.lattice, run.letter)
   is_leftward = course.direction.is_leftward(place.row)
 
   <div>
@@ -190,7 +190,7 @@ view RowControls(row_count: Int) {
 }
 
 view Swatch(letter: Int, children: view()) {
-  color = studio.current.enamel.color(studio.layout.lattice, letter)
+  color = studio.current.enamel.color(studio.design.lattice, letter)
 
   <span class="swatch" style.background-color="{color}" style.color="{ink_on(color)}">
     children()

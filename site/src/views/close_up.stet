@@ -11,8 +11,8 @@ const half_bead = 14
 // The SVG is as tall as a phone's four rows. Any more spill over it, into the box that it's in.
 const core_height = 118
 
-live row_height = if studio.layout.lattice is :square { 2 * half_bead } else { 25 }
-live corner_radius = if studio.layout.lattice is :square { 0 } else { half_bead }
+live row_height = if studio.design.lattice is :square { 2 * half_bead } else { 25 }
+live corner_radius = if studio.design.lattice is :square { 0 } else { half_bead }
 
 pub view CloseUp(course: Course, place: Place, ...div) {
   var more_rows = 0
@@ -54,7 +54,7 @@ pub view CloseUp(course: Course, place: Place, ...div) {
 }
 
 view EnlargedBead(bead: Bead) {
-  color = studio.current.enamel.color(studio.layout.lattice, bead.letter)
+  color = studio.current.enamel.color(studio.design.lattice, bead.letter)
   (x, y) = (bead.across * half_bead, bead.row * @row_height)
 
   <g class={bead.standing.name}>

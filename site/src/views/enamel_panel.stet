@@ -13,7 +13,7 @@ pub view EnamelPanel() {
     </div>
     <p>"Pick a color for each number of grains that a cell can be left with."</p>
     <div class="pots">
-      for grains in 0..studio.layout.lattice.neighbor_count { <Pot grains={grains}/> }
+      for grains in 0..studio.design.lattice.neighbor_count { <Pot grains={grains}/> }
     </div>
     <div class="segmented" role="group" aria-label="Finish">
       for choice in Finish.all {
@@ -43,7 +43,7 @@ view PaletteButton(choice: Palette) {
 }
 
 view Pot(grains: Int) {
-  live color = studio.current.enamel.color(studio.layout.lattice, grains)
+  live color = studio.current.enamel.color(studio.design.lattice, grains)
   live cell_count = firing.growth?.picture.cells_holding(grains) else 0
 
   fn recolor(code: Str) {

@@ -15,7 +15,7 @@ pub view Gallery() {
 
   fn show_surprise() {
     seed = u32(Random.below(1 << 32))
-    studio.browse(surprise(seed, studio.layout.radius, studio.current.finish))
+    studio.browse(surprise(seed, studio.design.radius, studio.current.finish))
   }
 
   <div class="gallery" role="group" aria-label="Examples">

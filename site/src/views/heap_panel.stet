@@ -18,14 +18,14 @@ pub view HeapPanel() {
       <button
         class="small"
         disabled={heaps.is_full}
-        on.click={heaps.add(editing.free_point(studio.layout))}
+        on.click={heaps.add(editing.free_point(studio.design))}
       >
         <Icon name={icons.plus}/>"Add a heap"
       </button>
     </header>
     if heaps.in_hand is some(heap) {
       <div class="chips" role="group" aria-label="Heap to change">
-        for index in 0..studio.layout.heaps.size {
+        for index in 0..studio.design.heaps.size {
           <button
             class="plain"
             aria-label="Heap {index + 1}"
@@ -51,7 +51,7 @@ pub view HeapPanel() {
     } else {
       <p>
         "There are no heaps. Add one, or make the background "
-        "{studio.layout.lattice.neighbor_count} or more deep, "
+        "{studio.design.lattice.neighbor_count} or more deep, "
         "and it will topple by itself."
       </p>
     }
@@ -71,7 +71,7 @@ view HeapFields(heap: Heap) {
     <GrainsField grains={heap.grains} on.enter={heaps.change(Heap { ..heap, grains: value })}/>
     <PlaceField label="Across" place={heap.x} on.enter={heaps.change(Heap { ..heap, x: value })}/>
     <PlaceField
-      label={if studio.layout.lattice is :square { "Down" } else { "Down-right" }}
+      label={if studio.design.lattice is :square { "Down" } else { "Down-right" }}
       place={heap.y}
       on.enter={heaps.change(Heap { ..heap, y: value })}
     />
@@ -123,8 +123,8 @@ view PlaceField(label: Str, place: Coordinate, on.enter: Coordinate) {
 }
 
 fn summary(heap: Heap) -> Text {
-  points = heap.points(studio.layout.lattice)
-  missed = points.count(point => not studio.layout.covers(point))
+  points = heap.points(studio.design.lattice)
+  missed = points.count(point => not studio.design.covers(point))
   total = (points.size * heap.grains).with_noun("grain", "grains")
   poured = "{total} on {points.size.with_noun("cell", "cells")}."
   if missed == 0 { return poured }

@@ -30,24 +30,24 @@ pub fn Press.has_slipped(self, event: PointerEvent) -> Bool {
 // The cell that a pointer is over, or the nearest one on the canvas.
 pub fn point_under(event: PointerEvent) -> Point? {
   box = try page.rect("#medallion")
-  half = half_span(studio.layout)
+  half = half_span(studio.design)
   cells_a_pixel = 2.0 * half / box.width
   x = ((event.client_x - box.x) * cells_a_pixel - half).clamp(-half, half)
   y = ((event.client_y - box.y) * cells_a_pixel - half).clamp(-half, half)
   reach = if event.shift { 0.0 } else { pull * cells_a_pixel }
-  editing.snapped(studio.layout.lattice, Position { x, y }, reach)
+  editing.snapped(studio.design.lattice, Position { x, y }, reach)
 }
 
 // Where a cell is on the canvas, as percentages from its top left corner.
 fn place_of(point: Point) -> Position {
-  half = half_span(studio.layout)
-  position = studio.layout.lattice.position_of(point)
+  half = half_span(studio.design)
+  position = studio.design.lattice.position_of(point)
   Position { x: 50.0 + 50.0 * position.x / half, y: 50.0 + 50.0 * position.y / half }
 }
 
 pub view Pins() {
   if heaps.in_hand is some(heap) {
-    for i, point in heap.points(studio.layout.lattice) key i {
+    for i, point in heap.points(studio.design.lattice) key i {
       place = place_of(point)
       if i > 0 and 0.0 <= place.x <= 100.0 and 0.0 <= place.y <= 100.0 {
         <span class="echo" style.left="{place.x}%" style.top="{place.y}%"></span>
@@ -56,7 +56,7 @@ pub view Pins() {
   }
 
   // The pin of a heap that's off the canvas waits at its side, so that it can be dragged back.
-  for index, heap in studio.layout.heaps key index {
+  for index, heap in studio.design.heaps key index {
     place = place_of(heap.point())
     <Pin
       index={index}

@@ -44,7 +44,7 @@ pub view Stage(shows_wedge: Bool) {
     start = @press.take() else return
     if start.id != event.id or not @shows_pins { return }
     point = point_under(event) else return
-    if studio.layout.covers(point) { heaps.add(point) }
+    if studio.design.covers(point) { heaps.add(point) }
   }
 
   <div

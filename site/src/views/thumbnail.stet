@@ -14,9 +14,9 @@ pub data Thumbnail { piece: Piece, picture: Picture }
 // This topples the sand until it rests, so it's for a worker.
 pub fn Thumbnail.of(full: Piece) -> Thumbnail {
   design = editing.scaled(full.design, min(full.design.radius, largest_radius))
-  var oven = Kiln(design, :wedge)
+  var kiln = Kiln(design, :wedge)
   loop {
-    picture = oven.fire(100_000_000)
+    picture = kiln.fire(100_000_000)
     if picture.is_at_rest {
       return Thumbnail { piece: Piece { ..full, design, finish: :smooth }, picture }
     }

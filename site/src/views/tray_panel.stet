@@ -13,7 +13,7 @@ pub view TrayPanel() {
     if @scales_heaps {
       studio.resize_with_heaps(radius)
     } else {
-      studio.adjust_design(Design { ..studio.layout, radius })
+      studio.adjust_design(Design { ..studio.design, radius })
     }
   }
 
@@ -22,8 +22,8 @@ pub view TrayPanel() {
     <div class="segmented" role="group" aria-label="Grid">
       for choice in Lattice.all {
         <button
-          aria-pressed={studio.layout.lattice == choice}
-          on.click={studio.change_design(editing.on_lattice(studio.layout, choice))}
+          aria-pressed={studio.design.lattice == choice}
+          on.click={studio.change_design(editing.on_lattice(studio.design, choice))}
         >
           "{choice.label} grid"
         </button>
@@ -34,18 +34,18 @@ pub view TrayPanel() {
     </div>
     <Slider
       label="Background depth"
-      reading={"{studio.layout.depth.with_noun("grain", "grains")} a cell"}
+      reading={"{studio.design.depth.with_noun("grain", "grains")} a cell"}
       least={0}
       most={max_depth}
-      amount={studio.layout.depth}
-      on.slide={studio.adjust_design(Design { ..studio.layout, depth: value })}
+      amount={studio.design.depth}
+      on.slide={studio.adjust_design(Design { ..studio.design, depth: value })}
     />
     <Slider
       label="Size"
-      reading="{studio.layout.radius} cells to the rim"
+      reading="{studio.design.radius} cells to the rim"
       least={min_radius}
       most={max_radius}
-      amount={studio.layout.radius}
+      amount={studio.design.radius}
       on.slide={resize(value)}
     />
     <label><input type="checkbox" checked={edit @scales_heaps}/>"Scale the heaps with it"</label>
@@ -59,8 +59,8 @@ view OutlineButton(shape: Outline) {
     class="plain"
     aria-label={shape.label}
     data-tip={shape.label}
-    aria-pressed={studio.layout.outline == shape}
-    on.click={studio.change_design(Design { ..studio.layout, outline: shape })}
+    aria-pressed={studio.design.outline == shape}
+    on.click={studio.change_design(Design { ..studio.design, outline: shape })}
   >
     <svg viewBox="-11 -11 22 22" aria-hidden="true"><polygon points={@corners}/></svg>
   </button>
