@@ -1,5 +1,6 @@
 // A medallion as it's saved, shared and undone.
 import codec
+import colors { Color }
 import json { Json }
 import ./design { Design }
 import ./enamel { Enamel }
@@ -13,6 +14,9 @@ pub table Finish | label: Str {
 pub Finish is Json
 
 pub data Piece is Json { design: Design, enamel: Enamel, finish: Finish = :smooth }
+
+// A letter has the color of the count of grains with the same number, so this takes either.
+pub fn Piece.color(self, grains: Int) -> Color { @enamel.color(@design.lattice, grains) }
 
 pub fn Piece.description(self) -> Text {
   heaps = @design.heaps.size.with_noun("heap", "heaps")

@@ -56,9 +56,9 @@ footer button { height: 54px; font-size: 1.25rem }
 .tallies dl div { display: grid; justify-items: center; min-width: 44px }
 .tallies dd { margin: 0 }
 
-.segmented { display: flex }
-.segmented button { flex: auto; padding-inline: 4px }
-.segmented [aria-pressed=true] { color: var(--gold); opacity: 1 }
+.directions { display: flex }
+.directions :global(button) { flex: auto; padding-inline: 4px }
+.directions :global([aria-pressed=true]) { color: var(--gold); opacity: 1 }
 
 .jump { display: flex; flex-flow: row wrap; align-items: center; gap: 4px 6px; margin: 0 }
 .jump label { display: flex; align-items: center; gap: 8px }

@@ -11,6 +11,7 @@ import ../chart/words { letter_name }
 import ../rules/enamel { hex_code }
 import ../rules/typing { whole_number }
 import ../studio
+import ./choices { Choices }
 import ./close_up { CloseUp }
 
 pub view BeadingDialog(on.close) {
@@ -58,17 +59,15 @@ view Guide(course: Course, place: Place) {
     <Runs stretches={course.rows.get(place.row) else []} current={place.stretch}/>
     <Tallies course={course} place={place}/>
     <RowControls row_count={course.rows.size}/>
-    <div class="segmented" role="group" aria-label="Direction">
-      for choice in Direction.all {
-        <button
-          aria-pressed={course.direction == choice}
-          disabled={not beading.can_switch}
-          on.click={beading.switch(choice)}
-        >
-          {choice.label}
-        </button>
-      }
-    </div>
+    <Choices
+      class="directions"
+      label="Direction"
+      choices={Direction.all}
+      chosen={course.direction}
+      caption={choice => choice.label}
+      is_disabled={not beading.can_switch}
+      on.choose={beading.switch(value)}
+    />
   </div>
   if beading.is_unsaved {
     <p class="alert danger" role="alert">"Your place couldn't be saved on this device."</p>
@@ -85,7 +84,7 @@ view Guide(course: Course, place: Place) {
 view CurrentRun(course: Course, place: Place, stretches: [Stretch]) {
   (run, skip) = (run_at(stretches, place.stretch), skip_before(stretches, place.stretch))
   count = rest_of_run(stretches, place.stretch)
-  color = studio.current.enamel.color(studio.design.lattice, run.letter)
+  color = studio.current.color(run.letter)
   is_leftward = course.direction.is_leftward(place.row)
 
   <div>
@@ -190,7 +189,7 @@ view RowControls(row_count: Int) {
 }
 
 view Swatch(letter: Int, children: view()) {
-  color = studio.current.enamel.color(studio.design.lattice, letter)
+  color = studio.current.color(letter)
 
   <span class="swatch" style.background-color="{color}" style.color="{ink_on(color)}">
     children()

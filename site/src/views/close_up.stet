@@ -54,7 +54,7 @@ pub view CloseUp(course: Course, place: Place, ...div) {
 }
 
 view EnlargedBead(bead: Bead) {
-  color = studio.current.enamel.color(studio.design.lattice, bead.letter)
+  color = studio.current.color(bead.letter)
   (x, y) = (bead.across * half_bead, bead.row * @row_height)
 
   <g class={bead.standing.name}>

@@ -4,6 +4,7 @@ import ../firing
 import ../rules/enamel { Palette, hex_code, is_light }
 import ../rules/piece { Finish, Piece }
 import ../studio
+import ./choices { Choices }
 
 pub view EnamelPanel() {
   <section aria-labelledby="enamel">
@@ -15,16 +16,13 @@ pub view EnamelPanel() {
     <div class="pots">
       for grains in 0..studio.design.lattice.neighbor_count { <Pot grains={grains}/> }
     </div>
-    <div class="segmented" role="group" aria-label="Finish">
-      for choice in Finish.all {
-        <button
-          aria-pressed={studio.current.finish == choice}
-          on.click={studio.change(Piece { ..studio.current, finish: choice })}
-        >
-          {choice.label}
-        </button>
-      }
-    </div>
+    <Choices
+      label="Finish"
+      choices={Finish.all}
+      chosen={studio.current.finish}
+      caption={choice => choice.label}
+      on.choose={studio.change(Piece { ..studio.current, finish: value })}
+    />
   </section>
 }
 
@@ -43,7 +41,7 @@ view PaletteButton(choice: Palette) {
 }
 
 view Pot(grains: Int) {
-  live color = studio.current.enamel.color(studio.design.lattice, grains)
+  live color = studio.current.color(grains)
   live cell_count = firing.growth?.picture.cells_holding(grains) else 0
 
   fn recolor(code: Str) {

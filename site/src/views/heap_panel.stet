@@ -6,6 +6,7 @@ import ../rules/design { Coordinate, Grains, Heap, Repeat, max_coordinate, max_g
 import ../rules/editing
 import ../rules/typing { whole_number }
 import ../studio
+import ./choices { Choices }
 import ./slider { Slider }
 
 // The slider's steps grow, since ten more grains matter to a small heap and not to a large one.
@@ -76,16 +77,13 @@ view HeapFields(heap: Heap) {
       on.enter={heaps.change(Heap { ..heap, y: value })}
     />
   </div>
-  <div class="segmented" role="group" aria-label="Repeat">
-    for choice in Repeat.all {
-      <button
-        aria-pressed={heap.repeat == choice}
-        on.click={heaps.change(Heap { ..heap, repeat: choice })}
-      >
-        {choice.label}
-      </button>
-    }
-  </div>
+  <Choices
+    label="Repeat"
+    choices={Repeat.all}
+    chosen={heap.repeat}
+    caption={choice => choice.label}
+    on.choose={heaps.change(Heap { ..heap, repeat: value })}
+  />
 }
 
 // These two fields hold text. One that held a number would be refused by Stet, in its own words.

@@ -4,6 +4,7 @@ import ../rules/editing
 import ../rules/lattice { Lattice }
 import ../rules/outline { Outline }
 import ../studio
+import ./choices { Choices }
 import ./slider { Slider }
 
 pub view TrayPanel() {
@@ -19,16 +20,13 @@ pub view TrayPanel() {
 
   <section class="tray" aria-labelledby="tray">
     <h2 id="tray">"Tray"</h2>
-    <div class="segmented" role="group" aria-label="Grid">
-      for choice in Lattice.all {
-        <button
-          aria-pressed={studio.design.lattice == choice}
-          on.click={studio.change_design(editing.on_lattice(studio.design, choice))}
-        >
-          "{choice.label} grid"
-        </button>
-      }
-    </div>
+    <Choices
+      label="Grid"
+      choices={Lattice.all}
+      chosen={studio.design.lattice}
+      caption={choice => "{choice.label} grid"}
+      on.choose={studio.change_design(editing.on_lattice(studio.design, value))}
+    />
     <div class="outlines" role="group" aria-label="Outline">
       for choice in Outline.all { <OutlineButton shape={choice}/> }
     </div>
