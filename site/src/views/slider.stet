@@ -1,44 +1,58 @@
+// A slider, each use of which is one gesture and so one step to undo.
+//
+// A browser moves the knob as soon as a finger lands, before it knows whether that finger will
+// scroll the page, and may go on moving it while the page scrolls. So an input event counts or not
+// by what came before it. These are the orders that events come in, with each grip in brackets:
+//
+//   a key     input [direct], change
+//   a mouse   pointerdown [idle], input [direct], pointerup [idle], change
+//   a tap     pointerdown [landed], input, pointerup [idle], touchend
+//   a drag    pointerdown [landed], input, pointermove [moved], input [dragging], pointerup [idle]
+//   a scroll  the start of a drag, then pointercancel [scrolling], input, touchend [idle]
+//
+// A slider that's let go where it began sends no change, so the gesture also ends with the pointer
+// or the focus.
 import ../studio
 
-// A browser moves the knob as soon as a finger lands, before it knows whether that finger will
-// scroll the page, and may go on moving it while the page scrolls.
-type Finger = away | landed | moving | scrolling
+// What's working the slider. A pen counts as a finger. `tap` is where a finger put the knob by
+// landing, which only counts if it's lifted without dragging the knob further.
+type Grip = idle | direct | landed(tap: Int?) | moved(tap: Int?) | dragging | scrolling
 
-// Sliding is one gesture. A slider that's let go where it began sends no change, so the gesture
-// also ends with the pointer or the focus.
+fn Grip.tap(self) -> Int? {
+  if self is :landed(tap) | :moved(tap) { tap } else { none }
+}
+
 pub view Slider(label: Str, reading: Str, least: Int, most: Int, amount: Int, on.slide: Int) {
-  var finger = Finger.away
-  var has_slid = false
-
-  // Where the finger landed, which only counts if it's lifted there.
-  var tapped: Int? = none
+  var grip = Grip.idle
 
   fn grab(event: PointerEvent) {
-    @finger = if event.touch or event.pen { :landed } else { :away }
-    @has_slid = false
+    @grip = if event.touch or event.pen { :landed(@grip.tap()) } else { :idle }
   }
 
   fn slide(to: Int) {
-    @tapped = if @finger is :landed { to } else { none }
-    if @finger is :landed | :scrolling { return }
-    @has_slid = true
-    on.slide(to)
+    @grip = match @grip {
+      :idle | :direct => :direct
+      :landed(_) => :landed(to)
+      :moved(_) | :dragging => :dragging
+      :scrolling => :scrolling
+    }
+
+    if @grip is :direct | :dragging { on.slide(to) }
   }
 
   fn let_go() {
-    @finger = :away
-    if @tapped.take() is some(to) { on.slide(to) }
+    if @grip.tap() is some(to) { on.slide(to) }
+    @grip = :idle
     studio.finish()
   }
 
   fn give_way() {
-    if @has_slid { studio.abandon() }
-    if @finger is not :away { @finger = :scrolling }
-    @tapped = none
+    if @grip is :direct | :dragging { studio.abandon() }
+    @grip = if @grip is :idle | :direct { :idle } else { :scrolling }
   }
 
   // On the input, this handler would have Stet capture the pointer, which is the browser's to drag.
-  <label class="slider" on.pointermove={if @finger is :landed { @finger = :moving }}>
+  <label class="slider" on.pointermove={if @grip is :landed(tap) { @grip = :moved(tap) }}>
     <span>{label}</span>
     <span class="reading" aria-hidden="true">{reading}</span>
     <input
@@ -53,8 +67,8 @@ pub view Slider(label: Str, reading: Str, least: Int, most: Int, amount: Int, on
       on.change={studio.finish()}
       on.pointerup={let_go()}
       on.pointercancel={give_way()}
-      on.touchend={@finger = :away}
-      on.touchcancel={@finger = :away}
+      on.touchend={@grip = :idle}
+      on.touchcancel={@grip = :idle}
       on.blur={studio.finish()}
     />
   </label>
