@@ -1,8 +1,9 @@
 // The part of a chart that's round her place, to be shown enlarged.
 import ./course { Course, Place, rest_of_run, run_at }
 
-const rows_above = 2
-const rows_below = 1
+// The rows that even a phone shows, besides hers.
+pub const rows_above = 2
+pub const rows_below = 1
 
 // In half beads: how far it goes to each side, and how much of a run even a phone has room for.
 const reach = 26

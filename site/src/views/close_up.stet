@@ -1,15 +1,21 @@
 // Draws the chart round her place. A narrow window cuts off its sides, so the letters stay large.
 import page
-import ../chart/close_up { Bead, Patch }
+import ../chart/close_up { Bead, Patch, rows_above, rows_below }
 import ../chart/course { Course, Place }
 import ../chart/drawing { ink_on }
 import ../chart/words { letter_name }
 import ../studio
 
+// These are in the SVG's units, and its origin is the patch's middle, in her row.
 const half_bead = 14
+const margin = 3
 
 // The SVG is as tall as a phone's four rows. Any more spill over it, into the box that it's in.
-const core_height = 118
+const core_top = -((2 * rows_above + 1) * half_bead + margin)
+const core_height = (2 * rows_below + 1) * half_bead + margin - core_top
+
+// That's 25 beads, which is just less than a patch has, so no bead is missing at either side.
+const core_width = 25 * 2 * half_bead
 
 live row_height = if studio.design.lattice is :square { 2 * half_bead } else { 25 }
 live corner_radius = if studio.design.lattice is :square { 0 } else { half_bead }
@@ -30,7 +36,7 @@ pub view CloseUp(course: Course, place: Place, ...div) {
 
   <div class="close-up" ...>
     <svg
-      viewBox="-350 -73 700 {core_height}"
+      viewBox="{-core_width / 2} {core_top} {core_width} {core_height}"
       preserveAspectRatio="xMidYMid slice"
       role="img"
       aria-label="The chart round the current run"
