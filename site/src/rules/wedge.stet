@@ -74,9 +74,6 @@ pub fn Wedge.whole(take tray: Tray) -> Wedge {
   fold(tray, [])
 }
 
-// How many cells have to be toppled.
-pub fn Wedge.size(self) -> Int { @members.size - 1 }
-
 fn is_symmetric(tray: Tray, symmetry: Symmetry) -> Bool {
   claim result == has_symmetry(tray, symmetry)
 

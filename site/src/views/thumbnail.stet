@@ -1,4 +1,4 @@
-// A small likeness of a piece, for the gallery and the pieces that are set aside.
+// A small likeness of a piece, for the gallery and the lists Set aside and Beading.
 import browser
 import ../paint/medallion { square_image }
 import ../rules/editing
