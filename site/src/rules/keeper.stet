@@ -37,6 +37,9 @@ pub fn Keeper.opening(self, linked: Piece?) -> Showing {
 pub fn Keeper.catch_up(edit self, take newest: Stored) {
   is_news = newest.saved != @last_saved.piece or not @last_saved.is_hers()
   if is_news and not newest.is_look { _ = @adopted.add(newest.saved) }
+
+  // Usually nothing has changed, and a long list is slow to copy.
+  if newest == @last_read { return }
   @wanted = newest.with_unsaved(@last_read, @wanted)
   @last_read = newest
 }
