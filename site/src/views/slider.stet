@@ -6,9 +6,11 @@
 //
 //   a key     input [direct], change
 //   a mouse   pointerdown [idle], input [direct], pointerup [idle], change
-//   a tap     pointerdown [landed], input, pointerup [idle], touchend
-//   a drag    pointerdown [landed], input, pointermove [moved], input [dragging], pointerup [idle]
-//   a scroll  the start of a drag, then pointercancel [scrolling], input, touchend [idle]
+//   a finger  pointerdown [landed], input, and then one of these:
+//     a tap     pointerup [idle], touchend, change
+//     a drag    pointermove [moved], input [dragging], pointerup [idle], touchend, change
+//     a scroll  pointermove [moved], perhaps input [dragging], pointercancel [scrolling],
+//               perhaps more input, touchend [idle]
 //
 // A slider that's let go where it began sends no change, so the gesture also ends with the pointer
 // or the focus.
