@@ -1,5 +1,6 @@
 import test_tabs { becomes_true, css, open_tab, wait }
-import ./helpers/controls { grain_counts, settle }
+import ./helpers/beading_along { position, runs }
+import ./helpers/controls { enter, grain_counts, settle }
 
 with test_tabs
 
@@ -9,6 +10,34 @@ test "the first medallion grows until it rests" {
   expect tab.is_visible("Toppling…")
   expect grain_counts(tab) == ["98,403", "94,863", "3,540"]
   expect tab.is_visible("At rest")
+}
+
+test "the README's example goes just as it says, from a heap to the first beads" {
+  tab = open_tab("/")
+  tab.click("Brooch")
+  expect tab.value("Grains") == "900"
+  enter(tab, "Grains", "1200")
+  expect grain_counts(tab) == ["4,281", "4,059", "222"] and tab.is_visible("At rest")
+
+  tab.click("Bead chart")
+  expect tab.has_text(css("dialog footer"), "1,027 beads in 37 rows, for brick stitch.")
+  key = tab.texts(css(".sheet text"))[2..12].map(label => "{label.cut(' ').0}")
+  expect key.join(" ") == "B 108 C 36 D 211 E 114 F 558"
+  for button in ["Save chart", "Save rows as text"] { tab.click(button) }
+  expect tab.downloads().map(file => file.name) == ["bead-chart.svg", "bead-rows.txt"]
+
+  tab.click("Bead along")
+  expect position(tab) == "Row 1 of 37; Left to right; 1B; 0 done, 1,027 left"
+  expect runs(tab) == "1B 1D 1E 13F 1E 1D 1B"
+  for _ in 0..3 { tab.click("Next") }
+  at_13f = "Row 1 of 37; Left to right; 13F; 3 done, 1,024 left"
+  expect position(tab) == at_13f
+
+  tab.click("Close")
+  tab.reload()
+  tab.click("Carry on")
+  settle(tab)
+  expect position(tab) == at_13f
 }
 
 test "each control of the tray regrows the medallion" {
